@@ -1,0 +1,22 @@
+# Notes
+
+## Open questions
+- **Is "the starting day" one day for everyone?** Each subscriber's row gives its own, and their
+  stay is counted from it. For one common day, put the same date in every row.
+- **Did someone who left after 30 days leave sooner than someone who is still here after 30?** Yes,
+  as is usual for Harrell's C. Two who both left after 30 days aren't compared.
+- **What if a subscriber lacks one of the scores?** They're left out for every score, so that all
+  are judged on the same pairs. The report says how many were.
+- **Can the best score win if it's no better than tossing a coin?** No, since it wouldn't deserve
+  the calls.
+- **What is an expensive surprise?** A subscriber who left, though the score ranked them as safer
+  than those who outlasted them. It costs their contract value times the share of those pairs that
+  the score missed.
+
+## Rules that must always hold
+1. The right, wrong and tied counts are exactly what checking each pair, one by one, would give.
+2. A current subscriber is never treated as having left.
+3. A score dated after the starting day never counts.
+4. No winner is named when the difference is within its uncertainty.
+5. Every score is judged on the same subscribers and the same pairs.
+6. A row that can't be understood stops the run, and is named. It's never guessed at.
