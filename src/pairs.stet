@@ -30,6 +30,21 @@ pub data Share {
 // There's a share for each prediction, in the same order.
 pub data Counts { total: Tally, shares: List<Share> }
 
+pub fn Counts.has_same_pairs_as(self, other: Counts) -> Bool {
+  @shares.map(share => share.pairs) == other.shares.map(share => share.pairs)
+}
+
+// The same pairs, all tied, which is as well as tossing a coin does in the long run.
+pub fn Counts.for_coin_toss(self) -> Counts {
+  Counts {
+    total: Tally { tied: @total.pairs() },
+    shares: @shares.map(share => Share {
+      as_leaver: Tally { tied: share.as_leaver.pairs() },
+      pairs: share.pairs,
+    }),
+  }
+}
+
 // Tests use small tiles, to reach their edges with few subscribers.
 pub type TileSide = Int where 1 <= it <= tile.max_side
 

@@ -1,13 +1,6 @@
 import random
 import ./plain
-
-fn left(days: stays.Days, risk: Risk) -> Prediction {
-  Prediction { risk, stay: Stay { days, status: :left } }
-}
-
-fn current(days: stays.Days, risk: Risk) -> Prediction {
-  Prediction { risk, stay: Stay { days, status: :current } }
-}
+import ./samples { current, left }
 
 test "a case that was counted by hand" {
   counts = count([current(30, 0.5), left(20, 0.1), current(5, 0.9), left(10, 0.5)])
