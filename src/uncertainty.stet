@@ -15,6 +15,8 @@ pub const hundred_percent = 10_000
 // margin if the pairs come from too few subscribers.
 pub data Lead { gap: Int, margin: Size? }
 
+pub fn Lead.is_clear(self) -> Bool { @margin is some(width) and @gap > width }
+
 pub data Success { rate: Int, interval: (Int, Int)? }
 
 pub fn success(counts: Counts) -> Success {
