@@ -1,0 +1,50 @@
+// Reads CSV files by their column names, and says where they're wrong.
+import arrays
+import csv
+import time
+
+pub data Mistake { line: Size, message: Text }
+
+// A cell's text has no spaces around it.
+pub data Cell { text: Str, column: Str, line: Size }
+
+pub fn Cell.mistake(self, complaint: Str) -> Mistake {
+  Mistake { line: @line, message: "{@column} \"{@text}\" {complaint}" }
+}
+
+pub fn Cell.name(self) -> Str {
+  if @text.is_empty() { fail Mistake { line: @line, message: "{@column} is blank" } }
+  @text
+}
+
+pub fn Cell.date(self) -> time.Date {
+  time.Date.parse(@text) else fail @mistake("isn't a date such as 2026-01-31")
+}
+
+// Calls `handle` with each row's cells, in the order of `columns`. Other columns are ignored.
+pub fn each_row<n>(text: Str, columns: [Str; n], handle: fn([Cell; n]) fails Mistake) {
+  read_rows(text, columns, handle) catch csv.ParseError(e) {
+    fail Mistake { line: e.line, message: "{e.kind.message()}" }
+  }
+}
+
+fn read_rows<n>(text: Str, columns: [Str; n], handle: fn([Cell; n]) fails Mistake) {
+  var reader = csv.named_reader(text, ',')
+  reader.rename_columns(name => name.trim().lower_ascii())
+  places = arrays.map(columns, column => (column, find_column(reader.names, column)))
+
+  while reader.next() {
+    // A spreadsheet saves an empty row as a line of commas.
+    if reader.row.all(cell => cell.is_blank()) { continue }
+    handle(arrays.map(places, ((column, at)) => Cell {
+      text: reader.row[at].trim(),
+      column,
+      line: reader.line,
+    }))
+  }
+}
+
+fn find_column(names: [Text], column: Str) -> Int {
+  names.find_where(name => name == column)
+    else fail Mistake { line: 1, message: "there's no column named {column}" }
+}

@@ -1,0 +1,41 @@
+// The file of subscribers.
+import time
+import ./sheet { Cell }
+import ./stays { Days, Status, Stay }
+
+type Amount = Decimal(2)
+pub type Money = Amount where it >= 0
+
+// The stay is counted from `start`, the starting day.
+pub data Subscriber { segment: Text, value: Money, start: time.Date, stay: Stay }
+
+// Returns the subscribers by id, in the file's order.
+pub fn parse(text: Str) -> Map<Text, Subscriber> {
+  var by_id = Map<Text, Subscriber>()
+  sheet.each_row(text, ["subscriber", "segment", "value", "start", "days", "status"], cells => {
+    [id, segment, value, start, days, status] = cells
+    if by_id.has(id.name()) { fail id.mistake("is listed twice") }
+    by_id[id.text] = Subscriber {
+      segment: segment.name(),
+      value: to_money(value.text) else fail value.mistake("isn't an amount such as 1200.50"),
+      start: start.date(),
+      stay: parse_stay(days, status),
+    }
+  })
+
+  by_id
+}
+
+fn parse_stay(days: Cell, status: Cell) -> Stay {
+  // Nobody has left unless their row says so.
+  claim if succeeds { (result.status is :left) == (status.text == "left") }
+
+  Stay {
+    days: to_days(days.text) else fail days.mistake("isn't a whole number from 0 up"),
+    status: Status.from_name(status.text) else fail status.mistake("isn't left or current"),
+  }
+}
+
+fn to_money(text: Str) -> Money? { Money.of(try Amount.read(text)) }
+
+fn to_days(text: Str) -> Days? { Days.of(try text.to_int()) }
