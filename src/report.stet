@@ -1,0 +1,117 @@
+// Writes a study out for people to read.
+import printf
+import unicode
+import ./study { Group, Study }
+import ./uncertainty { Lead }
+import ./verdict { Verdict }
+
+type Points = Decimal(2)
+
+pub fn text(found: Study) -> Text {
+  names = found.judged.map(name => printf.replace_control_chars(name))
+  var sections: List<Text> = [coverage_text(found), group_text("Overall", found.overall, names)]
+  for (segment, group) in found.segments {
+    sections.push(group_text("Segment {printf.replace_control_chars(segment)}", group, names))
+  }
+
+  sections.join("\n")
+}
+
+fn coverage_text(found: Study) -> Text {
+  var out = "Judged {found.overall.size.with_commas()} of "
+  out.add("{found.subscriber_count.with_noun("subscriber")}\n")
+  if found.judged.is_empty() { out.add("  Nobody had a score by their starting day.\n") }
+
+  for score in found.coverage {
+    name = printf.replace_control_chars(score.name)
+    if score.late_rows > 0 {
+      out.add(
+        "  {name}: excluded {score.late_rows.with_noun("row")} dated after the starting day\n"
+      )
+    }
+
+    if not found.judged.has(score.name) {
+      out.add("  {name}: not judged, since nobody had it by their starting day\n")
+    } else if score.missing > 0 {
+      missing = score.missing.with_noun("subscriber")
+      out.add("  {name}: missing for {missing}, left out for every score\n")
+    }
+  }
+
+  if found.unmatched_rows > 0 {
+    out.add("  Ignored {found.unmatched_rows.with_noun("score row")} for unknown subscribers.\n")
+  }
+
+  out
+}
+
+fn group_text(title: Str, group: Group, names: [Text]) -> Text {
+  heading = "{title}: {group.size.with_noun("subscriber")}, {group.leavers.with_commas()} left"
+  outcome = group.verdict
+    else return "{heading}\n  No winner: nobody is known to have left sooner than another.\n"
+
+  pair_count = group.performances[0].tally.pairs().with_noun("pair")
+  "{heading}, {pair_count}\n{performance_table(group, names)}{verdict_text(outcome, names)}"
+}
+
+fn performance_table(group: Group, names: [Text]) -> Text {
+  var rows: List<List<Text>> = [["score", "success", "95% interval", "right", "wrong", "tied"]]
+  for score, performance in group.performances {
+    study.Performance { tally, success } = performance
+    rows.push([
+      names[score],
+      percent(success.rate),
+      success.interval.map(((low, high)) => "{percent(low)} to {percent(high)}") else "unknown",
+      tally.right.with_commas(),
+      tally.wrong.with_commas(),
+      tally.tied.with_commas(),
+    ])
+  }
+
+  indented_table(rows, text_columns: 1)
+}
+
+fn verdict_text(outcome: Verdict, names: [Text]) -> Text {
+  leader = names[outcome.leader]
+  var out = ""
+  for rival, lead in outcome.over_scores {
+    if rival != outcome.leader {
+      out.add("  {leader} against {names[rival]}: {lead_text(lead)}\n")
+    }
+  }
+
+  out.add("  {leader} against a coin toss: {lead_text(outcome.over_coin)}\n")
+  out.add(outcome.winner().map(winner => "  Winner: {names[winner]}\n") else "  No winner.\n")
+  out
+}
+
+fn lead_text(lead: Lead) -> Text {
+  gap = "{if lead.gap > 0 { "+" } else { "" }}{Points.units(lead.gap)}"
+  margin = lead.margin else return "{gap} points, too few subscribers to tell"
+  meaning = if lead.is_clear() {
+    "clearly better"
+  } else if -lead.gap > margin {
+    "clearly worse"
+  } else {
+    "too close to call"
+  }
+
+  "{gap} ± {Points.units(margin)} points, {meaning}"
+}
+
+fn percent(basis_points: Int) -> Text { "{Points.units(basis_points)}%" }
+
+// The first columns are text, and the rest are numbers.
+fn indented_table(rows: [List<Text>], text_columns: Size) -> Text {
+  alignments = List.filled_by(rows[0].size, column => {
+    if column < text_columns { unicode.Align.left } else { unicode.Align.right }
+  })
+
+  unicode.format_table(rows, alignments).lines().map(line => "  {line}\n").join("")
+}
+
+test "a lead is put in words" {
+  expect lead_text(Lead { gap: 251, margin: 250 }) == "+2.51 ± 2.50 points, clearly better"
+  expect lead_text(Lead { gap: 250, margin: 250 }) == "+2.50 ± 2.50 points, too close to call"
+  expect lead_text(Lead { gap: -9, margin: 5 }) == "-0.09 ± 0.05 points, clearly worse"
+}
