@@ -11,6 +11,7 @@ import ./subscribers
 data Options {
   subscribers: cli.File,  // CSV with subscriber, segment, value, start, days, status
   scores: cli.File,       // CSV with subscriber, score, date, risk
+  top: Size = 5,          // how many surprises to list for each score
 }
 
 Options is cli.Cli { subscribers as "SUBSCRIBERS", scores as "SCORES" }
@@ -27,7 +28,7 @@ fn load<T: Owned>(file: cli.File, parse: fn(Str) -> T fails sheet.Mistake) -> T 
 fn run(options: Options) {
   roster = load(options.subscribers, text => subscribers.parse(text))
   given = load(options.scores, text => scores.parse(text, roster))
-  output = report.text(study.run(roster, given))
+  output = report.text(study.run(roster, given, options.top))
   io.with_stdout(printer => printer(output)) catch e {
     fail Failure.write_failed("the output is incomplete: {e.text()}")
   }

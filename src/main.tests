@@ -50,10 +50,23 @@ test "a whole report, worked out by hand" with scenarios {
       usage against a coin toss: 0.00 points, too few subscribers to tell
       No winner.
 
+    Most expensive surprises for usage
+      subscriber  segment  left after     value  right  wrong  tied  value missed
+      bo          pro         20 days    500.50      0      1     0        500.50
+      ann         pro         10 days  1,200.00      1      0     1        300.00
+
     """
 
   with_tool(() => {
     expect run_command("people risks") == CommandResult { stdout: expected }
+  })
+}
+
+test "--top limits the surprises" with scenarios {
+  with_tool(() => {
+    expect run_command("people risks --top 1").stdout.ends_with(" 500.50\n")
+    expect run_command("people risks --top 0").stdout.ends_with("No winner.\n")
+    expect run_command("people risks --top -1").exit_code == 2
   })
 }
 
@@ -99,7 +112,7 @@ test "damaged input is refused or reported on" (in_scores: Bool, position: u16, 
   texts[Int(in_scores)] = damaged(texts[Int(in_scores)], position, new_byte)
   roster = subscribers.parse(texts[0]) catch _ { return }
   given = scores.parse(texts[1], roster) catch _ { return }
-  expect report.text(study.run(roster, given)).contains("No winner")
+  expect report.text(study.run(roster, given, 5)).contains("No winner")
 }
 
 test "each failure has its exit code" with scenarios {

@@ -1,7 +1,7 @@
 // Writes a study out for people to read.
 import printf
 import unicode
-import ./study { Group, Study }
+import ./study { Group, Loss, Study }
 import ./uncertainty { Lead }
 import ./verdict { Verdict }
 
@@ -12,6 +12,11 @@ pub fn text(found: Study) -> Text {
   var sections: List<Text> = [coverage_text(found), group_text("Overall", found.overall, names)]
   for (segment, group) in found.segments {
     sections.push(group_text("Segment {printf.replace_control_chars(segment)}", group, names))
+  }
+
+  for score, losses in found.losses {
+    if losses.is_empty() { continue }
+    sections.push("Most expensive surprises for {names[score]}\n{loss_table(losses)}")
   }
 
   sections.join("\n")
@@ -97,6 +102,28 @@ fn lead_text(lead: Lead) -> Text {
   }
 
   "{gap} ± {Points.units(margin)} points, {meaning}"
+}
+
+fn loss_table(losses: [Loss]) -> Text {
+  var rows: List<List<Text>> = [
+    ["subscriber", "segment", "left after", "value", "right", "wrong", "tied", "value missed"],
+  ]
+
+  for loss in losses {
+    Loss { id, subscriber, surprise } = loss
+    rows.push([
+      id,
+      subscriber.segment,
+      subscriber.stay.days.with_noun("day"),
+      subscriber.value.text().with_commas(),
+      surprise.tally.right.with_commas(),
+      surprise.tally.wrong.with_commas(),
+      surprise.tally.tied.with_commas(),
+      surprise.cost.text().with_commas(),
+    ])
+  }
+
+  indented_table(rows, text_columns: 2)
 }
 
 fn percent(basis_points: Int) -> Text { "{Points.units(basis_points)}%" }

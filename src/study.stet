@@ -4,6 +4,7 @@ import ./pairs { Counts, Prediction, Tally }
 import ./ranks { Risk }
 import ./scores { Scores }
 import ./subscribers { Subscriber }
+import ./surprises { Surprise }
 import ./uncertainty { Success }
 import ./verdict { Verdict }
 
@@ -15,7 +16,9 @@ pub data Performance { tally: Tally, success: Success }
 // If a group has no pairs to judge, it has no performances and no verdict.
 pub data Group { size: Size, leavers: Size, performances: List<Performance>, verdict: Verdict? }
 
-// Groups refer to a score by its position in `judged`.
+pub data Loss { id: Text, subscriber: Subscriber, surprise: Surprise }
+
+// Groups and `losses` refer to a score by its position in `judged`.
 pub data Study {
   subscriber_count: Size,
   unmatched_rows: Size,
@@ -23,12 +26,13 @@ pub data Study {
   judged: List<Text>,
   overall: Group,
   segments: List<(Text, Group)>,
+  losses: List<List<Loss>>,
 }
 
 // A subscriber, and their risk from each score that's judged.
-data Member { subscriber: read Subscriber, risks: List<Risk> }
+data Member { id: Str, subscriber: read Subscriber, risks: List<Risk> }
 
-pub fn run(roster: Map<Text, Subscriber>, given: Scores) -> Study {
+pub fn run(roster: Map<Text, Subscriber>, given: Scores, max_surprises: Size) -> Study {
   coverage = given.by_name.keys().sorted().map(name => {
     score = given.by_name[name]
     Coverage { name, late_rows: score.late_rows, missing: roster.size - score.readings.size }
@@ -46,6 +50,7 @@ pub fn run(roster: Map<Text, Subscriber>, given: Scores) -> Study {
     judged,
     overall: summarize(members, counts, group_count: 1),
     segments: judge_segments(members, judged.size),
+    losses: counts.map(score => find_losses(members, score, max_surprises)),
   }
 }
 
@@ -53,7 +58,7 @@ fn find_members(roster: Map<Text, Subscriber>, given: Scores, judged: [Text]) ->
   if judged.is_empty() { return [] }
 
   var members = List<Member>()
-  for _, subscriber in roster { members.push(Member { subscriber, risks: [] }) }
+  for id, subscriber in roster { members.push(Member { id, subscriber, risks: [] }) }
 
   for name in judged {
     for at, reading in given.by_name[name].readings { members[at].risks.push(reading.risk) }
@@ -68,6 +73,14 @@ fn judge_segments(members: [Member], score_count: Size) -> List<(Text, Group)> {
   parallel.map(by_segment.keys().sorted(), name => {
     segment = by_segment[name]
     (name, summarize(segment, count_each(segment, score_count), by_segment.size))
+  })
+}
+
+fn find_losses(members: [Member], counts: Counts, limit: Size) -> List<Loss> {
+  values = members.map(member => member.subscriber.value)
+  surprises.costliest(values, counts, limit).map(surprise => {
+    member = members[surprise.at]
+    Loss { id: member.id, subscriber: member.subscriber, surprise }
   })
 }
 

@@ -17,7 +17,7 @@ fn study_of(people: [Person], more_scores: Str = "") -> Study {
   }
 
   roster = subscribers.parse(roster_text)
-  run(roster, scores.parse(scores_text, roster))
+  run(roster, scores.parse(scores_text, roster), max_surprises: 5)
 }
 
 fn plain_tallies(people: [Person]) -> List<Tally> {

@@ -3,7 +3,7 @@ import time
 import ./sheet { Cell }
 import ./stays { Days, Status, Stay }
 
-type Amount = Decimal(2)
+pub type Amount = Decimal(2)
 pub type Money = Amount where it >= 0
 
 // The stay is counted from `start`, the starting day.
