@@ -1,5 +1,4 @@
 // Reads CSV files by their column names, and says where they're wrong.
-import arrays
 import csv
 import time
 
@@ -31,16 +30,18 @@ pub fn each_row<n>(text: Str, columns: [Str; n], handle: fn([Cell; n]) fails Mis
 fn read_rows<n>(text: Str, columns: [Str; n], handle: fn([Cell; n]) fails Mistake) {
   var reader = csv.named_reader(text, ',')
   reader.rename_columns(name => name.trim().lower_ascii())
-  places = arrays.map(columns, column => (column, find_column(reader.names, column)))
+  places = columns.map(column => find_column(reader.names, column))
 
   while reader.next() {
     // A spreadsheet saves an empty row as a line of commas.
     if reader.row.all(cell => cell.is_blank()) { continue }
-    handle(arrays.map(places, ((column, at)) => Cell {
-      text: reader.row[at].trim(),
-      column,
-      line: reader.line,
-    }))
+
+    var cells = [Cell { text: "", column: "", line: reader.line }; n]
+    for i, edit cell in cells {
+      (cell.text, cell.column) = (reader.row[places[i]].trim(), columns[i])
+    }
+
+    handle(cells)
   }
 }
 
