@@ -35,7 +35,7 @@ fn coverage_text(found: Study) -> Text {
       )
     }
 
-    if not found.judged.has(score.name) {
+    if not score.is_judged {
       out.add("  {name}: not judged, since nobody had it by their starting day\n")
     } else if score.missing > 0 {
       missing = score.missing.with_noun("subscriber")

@@ -9,7 +9,8 @@ import ./uncertainty { Success }
 import ./verdict { Verdict }
 
 // `missing` counts the subscribers who had no risk from this score by their starting day.
-pub data Coverage { name: Text, late_rows: Size, missing: Size }
+// A score that nobody had isn't judged, or it would leave nobody to judge the others on.
+pub data Coverage { name: Text, late_rows: Size, missing: Size, is_judged: Bool }
 
 pub data Performance { tally: Tally, success: Success }
 
@@ -35,11 +36,15 @@ data Member { id: Str, subscriber: read Subscriber, risks: List<Risk> }
 pub fn run(roster: Map<Text, Subscriber>, given: Scores, max_surprises: Size) -> Study {
   coverage = given.by_name.keys().sorted().map(name => {
     score = given.by_name[name]
-    Coverage { name, late_rows: score.late_rows, missing: roster.size - score.readings.size }
+    Coverage {
+      name,
+      late_rows: score.late_rows,
+      missing: roster.size - score.readings.size,
+      is_judged: not score.readings.is_empty(),
+    }
   })
 
-  // A score whose rows were all excluded mustn't stop the others from being judged.
-  judged = coverage.filter(score => score.missing < roster.size).map(score => score.name)
+  judged = coverage.filter(score => score.is_judged).map(score => score.name)
   members = find_members(roster, given, judged)
   counts = count_each(members, judged.size)
 
