@@ -87,6 +87,18 @@ test "each segment can have its own winner, with none overall" with scenarios {
     printed = run_command("people risks").stdout
     expect printed.lines().filter(line => line.lower_ascii().contains("winner"))
       == ["  No winner.", "  Winner: b", "  Winner: a"]
+
+    // These pairs are worth 25 observations, and have no spread. So a's margin is 1 - 0.025^(1/25),
+    // and with two rivals in two segments, b's leads have 1.5 * (1 - (0.025 / 4)^(1/25)).
+    east = """
+      Segment east: 100 subscribers, 100 left, 4,950 pairs
+        score  success       95% interval  right  wrong   tied
+        a       50.00%   36.28% to 63.72%      0      0  4,950
+        b      100.00%  79.42% to 100.00%  4,950      0      0
+        b against a: +50.00 ± 27.56 points, clearly better
+        b against a coin toss: +50.00 ± 27.56 points, clearly better
+      """
+    expect printed.contains(east)
   })
 }
 
