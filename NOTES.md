@@ -20,3 +20,16 @@
 4. No winner is named when the difference is within its uncertainty.
 5. Every score is judged on the same subscribers and the same pairs.
 6. A row that can't be understood stops the run, and is named. It's never guessed at.
+
+## Other rules
+- Headings may be in any case, and spaces around a cell are dropped. Ids, names and statuses have
+  to match exactly. A row of blank cells is skipped.
+- A contract's value can't be negative or have more than two decimal places.
+- Risks are compared as 64-bit floats, so two that differ only past about 16 digits are tied.
+- Two different risks for one subscriber, score and date are refused, if that date would count.
+- Score rows for unknown subscribers are ignored, and the report counts them.
+- A score that nobody had by their starting day isn't judged, and the others still are.
+- If a group's pairs come from too few subscribers, such as one leaver, its intervals are "unknown"
+  and it has no winner.
+- A lead is rounded down to 0.01 points, and its margin up, before the two are compared.
+- Scores and segments are listed by name. Surprises that cost the same keep the file's order.
