@@ -1,7 +1,8 @@
-// Counts the pairs that a score got right, wrong and tied, by cutting them into tiles.
-import parallel
-import ./ranks { Risk }
-import ./stays { Leaver, Stay }
+// Counts the pairs that a score got right, wrong and tied.
+import ./lineup { Lineup }
+import ./prefix
+import ./ranks { Entry, Risk }
+import ./stays { Stay }
 import ./tile
 
 // What a score said of one subscriber, and what happened.
@@ -45,69 +46,86 @@ pub fn Counts.for_coin_toss(self) -> Counts {
   }
 }
 
-// Tests use small tiles, to reach their edges with few subscribers.
-pub type TileSide = Int where 1 <= it <= tile.max_side
+// A core checks a band of leavers at a time. Each band has to set up its own bits, so they're few.
+const most_bands = 16
+const shortest_band = 1 << 14
 
-pub fn count(predictions: [Prediction], tile_side: TileSide = tile.max_side) -> Counts {
-  var order = List.filled_by(predictions.size, at => (predictions[at], at))
-  order.sort_by(((prediction, _)) => prediction.stay.sort_key())
+// Tests pass a smaller `least_band`, to have several bands with few subscribers.
+pub fn count(predictions: [Prediction], least_band: Size = shortest_band) -> Counts {
+  line = lineup.of(predictions.size, at => predictions[at].stay)
+  by_risk = ranks.sort(line.seats.size, seat => ranks.key_of(predictions[line.seats[seat].at].risk))
 
-  var total = Tally {}, shares = List.filled(predictions.size, Share {})
-  for i, share in find_shares(order.map(((prediction, _)) => prediction), tile_side) {
-    total.add(share.as_leaver)
-    shares[order[i].1] = share
+  var nets = List.filled(line.seats.size, i32(0))
+  var rows = find_rows(line, by_risk, edit nets)
+  band_size = max(rows.size.ceil_div(most_bands), least_band)
+  rows.parallel_chunks(band_size, (_, edit band) => tile.compare(edit band, by_risk, tile.widest))
+
+  var total = Tally {}, shares = List.filled(line.seats.size, Share {})
+  for seat in line.seats {
+    shares[seat.at] = Share { pairs: line.pairs_of(line.cohorts[seat.cohort]), net: nets[seat.at] }
   }
+
+  each_tally(rows, by_risk, (seat, tally) => {
+    total.add(tally)
+    edit share = shares[line.seats[seat].at]
+    share.as_leaver = tally
+    share.net += tally.net()
+  })
 
   Counts { total, shares }
 }
 
-fn find_shares(by_stay: [Prediction], tile_side: TileSide) -> List<Share> {
-  risks = by_stay.map(prediction => prediction.risk)
-  leavers = stays.find_leavers(by_stay.map(prediction => prediction.stay))
+// Returns a row for each leaver, in order of risk. Equal risks are in order of stay, so a row is
+// only put above those of them that it isn't paired with.
+//
+// For the margins, it also finds each subscriber's net from the pairs in which they lasted longer.
+simd fn find_rows(line: Lineup, by_risk: [Entry], edit nets: [i32]) -> List<tile.Row> {
+  var rows = List<tile.Row>(), leavers = prefix.Counter(line.cohorts.size)
+  rows.reserve(line.leaver_count)
 
-  var shares = List.filled(by_stay.size, Share {})
-  for band in leavers.chunks(tile_side) { count_band(band, risks, tile_side, edit shares) }
+  // Of the leavers with the current risk, how many have been seen, and how many of those left
+  // before the current cohort.
+  var rank: u32 = 0, cohort_at: u32 = 0, seen = 0, tied = 0
+  for place, entry in by_risk {
+    seat = line.seats[ranks.index_of(entry)]
+    is_same_risk = ranks.rank_of(entry) == rank
+    seen *= Int(is_same_risk)
+    tied = if is_same_risk & (seat.cohort == cohort_at) { tied } else { seen }
+    (rank, cohort_at) = (ranks.rank_of(entry), seat.cohort)
 
-  var outlasted: Size = 0
-  for at, edit share in shares {
-    while outlasted < leavers.size and leavers[outlasted].outlasted_from <= at { outlasted += 1 }
-    share.pairs = share.as_leaver.pairs() + outlasted
+    cohort = line.cohorts[seat.cohort]
+    not_higher = leavers.below(seat.cohort)
+    nets[seat.at] = i32((cohort.sooner - not_higher) - (not_higher - tied))
+
+    if cohort.outlasted_from is some(first_column) {
+      rows.push(tile.Row { place: u32(place), first_column })
+      leavers.add(seat.cohort)
+      seen += 1
+    }
   }
 
-  shares
+  rows
 }
 
-// Compares a band of leavers with all who outlasted them. Its tiles run on all cores.
-fn count_band(band: [Leaver], risks: [Risk], tile_side: TileSide, edit shares: [Share]) {
-  first = band[0].outlasted_from
-  tiles = parallel.filled_by((risks.size - first).ceil_div(tile_side), index => {
-    start = first + index * tile_side
-    (start, count_tile(band, risks, start, min(start + tile_side, risks.size)))
-  })
+// Passes on each leaver's seat and tally. Those who outlasted a leaver and have the same risk are
+// together in `by_risk`, and any other pair that isn't right is wrong.
+fn each_tally(rows: [tile.Row], by_risk: [Entry], handle: fn(u32, Tally)) {
+  var ties_from: Size = 0, ties_end: Size = 0
+  for row in rows {
+    entry = by_risk[row.place]
+    rank = ranks.rank_of(entry)
+    ties_from =
+      skip_below(ranks.entry(rank, row.first_column), by_risk, max(ties_from, row.place + 1))
+    ties_end = skip_below(ranks.entry(rank + 1, 0), by_risk, max(ties_end, ties_from))
 
-  for row, leaver in band {
-    right = tiles.sum(((_, counts)) => Int(counts.rows[row].above))
-    wrong = tiles.sum(((_, counts)) => Int(counts.rows[row].below))
-    tied = risks.size - leaver.outlasted_from - right - wrong
-    shares[leaver.at].as_leaver = Tally { right, wrong, tied }
-    shares[leaver.at].net += right - wrong
-  }
-
-  for (start, counts) in tiles {
-    for column, net in counts.column_nets { shares[start + column].net += net }
+    (right, tied) = (Int(row.above), ties_end - ties_from)
+    wrong = by_risk.size - row.first_column - right - tied
+    handle(ranks.index_of(entry), Tally { right, wrong, tied })
   }
 }
 
-// Ranking just this tile's risks keeps the ranks within 16 bits, however many risks there are.
-fn count_tile(band: [Leaver], risks: [Risk], start: Size, end: Size) -> tile.Counts {
-  var tile_risks = band.map(leaver => risks[leaver.at])
-  tile_risks.extend(risks[start..end])
-  tile_ranks = ranks.of(tile_risks)
-
-  rows = List.filled_by(band.size, row => tile.Row {
-    rank: tile_ranks[row],
-    first_column: band[row].outlasted_from.clamp(start, end) - start,
-  })
-
-  tile.compare(rows, tile_ranks[band.size..])
+inline fn skip_below(limit: Entry, entries: [Entry], from: Size) -> Size {
+  var at = from
+  while at < entries.size and entries[at] < limit { at += 1 }
+  at
 }

@@ -17,7 +17,7 @@ test "the counts are the plain version's, for any stays and risks" (predictions:
   expect count(predictions) == plain.count(predictions)
 }
 
-test "the counts are the plain version's, across tiles and with many ties" (seed: u32, side: u8) {
+test "the counts are the plain version's, across bands and with many ties" (seed: u32, band: u8) {
   var rng = random.new(seed)
   (longest_stay, highest_risk, leaving) = (rng.below(40), rng.below(40), rng.float())
   predictions = List.filled_by(rng.below(200), _ => {
@@ -25,5 +25,5 @@ test "the counts are the plain version's, across tiles and with many ties" (seed
     if rng.chance(leaving) { left(days, risk) } else { current(days, risk) }
   })
 
-  expect count(predictions, Int(side) + 1) == plain.count(predictions)
+  expect count(predictions, Int(band) + 1) == plain.count(predictions)
 }

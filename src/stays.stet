@@ -18,6 +18,9 @@ pub fn Stay.ended_before(self, other: Stay) -> Bool {
 // In this order, those who outlasted a leaver are everyone from some position to the end.
 pub fn Stay.sort_key(self) -> (Int, Bool) { (@days, @status is :current) }
 
+// The sort key as one number.
+pub fn Stay.packed(self) -> u64 { 2 * u64(@days) + u64(@status is :current) }
+
 pub fn are_in_order(stays: [Stay]) -> Bool {
   claim result == every i in 0..stays.size {
     every j in i..stays.size { stays[i].sort_key() <= stays[j].sort_key() }

@@ -1,109 +1,94 @@
-// The vector code, which compares some leavers (the rows) with some subscribers (the columns).
+// The vector code, which checks each leaver (a row) against everyone who outlasted them (columns).
 //
-// It's given ranks in place of risks. A tile is small enough that its ranks and all of its counts
-// fit in 16 bits, so one AVX2 instruction compares 16 pairs.
+// Each pair is one bit, which says whether the leaver had the higher risk, so a 512-bit vector
+// checks 512 pairs. Rows are taken in order of risk, since a row's bits are then those of the row
+// before it, with a few more set. Columns are taken a tile at a time, to stay in the fastest cache.
+import ./ranks { Entry }
 
-pub const max_side = 1 << 14
+const lanes = 8
+const vectors_at_once = 4
+const block_words = lanes * vectors_at_once
+const block_columns = 64 * block_words
 
-const lanes = 16
+// A tile's width, in blocks. Tests use narrow tiles, to reach their edges with few columns.
+pub const widest = 128
+pub type Width = Int where 1 <= it <= widest
 
-// So many rows share each load and store of the columns.
-const rows_at_once = 4
+// A row is above the first `place` columns in order of risk. It's checked against the columns from
+// `first_column` on, and `above` counts those of them that it's above.
+pub data Row { place: u32, first_column: u32, above: u32 = 0 }
 
-// A row is compared with the columns from `first_column` on.
-pub data Row { rank: i16, first_column: Size }
+// `by_risk` has an entry for each column. The rows have to be in order of their places.
+pub fn compare(edit rows: [Row], by_risk: [Entry], width: Width) {
+  first_row = rows.first() else return
+  (start, end) = (Int(first_row.place), Int(rows[rows.size - 1].place))
 
-// How many of its columns a row is above, and how many it's below.
-pub data RowCounts { above: i16 = 0, below: i16 = 0 }
+  var bits = List.filled(by_risk.size.ceil_div(block_columns) * block_words, u64(0))
+  for entry in by_risk[..start] { set_bit(edit bits, ranks.index_of(entry)) }
 
-// A column's net is how many of its rows are above it, less how many are below it.
-pub data Counts { rows: List<RowCounts>, column_nets: List<i16> }
-
-// It's fastest when neighboring rows start at about the same column.
-pub fn compare(rows: [Row], columns: [i16]) -> Counts {
-  require rows.size <= max_side, columns.size <= max_side
-  require rows.all(row => row.first_column <= columns.size)
-
-  var row_counts = List.filled(rows.size, RowCounts {})
-  var nets = List.filled(columns.size, i16(0))
-  for first in 0..rows.size by rows_at_once {
-    end = min(first + rows_at_once, rows.size)
-    compare_group(rows[first..end], columns, edit row_counts[first..end], edit nets)
-  }
-
-  Counts { rows: row_counts, column_nets: nets }
-}
-
-// Whole vectors cover the last columns, which the rows have in common. The ragged edge before
-// those is done a row at a time.
-fn compare_group(rows: [Row], columns: [i16], edit counts: [RowCounts], edit nets: [i16]) {
-  require counts.size == rows.size, nets.size == columns.size
-
-  var edge = columns.size
-  if rows.size == rows_at_once {
-    var common = columns.size
-    for row in rows { common = min(common, columns.size - row.first_column) }
-    edge -= common - common % lanes
-    compare_vectors(rows, columns[edge..], edit counts, edit nets[edge..])
-  }
-
-  for r, row in rows {
-    first = row.first_column
-    compare_row(row.rank, columns[first..edge], edit counts[r], edit nets[first..edge])
+  for first_word in 0..bits.size by width * block_words {
+    var tile = copy bits[first_word..min(first_word + width * block_words, bits.size)]
+    tile.push(0)
+    compare_tile(edit rows, by_risk[..end], start, edit tile, u32(64 * first_word))
   }
 }
 
-// No count can pass max_side, so `+%` never wraps here. It only spares the test for overflow.
-simd fn compare_vectors(rows: [Row], columns: [i16], edit counts: [RowCounts], edit nets: [i16]) {
-  require rows.size == rows_at_once, counts.size == rows_at_once
-  require nets.size == columns.size, columns.size % lanes == 0
+inline fn set_bit(edit bits: [u64], column: u32) { bits[column / 64] |= u64(1) << Int(column % 64) }
 
-  var ranks = [[i16(0); lanes]; rows_at_once]
-  var above = [[i16(0); lanes]; rows_at_once], below = [[i16(0); lanes]; rows_at_once]
-  for r in 0..rows_at_once { ranks[r] = [rows[r].rank; lanes] }
+// `tile` has the bits for `by_risk[..start]`, from the column `offset` on. It ends with a spare
+// word, which takes the bits of other tiles' columns and so saves a branch.
+simd fn compare_tile(
+  edit rows: [Row],
+  by_risk: [Entry],
+  start: Size,
+  edit tile: [u64],
+  offset: u32,
+) {
+  words = tile.size - 1
+  columns = u32(64 * words)
+  var place = start
+  for edit row in rows {
+    for entry in by_risk[place..row.place] {
+      // Earlier columns wrap around, to past the end.
+      set_bit(edit tile, min(ranks.index_of(entry) -% offset, columns))
+    }
 
-  var at: Size = 0
-  while at + lanes <= columns.size {
-    var column = [i16(0); lanes], net = [i16(0); lanes]
-    for k in 0..lanes { (column[k], net[k]) = (columns[at + k], nets[at + k]) }
+    place = row.place
+    first = max(Int(row.first_column) - offset, 0)
+    if first < columns { row.above += count_from(first, tile[..words]) }
+  }
+}
 
-    for r in 0..rows_at_once {
+// Counts the bits that are set from `first` on. No lane can count more bits than a tile has, so
+// `+%` never wraps here. It only spares the test for overflow.
+inline fn count_from(first: Size, bits: [u64]) -> u32 {
+  var at = first / block_columns * block_words
+  var sums = [[u64(0); lanes]; vectors_at_once]
+
+  edge = bits[at..at + block_words]
+  for v in 0..vectors_at_once {
+    for k in 0..lanes {
+      skipped = max(first % block_columns - 64 * (v * lanes + k), 0)
+      kept = if skipped < 64 { edge[v * lanes + k] >> (skipped & 63) } else { 0 }
+      sums[v][k] = u64(kept.count_ones())
+    }
+  }
+
+  at += block_words
+  while at + block_words <= bits.size {
+    for v in 0..vectors_at_once {
       for k in 0..lanes {
-        is_above = mask(ranks[r][k] > column[k])
-        is_below = mask(ranks[r][k] < column[k])
-        above[r][k] = above[r][k] -% is_above
-        below[r][k] = below[r][k] -% is_below
-        net[k] = net[k] -% is_above +% is_below
+        sums[v][k] = sums[v][k] +% u64(bits[at + v * lanes + k].count_ones())
       }
     }
 
-    for k in 0..lanes { nets[at + k] = net[k] }
-    at += lanes
+    at += block_words
   }
 
-  for r in 0..rows_at_once {
-    counts[r] = RowCounts { above: sum_lanes(above[r]), below: sum_lanes(below[r]) }
+  var total: u64 = 0
+  for k in 0..lanes {
+    total = total +% sums[0][k] +% sums[1][k] +% sums[2][k] +% sums[3][k]
   }
-}
 
-// A vector comparison gives -1 for true, so subtracting its result counts it.
-inline fn mask(is_set: Bool) -> i16 {
-  if is_set { -1 } else { 0 }
-}
-
-inline fn sum_lanes(counts: [i16; lanes]) -> i16 {
-  var sum: i16 = 0
-  for k in 0..lanes { sum = sum +% counts[k] }
-  sum
-}
-
-fn compare_row(rank: i16, columns: [i16], edit counts: RowCounts, edit nets: [i16]) {
-  require nets.size == columns.size
-
-  for at, column in columns {
-    (is_above, is_below) = (i16(rank > column), i16(rank < column))
-    counts.above += is_above
-    counts.below += is_below
-    nets[at] += is_above - is_below
-  }
+  u32(total)
 }

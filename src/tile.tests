@@ -1,35 +1,37 @@
 import random
 
-fn plain_compare(rows: [Row], columns: [i16]) -> Counts {
-  row_counts = rows.map(row => RowCounts {
-    above: i16(columns[row.first_column..].count(column => row.rank > column)),
-    below: i16(columns[row.first_column..].count(column => row.rank < column)),
+fn plain_compare(rows: [Row], by_risk: [Entry]) -> List<Row> {
+  rows.map(row => Row {
+    ..row,
+    above: u32(by_risk[..row.place].count(entry => ranks.index_of(entry) >= row.first_column)),
   })
-
-  column_nets = List.filled_by(columns.size, at => {
-    above = rows.count(row => row.first_column <= at and row.rank > columns[at])
-    below = rows.count(row => row.first_column <= at and row.rank < columns[at])
-    i16(above - below)
-  })
-
-  Counts { rows: row_counts, column_nets }
 }
 
-test "a tile of any shape gives the plain counts" (seed: u32, height: u8, width: u8) {
-  ranks: List<i16> = [0, 1, 2, 255, 256, 32_766, 32_767]
-  var rng = random.new(seed)
-  columns = List.filled_by(width, _ => ranks[rng.below(ranks.size)])
-  rows = List.filled_by(height % 16, _ => Row {
-    rank: ranks[rng.below(ranks.size)],
-    first_column: rng.below(rng.below(columns.size + 1) + 1),
-  })
+fn compared(take rows: List<Row>, by_risk: [Entry], width: Width) -> List<Row> {
+  compare(edit rows, by_risk, width)
+  rows
+}
 
-  expect compare(rows, columns) == plain_compare(rows, columns)
+test "tiles of any shape give the plain counts" (seed: u32, height: u8) {
+  var rng = random.new(seed)
+  size = max(rng.below(5) * block_columns + rng.below(3) * 64 + rng.below(3) - 1, 0)
+  var by_risk = List.filled_by(size, column => ranks.entry(0, u32(column)))
+  rng.shuffle(edit by_risk)
+
+  rows = List
+    .filled_by(height % 16, _ => {
+      near_edge = rng.below(5) * block_columns + rng.below(3) - 1
+      first = if rng.chance(0.5) { near_edge.clamp(0, size) } else { rng.below(size + 1) }
+      Row { place: u32(rng.below(size + 1)), first_column: u32(first) }
+    })
+    .sorted_by(row => row.place)
+
+  expect compared(rows, by_risk, 1 + rng.below(3)) == plain_compare(rows, by_risk)
 }
 
 test "the largest counts don't overflow" {
-  (height, width) = each((max_side, lanes), (rows_at_once, max_side))
-  rows = List.filled(height, Row { rank: each(0, 1, 32_767), first_column: 0 })
-  columns = List.filled(width, i16(1))
-  expect compare(rows, columns) == plain_compare(rows, columns)
+  size = widest * block_columns + 1
+  by_risk = List.filled_by(size, column => ranks.entry(0, u32(column)))
+  rows: List<Row> = [0, 1, size].map(place => Row { place: u32(place), first_column: 0 })
+  expect compared(rows, by_risk, widest) == plain_compare(rows, by_risk)
 }
