@@ -41,7 +41,13 @@ pub fn of(size: Size, stay_of: fn(Int) -> Stay) -> Lineup {
   Lineup { seats, cohorts, leaver_count: sooner }
 }
 
-// How many pairs each of a cohort's subscribers is in, on either side.
-pub fn Lineup.pairs_of(self, cohort: Cohort) -> Size {
-  Int(cohort.sooner) + (cohort.outlasted_from.map(seat => @seats.size - seat) else 0)
+// How many pairs each subscriber is in, on either side, by their position in the group.
+pub fn Lineup.pair_counts(self) -> List<u32> {
+  by_cohort = @cohorts.map(cohort => {
+    cohort.sooner + (cohort.outlasted_from.map(seat => u32(@seats.size) - seat) else 0)
+  })
+
+  var counts = List.filled(@seats.size, u32(0))
+  for seat in @seats { counts[seat.at] = by_cohort[seat.cohort] }
+  counts
 }

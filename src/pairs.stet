@@ -2,11 +2,7 @@
 import ./lineup { Lineup }
 import ./prefix
 import ./ranks { Entry, Risk }
-import ./stays { Stay }
 import ./tile
-
-// What a score said of one subscriber, and what happened.
-pub data Prediction { risk: Risk, stay: Stay }
 
 // A pair is right if the one who left sooner had the higher risk.
 pub data Tally { right: Size = 0, wrong: Size = 0, tied: Size = 0 }
@@ -21,58 +17,36 @@ fn Tally.add(edit self, more: Tally) {
   @tied += more.tied
 }
 
-// One subscriber's part in the counts.
-pub data Share {
-  as_leaver: Tally = Tally {},  // the pairs in which they left sooner
-  pairs: Size = 0,              // how many pairs they're in, on either side
-  net: Int = 0,                 // how many of those are right, less how many are wrong
-}
-
-// There's a share for each prediction, in the same order.
-pub data Counts { total: Tally, shares: List<Share> }
-
-pub fn Counts.has_same_pairs_as(self, other: Counts) -> Bool {
-  @shares.map(share => share.pairs) == other.shares.map(share => share.pairs)
-}
-
-// The same pairs, all tied, which is as well as tossing a coin does in the long run.
-pub fn Counts.for_coin_toss(self) -> Counts {
-  Counts {
-    total: Tally { tied: @total.pairs() },
-    shares: @shares.map(share => Share {
-      as_leaver: Tally { tied: share.as_leaver.pairs() },
-      pairs: share.pairs,
-    }),
-  }
-}
+// Each subscriber has a net, which is how many of their pairs are right, less how many are wrong.
+pub data Counts { total: Tally, nets: List<i32> }
 
 // A core checks a band of leavers at a time. Each band has to set up its own bits, so they're few.
 const most_bands = 16
 const shortest_band = 1 << 14
 
-// Tests pass a smaller `least_band`, to have several bands with few subscribers.
-pub fn count(predictions: [Prediction], least_band: Size = shortest_band) -> Counts {
-  line = lineup.of(predictions.size, at => predictions[at].stay)
-  by_risk = ranks.sort(line.seats.size, seat => ranks.key_of(predictions[line.seats[seat].at].risk))
+// `risk_of` takes a subscriber's position in the group. `each_leaver` is given each leaver's, with
+// the pairs in which they left sooner. Tests pass a smaller `least_band`, to have several bands.
+pub fn count(
+  line: Lineup,
+  risk_of: fn(Int) -> Risk,
+  each_leaver: fn(u32, Tally),
+  least_band: Size = shortest_band,
+) -> Counts {
+  by_risk = ranks.sort(line.seats.size, seat => ranks.key_of(risk_of(line.seats[seat].at)))
 
-  var nets = List.filled(line.seats.size, i32(0))
+  var total = Tally {}, nets = List.filled(line.seats.size, i32(0))
   var rows = find_rows(line, by_risk, edit nets)
   band_size = max(rows.size.ceil_div(most_bands), least_band)
   rows.parallel_chunks(band_size, (_, edit band) => tile.compare(edit band, by_risk, tile.widest))
 
-  var total = Tally {}, shares = List.filled(line.seats.size, Share {})
-  for seat in line.seats {
-    shares[seat.at] = Share { pairs: line.pairs_of(line.cohorts[seat.cohort]), net: nets[seat.at] }
-  }
-
   each_tally(rows, by_risk, (seat, tally) => {
+    at = line.seats[seat].at
     total.add(tally)
-    edit share = shares[line.seats[seat].at]
-    share.as_leaver = tally
-    share.net += tally.net()
+    nets[at] += i32(tally.net())
+    each_leaver(at, tally)
   })
 
-  Counts { total, shares }
+  Counts { total, nets }
 }
 
 // Returns a row for each leaver, in order of risk. Equal risks are in order of stay, so a row is

@@ -1,20 +1,35 @@
 import random
 import ./plain
-import ./samples { current, left }
+import ./samples { Prediction, current, left }
+
+// Gathers all that the program counts, in the plain version's form.
+fn counted(predictions: [Prediction], least_band: Size = shortest_band) -> plain.Counts {
+  line = samples.lineup_of(predictions)
+  var shares = line.pair_counts().map(pair_count => plain.Share { pairs: pair_count })
+  counts = count(
+    line,
+    at => predictions[at].risk,
+    (at, tally) => { shares[at].as_leaver.add(tally) },
+    least_band,
+  )
+
+  for at, net in counts.nets { shares[at].net = net }
+  plain.Counts { total: counts.total, shares }
+}
 
 test "a case that was counted by hand" {
-  counts = count([current(30, 0.5), left(20, 0.1), current(5, 0.9), left(10, 0.5)])
+  counts = counted([current(30, 0.5), left(20, 0.1), current(5, 0.9), left(10, 0.5)])
   expect counts.total == Tally { right: 1, wrong: 1, tied: 1 }
   expect counts.shares.map(share => (share.pairs, share.net)) == [(2, -1), (2, 0), (0, 0), (2, 1)]
 }
 
 test "there are no pairs until someone is known to have left sooner" {
-  expect count([]).total == Tally {}
-  expect count([current(1, 0.9), current(2, 0.1), left(3, 0.5), left(3, 0.7)]).total == Tally {}
+  expect counted([]).total == Tally {}
+  expect counted([current(1, 0.9), current(2, 0.1), left(3, 0.5), left(3, 0.7)]).total == Tally {}
 }
 
 test "the counts are the plain version's, for any stays and risks" (predictions: List<Prediction>) {
-  expect count(predictions) == plain.count(predictions)
+  expect counted(predictions) == plain.count(predictions)
 }
 
 test "the counts are the plain version's, across bands and with many ties" (seed: u32, band: u8) {
@@ -25,5 +40,5 @@ test "the counts are the plain version's, across bands and with many ties" (seed
     if rng.chance(leaving) { left(days, risk) } else { current(days, risk) }
   })
 
-  expect count(predictions, Int(band) + 1) == plain.count(predictions)
+  expect counted(predictions, Int(band) + 1) == plain.count(predictions)
 }

@@ -1,6 +1,16 @@
 // The plain version, written from the spec's words. It shares only types with the program.
-import ./pairs { Counts, Prediction, Share, Tally }
+import ./pairs { Tally }
+import ./samples { Prediction }
 import ./stays { Stay }
+
+// One subscriber's part in the counts.
+pub data Share {
+  as_leaver: Tally = Tally {},  // the pairs in which they left sooner
+  pairs: Size = 0,              // how many pairs they're in, on either side
+  net: Int = 0,                 // how many of those are right, less how many are wrong
+}
+
+pub data Counts { total: Tally, shares: List<Share> }
 
 fn is_known_to_have_left_sooner(a: Stay, b: Stay) -> Bool {
   match (a.status, b.status) {

@@ -1,8 +1,23 @@
 // Made-up predictions for tests.
 import random
-import ./pairs { Prediction }
+import ./lineup { Lineup }
+import ./pairs { Counts }
 import ./ranks { Risk }
 import ./stays { Days, Stay }
+import ./uncertainty { Sample }
+
+// What a score said of one subscriber, and what happened.
+pub data Prediction { risk: Risk, stay: Stay }
+
+pub fn lineup_of(predictions: [Prediction]) -> Lineup {
+  lineup.of(predictions.size, at => predictions[at].stay)
+}
+
+pub fn sample_of(predictions: [Prediction]) -> Sample { Sample(lineup_of(predictions)) }
+
+pub fn counts_of(predictions: [Prediction]) -> Counts {
+  pairs.count(lineup_of(predictions), at => predictions[at].risk, (_, _) => {})
+}
 
 pub fn left(days: Days, risk: Risk) -> Prediction {
   Prediction { risk, stay: Stay { days, status: :left } }

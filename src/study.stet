@@ -1,11 +1,12 @@
 // Judges the scores on the subscribers who have all of them, overall and within each segment.
 import parallel
-import ./pairs { Counts, Prediction, Tally }
+import ./lineup
+import ./pairs { Tally }
 import ./ranks { Risk }
 import ./scores { Scores }
 import ./subscribers { Subscriber }
-import ./surprises { Surprise }
-import ./uncertainty { Success }
+import ./surprises { Shortlist, Surprise }
+import ./uncertainty { Sample, Success }
 import ./verdict { Verdict }
 
 // `missing` counts the subscribers who had no risk from this score by their starting day.
@@ -46,16 +47,16 @@ pub fn run(roster: Map<Text, Subscriber>, given: Scores, max_surprises: Size) ->
 
   judged = coverage.filter(score => score.is_judged).map(score => score.name)
   members = find_members(roster, given, judged)
-  counts = count_each(members, judged.size)
+  (overall, costliest) = judge(members, judged.size, group_count: 1, max_surprises)
 
   Study {
     subscriber_count: roster.size,
     unmatched_rows: given.unmatched_rows,
     coverage,
     judged,
-    overall: summarize(members, counts, group_count: 1),
+    overall,
     segments: judge_segments(members, judged.size),
-    losses: counts.map(score => find_losses(members, score, max_surprises)),
+    losses: costliest.map(found => found.map(surprise => loss_of(members[surprise.at], surprise))),
   }
 }
 
@@ -76,35 +77,57 @@ fn find_members(roster: Map<Text, Subscriber>, given: Scores, judged: [Text]) ->
 fn judge_segments(members: [Member], score_count: Size) -> List<(Text, Group)> {
   by_segment = members.group_by(member => member.subscriber.segment)
   parallel.map(by_segment.keys().sorted(), name => {
-    segment = by_segment[name]
-    (name, summarize(segment, count_each(segment, score_count), by_segment.size))
+    (name, judge(by_segment[name], score_count, by_segment.size, max_surprises: 0).0)
   })
 }
 
-fn find_losses(members: [Member], counts: Counts, limit: Size) -> List<Loss> {
-  values = members.map(member => member.subscriber.value)
-  surprises.costliest(values, counts, limit).map(surprise => {
-    member = members[surprise.at]
-    Loss { id: member.id, subscriber: member.subscriber, surprise }
-  })
+fn loss_of(member: Member, surprise: Surprise) -> Loss {
+  Loss { id: member.id, subscriber: member.subscriber, surprise }
 }
 
-fn count_each(members: [Member], score_count: Size) -> List<Counts> {
-  parallel.filled_by(score_count, score => {
-    predictions =
-      members.map(one => Prediction { risk: one.risks[score], stay: one.subscriber.stay })
-    pairs.count(predictions)
+// Also returns each score's costliest surprises.
+fn judge(
+  members: [Member],
+  score_count: Size,
+  group_count: Size,
+  max_surprises: Size,
+) -> (Group, List<List<Surprise>>) {
+  line = lineup.of(members.size, at => members[at].subscriber.stay)
+  results = parallel.filled_by(score_count, score => {
+    var shortlist = Shortlist(max_surprises)
+    counts = pairs.count(
+      line,
+      at => members[at].risks[score],
+      (at, tally) => {
+        if max_surprises > 0 { shortlist.consider(at, members[at].subscriber.value, tally) }
+      },
+    )
+
+    (counts, shortlist.costliest())
   })
+
+  var counts = List<pairs.Counts>(), costliest = List<List<Surprise>>()
+  for (counted, found) in take results {
+    counts.push(counted)
+    costliest.push(found)
+  }
+
+  (summarize(line, counts, group_count), costliest)
 }
 
-fn summarize(members: [Member], counts: [Counts], group_count: Size) -> Group {
-  size = members.size
-  leavers = members.count(member => member.subscriber.stay.status is :left)
-  if counts.all(score => score.total.pairs() == 0) {
+fn summarize(line: lineup.Lineup, counts: [pairs.Counts], group_count: Size) -> Group {
+  (size, leavers, sample) = (line.seats.size, line.leaver_count, Sample(line))
+  if sample.pairs == 0 {
     return Group { size, leavers, performances: [], verdict: none }
   }
 
-  performances =
-    counts.map(one => Performance { tally: one.total, success: uncertainty.success(one) })
-  Group { size, leavers, performances, verdict: verdict.decide(counts, group_count) }
+  (performances, outcome) = parallel.both_complete(
+    () => parallel.map(counts, one => Performance {
+      tally: one.total,
+      success: sample.success(one),
+    }),
+    () => verdict.decide(sample, counts, group_count),
+  )
+
+  Group { size, leavers, performances, verdict: outcome }
 }

@@ -1,4 +1,5 @@
 import ./plain
+import ./samples { Prediction }
 import ./stays { Status, Stay }
 
 // With so few values, dates, stays and risks often tie.

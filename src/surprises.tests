@@ -1,7 +1,19 @@
-import ./samples { current, left }
+import ./plain
+import ./samples { Prediction, current, left }
+
+fn costliest(values: [Money], predictions: [Prediction], limit: Size) -> List<Surprise> {
+  var shortlist = Shortlist(limit)
+  _ = pairs.count(
+    samples.lineup_of(predictions),
+    at => predictions[at].risk,
+    (at, tally) => { shortlist.consider(at, values[at], tally) },
+  )
+
+  shortlist.costliest()
+}
 
 test "surprises are ranked by the value that was missed" {
-  counts = pairs.count([
+  predictions = [
     left(1, 0.9),  // foreseen
     left(1, 0.0),  // two pairs wrong and one tied, so 5/6 missed
     left(1, 0.4),  // two right and one tied, so 1/6 missed
@@ -9,20 +21,33 @@ test "surprises are ranked by the value that was missed" {
     current(9, 0.4),
     current(9, 0.2),
     left(10, 0.0),  // not known to have left sooner than anyone
-  ])
+  ]
 
   values: List<Money> = [9000, 100, 1000.02, 100, 9000, 9000, 9000]
-  expect costliest(values, counts, 9).map(one => "{one.at}: {one.cost}")
+  expect costliest(values, predictions, 9).map(one => "{one.at}: {one.cost}")
     == ["2: 166.67", "1: 83.33", "3: 83.33"]
-  expect costliest(values, counts, 1).map(one => one.at) == [2]
+  expect costliest(values, predictions, 1).map(one => one.at) == [2]
 }
 
-test "a current subscriber is never a surprise" (
-  predictions: List<pairs.Prediction>,
-  value: Money,
-) {
+test "a current subscriber is never a surprise" (predictions: List<Prediction>, value: Money) {
   values = List.filled(predictions.size, value)
-  for surprise in costliest(values, pairs.count(predictions), predictions.size) {
+  for surprise in costliest(values, predictions, predictions.size) {
     expect predictions[surprise.at].stay.status is :left
   }
+}
+
+test "the shortlist is the top of the whole list" (people: List<(u8, u8, u8)>, limit: u8) {
+  predictions = people.map(((days, risk, _)) => left(days % 8, F64(risk % 4)))
+  values: List<Money> = people.map(((_, _, cents)) => Money.units(cents % 4))
+
+  var all = List<Surprise>()
+  for at, share in plain.count(predictions).shares {
+    tally = share.as_leaver
+    if tally.right < tally.pairs() {
+      all.push(Surprise { at, tally, cost: cost_of(values[at], tally) })
+    }
+  }
+
+  all.sort_by(surprise => -surprise.cost.units)
+  expect costliest(values, predictions, limit % 6) == all.first_items(limit % 6)
 }

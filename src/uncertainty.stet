@@ -2,6 +2,7 @@
 //
 // A success rate is the share of pairs that were right, with a tie as half. Pairs that share a
 // subscriber aren't independent, so margins come from leaving out each subscriber in turn.
+import ./lineup { Lineup }
 import ./pairs { Counts }
 import ./student
 
@@ -19,7 +20,27 @@ pub fn Lead.is_clear(self) -> Bool { @margin is some(width) and @gap > width }
 
 pub data Success { rate: Int, interval: (Int, Int)? }
 
-pub fn success(counts: Counts) -> Success {
+// A group's pairs, which are the same for every score. `pair_counts` says how many each subscriber
+// is in.
+//
+// `effective_size` is how many independent observations they're worth. When few have left, it's
+// about the number of leavers. It's below 2 if one subscriber is in every pair.
+pub type Sample { pub readonly pairs: Size, pair_counts: List<u32>, effective_size: Int }
+
+pub fn Sample.new(line: Lineup) -> Sample {
+  pair_counts = line.pair_counts()
+  var sides: Size = 0, squares: i128 = 0
+  for count in pair_counts {
+    sides += count
+    squares += u64(count) * count
+  }
+
+  total = sides / 2
+  effective_size = if total == 0 { 0 } else { Int(i128(total) * total / squares) }
+  Sample { pairs: total, pair_counts, effective_size }
+}
+
+pub fn Sample.success(self, counts: Counts) -> Success {
   require counts.total.pairs() > 0
 
   half_points = 2 * counts.total.right + counts.total.tied
@@ -27,65 +48,63 @@ pub fn success(counts: Counts) -> Success {
     else panic("a rate is at most 100%")
 
   // A coin's rate is certain, so all of this margin is the score's own.
-  interval = margin(counts, counts.for_coin_toss(), comparisons: 1)
+  interval = @margin(counts, none, comparisons: 1)
     .map(width => (max(rate - width, 0), min(rate + width, hundred_percent)))
   Success { rate, interval }
 }
 
-// Both counts have to be of the same pairs. The error rate is shared among `comparisons` leads.
-pub fn lead(counts: Counts, rival: Counts, comparisons: Int) -> Lead {
+// With no rival, it's the lead over a coin toss. The error rate is shared among `comparisons`
+// leads.
+pub fn Sample.lead(self, counts: Counts, rival: read Counts?, comparisons: Int) -> Lead {
   require counts.total.pairs() > 0
 
   // The gap is the exact one, rounded down.
-  spec exact = 5000 * (counts.total.net() - rival.total.net())
+  spec exact = 5000 * (counts.total.net() - (rival.map(one => one.total.net()) else 0))
   claim result.gap * counts.total.pairs() <= exact < (result.gap + 1) * counts.total.pairs()
 
-  scaled = i128(counts.total.net() - rival.total.net()) * (hundred_percent / 2)
+  scaled = i128(net_lead(counts, rival)) * (hundred_percent / 2)
   gap = Int(scaled.floor_div(counts.total.pairs()))
-  Lead { gap, margin: margin(counts, rival, comparisons) }
+  Lead { gap, margin: @margin(counts, rival, comparisons) }
 }
 
-fn margin(counts: Counts, rival: Counts, comparisons: Int) -> Size? {
-  require counts.has_same_pairs_as(rival)
+// In the long run, a coin is right as often as it's wrong.
+fn net_lead(counts: Counts, rival: read Counts?) -> Int {
+  other = rival else return counts.total.net()
+  counts.total.net() - other.total.net()
+}
 
-  sample_size = effective_size(counts)
-  if sample_size < 2 { return none }
+fn Sample.covers(self, counts: Counts) -> Bool {
+  counts.total.pairs() == @pairs and counts.nets.size == @pair_counts.size
+}
+
+fn Sample.margin(self, counts: Counts, rival: read Counts?, comparisons: Int) -> Size? {
+  require @covers(counts), rival is none or rival is some(other) and @covers(other)
+
+  if @effective_size < 2 { return none }
 
   chance = error_rate / F64(comparisons)
-  usual = student.critical_value(chance, sample_size - 1) * standard_error(counts, rival)
+  usual = student.critical_value(chance, @effective_size - 1) * @standard_error(counts, rival)
 
   // A few subscribers who happen to agree have no spread. So also allow for the largest share of
   // contrary subscribers that a sample of this size could have missed, as the "rule of three" does.
-  unseen_share = 1.0 - (chance / 2.0).pow(1.0 / F64(sample_size))
-  least = unseen_share * (1.0 + whole_gap(counts, rival).abs())
+  unseen_share = 1.0 - (chance / 2.0).pow(1.0 / F64(@effective_size))
+  least = unseen_share * (1.0 + gap_of(net_lead(counts, rival), @pairs).abs())
 
   (max(usual, least) * F64(hundred_percent)).ceil().to_int() else panic("a margin is finite")
 }
 
-// How many independent observations the pairs are worth. When few have left, it's about the number
-// of leavers. It's below 2 if one subscriber is in every pair.
-fn effective_size(counts: Counts) -> Int {
-  total = i128(counts.total.pairs())
-  var squares: i128 = 0
-  for share in counts.shares { squares += i128(share.pairs) * share.pairs }
-  Int(total * total / squares)
-}
-
 // The jackknife. Each subscriber is left out of both scores at once, so shared luck cancels.
-fn standard_error(counts: Counts, rival: Counts) -> F64 {
-  whole = whole_gap(counts, rival)
-  net = counts.total.net() - rival.total.net()
+fn Sample.standard_error(self, counts: Counts, rival: read Counts?) -> F64 {
+  net = net_lead(counts, rival)
+  whole = gap_of(net, @pairs)
   var variance = 0.0
-  for at, share in counts.shares {
-    without = gap_of(net - (share.net - rival.shares[at].net), counts.total.pairs() - share.pairs)
-    variance += (without - whole).powi(2)
+  for at, pair_count in @pair_counts {
+    own_net = Int(counts.nets[at]) - (rival.map(other => other.nets[at]) else 0)
+    off = gap_of(net - own_net, @pairs - pair_count) - whole
+    variance += off * off
   }
 
   variance.sqrt()
-}
-
-fn whole_gap(counts: Counts, rival: Counts) -> F64 {
-  gap_of(counts.total.net() - rival.total.net(), counts.total.pairs())
 }
 
 fn gap_of(net: Int, pair_count: Int) -> F64 { F64(net) / F64(2 * pair_count) }

@@ -1,7 +1,10 @@
 import random
-import ./pairs { Prediction }
 import ./plain
-import ./samples { blurred, current, left, population }
+import ./samples { Prediction, blurred, counts_of, current, left, population, sample_of }
+
+fn success(predictions: [Prediction]) -> Success {
+  sample_of(predictions).success(counts_of(predictions))
+}
 
 fn plain_rate(predictions: [Prediction]) -> F64 {
   total = plain.count(predictions).total
@@ -9,17 +12,17 @@ fn plain_rate(predictions: [Prediction]) -> F64 {
 }
 
 test "a tie is worth half of a right pair" {
-  expect success(pairs.count([left(1, 0.5), current(2, 0.5), current(2, 0.1)])).rate == 7500
+  expect success([left(1, 0.5), current(2, 0.5), current(2, 0.1)]).rate == 7500
 }
 
 test "one leaver gives no interval, however many pairs there are" {
-  counts = pairs.count(List.filled(500, current(9, 0.1)) + [left(1, 0.9)])
-  expect success(counts) == Success { rate: 10_000, interval: none }
+  predictions = List.filled(500, current(9, 0.1)) + [left(1, 0.9)]
+  expect success(predictions) == Success { rate: 10_000, interval: none }
 }
 
 test "a perfect record on three leavers may be luck" {
-  counts = pairs.count(List.filled(500, current(9, 0.1)) + List.filled(3, left(1, 0.9)))
-  expect success(counts).interval is some((low, 10_000)) and low < 5000
+  predictions = List.filled(500, current(9, 0.1)) + List.filled(3, left(1, 0.9))
+  expect success(predictions).interval is some((low, 10_000)) and low < 5000
 }
 
 test "the standard error is what recounting without each subscriber gives" {
@@ -34,7 +37,8 @@ test "the standard error is what recounting without each subscriber gives" {
     variance += (gap - whole) * (gap - whole)
   }
 
-  expect (standard_error(pairs.count(truth), pairs.count(rival)) - variance.sqrt()).abs() < 1e-12
+  found = sample_of(truth).standard_error(counts_of(truth), counts_of(rival))
+  expect (found - variance.sqrt()).abs() < 1e-12
 }
 
 test "about 95% of intervals hold the true rate" {
@@ -42,7 +46,7 @@ test "about 95% of intervals hold the true rate" {
   var rng = random.new(1)
   results = List.filled_by(400, _ => {
     truth = population(edit rng, 800)
-    success(pairs.count(blurred(edit rng, truth, 1.0)))
+    success(blurred(edit rng, truth, 1.0))
   })
 
   true_rate = results.sum(one => one.rate) / results.size

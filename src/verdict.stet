@@ -1,13 +1,13 @@
 // Decides whether any score has won.
 import ./pairs { Counts }
-import ./uncertainty { Lead }
+import ./uncertainty { Lead, Sample }
 
 // The score that did best, and its lead over a coin toss and over each score, itself included.
 pub data Verdict { leader: Size, over_coin: Lead, over_scores: List<Lead> }
 
 // The error rate is shared among the leader's rivals, which are the coin and the other scores. It's
 // also shared among `group_count` verdicts, or one of many segments would have a winner by luck.
-pub fn decide(scores: [Counts], group_count: Int) -> Verdict {
+pub fn decide(sample: Sample, scores: [Counts], group_count: Int) -> Verdict {
   require scores.size > 0, scores.all(counts => counts.total.pairs() > 0)
 
   claim result.leader < scores.size and result.over_scores.size == scores.size
@@ -30,8 +30,8 @@ pub fn decide(scores: [Counts], group_count: Int) -> Verdict {
   comparisons = scores.size * group_count
   Verdict {
     leader,
-    over_coin: uncertainty.lead(best, best.for_coin_toss(), comparisons),
-    over_scores: scores.map(rival => uncertainty.lead(best, rival, comparisons)),
+    over_coin: sample.lead(best, none, comparisons),
+    over_scores: scores.map(rival => sample.lead(best, rival, comparisons)),
   }
 }
 

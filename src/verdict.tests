@@ -1,11 +1,10 @@
 import random
-import ./pairs { Prediction }
-import ./samples { blurred, current, left, population }
+import ./samples { Prediction, blurred, counts_of, current, left, population, sample_of }
 
 fn winner_of(scores: [List<Prediction>]) -> Size? {
-  counts = scores.map(score => pairs.count(score))
+  counts = scores.map(score => counts_of(score))
   if counts[0].total.pairs() == 0 { return none }
-  decide(counts, group_count: 1).winner()
+  decide(sample_of(scores[0]), counts, group_count: 1).winner()
 }
 
 test "a lead has to be larger than its margin" {
@@ -36,9 +35,10 @@ test "the best of two useless scores doesn't win" {
 
 test "more verdicts need wider margins" {
   var rng = random.new(1)
-  counts = [pairs.count(population(edit rng, 1000))]
-  expect decide(counts, 1).over_coin.margin is some(alone)
-    and decide(counts, 20).over_coin.margin is some(among_many)
+  truth = population(edit rng, 1000)
+  (sample, counts) = (sample_of(truth), [counts_of(truth)])
+  expect decide(sample, counts, 1).over_coin.margin is some(alone)
+    and decide(sample, counts, 20).over_coin.margin is some(among_many)
     and among_many > alone
 }
 
