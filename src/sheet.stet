@@ -28,10 +28,7 @@ pub fn each_row<n>(text: Str, columns: [Str; n], handle: fn([Cell; n]) fails Mis
 }
 
 fn read_rows<n>(text: Str, columns: [Str; n], handle: fn([Cell; n]) fails Mistake) {
-  var reader = csv.named_reader(text, ',')
-  reader.rename_columns(name => name.trim().lower_ascii())
-  places = columns.map(column => find_column(reader.names, column))
-
+  var (reader, places) = open(text, columns)
   while reader.next() {
     // A spreadsheet saves an empty row as a line of commas.
     if reader.row.all(cell => cell.is_blank()) { continue }
@@ -45,7 +42,15 @@ fn read_rows<n>(text: Str, columns: [Str; n], handle: fn([Cell; n]) fails Mistak
   }
 }
 
-fn find_column(names: [Text], column: Str) -> Int {
+// Reads the header, and finds each column's place in it.
+pub fn open(text: Str, columns: [Str]) -> (csv.Reader, List<Size>) {
+  var reader = csv.named_reader(text, ',')
+  reader.rename_columns(name => name.trim().lower_ascii())
+  places = columns.map(column => find_column(reader.names, column))
+  (reader, places)
+}
+
+fn find_column(names: [Text], column: Str) -> Size {
   names.find_where(name => name == column)
     else fail Mistake { line: 1, message: "there's no column named {column}" }
 }
