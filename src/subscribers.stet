@@ -36,6 +36,6 @@ fn parse_stay(days: Cell, status: Cell) -> Stay {
   }
 }
 
-fn to_money(text: Str) -> Money? { Money.of(try Amount.read(text)) }
+pub fn to_money(text: Str) -> Money? { Money.of(try Amount.read(text)) }
 
-fn to_days(text: Str) -> Days? { Days.of(try text.to_int()) }
+pub fn to_days(text: Str) -> Days? { Days.of(try text.to_int()) }
