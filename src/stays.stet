@@ -19,7 +19,15 @@ pub fn Stay.ended_before(self, other: Stay) -> Bool {
 pub fn Stay.sort_key(self) -> (Int, Bool) { (@days, @status is :current) }
 
 // The sort key as one number.
-pub fn Stay.packed(self) -> u64 { 2 * u64(@days) + u64(@status is :current) }
+pub fn Stay.packed(self) -> u64 {
+  claim Stay.unpack(result) == self
+
+  2 * u64(@days) + u64(@status is :current)
+}
+
+pub fn Stay.unpack(packed: u64) -> Stay {
+  Stay { days: Int(packed / 2), status: if packed % 2 == 1 { :current } else { :left } }
+}
 
 pub fn are_in_order(stays: [Stay]) -> Bool {
   claim result == every i in 0..stays.size {

@@ -9,10 +9,12 @@ pub type Money = Amount where it >= 0
 // The stay is counted from `start`, the starting day.
 pub data Subscriber { segment: Text, value: Money, start: time.Date, stay: Stay }
 
+pub const headings: [Str; 6] = ["subscriber", "segment", "value", "start", "days", "status"]
+
 // Returns the subscribers by id, in the file's order.
 pub fn parse(text: Str) -> Map<Text, Subscriber> {
   var by_id = Map<Text, Subscriber>()
-  sheet.each_row(text, ["subscriber", "segment", "value", "start", "days", "status"], cells => {
+  sheet.each_row(text, headings, cells => {
     [id, segment, value, start, days, status] = cells
     if by_id.has(id.name()) { fail id.mistake("is listed twice") }
     by_id[id.text] = Subscriber {

@@ -1,0 +1,82 @@
+// The subscribers, kept as a list for each column. They're numbered in the file's order.
+import ./columns { Day }
+import ./grid { Grid, Refused }
+import ./names { Index, Names }
+import ./pieces { Source }
+import ./stays { Status, Stay }
+import ./subscribers { Money, Subscriber }
+
+// `segments` has the numbers of `segment_names`, and `stays` are packed.
+pub data Details {
+  segment_names: Index = Index(),
+  segments: List<u32> = [],
+  values: List<Money> = [],
+  starts: List<Day> = [],
+  stays: List<u64> = [],
+}
+
+pub data Roster { ids: Index, details: Details }
+
+// Accepts the same files as `subscribers.parse`, and finds the same subscribers.
+pub fn load(source: Source) -> Roster {
+  Rows { ids, details } = source.fold(
+    subscribers.headings,
+    Rows {},
+    cells => parse(cells),
+    (edit all, take more) => all.extend(more),
+  )
+  Roster { ids: Index.of(ids) else fail Refused {}, details }
+}
+
+data Rows { ids: Names = Names(), details: Details = Details {} }
+
+fn parse(cells: Grid) -> Rows {
+  (segment_names, segments) = columns.to_numbered(cells.column(1))
+  (days, statuses) = (cells.column(4), cells.column(5))
+  details = Details {
+    segment_names,
+    segments,
+    values: columns.to_money(cells.column(2)),
+    starts: columns.to_days(cells.column(3)),
+    stays: List.filled_by(cells.row_count, row => packed_stay(days.cell(row), statuses.cell(row))),
+  }
+
+  Rows { ids: columns.to_names(cells.column(0)), details }
+}
+
+fn packed_stay(days: Str, status: Str) -> u64 {
+  // Nobody has left unless their row says so.
+  claim if succeeds { (Stay.unpack(result).status is :left) == (status == "left") }
+
+  Stay {
+    days: subscribers.to_days(days) else fail Refused {},
+    status: Status.from_name(status) else fail Refused {},
+  }.packed()
+}
+
+fn Rows.extend(edit self, more: Rows) {
+  @ids.extend(more.ids)
+
+  edit all = @details
+  numbers = all.segment_names.merge(more.details.segment_names)
+  all.segments.extend(more.details.segments.map(segment => numbers[segment]))
+  all.values.extend(more.details.values)
+  all.starts.extend(more.details.starts)
+  all.stays.extend(more.details.stays)
+}
+
+pub fn Details.subscriber(self, at: Size) -> Subscriber {
+  Subscriber {
+    segment: @segment_names.names.name(@segments[at]),
+    value: @values[at],
+    start: columns.date_of(@starts[at]),
+    stay: Stay.unpack(@stays[at]),
+  }
+}
+
+// The subscribers, as `subscribers.parse` gives them.
+pub fn Roster.by_id(self) -> Map<Text, Subscriber> {
+  var all = Map<Text, Subscriber>()
+  for at in 0..@ids.names.count() { all[@ids.names.name(at)] = @details.subscriber(at) }
+  all
+}
