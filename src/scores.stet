@@ -16,6 +16,8 @@ pub type Score {
 // `unmatched_rows` counts the rows for subscribers who aren't in the other file.
 pub data Scores { by_name: Map<Text, Score>, unmatched_rows: Size }
 
+pub const headings: [Str; 4] = ["subscriber", "score", "date", "risk"]
+
 pub fn parse(text: Str, roster: Map<Text, Subscriber>) -> Scores {
   // No risk that's kept is dated after its subscriber's starting day.
   claim if succeeds {
@@ -23,7 +25,7 @@ pub fn parse(text: Str, roster: Map<Text, Subscriber>) -> Scores {
   }
 
   var by_name = Map<Text, Score>(), unmatched_rows: Size = 0
-  sheet.each_row(text, ["subscriber", "score", "date", "risk"], cells => {
+  sheet.each_row(text, headings, cells => {
     invariant every _, score in by_name { score.is_in_time_for(roster) }
 
     [id, name, date, risk] = cells

@@ -49,3 +49,18 @@ pub fn any_subscribers(edit rng: random.Rng, count: Size) -> Text {
 
   written(edit rng, rows)
 }
+
+// A few of the rows are for strangers, and one score is rare.
+pub fn any_scores(edit rng: random.Rng, subscriber_count: Size, row_count: Size) -> Text {
+  var rows: List<List<Text>> = [["subscriber", "score", "date", "risk"]]
+  for _ in 0..row_count {
+    rows.push([
+      id_of(rng.below(subscriber_count + 2)),
+      if rng.chance(0.05) { "rare" } else { one_of(edit rng, ["usage", "churn model"]) },
+      any_date(edit rng),
+      one_of(edit rng, ["0", "-0.0", "0.5", "5e-1", "-7", "0.12345678901234567"]),
+    ])
+  }
+
+  written(edit rng, rows)
+}

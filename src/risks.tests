@@ -1,0 +1,61 @@
+import random
+import ./ranks
+import ./sheets
+
+// Each score's name, late rows, and risks by subscriber, and then the unmatched rows.
+type Summary = (List<(Text, Size, List<(Size, u64)>)>, Size)
+
+fn summary(source: Source, book: Roster) -> Summary? {
+  given = load(source, book) catch _ { return none }
+  by_score = given.by_name.map((name, score) => {
+    having = List.filled_by(book.ids.names.count(), at => u32(at)).filter(at => score.has(at))
+    expect score.count == having.size
+    (name, score.late_rows, having.map(at => (Size(at), score.key(at))))
+  })
+
+  (by_score.sorted(), given.unmatched_rows)
+}
+
+fn plain_summary(text: Str, book: Roster) -> Summary? {
+  given = scores.parse(text, book.by_id()) catch _ { return none }
+  by_score = given.by_name.map((name, score) => {
+    (
+      name,
+      score.late_rows,
+      score.readings.map((at, kept) => (at, ranks.key_of(kept.risk))).sorted(),
+    )
+  })
+
+  (by_score.sorted(), given.unmatched_rows)
+}
+
+test "the risks are those that the plain reader keeps" (seed: u32, piece_size: u8) {
+  var rng = random.new(seed)
+
+  // Only a larger book has scores that few subscribers have.
+  count = if rng.chance(0.2) { 3 * sparsest } else { rng.below(20) }
+  book = roster.load(Source { text: sheets.any_subscribers(edit rng, count) }) catch _ { return }
+  (scored, row_count) = (rng.below(20), rng.below(40))
+  text = sheets.any_scores(edit rng, scored, row_count)
+
+  trace(text)
+  expect summary(Source { text, piece_size: 1 + Int(piece_size) }, book)
+    == plain_summary(text, book)
+}
+
+test "a dispute is refused, unless a newer row settles it or it's too late to count" {
+  var people = "subscriber,segment,value,start,days,status\n"
+  for id in 0..each(1, 3 * sparsest) { people.add("{id},pro,1,2026-01-31,5,left\n") }
+  book = roster.load(Source { text: people })
+
+  (dates, is_refused) = each(
+    (["01-01", "01-01", "01-01"], true),
+    (["01-02", "01-02", "01-01"], true),
+    (["01-01", "01-01", "01-31"], false),
+    (["02-01", "02-01", "01-31"], false),
+  )
+
+  var text = "subscriber,score,date,risk\n"
+  for at, date in dates { text.add("0,x,2026-{date},{at % 2}\n") }
+  expect (summary(Source { text, piece_size: each(1, 1000) }, book) is none) == is_refused
+}
