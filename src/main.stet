@@ -1,7 +1,11 @@
 import cli
 import io
 import system
+import ./grid { Refused }
+import ./pieces { Source }
 import ./report
+import ./risks
+import ./roster
 import ./scores
 import ./sheet
 import ./study
@@ -18,17 +22,34 @@ Options is cli.Cli { subscribers as "SUBSCRIBERS", scores as "SCORES" }
 
 type Failure = bad_data(Text) | read_failed(Text) | write_failed(Text)
 
-fn load<T: Owned>(file: cli.File, parse: fn(Str) -> T fails sheet.Mistake) -> T {
+// If `parse` refuses the file, `check` reads it again a row at a time, to name its first mistake.
+fn load<T: Owned>(
+  file: cli.File,
+  parse: fn(Source) -> T fails Refused,
+  check: fn(Str) fails sheet.Mistake,
+) -> T {
   text = io.read_text(file.path()) catch e { fail Failure.read_failed("{e}") }
-  parse(text) catch e {
-    fail Failure.bad_data("{file.text()}, line {e.line}: {e.message}")
+  parse(Source { text }) catch _ {
+    check(text) catch e {
+      fail Failure.bad_data("{file.text()}, line {e.line}: {e.message}")
+    }
+
+    panic("both readers accept the same files")
   }
 }
 
 fn run(options: Options) {
-  roster = load(options.subscribers, text => subscribers.parse(text))
-  given = load(options.scores, text => scores.parse(text, roster))
-  output = report.text(study.run(roster, given, options.top))
+  book = load(
+    options.subscribers,
+    source => roster.load(source),
+    text => { _ = subscribers.parse(text) },
+  )
+  given = load(
+    options.scores,
+    source => risks.load(source, book),
+    text => { _ = scores.parse(text, book.by_id()) },
+  )
+  output = report.text(study.run(book, given, options.top))
   io.with_stdout(printer => printer(output)) catch e {
     fail Failure.write_failed("the output is incomplete: {e.text()}")
   }

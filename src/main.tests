@@ -122,9 +122,17 @@ fn damaged(text: Str, position: u16, new_byte: u8?) -> Text {
 test "damaged input is refused or reported on" (in_scores: Bool, position: u16, new_byte: u8?) {
   var texts: List<Text> = [roster_text, scores_text]
   texts[Int(in_scores)] = damaged(texts[Int(in_scores)], position, new_byte)
-  roster = subscribers.parse(texts[0]) catch _ { return }
-  given = scores.parse(texts[1], roster) catch _ { return }
-  expect report.text(study.run(roster, given, 5)).contains("No winner")
+  book = roster.load(Source { text: texts[0] }) catch _ {
+    expect subscribers.parse(texts[0]) fails sheet.Mistake { .. }
+    return
+  }
+
+  given = risks.load(Source { text: texts[1] }, book) catch _ {
+    expect scores.parse(texts[1], book.by_id()) fails sheet.Mistake { .. }
+    return
+  }
+
+  expect report.text(study.run(book, given, 5)).contains("No winner")
 }
 
 test "each failure has its exit code" with scenarios {

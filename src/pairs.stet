@@ -1,7 +1,7 @@
 // Counts the pairs that a score got right, wrong and tied.
 import ./lineup { Lineup }
 import ./prefix
-import ./ranks { Entry, Risk }
+import ./ranks { Entry }
 import ./tile
 
 // A pair is right if the one who left sooner had the higher risk.
@@ -24,15 +24,15 @@ pub data Counts { total: Tally, nets: List<i32> }
 const most_bands = 16
 const shortest_band = 1 << 14
 
-// `risk_of` takes a subscriber's position in the group. `each_leaver` is given each leaver's, with
+// `risk_key` takes a subscriber's position in the group. `each_leaver` is given each leaver's, with
 // the pairs in which they left sooner. Tests pass a smaller `least_band`, to have several bands.
 pub fn count(
   line: Lineup,
-  risk_of: fn(Int) -> Risk,
+  risk_key: fn(Int) -> u64,
   each_leaver: fn(u32, Tally),
   least_band: Size = shortest_band,
 ) -> Counts {
-  by_risk = ranks.sort(line.seats.size, seat => ranks.key_of(risk_of(line.seats[seat].at)))
+  by_risk = ranks.sort(line.seats.size, seat => risk_key(line.seats[seat].at))
 
   var total = Tally {}, nets = List.filled(line.seats.size, i32(0))
   var rows = find_rows(line, by_risk, edit nets)

@@ -8,7 +8,7 @@ fn counted(predictions: [Prediction], least_band: Size = shortest_band) -> plain
   var shares = line.pair_counts().map(pair_count => plain.Share { pairs: pair_count })
   counts = count(
     line,
-    at => predictions[at].risk,
+    at => ranks.key_of(predictions[at].risk),
     (at, tally) => { shares[at].as_leaver.add(tally) },
     least_band,
   )

@@ -20,7 +20,9 @@ pub fn Source.fold<n, S: Owned, R: Copy + Owned>(
   text = @text
   start = grid.header_size(text) else text.size
   header = grid.read_header(text.first_bytes(start), columns)
-  cuts = [start] + split.split_offsets(text.bytes[start..], @piece_size).map(cut => start + cut) + [text.size]
+  cuts = [start]
+    + split.split_offsets(text.bytes[start..], @piece_size).map(cut => start + cut)
+    + [text.size]
   cores.fold(List.filled_by(cuts.size - 1, k => k), :in_order, initial, k => {
     header.parse(text.slice(cuts[k], cuts[k + 1]) else panic("a cut follows a line feed"), parse)
   }, add)

@@ -8,7 +8,9 @@ fn id_of(number: Int) -> Text {
 }
 
 fn any_date(edit rng: random.Rng) -> Text {
-  one_of(edit rng, ["0000-01-01", "2025-12-31", "2026-01-01", "2026-01-31", "2026-02-01", "9999-12-31"])
+  one_of(edit rng, [
+    "0000-01-01", "2025-12-31", "2026-01-01", "2026-01-31", "2026-02-01", "9999-12-31",
+  ])
 }
 
 // Writes the rows in one of several styles. A few files have a cell spoiled.
@@ -24,7 +26,11 @@ fn written(edit rng: random.Rng, take rows: List<List<Text>>) -> Text {
   for row in rows {
     note = if rng.chance(odd_chance) { "\"two\nlines\"" } else { "note" }
     cells = (row[first_column..] + [note] + row[..first_column]).map(cell => {
-      if rng.chance(odd_chance) and not cell.has('"') { one_of(edit rng, [" {cell}\t", "\"{cell}\""]) } else { cell }
+      if rng.chance(odd_chance) and not cell.has('"') {
+        one_of(edit rng, [" {cell}\t", "\"{cell}\""])
+      } else {
+        cell
+      }
     })
 
     lines.push(cells.join(","))

@@ -2,8 +2,9 @@
 import parallel
 import ./lineup
 import ./pairs { Tally }
-import ./ranks { Risk }
-import ./scores { Scores }
+import ./risks { Risks, Score }
+import ./roster { Details, Roster }
+import ./stays { Stay }
 import ./subscribers { Subscriber }
 import ./surprises { Shortlist, Surprise }
 import ./uncertainty { Sample, Success }
@@ -31,75 +32,83 @@ pub data Study {
   losses: List<List<Loss>>,
 }
 
-// A subscriber, and their risk from each score that's judged.
-data Member { id: Str, subscriber: read Subscriber, risks: List<Risk> }
-
-pub fn run(roster: Map<Text, Subscriber>, given: Scores, max_surprises: Size) -> Study {
-  coverage = given.by_name.keys().sorted().map(name => {
-    score = given.by_name[name]
-    Coverage {
-      name,
-      late_rows: score.late_rows,
-      missing: roster.size - score.readings.size,
-      is_judged: not score.readings.is_empty(),
+pub fn run(book: Roster, take given: Risks, max_surprises: Size) -> Study {
+  (details, subscriber_count) = (book.details, book.ids.names.count())
+  var coverage = List<Coverage>(), judged = List<Text>(), scores = List<Score>()
+  for name in given.by_name.keys().sorted() {
+    score = given.by_name.swap_remove(name) else panic("it's one of the keys")
+    is_judged = score.count > 0
+    missing = subscriber_count - score.count
+    coverage.push(Coverage { name, late_rows: score.late_rows, missing, is_judged })
+    if is_judged {
+      judged.push(name)
+      scores.push(score)
     }
-  })
+  }
 
-  judged = coverage.filter(score => score.is_judged).map(score => score.name)
-  members = find_members(roster, given, judged)
-  (overall, costliest) = judge(members, judged.size, group_count: 1, max_surprises)
+  members = find_members(subscriber_count, scores)
+  ((overall, costliest), segments) = parallel.both_complete(
+    () => judge(members, details, scores, group_count: 1, max_surprises),
+    () => judge_segments(members, details, scores),
+  )
 
   Study {
-    subscriber_count: roster.size,
+    subscriber_count,
     unmatched_rows: given.unmatched_rows,
     coverage,
     judged,
     overall,
-    segments: judge_segments(members, judged.size),
-    losses: costliest.map(found => found.map(surprise => loss_of(members[surprise.at], surprise))),
+    segments,
+    losses: costliest.map(found => found.map(surprise => {
+      at = members[surprise.at]
+      Loss { id: book.ids.names.name(at), subscriber: details.subscriber(at), surprise }
+    })),
   }
 }
 
-fn find_members(roster: Map<Text, Subscriber>, given: Scores, judged: [Text]) -> List<Member> {
-  if judged.is_empty() { return [] }
+// Returns the numbers of the subscribers who have every score.
+fn find_members(subscriber_count: Size, scores: [Score]) -> List<u32> {
+  if scores.is_empty() { return [] }
 
-  var members = List<Member>()
-  for id, subscriber in roster { members.push(Member { id, subscriber, risks: [] }) }
-
-  for name in judged {
-    for at, reading in given.by_name[name].readings { members[at].risks.push(reading.risk) }
+  var members = List.filled_by(subscriber_count, at => u32(at))
+  for score in scores {
+    if score.count < subscriber_count { members.retain(member => score.has(member)) }
   }
 
-  members.retain(member => member.risks.size == judged.size)
   members
 }
 
-fn judge_segments(members: [Member], score_count: Size) -> List<(Text, Group)> {
-  by_segment = members.group_by(member => member.subscriber.segment)
-  parallel.map(by_segment.keys().sorted(), name => {
-    (name, judge(by_segment[name], score_count, by_segment.size, max_surprises: 0).0)
-  })
-}
+fn judge_segments(members: [u32], details: Details, scores: [Score]) -> List<(Text, Group)> {
+  names = details.segment_names.names
+  var by_segment = List.filled(names.count(), List<u32>())
+  for member in members { by_segment[details.segments[member]].push(member) }
 
-fn loss_of(member: Member, surprise: Surprise) -> Loss {
-  Loss { id: member.id, subscriber: member.subscriber, surprise }
+  var segments = List<(Text, Size)>()
+  for number, segment in by_segment {
+    if not segment.is_empty() { segments.push((names.name(number), number)) }
+  }
+
+  parallel.map(segments.sorted(), ((name, number)) => {
+    (name, judge(by_segment[number], details, scores, segments.size, max_surprises: 0).0)
+  })
 }
 
 // Also returns each score's costliest surprises.
 fn judge(
-  members: [Member],
-  score_count: Size,
+  members: [u32],
+  details: Details,
+  scores: [Score],
   group_count: Size,
   max_surprises: Size,
 ) -> (Group, List<List<Surprise>>) {
-  line = lineup.of(members.size, at => members[at].subscriber.stay)
-  results = parallel.filled_by(score_count, score => {
+  line = lineup.of(members.size, at => Stay.unpack(details.stays[members[at]]))
+  results = parallel.map(scores, score => {
     var shortlist = Shortlist(max_surprises)
     counts = pairs.count(
       line,
-      at => members[at].risks[score],
+      at => score.key(members[at]),
       (at, tally) => {
-        if max_surprises > 0 { shortlist.consider(at, members[at].subscriber.value, tally) }
+        if max_surprises > 0 { shortlist.consider(at, details.values[members[at]], tally) }
       },
     )
 

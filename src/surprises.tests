@@ -1,11 +1,12 @@
 import ./plain
+import ./ranks
 import ./samples { Prediction, current, left }
 
 fn costliest(values: [Money], predictions: [Prediction], limit: Size) -> List<Surprise> {
   var shortlist = Shortlist(limit)
   _ = pairs.count(
     samples.lineup_of(predictions),
-    at => predictions[at].risk,
+    at => ranks.key_of(predictions[at].risk),
     (at, tally) => { shortlist.consider(at, values[at], tally) },
   )
 
