@@ -54,7 +54,14 @@ pub fn Header.parse<n, R: Owned>(self, rows: Str, parse: fn(Grid) -> R fails Ref
   }
 
   places = List.filled_by(n, place => Size(place))
-  parse(Grid { row_count: starts.size / n, text, starts, places, width: n, has_spaces: false })
+  parse(Grid {
+    row_count: (starts.size - 1) / n,
+    text,
+    starts,
+    places,
+    width: n,
+    has_spaces: false,
+  })
 }
 
 const block_size = 64

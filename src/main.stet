@@ -22,14 +22,26 @@ Options is cli.Cli { subscribers as "SUBSCRIBERS", scores as "SCORES" }
 
 type Failure = bad_data(Text) | read_failed(Text) | write_failed(Text)
 
-// If `parse` refuses the file, `check` reads it again a row at a time, to name its first mistake.
+// Parses a regular file without holding all of it. A pipe isn't opened, as it can only be read
+// once.
+fn stream<T: Owned>(path: Path, parse: fn(Source) -> T fails Refused) -> T {
+  if io.stat(path)?.kind != :file { fail Refused {} }
+
+  file = io.open(path)
+  file.fail_if_changed(() => parse(Source { content: :file(file) }))
+}
+
+// A file that can't be streamed, for whatever reason, is read whole.
+// If `parse` refuses that too, `check` reads it again a row at a time, to name its first mistake.
 fn load<T: Owned>(
   file: cli.File,
   parse: fn(Source) -> T fails Refused,
   check: fn(Str) fails sheet.Mistake,
 ) -> T {
+  { return stream(file.path(), parse) } catch _ {}
+
   text = io.read_text(file.path()) catch e { fail Failure.read_failed("{e}") }
-  parse(Source { text }) catch _ {
+  parse(pieces.of_text(text)) catch _ {
     check(text) catch e {
       fail Failure.bad_data("{file.text()}, line {e.line}: {e.message}")
     }

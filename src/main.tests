@@ -122,12 +122,12 @@ fn damaged(text: Str, position: u16, new_byte: u8?) -> Text {
 test "damaged input is refused or reported on" (in_scores: Bool, position: u16, new_byte: u8?) {
   var texts: List<Text> = [roster_text, scores_text]
   texts[Int(in_scores)] = damaged(texts[Int(in_scores)], position, new_byte)
-  book = roster.load(Source { text: texts[0] }) catch _ {
+  book = roster.load(pieces.of_text(texts[0])) catch _ {
     expect subscribers.parse(texts[0]) fails sheet.Mistake { .. }
     return
   }
 
-  given = risks.load(Source { text: texts[1] }, book) catch _ {
+  given = risks.load(pieces.of_text(texts[1]), book) catch _ {
     expect scores.parse(texts[1], book.by_id()) fails sheet.Mistake { .. }
     return
   }

@@ -34,19 +34,18 @@ test "the risks are those that the plain reader keeps" (seed: u32, piece_size: u
 
   // Only a larger book has scores that few subscribers have.
   count = if rng.chance(0.2) { 3 * sparsest } else { rng.below(20) }
-  book = roster.load(Source { text: sheets.any_subscribers(edit rng, count) }) catch _ { return }
+  book = roster.load(pieces.of_text(sheets.any_subscribers(edit rng, count))) catch _ { return }
   (scored, row_count) = (rng.below(20), rng.below(40))
   text = sheets.any_scores(edit rng, scored, row_count)
 
   trace(text)
-  expect summary(Source { text, piece_size: 1 + Int(piece_size) }, book)
-    == plain_summary(text, book)
+  expect summary(pieces.of_text(text, 1 + Int(piece_size)), book) == plain_summary(text, book)
 }
 
 test "a dispute is refused, unless a newer row settles it or it's too late to count" {
   var people = "subscriber,segment,value,start,days,status\n"
   for id in 0..each(1, 3 * sparsest) { people.add("{id},pro,1,2026-01-31,5,left\n") }
-  book = roster.load(Source { text: people })
+  book = roster.load(pieces.of_text(people))
 
   (dates, is_refused) = each(
     (["01-01", "01-01", "01-01"], true),
@@ -57,5 +56,5 @@ test "a dispute is refused, unless a newer row settles it or it's too late to co
 
   var text = "subscriber,score,date,risk\n"
   for at, date in dates { text.add("0,x,2026-{date},{at % 2}\n") }
-  expect (summary(Source { text, piece_size: each(1, 1000) }, book) is none) == is_refused
+  expect (summary(pieces.of_text(text, each(1, 1000)), book) is none) == is_refused
 }

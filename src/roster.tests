@@ -7,7 +7,7 @@ fn expect_plain_reading(text: Str, piece_size: pieces.PieceSize) {
     none
   }
 
-  found: List<MapEntry<Text, Subscriber>>? = load(Source { text, piece_size })
+  found: List<MapEntry<Text, Subscriber>>? = load(pieces.of_text(text, piece_size))
       .by_id()
       .entry_list() catch _ {
     none
@@ -35,5 +35,5 @@ test "each bad cell is refused, as is an id that's repeated in another piece" {
   )
 
   text = "subscriber,segment,value,start,days,status\nann,pro,1,2026-01-01,5,current\n{row}\n"
-  expect load(Source { text, piece_size: each(1, 1000) }) fails Refused {}
+  expect load(pieces.of_text(text, each(1, 1000))) fails Refused {}
 }

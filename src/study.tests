@@ -1,4 +1,4 @@
-import ./pieces { Source }
+import ./pieces
 import ./plain
 import ./samples { Prediction }
 import ./stays { Status, Stay }
@@ -18,8 +18,8 @@ fn study_of(people: [Person], more_scores: Str = "") -> Study {
     scores_text.add("{id},b,2026-01-0{one.scored},{one.b}\n{id},a,2026-01-01,{one.a}\n")
   }
 
-  book = roster.load(Source { text: roster_text })
-  run(book, risks.load(Source { text: scores_text }, book), max_surprises: 5)
+  book = roster.load(pieces.of_text(roster_text))
+  run(book, risks.load(pieces.of_text(scores_text), book), max_surprises: 5)
 }
 
 fn plain_tallies(people: [Person]) -> List<Tally> {

@@ -41,3 +41,9 @@ expect_text err 'no such file or folder'
 
 expect_exit 0 "$PROGRAM" --help
 expect_text out usage
+
+# A pipe can only be read once, and a mistake in it is still named.
+cat risks | expect_exit 0 "$PROGRAM" people /dev/stdin
+expect_text out 'Overall: 2 subscribers, 1 left, 1 pair'
+sed 's/0\.1/low/' risks | expect_exit 1 "$PROGRAM" people /dev/stdin
+expect_text err 'line 3: risk "low"'
