@@ -1,4 +1,5 @@
 import cli
+import cores
 import io
 import system
 import ./grid { Refused }
@@ -73,6 +74,7 @@ fn report_error(exit_code: u8, message: Str) -> u8 {
 }
 
 fn main() -> u8 {
+  cores.use_huge_pages()
   options = cli.read<Options>("who-leaves") catch e { return cli.report(e) }
   run(options) catch failure {
     return match failure {

@@ -18,35 +18,39 @@ fn Tally.add(edit self, more: Tally) {
 }
 
 // Each subscriber has a net, which is how many of their pairs are right, less how many are wrong.
-pub data Counts { total: Tally, nets: List<i32> }
+pub type Counts { pub readonly total: Tally, pub readonly nets: List<i32>, leavers: List<Found> }
+
+// Of the pairs in which one leaver left sooner, any that isn't right or tied is wrong.
+data Found { right: u32 = 0, tied: u32 = 0 }
+
+fn Found.tally(self, pairs: Size) -> Tally {
+  Tally { right: @right, wrong: pairs - @right - @tied, tied: @tied }
+}
+
+// The pairs in which the subscriber at a position in the group left sooner.
+pub fn Counts.as_leaver(self, line: Lineup, at: Size) -> Tally {
+  seat = line.seats[at]
+  cohort = line.cohorts[line.cohort_at(seat)]
+  outlasted_from = cohort.outlasted_from else return Tally {}
+  @leavers[cohort.leaver_number(seat)].tally(line.seats.size - outlasted_from)
+}
 
 // A core checks a band of leavers at a time. Each band has to set up its own bits, so they're few.
 const most_bands = 16
 const shortest_band = 1 << 14
 
-// `risk_key` takes a subscriber's position in the group. `each_leaver` is given each leaver's, with
-// the pairs in which they left sooner. Tests pass a smaller `least_band`, to have several bands.
-pub fn count(
-  line: Lineup,
-  risk_key: fn(Int) -> u64,
-  each_leaver: fn(u32, Tally),
-  least_band: Size = shortest_band,
-) -> Counts {
-  by_risk = ranks.sort(line.seats.size, seat => risk_key(line.seats[seat].at))
+// `risk_key` takes a subscriber's position in the group. Tests pass a smaller `least_band`, to have
+// several bands with few subscribers.
+pub fn count(line: Lineup, risk_key: fn(Int) -> u64, least_band: Size = shortest_band) -> Counts {
+  by_risk = ranks.sort(line.seats.size, risk_key, at => line.seats[at])
 
-  var total = Tally {}, nets = List.filled(line.seats.size, i32(0))
-  var rows = find_rows(line, by_risk, edit nets)
+  var nets_by_seat = List.filled(line.seats.size, i32(0))
+  var rows = find_rows(line, by_risk, edit nets_by_seat)
   band_size = max(rows.size.ceil_div(most_bands), least_band)
   rows.parallel_chunks(band_size, (_, edit band) => tile.compare(edit band, by_risk, tile.widest))
 
-  each_tally(rows, by_risk, (seat, tally) => {
-    at = line.seats[seat].at
-    total.add(tally)
-    nets[at] += i32(tally.net())
-    each_leaver(at, tally)
-  })
-
-  Counts { total, nets }
+  (total, leavers) = add_up(line, rows, by_risk, edit nets_by_seat)
+  Counts { total, nets: line.seats.map(seat => nets_by_seat[seat]), leavers }
 }
 
 // Returns a row for each leaver, in order of risk. Equal risks are in order of stay, so a row is
@@ -59,21 +63,24 @@ simd fn find_rows(line: Lineup, by_risk: [Entry], edit nets: [i32]) -> List<tile
 
   // Of the leavers with the current risk, how many have been seen, and how many of those left
   // before the current cohort.
-  var rank: u32 = 0, cohort_at: u32 = 0, seen = 0, tied = 0
+  var rank: u32 = 0, previous: u32 = 0, seen = 0, tied = 0
   for place, entry in by_risk {
-    seat = line.seats[ranks.index_of(entry)]
+    if by_risk.get(place + ranks.lookahead) is some(soon) { nets.prefetch(ranks.index_of(soon)) }
+
+    seat = ranks.index_of(entry)
+    number = line.cohort_at(seat)
     is_same_risk = ranks.rank_of(entry) == rank
     seen *= Int(is_same_risk)
-    tied = if is_same_risk & (seat.cohort == cohort_at) { tied } else { seen }
-    (rank, cohort_at) = (ranks.rank_of(entry), seat.cohort)
+    tied = if is_same_risk & (number == previous) { tied } else { seen }
+    (rank, previous) = (ranks.rank_of(entry), number)
 
-    cohort = line.cohorts[seat.cohort]
-    not_higher = leavers.below(seat.cohort)
-    nets[seat.at] = i32((cohort.sooner - not_higher) - (not_higher - tied))
+    cohort = line.cohorts[number]
+    not_higher = leavers.below(number)
+    nets[seat] = i32((cohort.sooner - not_higher) - (not_higher - tied))
 
     if cohort.outlasted_from is some(first_column) {
       rows.push(tile.Row { place: u32(place), first_column })
-      leavers.add(seat.cohort)
+      leavers.add(number)
       seen += 1
     }
   }
@@ -81,21 +88,35 @@ simd fn find_rows(line: Lineup, by_risk: [Entry], edit nets: [i32]) -> List<tile
   rows
 }
 
-// Passes on each leaver's seat and tally. Those who outlasted a leaver and have the same risk are
-// together in `by_risk`, and any other pair that isn't right is wrong.
-fn each_tally(rows: [tile.Row], by_risk: [Entry], handle: fn(u32, Tally)) {
+// Returns the total, and what was found for each leaver, which it also adds to their net. Those who
+// outlasted a leaver and have the same risk are together in `by_risk`.
+fn add_up(
+  line: Lineup,
+  rows: [tile.Row],
+  by_risk: [Entry],
+  edit nets: [i32],
+) -> (Tally, List<Found>) {
+  var total = Tally {}, leavers = List.filled(rows.size, Found {})
   var ties_from: Size = 0, ties_end: Size = 0
-  for row in rows {
-    entry = by_risk[row.place]
-    rank = ranks.rank_of(entry)
+  for at, row in rows {
+    if rows.get(at + ranks.lookahead) is some(soon) {
+      nets.prefetch(ranks.index_of(by_risk[soon.place]))
+    }
+
+    (rank, seat) = (ranks.rank_of(by_risk[row.place]), ranks.index_of(by_risk[row.place]))
     ties_from =
       skip_below(ranks.entry(rank, row.first_column), by_risk, max(ties_from, row.place + 1))
-    ties_end = skip_below(ranks.entry(rank + 1, 0), by_risk, max(ties_end, ties_from))
+    ties_end = skip_below(ranks.entry(rank, u32(by_risk.size)), by_risk, max(ties_end, ties_from))
 
-    (right, tied) = (Int(row.above), ties_end - ties_from)
-    wrong = by_risk.size - row.first_column - right - tied
-    handle(ranks.index_of(entry), Tally { right, wrong, tied })
+    found = Found { right: row.above, tied: u32(ties_end - ties_from) }
+    leavers[line.cohorts[line.cohort_at(seat)].leaver_number(seat)] = found
+
+    tally = found.tally(by_risk.size - row.first_column)
+    total.add(tally)
+    nets[seat] += i32(tally.net())
   }
+
+  (total, leavers)
 }
 
 inline fn skip_below(limit: Entry, entries: [Entry], from: Size) -> Size {

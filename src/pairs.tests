@@ -5,15 +5,14 @@ import ./samples { Prediction, current, left }
 // Gathers all that the program counts, in the plain version's form.
 fn counted(predictions: [Prediction], least_band: Size = shortest_band) -> plain.Counts {
   line = samples.lineup_of(predictions)
-  var shares = line.pair_counts().map(pair_count => plain.Share { pairs: pair_count })
-  counts = count(
-    line,
-    at => ranks.key_of(predictions[at].risk),
-    (at, tally) => { shares[at].as_leaver.add(tally) },
-    least_band,
-  )
+  counts = count(line, at => ranks.key_of(predictions[at].risk), least_band)
+  pair_counts = line.pair_counts()
+  shares = List.filled_by(predictions.size, at => plain.Share {
+    as_leaver: counts.as_leaver(line, at),
+    pairs: pair_counts[at],
+    net: counts.nets[at],
+  })
 
-  for at, net in counts.nets { shares[at].net = net }
   plain.Counts { total: counts.total, shares }
 }
 

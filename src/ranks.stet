@@ -19,34 +19,23 @@ pub fn rank_of(packed: Entry) -> u32 { u32(packed >> 32) }
 
 pub fn index_of(packed: Entry) -> u32 { u32.wrap(packed) }
 
-// Returns an entry for each index below `count`, in order. Its rank is how many different keys are
-// lower than its own.
+// Sorts `count` keys, each of which has a different index below `count`. In the entries, ranks
+// compare as their keys do.
 //
-// An entry has room for half a key. So this sorts by the high halves, and then sorts each run that
-// they leave tied by the low halves.
-pub fn sort(count: Size, key: fn(Int) -> u64) -> List<Entry> {
+// An entry has room for half a key. So this sorts by the high halves, which is usually enough.
+pub simd fn sort(count: Size, key: fn(Int) -> u64, index: fn(Int) -> u32) -> List<Entry> {
   var low_bits: u32 = 0
-  var entries = List.filled_by(count, index => {
-    whole = key(index)
+  var entries = List.filled_by(count, at => {
+    whole = key(at)
     low_bits |= u32.wrap(whole)
-    entry(u32(whole >> 32), u32(index))
+    entry(u32(whole >> 32), index(at))
   })
 
   put_in_order(edit entries)
-
-  var from: Size = 0, next_rank: u32 = 0
-  while from < count {
-    var end = from + 1
-    while end < count and rank_of(entries[end]) == rank_of(entries[from]) { end += 1 }
-
-    edit run = entries[from..end]
-    if low_bits != 0 and run.size > 1 {
-      for edit one in run { one = entry(u32.wrap(key(index_of(one))), index_of(one)) }
-      put_in_order(edit run)
-    }
-
-    next_rank = number_from(next_rank, edit run)
-    from = end
+  if low_bits != 0 {
+    var lows = List.filled(count, u32(0))
+    for at in 0..count { lows[index(at)] = u32.wrap(key(at)) }
+    break_ties(edit entries, lows)
   }
 
   entries
@@ -56,8 +45,37 @@ fn put_in_order(edit entries: [Entry]) {
   if not entries.is_sorted() { numbers.sort_u64s(edit entries) }
 }
 
-// Replaces the entries' sorted half keys with ranks, and returns the first rank that's unused.
-inline fn number_from(first: u32, edit run: [Entry]) -> u32 {
+// How many entries ahead a loop asks for the memory that it will need.
+pub const lookahead = 32
+
+// Replaces the high halves with ranks. A run of equal ones is sorted again if its `lows` differ.
+fn break_ties(edit entries: [Entry], lows: [u32]) {
+  var at: Size = 0, run_start: Size = 0, rank: u32 = 0
+  var high = rank_of(entries[0]), low = lows[index_of(entries[0])]
+  while at < entries.size {
+    if entries.get(at + lookahead) is some(soon) { lows.prefetch(index_of(soon)) }
+
+    index = index_of(entries[at])
+    is_new_run = rank_of(entries[at]) != high
+    if (not is_new_run) & (lows[index] != low) {
+      while at < entries.size and rank_of(entries[at]) == high { at += 1 }
+      rank = rank_by_lows(edit entries[run_start..at], lows, rank)
+      continue
+    }
+
+    (high, low) = (rank_of(entries[at]), lows[index])
+    run_start = if is_new_run { at } else { run_start }
+    rank += u32(is_new_run)
+    entries[at] = entry(rank, index)
+    at += 1
+  }
+}
+
+// Sorts a run, and ranks it from `first` on. Returns the last rank.
+fn rank_by_lows(edit run: [Entry], lows: [u32], first: u32) -> u32 {
+  for edit one in run { one = entry(lows[index_of(one)], index_of(one)) }
+  put_in_order(edit run)
+
   var rank = first, previous = rank_of(run[0])
   for edit one in run {
     rank += u32(rank_of(one) != previous)
@@ -65,5 +83,5 @@ inline fn number_from(first: u32, edit run: [Entry]) -> u32 {
     one = entry(rank, index_of(one))
   }
 
-  rank + 1
+  rank
 }

@@ -1,8 +1,18 @@
-fn of(risks: [Risk]) -> List<u32> {
-  entries = sort(risks.size, at => key_of(risks[at]))
+// For each key, how many different ranks are below its own.
+fn ranks_of(keys: [u64]) -> List<Int> {
+  entries = sort(keys.size, at => keys[at], at => u32(at))
   expect entries.is_sorted()
-  entries.sorted_by(one => index_of(one)).map(one => rank_of(one))
+
+  var found = List.filled(keys.size, 0), below = 0
+  for at, one in entries {
+    below += Int(at > 0 and rank_of(one) != rank_of(entries[at - 1]))
+    found[index_of(one)] = below
+  }
+
+  found
 }
+
+fn of(risks: [Risk]) -> List<Int> { ranks_of(risks.map(risk => key_of(risk))) }
 
 expect of([]).is_empty()
 expect of([0.5, -2.0, 0.5, 9.0]) == [1, 0, 1, 2]
@@ -19,7 +29,5 @@ test "ranks compare as their risks do" (risks: List<Risk>) {
 
 test "keys that share either half are ranked by the other" (halves: List<(u8, u8)>) {
   keys = halves.map(((high, low)) => (u64(high % 4) << 32) | u64(low % 4))
-  for one in sort(keys.size, at => keys[at]) {
-    expect rank_of(one) == Set.of(keys.filter(key => key < keys[index_of(one)])).size
-  }
+  expect ranks_of(keys) == keys.map(own => Set.of(keys.filter(key => key < own)).size)
 }

@@ -16,7 +16,7 @@ pub fn lineup_of(predictions: [Prediction]) -> Lineup {
 pub fn sample_of(predictions: [Prediction]) -> Sample { Sample(lineup_of(predictions)) }
 
 pub fn counts_of(predictions: [Prediction]) -> Counts {
-  pairs.count(lineup_of(predictions), at => ranks.key_of(predictions[at].risk), (_, _) => {})
+  pairs.count(lineup_of(predictions), at => ranks.key_of(predictions[at].risk))
 }
 
 pub fn left(days: Days, risk: Risk) -> Prediction {

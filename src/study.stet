@@ -1,12 +1,12 @@
 // Judges the scores on the subscribers who have all of them, overall and within each segment.
 import parallel
-import ./lineup
-import ./pairs { Tally }
+import ./lineup { Lineup }
+import ./pairs { Counts, Tally }
 import ./risks { Risks, Score }
 import ./roster { Details, Roster }
 import ./stays { Stay }
 import ./subscribers { Subscriber }
-import ./surprises { Shortlist, Surprise }
+import ./surprises { Surprise }
 import ./uncertainty { Sample, Success }
 import ./verdict { Verdict }
 
@@ -47,8 +47,8 @@ pub fn run(book: Roster, take given: Risks, max_surprises: Size) -> Study {
   }
 
   members = find_members(subscriber_count, scores)
-  ((overall, costliest), segments) = parallel.both_complete(
-    () => judge(members, details, scores, group_count: 1, max_surprises),
+  ((overall, losses), segments) = parallel.both_complete(
+    () => judge_overall(members, book, scores, max_surprises),
     () => judge_segments(members, details, scores),
   )
 
@@ -59,10 +59,7 @@ pub fn run(book: Roster, take given: Risks, max_surprises: Size) -> Study {
     judged,
     overall,
     segments,
-    losses: costliest.map(found => found.map(surprise => {
-      at = members[surprise.at]
-      Loss { id: book.ids.names.name(at), subscriber: details.subscriber(at), surprise }
-    })),
+    losses,
   }
 }
 
@@ -89,42 +86,43 @@ fn judge_segments(members: [u32], details: Details, scores: [Score]) -> List<(Te
   }
 
   parallel.map(segments.sorted(), ((name, number)) => {
-    (name, judge(by_segment[number], details, scores, segments.size, max_surprises: 0).0)
+    (line, counts) = count_each(by_segment[number], details, scores)
+    (name, summarize(line, counts, segments.size))
   })
+}
+
+fn count_each(members: [u32], details: Details, scores: [Score]) -> (Lineup, List<Counts>) {
+  line = lineup.of(members.size, at => Stay.unpack(details.stays[members[at]]))
+  counts = parallel.map(scores, score => pairs.count(line, at => score.key(members[at])))
+  (line, counts)
 }
 
 // Also returns each score's costliest surprises.
-fn judge(
+fn judge_overall(
   members: [u32],
-  details: Details,
+  book: Roster,
   scores: [Score],
-  group_count: Size,
   max_surprises: Size,
-) -> (Group, List<List<Surprise>>) {
-  line = lineup.of(members.size, at => Stay.unpack(details.stays[members[at]]))
-  results = parallel.map(scores, score => {
-    var shortlist = Shortlist(max_surprises)
-    counts = pairs.count(
-      line,
-      at => score.key(members[at]),
-      (at, tally) => {
-        if max_surprises > 0 { shortlist.consider(at, details.values[members[at]], tally) }
-      },
+) -> (Group, List<List<Loss>>) {
+  details = book.details
+  (line, counts) = count_each(members, details, scores)
+  losses = parallel.map(counts, one => {
+    found = surprises.costliest(
+      members.size,
+      at => details.values[members[at]],
+      at => one.as_leaver(line, at),
+      max_surprises,
     )
-
-    (counts, shortlist.costliest())
+    found.map(surprise => {
+      at = members[surprise.at]
+      Loss { id: book.ids.names.name(at), subscriber: details.subscriber(at), surprise }
+    })
   })
 
-  var counts = List<pairs.Counts>(), costliest = List<List<Surprise>>()
-  for (counted, found) in take results {
-    counts.push(counted)
-    costliest.push(found)
-  }
-
-  (summarize(line, counts, group_count), costliest)
+  (summarize(line, counts, group_count: 1), losses)
 }
 
-fn summarize(line: lineup.Lineup, counts: [pairs.Counts], group_count: Size) -> Group {
+fn summarize(line: Lineup, counts: [Counts], group_count: Size) -> Group {
   (size, leavers, sample) = (line.seats.size, line.leaver_count, Sample(line))
   if sample.pairs == 0 {
     return Group { size, leavers, performances: [], verdict: none }

@@ -5,34 +5,34 @@ import ./subscribers { Money }
 // `at` is the subscriber's position, and `tally` has the pairs in which they left sooner.
 pub data Surprise { at: Size, tally: Tally, cost: Money }
 
-// The `limit` costliest surprises so far, and some others. None below `least_cost` can make it.
-pub type Shortlist { limit: Size, found: List<Surprise> = [], least_cost: Money = 0 }
-
-pub fn Shortlist.new(limit: Size) -> Shortlist { Shortlist { limit } }
-
-pub fn Shortlist.consider(edit self, at: Size, value: Money, tally: Tally) {
-  // A surprise never costs more than its contract's value.
-  if value < @least_cost or tally.wrong + tally.tied == 0 { return }
-
-  cost = cost_of(value, tally)
-  if cost < @least_cost { return }
-
-  @found.push(Surprise { at, tally, cost })
-  if @found.size > 2 * @limit { @shorten() }
-}
-
 // The costliest come first, and equal costs keep their subscribers' order.
-pub fn Shortlist.costliest(edit self) -> List<Surprise> {
-  @shorten()
-  @found
-}
+pub fn costliest(
+  count: Size,
+  value_of: fn(Int) -> Money,
+  tally_of: fn(Int) -> Tally,
+  limit: Size,
+) -> List<Surprise> {
+  var found = List<Surprise>(), least_cost: Money = 0
+  for at in 0..count {
+    // A surprise never costs more than its contract's value, which rules out nearly everyone.
+    value = value_of(at)
+    if value < least_cost { continue }
 
-fn Shortlist.shorten(edit self) {
-  @found.sort_by(surprise => (-surprise.cost.units, surprise.at))
-  if @found.size > @limit {
-    @least_cost = @found[@limit].cost
-    @found.truncate(@limit)
+    tally = tally_of(at)
+    if tally.wrong + tally.tied == 0 { continue }
+
+    cost = cost_of(value, tally)
+    if cost >= least_cost { found.push(Surprise { at, tally, cost }) }
+    if found.size > 2 * limit {
+      found.sort_by_int(surprise => -surprise.cost.units)
+      least_cost = found[limit].cost
+      found.truncate(limit)
+    }
   }
+
+  found.sort_by_int(surprise => -surprise.cost.units)
+  found.truncate(limit)
+  found
 }
 
 // The contract's value times the share of pairs that were missed, with a tie as half.

@@ -1,16 +1,9 @@
 import ./plain
-import ./ranks
 import ./samples { Prediction, current, left }
 
-fn costliest(values: [Money], predictions: [Prediction], limit: Size) -> List<Surprise> {
-  var shortlist = Shortlist(limit)
-  _ = pairs.count(
-    samples.lineup_of(predictions),
-    at => ranks.key_of(predictions[at].risk),
-    (at, tally) => { shortlist.consider(at, values[at], tally) },
-  )
-
-  shortlist.costliest()
+fn top(values: [Money], predictions: [Prediction], limit: Size) -> List<Surprise> {
+  (line, counts) = (samples.lineup_of(predictions), samples.counts_of(predictions))
+  costliest(values.size, at => values[at], at => counts.as_leaver(line, at), limit)
 }
 
 test "surprises are ranked by the value that was missed" {
@@ -25,14 +18,14 @@ test "surprises are ranked by the value that was missed" {
   ]
 
   values: List<Money> = [9000, 100, 1000.02, 100, 9000, 9000, 9000]
-  expect costliest(values, predictions, 9).map(one => "{one.at}: {one.cost}")
+  expect top(values, predictions, 9).map(one => "{one.at}: {one.cost}")
     == ["2: 166.67", "1: 83.33", "3: 83.33"]
-  expect costliest(values, predictions, 1).map(one => one.at) == [2]
+  expect top(values, predictions, 1).map(one => one.at) == [2]
 }
 
 test "a current subscriber is never a surprise" (predictions: List<Prediction>, value: Money) {
   values = List.filled(predictions.size, value)
-  for surprise in costliest(values, predictions, predictions.size) {
+  for surprise in top(values, predictions, predictions.size) {
     expect predictions[surprise.at].stay.status is :left
   }
 }
@@ -50,5 +43,5 @@ test "the shortlist is the top of the whole list" (people: List<(u8, u8, u8)>, l
   }
 
   all.sort_by(surprise => -surprise.cost.units)
-  expect costliest(values, predictions, limit % 6) == all.first_items(limit % 6)
+  expect top(values, predictions, limit % 6) == all.first_items(limit % 6)
 }

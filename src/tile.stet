@@ -62,30 +62,27 @@ simd fn compare_tile(
 // Counts the bits that are set from `first` on. No lane can count more bits than a tile has, so
 // `+%` never wraps here. It only spares the test for overflow.
 inline fn count_from(first: Size, bits: [u64]) -> u32 {
-  var at = first / block_columns * block_words
-  var sums = [[u64(0); lanes]; vectors_at_once]
+  (first_word, start) = (first / 64, first / block_columns * block_words)
+  var total = u64((bits[first_word] >> (first % 64)).count_ones())
 
-  edge = bits[at..at + block_words]
+  var sums = [[u64(0); lanes]; vectors_at_once]
+  edge = bits[start..start + block_words]
   for v in 0..vectors_at_once {
     for k in 0..lanes {
-      skipped = max(first % block_columns - 64 * (v * lanes + k), 0)
-      kept = if skipped < 64 { edge[v * lanes + k] >> (skipped & 63) } else { 0 }
-      sums[v][k] = u64(kept.count_ones())
+      ones = u64(edge[v * lanes + k].count_ones())
+      sums[v][k] = if v * lanes + k > first_word % block_words { ones } else { 0 }
     }
   }
 
-  at += block_words
-  while at + block_words <= bits.size {
+  rest = bits[start + block_words..]
+  for block in 0..rest.size / block_words {
     for v in 0..vectors_at_once {
       for k in 0..lanes {
-        sums[v][k] = sums[v][k] +% u64(bits[at + v * lanes + k].count_ones())
+        sums[v][k] = sums[v][k] +% u64(rest[block * block_words + v * lanes + k].count_ones())
       }
     }
-
-    at += block_words
   }
 
-  var total: u64 = 0
   for k in 0..lanes {
     total = total +% sums[0][k] +% sums[1][k] +% sums[2][k] +% sums[3][k]
   }
