@@ -2,7 +2,7 @@
 // the plain readers parse them.
 import time
 import ./grid { Column, Refused }
-import ./names { Index, Names }
+import ./names { Names }
 import ./ranks
 import ./subscribers { Money }
 
@@ -16,19 +16,52 @@ pub fn to_names(column: Column) -> Names {
   all
 }
 
-// Returns the different names, and the number of each cell's.
-pub simd fn to_numbered(column: Column) -> (Index, List<u32>) {
-  var index = Index(), numbers = List.filled(column.size, u32(0))
-  for row, edit number in numbers {
-    (from, to) = column.span(row)
-    number = index.number_of(column.text, from, to)
-  }
+// Different names, each with its number, which is its position.
+pub type Numbering = Map<Text, u32>
 
-  (index, numbers)
+fn number_of(edit numbering: Numbering, name: Str) -> u32 {
+  numbering.get_or_insert(name, u32(numbering.size))
+}
+
+// Returns the number in `numbering` for each of the other's names, and adds those that are new.
+pub fn merge(edit numbering: Numbering, other: Numbering) -> List<u32> {
+  other.map((name, _) => number_of(edit numbering, name))
+}
+
+// A name that was seen lately. Its size and the words at its ends are all of it, up to 16 bytes.
+data Seen { head: u64 = 0, tail: u64 = 0, size: Size = 0, from: Size = 0, number: u32 = 0 }
+
+// Returns the different names, and the number of each cell's. It's quickest when they're few.
+// It calls `meanwhile` for each row, so that a caller's wait for memory can overlap with this work.
+pub simd fn to_numbered(
+  column: Column,
+  meanwhile: fn(Int) fails Refused,
+) -> (Numbering, List<u32>) {
+  var numbering = Numbering(), lately = [Seen {}; 256]
+  text = column.text.bytes
+  numbers = List.filled_by(column.size, row => {
+    meanwhile(row)
+
+    (from, to) = column.span(row)
+    size = to - from
+    past_end = 8 * max(8 - size, 0)
+    head = names.word_at(text, from) <<% past_end
+    tail = names.word_at(text, max(to - 8, from)) <<% past_end
+
+    edit seen = lately[Int(((head +% tail.rotate_left(29)) *% names.hash_factor) >> 56)]
+    is_same = (seen.head == head) & (seen.tail == tail) & (seen.size == size)
+    if not is_same or size > 16 and text[seen.from..seen.from + size] != text[from..to] {
+      seen = Seen { head, tail, size, from, number: number_of(edit numbering, column.cell(row)) }
+    }
+
+    seen.number
+  })
+
+  (numbering, numbers)
 }
 
 // A date as a number that compares as the date does. It's never 0.
-pub type Day = u32 where it < 1 << 23
+pub type Day = u32
 
 pub fn day_of(date: time.Date) -> Day { u32(date.year * 512 + date.month * 32 + date.day) }
 
@@ -56,62 +89,73 @@ pub fn to_days(column: Column) -> List<Day> {
   })
 }
 
-const powers_of_ten: [F64; 8] = [1.0, 1e1, 1e2, 1e3, 1e4, 1e5, 1e6, 1e7]
-
 // Returns each risk's sort key.
 pub simd fn to_risk_keys(column: Column) -> List<u64> {
-  var keys = List.filled(column.size, u64(0))
-  for row, edit key in keys {
-    (from, to) = column.span(row)
-    is_negative = column.text[from] == '-'
-    if short_number(column.text, from + Int(is_negative), to) is some((digits, places)) {
-      // Both numbers are exact as floats, so their quotient is the nearest float to the cell's.
-      size = F64(digits) / powers_of_ten[places]
-      key = ranks.key_of(if is_negative { -size } else { size })
-    } else {
-      key = ranks.key_of(column.cell(row).to_float() else fail Refused {})
+  var keys = short_numbers(column, (digits, scale, is_negative) => {
+    // Both numbers are exact as floats, so their quotient is the nearest float to the cell's.
+    ranks.key_from((F64(digits) / F64(scale)).bits(), is_negative)
+  })
+
+  if keys.count(key => key == not_short) > 0 {
+    for row, edit key in keys {
+      if key == not_short {
+        key = ranks.key_of(column.cell(row).to_float() else fail Refused {})
+      }
     }
   }
 
   keys
 }
 
-const cents_per_unit: [Int; 3] = [100, 10, 1]
+pub simd fn to_money(column: Column) -> List<Money> {
+  cents = short_numbers(column, (digits, scale, is_negative) => {
+    cents_each: u64 = if scale == 1 { 100 } else if scale == 10 { 10 } else { 1 }
+    if is_negative | (scale > 100) { not_short } else { u64(digits) * cents_each }
+  })
 
-pub fn to_money(column: Column) -> List<Money> {
   List.filled_by(column.size, row => {
-    (from, to) = column.span(row)
-    if short_number(column.text, from, to) is some((digits, places)) and places <= 2 {
-      return Money.units(digits * cents_per_unit[places])
-    }
-
+    if cents[row] != not_short { return Money.units(Int(cents[row])) }
     subscribers.to_money(column.cell(row)) else fail Refused {}
   })
 }
 
+const not_short = u64.max_value()
 const each_byte: u64 = 0x0101_0101_0101_0101
 
-// Reads up to eight bytes of digits, with at most one point, as one word. Returns the digits as a
-// whole number, and how many of them follow the point. Any other text gives none.
-inline fn short_number(text: [u8], from: Size, to: Size) -> (u32, Size)? {
-  size = to - from
-  if not 1 <= size <= 8 or from + 8 > text.size { return none }
+// A short number is up to eight bytes of digits, with at most one point, perhaps after a minus
+// sign. `convert` is given its digits as a whole number, and the power of ten to divide that by.
+// Any other cell gives `not_short`.
+//
+// Each cell is read as one word, with no branches, so that a vector can read several.
+inline fn short_numbers(column: Column, convert: fn(u32, u32, Bool) -> u64) -> List<u64> {
+  var shapes = List.filled(column.size, u8(0))
+  var words = List.filled_by(column.size, row => {
+    (from, to) = column.span(row)
+    minus = Int(column.text[from] == '-')
+    shapes[row] = u8(2 * min(to - from - minus, 9) + minus)
+    names.word_at(column.text, from + minus)
+  })
 
-  // Digits become their values, and zeros are shifted in before them.
-  word = (text.load_le64(from) ^ (each_byte * '0')) <<% (64 - 8 * size)
+  for row in 0..column.size {
+    (size, is_negative) = (u64(shapes[row] / 2), shapes[row] % 2 == 1)
 
-  // `point` has the lowest bit of each byte that's above 9.
-  point = (((word +% each_byte * 0x76) | word) >> 7) & each_byte
-  has_point = point != 0
-  rest = word ^ (point * ('.' ^ '0'))
-  if (point & (point -% 1)) | (rest & (point *% 0xff)) != 0 or size == Int(has_point) {
-    return none
+    // Digits become their values, and zeros are shifted in before them.
+    word = (words[row] ^ (each_byte * '0')) <<% Int((0 -% 8 * size) % 64)
+
+    // `point` has the lowest bit of each byte that's above 9.
+    point = (((word +% each_byte * 0x76) | word) >> 7) & each_byte
+    points = u64(point != 0)
+    rest = word ^ (point *% ('.' ^ '0'))
+    is_short =
+      ((point & (point -% 1)) | (rest & (point *% 0xff)) == 0) & (points < size) & (size <= 8)
+
+    // The digits before the point move up a byte, into its place.
+    digits = eight_digits(rest +% (rest & (point -% points)) *% 0xff)
+    converted = convert(digits, max(eight_digits(point), 1), is_negative)
+    words[row] = if is_short { converted } else { not_short }
   }
 
-  // The digits before the point move up a byte, into its place.
-  before = rest & (point - u64(has_point))
-  places = point.leading_zeros() / 8 % 8
-  (eight_digits(rest +% before *% 0xff), places)
+  words
 }
 
 // Each byte is a digit, and the lowest is the most significant. Each step joins neighbors, and what

@@ -1,6 +1,6 @@
 import random
 
-// Reads the cells as a column. Text follows them, so that they can take the shortcut.
+// Reads the cells as a column. Other text follows each.
 fn read_as<T: Owned>(cells: [Text], parse: fn(Column) -> T fails Refused) -> T? {
   rows = cells.map(cell => "{cell},more text\n").join("")
   {
@@ -17,9 +17,26 @@ fn expect_plain_number(cell: Text) {
   expect read_as([cell], column => to_money(column)[0]) == subscribers.to_money(cell)
 }
 
-expect short_number("0.123456,", 0, 8) == (123_456, 6)
-expect short_number("99999999,", 0, 8) == (99_999_999, 0)
-expect short_number("7.,more text", 0, 2) == (7, 0)
+test "short numbers take the shortcut" {
+  found = read_as(
+    ["0.123456", "99999999", "-7.", "1e3"],
+    column => short_numbers(column, (digits, scale, _) => u64(digits) * 10_000_000 + scale),
+  )
+  expect found == [1_234_561_000_000, 999_999_990_000_001, 70_000_001, not_short]
+}
+
+test "names are numbered as they first appear" (seed: u32, count: u8) {
+  parts: List<Str> = ["a", "b", "\u{0}", "aaaaaaaa"]
+  var rng = random.new(seed), different = List<Text>()
+  cells =
+    List.filled_by(count, _ => List.filled_by(1 + rng.below(4), _ => parts[rng.below(4)]).join(""))
+  for cell in cells { different.push_unique(cell) }
+
+  (numbering, numbers) =
+    read_as(cells, column => to_numbered(column, _ => {})) else panic("none is blank")
+  expect numbering.keys() == different
+  expect numbers.map(number => different[number]) == cells
+}
 
 test "odd numbers are read as the plain readers read them" {
   expect_plain_number(

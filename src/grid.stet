@@ -154,7 +154,7 @@ pub fn Grid.column(self, wanted: Size) -> Column {
 
 // Where a cell is in the text, without the spaces around it. No wanted cell may be blank.
 pub inline fn Column.span(self, row: Int) -> (Size, Size) {
-  var from = @starts[row * @width], to: Size = @starts[row * @width + 1] - 1
+  var from = @starts[row * @width], to: Int = @starts[row * @width + 1] - 1
   if @has_spaces {
     while from < to and is_trimmed(@text[to - 1]) { to -= 1 }
     while from < to and is_trimmed(@text[from]) { from += 1 }

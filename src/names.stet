@@ -1,5 +1,5 @@
 // Keeps many names in little memory, and finds them by number. A name is the bytes of a UTF-8 text.
-import masks
+import parallel
 
 // A name of up to eight bytes is its own key, padded with a byte that UTF-8 never has. A longer
 // name's key has another such byte at the top, and below it, where the name is in `long`.
@@ -46,12 +46,15 @@ fn Names.long_name(self, key: u64) -> [u8] { @long[Int(key & below_mark)..].cut(
 
 inline fn is_long(key: u64) -> Bool { key & ~below_mark == long_mark }
 
-inline fn short_key(text: [u8], from: Size, to: Size) -> u64 {
-  word = if from + 8 <= text.size { text.load_le64(from) } else { text[from..].load_le64_padded() }
+// The eight bytes at `from`, with zeros for any that are past the end.
+pub inline fn word_at(text: [u8], from: Size) -> u64 {
+  if from + 8 <= text.size { text.load_le64(from) } else { text[from..].load_le64_padded() }
+}
 
+inline fn short_key(text: [u8], from: Size, to: Size) -> u64 {
   // A shift has to be under 64 bits, so it's done in halves.
   half = 4 * (to - from)
-  word | ((u64.max_value() <<% half) <<% half)
+  word_at(text, from) | ((u64.max_value() <<% half) <<% half)
 }
 
 // A short name's digest is its key. A long name's is a hash, with the mark of a long name.
@@ -67,10 +70,9 @@ inline fn digest_of(text: [u8], from: Size, to: Size) -> u64 {
   long_mark | (mix(hash ^ text.load_le64(to - 8)) >> 8)
 }
 
-inline fn mix(word: u64) -> u64 {
-  factor: u64 = 0x9e37_79b9_7f4a_7c15
-  (word *% factor) ^ word.mul_high(factor)
-}
+pub const hash_factor: u64 = 0x9e37_79b9_7f4a_7c15
+
+inline fn mix(word: u64) -> u64 { (word *% hash_factor) ^ word.mul_high(hash_factor) }
 
 fn Names.digest(self, number: Size) -> u64 {
   key = @keys[number]
@@ -80,182 +82,205 @@ fn Names.digest(self, number: Size) -> u64 {
   digest_of(name, 0, name.size)
 }
 
-inline fn Names.holds(self, number: Size, digest: u64, text: [u8], from: Size, to: Size) -> Bool {
+// Whether a long name is the one that has this number.
+inline fn Names.holds(self, number: Size, name: [u8]) -> Bool {
   key = @keys[number]
-  if to - from <= 8 { return key == digest }
-  if not is_long(key) { return false }
+  start = Int(key & below_mark)
+  if not is_long(key) or @long.get(start + name.size) != padding { return false }
 
-  (start, size) = (Int(key & below_mark), to - from)
-  if @long.get(start + size) != padding { return false }
-
-  var differences = @long.load_le64(start + size - 8) ^ text.load_le64(to - 8), at = 0
-  while at + 8 < size {
-    differences |= @long.load_le64(start + at) ^ text.load_le64(from + at)
-    at += 8
+  last = name.size - 8
+  var differences = @long.load_le64(start + last) ^ name.load_le64(last)
+  for at in 0..last by 8 {
+    differences |= @long.load_le64(start + at) ^ name.load_le64(at)
   }
 
   differences == 0
 }
 
-// A bucket is one cache line, and one vector comparison searches it.
-const bucket_size = 16
-const names_per_bucket = 10
+// What an index has for a name. `count` is one more than the name's number, or 0 if it isn't there.
+pub data Found { count: u32 = 0, note: u32 = 0 }
+
+// A bucket is one cache line, so most short names are found with one read from memory. Its slots
+// are filled in order, and a full bucket spills into the next.
+const bucket_size = 4
+
+data Bucket {
+  digests: [u64; bucket_size] = [0; bucket_size],
+  found: [Found; bucket_size] = [Found {}; bucket_size],
+}
+
+// The first slot with this digest, or an empty one that may seem to have it.
+inline fn Bucket.first_match(self, digest: u64) -> Found {
+  var matches: u32 = 0
+  for k in 0..bucket_size {
+    matches |= if @digests[k] == digest { u32(1) << k } else { 0 }
+  }
+
+  found = @found[matches.trailing_zeros() % bucket_size]
+  Found { ..found, count: if matches != 0 { found.count } else { 0 } }
+}
 
 // How many names ahead a loop asks for the memory that it will need.
-const lookahead = 16
+const lookahead = 32
 
-// A hash table of different names. A slot is 0 if it's empty. Otherwise its `number_bits` are one
-// more than a name's number, and the rest are from the name's hash. A full bucket spills into the
-// next.
-pub type Index { pub readonly names: Names, buckets: List<[u32; bucket_size]>, number_bits: u32 }
+// A hash table of different names, each with a number of the caller's as a note.
+pub type Index { pub readonly names: Names, buckets: List<Bucket> }
 
-pub fn Index.new() -> Index { Index.with_room(Names(), 0) }
+pub fn Index.into_names(take self) -> Names { @names }
+
+// The buckets are filled in this many parts, each on a core, and each of which reads every digest.
+const part_count = 4
 
 // Returns none if a name is repeated.
-pub fn Index.of(take all: Names) -> Index? {
-  room = all.count()
-  var index = Index.with_room(all, room)
-  if index.fill() { index } else { none }
-}
+pub fn Index.of(take all: Names, notes: [u32]) -> Index? {
+  require notes.size == all.count()
 
-fn Index.with_room(take all: Names, room: Size) -> Index {
-  bucket_count = room / names_per_bucket + 1
-  Index {
-    names: all,
-    buckets: List.filled(bucket_count, [u32(0); bucket_size]),
-    number_bits: u32((1 << (bucket_count * names_per_bucket).bit_width()) - 1),
+  hashed: List<u64> = if all.long.is_empty() {
+    []
+  } else {
+    parallel.filled_by(notes.size, number => all.digest(number))
   }
+
+  digests = if all.long.is_empty() { all.keys[..] } else { hashed[..] }
+
+  // Most of a bucket's four slots are used, but few names spill.
+  var buckets = List.filled(notes.size * 2 / 5 + 1, Bucket {})
+  entries = Entries { names: all, digests, notes, bucket_count: buckets.size }
+  bounds = List.filled_by(part_count + 1, part => buckets.size * part / part_count)
+  spilled = parallel.map_parts(
+    edit buckets,
+    bounds,
+    (part, edit some_buckets) => entries.fill(edit some_buckets, bounds[part]),
+  ) catch _ {
+    return none
+  }
+
+  for number in spilled.flatten() {
+    var at = home_of(digests[number], buckets.size)
+    while not (entries.add(number, edit buckets[at]) catch _ { return none }) {
+      at = (at + 1) % buckets.size
+    }
+  }
+
+  Index { names: all, buckets }
 }
 
-// Gives each name a slot, and returns false if one is repeated.
-simd fn Index.fill(edit self) -> Bool {
-  var hashes = [u64(0); lookahead]
-  for next in 0..@names.count() + lookahead {
-    number = next - lookahead
-    if number >= 0 {
-      hash = hashes[next % lookahead]
-      if @search(hash, other => @names.name(other) == @names.name(number)) is not none {
-        return false
+data Entries { names: read Names, digests: [u64], notes: [u32], bucket_count: Size }
+data Repeated {}
+
+// Adds the names whose home is in `part`, which starts at the bucket `first`. Returns those that
+// spill past its end.
+simd fn Entries.fill(self, edit part: [Bucket], first: Int) -> List<u32> {
+  var own = [u32(0); 4096], spilled = List<u32>()
+  for start in 0..@digests.size by own.size {
+    var count: Size = 0
+    for number in start..min(start + own.size, @digests.size) {
+      own[count] = u32(number)
+      count += Int(u64.wrap(home_of(@digests[number], @bucket_count) - first) < u64(part.size))
+    }
+
+    for k, number in own[..count] {
+      if k + lookahead < count {
+        part.prefetch(home_of(@digests[own[k + lookahead]], @bucket_count) - first)
       }
 
-      @place(number, hash)
-    }
-
-    if next < @names.count() {
-      hashes[next % lookahead] = mix(@names.digest(next))
-      @buckets.prefetch(@home(hashes[next % lookahead]))
+      var at = home_of(@digests[number], @bucket_count) - first
+      while at < part.size and not @add(number, edit part[at]) { at += 1 }
+      if at == part.size { spilled.push(number) }
     }
   }
 
+  spilled
+}
+
+// Returns false if the bucket is full.
+inline fn Entries.add(self, number: u32, edit bucket: Bucket) -> Bool {
+  var used: Size = 0
+  for k in 0..bucket_size {
+    other = bucket.found[k].count
+    used += Int(other != 0)
+    if bucket.digests[k] == @digests[number] and other != 0 {
+      if @names.name(other - 1) == @names.name(number) { fail Repeated {} }
+    }
+  }
+
+  if used == bucket_size { return false }
+  bucket.digests[used] = @digests[number]
+  bucket.found[used] = Found { count: number + 1, note: @notes[number] }
   true
 }
 
-inline fn Index.home(self, hash: u64) -> Int { Int(hash.mul_high(u64(@buckets.size))) }
-
-inline fn Index.after(self, bucket: Int) -> Int {
-  if bucket + 1 < @buckets.size { bucket + 1 } else { 0 }
+inline fn home_of(digest: u64, bucket_count: Size) -> Int {
+  Int(mix(digest).mul_high(u64(bucket_count)))
 }
 
-// Returns a bit for each of a bucket's slots that may hold a name with this hash.
-inline fn Index.likely_slots(self, bucket: Int, hash: u64) -> u16 {
-  slots = @buckets[bucket]
-  masks.bitmask_x16(k => ((slots[k] ^ u32.wrap(hash)) & ~@number_bits == 0) & (slots[k] != 0))
-}
+inline fn Index.home(self, digest: u64) -> Int { home_of(digest, @buckets.size) }
 
-inline fn Index.search(self, hash: u64, is_wanted: fn(Size) -> Bool) -> Size? {
-  var bucket = @home(hash)
-  loop {
-    var likely = @likely_slots(bucket, hash)
-    while likely != 0 {
-      number = Int(@buckets[bucket][likely.trailing_zeros()] & @number_bits) - 1
-      if is_wanted(number) { return number }
-      likely &= likely - 1
+fn Index.find(self, digest: u64, name: [u8]) -> Found {
+  var at = @home(digest)
+  for _ in 0..@buckets.size {
+    for k, found in @buckets[at].found {
+      if found.count == 0 { return found }
+      if @buckets[at].digests[k] != digest { continue }
+      if name.size <= 8 or @names.holds(found.count - 1, name) { return found }
     }
 
-    if @buckets[bucket][bucket_size - 1] == 0 { return none }
-    bucket = @after(bucket)
+    at = if at + 1 < @buckets.size { at + 1 } else { 0 }
   }
+
+  panic("an index has an empty slot")
 }
 
-inline fn Index.place(edit self, number: Size, hash: u64) {
-  var bucket = @home(hash)
-  while @buckets[bucket][bucket_size - 1] != 0 { bucket = @after(bucket) }
-
-  edit slots = @buckets[bucket]
-  first_empty = masks.bitmask_x16(k => slots[k] == 0).trailing_zeros()
-  slots[first_empty] = (u32.wrap(hash) & ~@number_bits) | u32(number + 1)
-}
-
-// Returns the number of the name `text[from..to]`, which is added if it's new.
-pub inline fn Index.number_of(edit self, text: [u8], from: Size, to: Size) -> u32 {
+// Starts to look up the name `text[from..to]`, and returns its digest. A large index isn't in the
+// cache, so it's best to do other work, and then to finish many lookups together.
+pub inline fn Index.ask(self, text: [u8], from: Size, to: Size) -> u64 {
   digest = digest_of(text, from, to)
-  found = @search(mix(digest), number => @names.holds(number, digest, text, from, to))
-  u32(found else @add(text[from..to]))
+  @buckets.prefetch(@home(digest))
+  digest
 }
 
-fn Index.add(edit self, name: [u8]) -> Size {
-  number = @names.count()
-  @names.push(name, 0, name.size)
-  if number < @buckets.size * names_per_bucket {
-    @place(number, mix(@names.digest(number)))
-  } else {
-    self = Index.with_room(replace(edit @names, Names()), 2 * number)
-    if not @fill() { panic("only new names are added") }
-  }
-
-  number
-}
-
-// Returns this index's number for each of another's names, and adds those that are new.
-pub fn Index.merge(edit self, other: Index) -> List<u32> {
-  List.filled_by(other.names.count(), number => {
-    name = other.names.name(number)
-    @number_of(name, 0, name.size)
-  })
-}
-
-// What `find_all` gives for a name that isn't there.
-pub const unknown = u32.max_value()
-
-// Looks up `count` names, each of which is the part of `text` that `span_of` gives.
-//
-// A large index isn't in the cache. So this goes in passes, in which the loads of one name don't
-// wait for those of another.
+// Finishes some lookups. `span_of` says where each one's name is in `text`. This goes in passes, in
+// which the loads for one name don't wait for those of another.
 pub inline fn Index.find_all<E>(
   self,
+  digests: [u64],
   text: [u8],
-  count: Size,
   span_of: fn(Int) -> (Size, Size) fails E,
-) -> List<u32> {
-  digests = List.filled_by(count, at => {
-    (from, to) = span_of(at)
-    digest_of(text, from, to)
-  })
+) -> List<Found> {
+  count = digests.size
+  var found = digests.map(digest => @buckets[@home(digest)].first_match(digest))
 
-  // The first likely slot is nearly always the right one.
-  var found = List.filled_by(count, at => {
-    if at + lookahead < count { @buckets.prefetch(@home(mix(digests[at + lookahead]))) }
+  // A long name's digest is only a hash, so the name itself has to match too.
+  if not @names.long.is_empty() {
+    for at in 0..count {
+      if at + lookahead < count {
+        @names.prefetch(found[at + lookahead], found[at + lookahead / 2])
+      }
 
-    hash = mix(digests[at])
-    bucket = @home(hash)
-    slot = @buckets[bucket][@likely_slots(bucket, hash).trailing_zeros() % bucket_size]
-    (slot & @number_bits) -% 1
-  })
-
-  for at in 0..count {
-    if at + 2 * lookahead < count {
-      @names.keys.prefetch(found[at + 2 * lookahead])
-      if not @names.long.is_empty() and @names.keys.get(found[at + lookahead]) is some(key) {
-        @names.long.prefetch(Int(key & below_mark))
+      if found[at].count != 0 and is_long(digests[at]) {
+        (from, to) = span_of(at)
+        if not @names.holds(found[at].count - 1, text[from..to]) { found[at] = Found {} }
       }
     }
+  }
 
+  // The rest spilled into another bucket, or aren't there.
+  var rest = List<Size>()
+  for at in 0..count {
+    if found[at].count == 0 { rest.push(at) }
+  }
+
+  for k, at in rest {
+    if rest.get(k + lookahead / 2) is some(soon) { @buckets.prefetch(@home(digests[soon]) + 1) }
     (from, to) = span_of(at)
-    if found[at] == unknown or not @names.holds(found[at], digests[at], text, from, to) {
-      number = @search(mix(digests[at]), other => @names.holds(other, digests[at], text, from, to))
-      found[at] = number.map(known => u32(known)) else unknown
-    }
+    found[at] = @find(digests[at], text[from..to])
   }
 
   found
+}
+
+// A long name takes two reads from memory, so its key is asked for earlier than its bytes.
+inline fn Names.prefetch(self, later: Found, sooner: Found) {
+  @keys.prefetch(Int(later.count) - 1)
+  if @keys.get(Int(sooner.count) - 1) is some(key) { @long.prefetch(Int(key & below_mark)) }
 }

@@ -12,10 +12,20 @@ fn names_of(texts: [Text]) -> Names {
   all
 }
 
-fn Index.look_up(self, wanted: [Text]) -> List<u32> {
+// Gives each name's number, if it's there. A name's note is ten times its number.
+fn look_up(given: [Text], wanted: [Text]) -> List<Int?>? {
+  all = names_of(given)
+  index = try Index.of(all, List.filled_by(given.size, number => u32(10 * number)))
+
   var ends: List<Size> = [0]
   for at, name in wanted { ends.push(ends[at] + name.size) }
-  @find_all(wanted.join(""), wanted.size, at => (ends[at], ends[at + 1]))
+  text = wanted.join("")
+  digests = List.filled_by(wanted.size, at => index.ask(text, ends[at], ends[at + 1]))
+  index.find_all(digests, text, at => (ends[at], ends[at + 1])).map(found => {
+    if found.count == 0 { return none }
+    expect found.note == 10 * (found.count - 1)
+    Int(found.count) - 1
+  })
 }
 
 test "names come back as they were given" (first: List<Text>, second: List<Text>) {
@@ -24,39 +34,40 @@ test "names come back as they were given" (first: List<Text>, second: List<Text>
   expect List.filled_by(all.count(), number => all.name(number)) == first + second
 }
 
-test "an index numbers and finds names as a search would" (seed: u32, count: u8) {
-  var rng = random.new(seed), index = Index(), seen = List<Text>()
-  for _ in 0..count {
-    name = any_name(edit rng)
-    seen.push_unique(name)
-    expect seen.find(name) == Int(index.number_of(name, 0, name.size))
-  }
+test "an index finds names as a search would" (seed: u32, count: u8) {
+  var rng = random.new(seed), given = List<Text>()
+  for _ in 0..count { given.push_unique(any_name(edit rng)) }
 
   wanted = List.filled_by(100, _ => any_name(edit rng))
-  expected = wanted.map(name => seen.find(name).map(at => u32(at)) else unknown)
-  expect index.look_up(wanted) == expected
-  expect Index.of(names_of(seen)) is some(whole) and whole.look_up(wanted) == expected
+  expect look_up(given, wanted) == wanted.map(name => given.find(name))
 }
 
 test "a repeated name is noticed" (seed: u32, count: u8) {
   var rng = random.new(seed)
   given = List.filled_by(count % 40, _ => any_name(edit rng))
-  expect (Index.of(names_of(given)) is none) == (Set.of(given).size < given.size)
+  expect (look_up(given, []) is none) == (Set.of(given).size < given.size)
 }
 
 test "full buckets spill over, even from the last to the first" {
-  three_buckets = Index.with_room(Names(), 25)
-  crowded = List
-    .filled_by(200, n => "{n}")
-    .filter(name => three_buckets.home(mix(digest_of(name, 0, name.size))) == 2)
+  numerals = List.filled_by(200, n => "{n}")
+  ten = names_of(numerals[..10])
+  index = Index.of(ten, List.filled(10, u32(0))) else panic("they're all different")
+  crowded =
+    numerals.filter(name => index.home(digest_of(name, 0, name.size)) == index.buckets.size - 1)
 
-  index = Index.of(names_of(crowded[..25])) else panic("they're all different")
-  expect index.look_up(crowded[..40])
-    == List.filled_by(40, at => if at < 25 { u32(at) } else { unknown })
+  expect look_up(crowded[..10], crowded[..20])
+    == crowded[..20].map(name => crowded[..10].find(name))
 }
 
-test "merging adds only the new names" {
-  var index = Index.of(names_of(["north", "small business"])) else panic("they differ")
-  other = Index.of(names_of(["small business", "south", "north"])) else panic("they differ")
-  expect index.merge(other) == [1, 2, 0]
+test "a name of eight zeros isn't taken for an empty slot" {
+  zeros = "\u{0}".repeat(8)
+  expect look_up(["a"], [zeros]) == [none]
+  expect look_up(["a", zeros], [zeros]) == [1]
+}
+
+test "long names with the same hash are told apart" {
+  (a, b): (Text, Text) = ("customerrbda0a0b", "Z2PzKZsk8X9GP7C8")
+  expect digest_of(a, 0, a.size) == digest_of(b, 0, b.size)
+  expect look_up([a], [a, b]) == [0, none]
+  expect look_up([a, b], [b, a]) == [1, 0]
 }

@@ -5,9 +5,12 @@ import sorted/numbers
 pub type Risk = F64 where not it.is_nan()
 
 // Keys compare as their risks do. A float's bits rise with its magnitude, and 0 and -0 are tied.
-pub fn key_of(risk: Risk) -> u64 {
-  (zero, magnitude) = (u64(1) << 63, risk.abs().bits())
-  if risk < 0.0 { zero - magnitude } else { zero + magnitude }
+pub fn key_of(risk: Risk) -> u64 { key_from(risk.abs().bits(), risk < 0.0) }
+
+// A magnitude's top bit is 0, so nothing wraps. This way a vector needs no test for it.
+pub inline fn key_from(magnitude: u64, is_negative: Bool) -> u64 {
+  zero = u64(1) << 63
+  if is_negative { zero -% magnitude } else { zero +% magnitude }
 }
 
 // An entry has a rank in its high half and an index in its low half, so it sorts by both.

@@ -1,7 +1,6 @@
 // Each subscriber's risk from each score, which is the latest that was known on their starting day.
-import ./columns { Day }
+import ./columns { Day, Numbering }
 import ./grid { Grid, Refused }
-import ./names { Index }
 import ./pieces { Source }
 import ./roster { Roster }
 import ./scores
@@ -90,7 +89,7 @@ pub fn load(source: Source, book: Roster) -> Risks {
   // A score that only strangers have isn't reported on.
   var by_name = Map<Text, Score>()
   for number, score in take all.scores {
-    if score.count + score.late_rows > 0 { by_name[all.score_names.names.name(number)] = score }
+    if score.count + score.late_rows > 0 { by_name[all.score_names.key_at(number)] = score }
   }
 
   Risks { by_name, unmatched_rows: all.unmatched_rows }
@@ -102,29 +101,37 @@ const lookahead = 24
 data Row { subscriber: u32, score: u32, reading: Reading }
 
 // A piece numbers its scores for itself. `rows` has those that are in time.
-data Piece { score_names: Index, rows: List<Row>, late_rows: List<Size>, unmatched_rows: Size }
+data Piece { score_names: Numbering, rows: List<Row>, late_rows: List<Size>, unmatched_rows: Size }
 
 simd fn parse(cells: Grid, book: Roster) -> Piece {
   ids = cells.column(0)
-  found = book.ids.find_all(ids.text, ids.size, row => ids.span(row))
-  (score_names, score_numbers) = columns.to_numbered(cells.column(1))
+  var digests = List.filled(ids.size, u64(0))
+  (score_names, score_numbers) = columns.to_numbered(cells.column(1), row => {
+    (from, to) = ids.span(row)
+    digests[row] = book.ids.ask(ids.text, from, to)
+  })
+
+  found = book.ids.find_all(digests, ids.text, row => ids.span(row))
   days = columns.to_days(cells.column(2))
   keys = columns.to_risk_keys(cells.column(3))
 
-  starts = book.details.starts
   var rows = List.filled(found.size, Row { subscriber: 0, score: 0, reading: Reading {} })
-  var late_rows = List.filled(score_names.names.count(), Size(0))
+  var late_rows = List.filled(score_names.size, Size(0))
   var kept: Size = 0, unmatched_rows: Size = 0
-  for at, subscriber in found {
-    if at + lookahead < found.size { starts.prefetch(found[at + lookahead]) }
-    if subscriber == names.unknown {
+  for at, id in found {
+    if id.count == 0 {
       unmatched_rows += 1
       continue
     }
 
     // Late rows are too many to predict, so each row is written, and a late one is written over.
-    is_late = days[at] > starts[subscriber]
-    rows[kept] = Row { subscriber, score: score_numbers[at], reading: Reading(days[at], keys[at]) }
+    is_late = days[at] > id.note
+    rows[kept] = Row {
+      subscriber: id.count - 1,
+      score: score_numbers[at],
+      reading: Reading(days[at], keys[at]),
+    }
+
     kept += Int(not is_late)
     late_rows[score_numbers[at]] += Int(is_late)
   }
@@ -133,17 +140,20 @@ simd fn parse(cells: Grid, book: Roster) -> Piece {
   Piece { score_names, rows, late_rows, unmatched_rows }
 }
 
-data Gathered { score_names: Index = Index(), scores: List<Score> = [], unmatched_rows: Size = 0 }
+data Gathered { score_names: Numbering = Map(), scores: List<Score> = [], unmatched_rows: Size = 0 }
 
 fn Gathered.add(edit self, piece: Piece, subscriber_count: Size) {
-  numbers = @score_names.merge(piece.score_names)
-  @scores.grow_to(@score_names.names.count(), Score {})
+  numbers = columns.merge(edit @score_names, piece.score_names)
+  @scores.grow_to(@score_names.size, Score {})
   @unmatched_rows += piece.unmatched_rows
   for at, late_rows in piece.late_rows { @scores[numbers[at]].late_rows += late_rows }
 
   for at, row in piece.rows {
     if piece.rows.get(at + lookahead) is some(soon) {
-      @scores[numbers[soon.score]].many.prefetch(soon.subscriber)
+      // A reading may end in the cache line where the next begins.
+      many = @scores[numbers[soon.score]].many
+      many.prefetch(soon.subscriber)
+      many.prefetch(Int(soon.subscriber) + 1)
     }
 
     edit score = @scores[numbers[row.score]]

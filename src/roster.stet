@@ -1,5 +1,5 @@
 // The subscribers, kept as a list for each column. They're numbered in the file's order.
-import ./columns { Day }
+import ./columns { Day, Numbering }
 import ./grid { Grid, Refused }
 import ./names { Index, Names }
 import ./pieces { Source }
@@ -8,13 +8,14 @@ import ./subscribers { Money, Subscriber }
 
 // `segments` has the numbers of `segment_names`, and `stays` are packed.
 pub data Details {
-  segment_names: Index = Index(),
+  segment_names: Numbering = Map(),
   segments: List<u32> = [],
   values: List<Money> = [],
   starts: List<Day> = [],
   stays: List<u64> = [],
 }
 
+// Each id's note is its starting day.
 pub data Roster { ids: Index, details: Details }
 
 // Accepts the same files as `subscribers.parse`, and finds the same subscribers.
@@ -25,13 +26,13 @@ pub fn load(source: Source) -> Roster {
     cells => parse(cells),
     (edit all, take more) => all.extend(more),
   )
-  Roster { ids: Index.of(ids) else fail Refused {}, details }
+  Roster { ids: Index.of(ids, details.starts) else fail Refused {}, details }
 }
 
 data Rows { ids: Names = Names(), details: Details = Details {} }
 
 fn parse(cells: Grid) -> Rows {
-  (segment_names, segments) = columns.to_numbered(cells.column(1))
+  (segment_names, segments) = columns.to_numbered(cells.column(1), _ => {})
   (days, statuses) = (cells.column(4), cells.column(5))
   details = Details {
     segment_names,
@@ -58,7 +59,7 @@ fn Rows.extend(edit self, more: Rows) {
   @ids.extend(more.ids)
 
   edit all = @details
-  numbers = all.segment_names.merge(more.details.segment_names)
+  numbers = columns.merge(edit all.segment_names, more.details.segment_names)
   all.segments.extend(more.details.segments.map(segment => numbers[segment]))
   all.values.extend(more.details.values)
   all.starts.extend(more.details.starts)
@@ -67,7 +68,7 @@ fn Rows.extend(edit self, more: Rows) {
 
 pub fn Details.subscriber(self, at: Size) -> Subscriber {
   Subscriber {
-    segment: @segment_names.names.name(@segments[at]),
+    segment: @segment_names.key_at(@segments[at]),
     value: @values[at],
     start: columns.date_of(@starts[at]),
     stay: Stay.unpack(@stays[at]),

@@ -1,6 +1,7 @@
 // Judges the scores on the subscribers who have all of them, overall and within each segment.
 import parallel
 import ./lineup { Lineup }
+import ./names { Names }
 import ./pairs { Counts, Tally }
 import ./risks { Risks, Score }
 import ./roster { Details, Roster }
@@ -32,8 +33,11 @@ pub data Study {
   losses: List<List<Loss>>,
 }
 
-pub fn run(book: Roster, take given: Risks, max_surprises: Size) -> Study {
-  (details, subscriber_count) = (book.details, book.ids.names.count())
+pub fn run(take book: Roster, take given: Risks, max_surprises: Size) -> Study {
+  Roster { ids: index, details } = take book
+  ids = index.into_names()
+  subscriber_count = ids.count()
+
   var coverage = List<Coverage>(), judged = List<Text>(), scores = List<Score>()
   for name in given.by_name.keys().sorted() {
     score = given.by_name.swap_remove(name) else panic("it's one of the keys")
@@ -48,7 +52,7 @@ pub fn run(book: Roster, take given: Risks, max_surprises: Size) -> Study {
 
   members = find_members(subscriber_count, scores)
   ((overall, losses), segments) = parallel.both_complete(
-    () => judge_overall(members, book, scores, max_surprises),
+    () => judge_overall(members, ids, details, scores, max_surprises),
     () => judge_segments(members, details, scores),
   )
 
@@ -76,13 +80,14 @@ fn find_members(subscriber_count: Size, scores: [Score]) -> List<u32> {
 }
 
 fn judge_segments(members: [u32], details: Details, scores: [Score]) -> List<(Text, Group)> {
-  names = details.segment_names.names
-  var by_segment = List.filled(names.count(), List<u32>())
+  var by_segment = List.filled(details.segment_names.size, List<u32>())
   for member in members { by_segment[details.segments[member]].push(member) }
 
   var segments = List<(Text, Size)>()
   for number, segment in by_segment {
-    if not segment.is_empty() { segments.push((names.name(number), number)) }
+    if not segment.is_empty() {
+      segments.push((details.segment_names.key_at(number), number))
+    }
   }
 
   parallel.map(segments.sorted(), ((name, number)) => {
@@ -100,11 +105,11 @@ fn count_each(members: [u32], details: Details, scores: [Score]) -> (Lineup, Lis
 // Also returns each score's costliest surprises.
 fn judge_overall(
   members: [u32],
-  book: Roster,
+  ids: Names,
+  details: Details,
   scores: [Score],
   max_surprises: Size,
 ) -> (Group, List<List<Loss>>) {
-  details = book.details
   (line, counts) = count_each(members, details, scores)
   losses = parallel.map(counts, one => {
     found = surprises.costliest(
@@ -115,7 +120,7 @@ fn judge_overall(
     )
     found.map(surprise => {
       at = members[surprise.at]
-      Loss { id: book.ids.names.name(at), subscriber: details.subscriber(at), surprise }
+      Loss { id: ids.name(at), subscriber: details.subscriber(at), surprise }
     })
   })
 
