@@ -25,7 +25,7 @@ pub fn of(size: Size, stay_of: fn(Int) -> Stay) -> Lineup {
   var all_bits: u64 = 0
   for at in 0..size { all_bits |= stay_of(at).packed() }
   shift = min(all_bits.leading_zeros(), 32)
-  by_stay = ranks.sort(size, at => stay_of(at).packed() << shift, at => u32(at))
+  by_stay = ranks.Keys.of(size, at => stay_of(at).packed() << shift).sort(at => u32(at))
 
   var seats = List.filled(size, u32(0)), benches = List.filled(size.ceil_div(bench_size), Bench {})
   var different = List<Stay>(), starts: List<u32> = [0]

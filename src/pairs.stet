@@ -1,7 +1,7 @@
 // Counts the pairs that a score got right, wrong and tied.
 import ./lineup { Lineup }
 import ./prefix
-import ./ranks { Entry }
+import ./ranks { Entry, Keys }
 import ./tile
 
 // A pair is right if the one who left sooner had the higher risk.
@@ -39,10 +39,10 @@ pub fn Counts.as_leaver(self, line: Lineup, at: Size) -> Tally {
 const most_bands = 16
 const shortest_band = 1 << 14
 
-// `risk_key` takes a subscriber's position in the group. Tests pass a smaller `least_band`, to have
+// There's a risk for each position in the group. Tests pass a smaller `least_band`, to have
 // several bands with few subscribers.
-pub fn count(line: Lineup, risk_key: fn(Int) -> u64, least_band: Size = shortest_band) -> Counts {
-  by_risk = ranks.sort(line.seats.size, risk_key, at => line.seats[at])
+pub fn count(line: Lineup, risks: Keys, least_band: Size = shortest_band) -> Counts {
+  by_risk = risks.sort(at => line.seats[at])
 
   var nets_by_seat = List.filled(line.seats.size, i32(0))
   var rows = find_rows(line, by_risk, edit nets_by_seat)

@@ -5,7 +5,7 @@ import ./samples { Prediction, current, left }
 // Gathers all that the program counts, in the plain version's form.
 fn counted(predictions: [Prediction], least_band: Size = shortest_band) -> plain.Counts {
   line = samples.lineup_of(predictions)
-  counts = count(line, at => ranks.key_of(predictions[at].risk), least_band)
+  counts = count(line, samples.keys_of(predictions), least_band)
   pair_counts = line.pair_counts()
   shares = List.filled_by(predictions.size, at => plain.Share {
     as_leaver: counts.as_leaver(line, at),

@@ -22,25 +22,41 @@ pub fn rank_of(packed: Entry) -> u32 { u32(packed >> 32) }
 
 pub fn index_of(packed: Entry) -> u32 { u32.wrap(packed) }
 
-// Sorts `count` keys, each of which has a different index below `count`. In the entries, ranks
-// compare as their keys do.
-//
-// An entry has room for half a key. So this sorts by the high halves, which is usually enough.
-pub simd fn sort(count: Size, key: fn(Int) -> u64, index: fn(Int) -> u32) -> List<Entry> {
+// Keys are kept in halves, since an entry has room for one half. `lows` is empty if they're all 0,
+// as they are for a risk that's a small whole number.
+pub type Keys { highs: List<u32>, lows: List<u32> }
+
+pub inline fn Keys.of(count: Size, key: fn(Int) -> u64) -> Keys {
   var low_bits: u32 = 0
-  var entries = List.filled_by(count, at => {
+  highs = List.filled_by(count, at => {
     whole = key(at)
     low_bits |= u32.wrap(whole)
-    entry(u32(whole >> 32), index(at))
+    u32(whole >> 32)
   })
 
-  put_in_order(edit entries)
-  if low_bits != 0 {
-    var lows = List.filled(count, u32(0))
-    for at in 0..count { lows[index(at)] = u32.wrap(key(at)) }
-    break_ties(edit entries, lows)
+  Keys {
+    highs,
+    lows: List.filled_by(if low_bits == 0 { 0 } else { count }, at => u32.wrap(key(at))),
   }
+}
 
+pub fn Keys.pick(self, positions: [u32]) -> Keys {
+  Keys {
+    highs: positions.map(at => @highs[at]),
+    lows: if @lows.is_empty() { [] } else { positions.map(at => @lows[at]) },
+  }
+}
+
+// Returns an entry for each key, in order. Their ranks compare as their keys do. `index` gives each
+// position a different index, below the number of keys.
+pub inline fn Keys.sort(self, index: fn(Int) -> u32) -> List<Entry> {
+  var entries = List.filled_by(@highs.size, at => entry(@highs[at], index(at)))
+  put_in_order(edit entries)
+  if @lows.is_empty() { return entries }
+
+  var lows_by_index = List.filled(@lows.size, u32(0))
+  for at, low in @lows { lows_by_index[index(at)] = low }
+  break_ties(edit entries, lows_by_index)
   entries
 }
 

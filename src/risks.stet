@@ -2,6 +2,7 @@
 import ./columns { Day, Numbering }
 import ./grid { Grid, Refused }
 import ./pieces { Source }
+import ./ranks { Keys }
 import ./roster { Roster }
 import ./scores
 
@@ -30,69 +31,67 @@ fn Reading.update(edit self, given: Reading) {
   }
 }
 
-// Readings are in `few` until one subscriber in `sparsest` has one, and then they're all in `many`.
-// So a file with a great many scores doesn't need a long list for each.
-const sparsest = 128
+// A score keeps its readings in a Map until one subscriber in `sparsest` has one. So a file with a
+// great many scores doesn't need room for every subscriber in each.
+const sparsest = 256
 
 // `late_rows` counts the rows that were excluded, and `count` the subscribers who have a risk.
+// Once it has outgrown `few`, its readings are every `stride` in a shared list, from `first` on.
 pub type Score {
   pub readonly late_rows: Size = 0,
   pub readonly count: Size = 0,
   few: Map<u32, Reading> = Map(),
-  many: List<Reading> = [],
+  first: Size = 0,
+  stride: u32 = 0,
 }
 
-inline fn Score.reading(self, subscriber: u32) -> Reading {
-  if subscriber < @many.size { @many[subscriber] } else { @few.get(subscriber) else Reading {} }
-}
+inline fn Score.place(self, subscriber: u32) -> Int { @first + Int(subscriber) * @stride }
 
-pub inline fn Score.has(self, subscriber: u32) -> Bool { @reading(subscriber).stamp != 0 }
-
-// The sort key of a risk that the subscriber has.
-pub inline fn Score.key(self, subscriber: u32) -> u64 { @reading(subscriber).key() }
-
-fn Score.add_to_few(edit self, row: Row, subscriber_count: Size) {
-  @few.get_or_insert(row.subscriber, Reading {}).update(row.reading)
-  if @few.size * sparsest < subscriber_count { return }
-
-  @many = List.filled(subscriber_count, Reading {})
-  for subscriber, reading in @few { @many[subscriber] = reading }
-  @few = Map()
-}
-
-fn Score.finish(edit self) {
-  var count = @few.size, is_disputed = @few.any((_, reading) => reading.is_disputed())
-  for reading in @many {
-    count += Int(reading.stamp != 0)
-    is_disputed |= reading.is_disputed()
-  }
-
-  if is_disputed { fail Refused {} }
-  @count = count
-}
-
+// A subscriber's scores often come together, so their readings are side by side in `many`.
 // `unmatched_rows` counts the rows for subscribers who aren't in the other file.
-pub data Risks { by_name: Map<Text, Score>, unmatched_rows: Size }
+pub type Risks {
+  pub readonly score_names: Numbering = Map(),
+  pub readonly scores: List<Score> = [],
+  pub readonly unmatched_rows: Size = 0,
+  many: List<Reading> = [],
+  has_had_dispute: Bool = false,
+}
 
-// Accepts the same files as `scores.parse`, and keeps the same risks.
+inline fn Risks.reading(self, score: Score, subscriber: u32) -> Reading {
+  if score.stride > 0 {
+    @many[score.place(subscriber)]
+  } else {
+    score.few.get(subscriber) else Reading {}
+  }
+}
+
+pub fn Risks.has(self, score: Score, subscriber: u32) -> Bool {
+  @reading(score, subscriber).stamp != 0
+}
+
+// The sort keys of the risks of some subscribers, who all have one from this score.
+pub fn Risks.keys(self, score: Score, subscribers: [u32]) -> Keys {
+  Keys.of(subscribers.size, at => @reading(score, subscribers[at]).key())
+}
+
+// Accepts the same files as `scores.parse`, and keeps the same risks. It also lists any score that
+// only strangers have, with no rows.
 pub fn load(source: Source, book: Roster) -> Risks {
   subscriber_count = book.ids.names.count()
-  var all = source.fold(
+  all = source.fold(
     scores.headings,
-    Gathered {},
+    Risks {},
     cells => parse(cells, book),
     (edit so_far, take piece) => so_far.add(piece, subscriber_count),
   )
 
-  all.scores.parallel_each((_, edit score) => score.finish())
+  if all.has_had_dispute and all.has_dispute() { fail Refused {} }
+  all
+}
 
-  // A score that only strangers have isn't reported on.
-  var by_name = Map<Text, Score>()
-  for number, score in take all.scores {
-    if score.count + score.late_rows > 0 { by_name[all.score_names.key_at(number)] = score }
-  }
-
-  Risks { by_name, unmatched_rows: all.unmatched_rows }
+fn Risks.has_dispute(self) -> Bool {
+  @many.any(reading => reading.is_disputed())
+    or @scores.any(score => score.few.any((_, reading) => reading.is_disputed()))
 }
 
 // How many rows ahead a loop asks for the memory that it will need.
@@ -140,27 +139,51 @@ simd fn parse(cells: Grid, book: Roster) -> Piece {
   Piece { score_names, rows, late_rows, unmatched_rows }
 }
 
-data Gathered { score_names: Numbering = Map(), scores: List<Score> = [], unmatched_rows: Size = 0 }
-
-fn Gathered.add(edit self, piece: Piece, subscriber_count: Size) {
+fn Risks.add(edit self, piece: Piece, subscriber_count: Size) {
   numbers = columns.merge(edit @score_names, piece.score_names)
   @scores.grow_to(@score_names.size, Score {})
   @unmatched_rows += piece.unmatched_rows
   for at, late_rows in piece.late_rows { @scores[numbers[at]].late_rows += late_rows }
 
+  var is_disputed = false
   for at, row in piece.rows {
     if piece.rows.get(at + lookahead) is some(soon) {
       // A reading may end in the cache line where the next begins.
-      many = @scores[numbers[soon.score]].many
-      many.prefetch(soon.subscriber)
-      many.prefetch(Int(soon.subscriber) + 1)
+      place = @scores[numbers[soon.score]].place(soon.subscriber)
+      @many.prefetch(place)
+      @many.prefetch(place + 1)
     }
 
     edit score = @scores[numbers[row.score]]
-    if row.subscriber < score.many.size {
-      score.many[row.subscriber].update(row.reading)
+    edit kept = if score.stride > 0 {
+      @many[score.place(row.subscriber)]
     } else {
-      score.add_to_few(row, subscriber_count)
+      score.few.get_or_insert(row.subscriber, Reading {})
     }
+
+    is_first = kept.stamp == 0
+    kept.update(row.reading)
+    is_disputed |= kept.is_disputed()
+    score.count += Int(is_first)
+  }
+
+  @has_had_dispute |= is_disputed
+  if numbers.any(number => @scores[number].few.size * sparsest > subscriber_count) {
+    @spread_out(
+      numbers.filter(number => 2 * @scores[number].few.size * sparsest > subscriber_count),
+      subscriber_count,
+    )
+  }
+}
+
+// Moves some scores' readings into a new stretch of `many`, which they share.
+fn Risks.spread_out(edit self, numbers: [u32], subscriber_count: Size) {
+  start = @many.size
+  @many.grow_by(numbers.size * subscriber_count, Reading {})
+  for at, number in numbers {
+    edit score = @scores[number]
+    (score.first, score.stride) = (start + at, u32(numbers.size))
+    for subscriber, reading in score.few { @many[score.place(subscriber)] = reading }
+    score.few = Map()
   }
 }

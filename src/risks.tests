@@ -7,11 +7,16 @@ type Summary = (List<(Text, Size, List<(Size, u64)>)>, Size)
 
 fn summary(source: Source, book: Roster) -> Summary? {
   given = load(source, book) catch _ { return none }
-  by_score = given.by_name.map((name, score) => {
-    having = List.filled_by(book.ids.names.count(), at => u32(at)).filter(at => score.has(at))
+  var by_score = List<(Text, Size, List<(Size, u64)>)>()
+  for name, number in given.score_names {
+    score = given.scores[number]
+    having =
+      List.filled_by(book.ids.names.count(), at => u32(at)).filter(at => given.has(score, at))
     expect score.count == having.size
-    (name, score.late_rows, having.map(at => (Size(at), score.key(at))))
-  })
+
+    kept = having.map(at => (Size(at), given.reading(score, at).key()))
+    if score.count + score.late_rows > 0 { by_score.push((name, score.late_rows, kept)) }
+  }
 
   (by_score.sorted(), given.unmatched_rows)
 }

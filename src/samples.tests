@@ -2,7 +2,7 @@
 import random
 import ./lineup { Lineup }
 import ./pairs { Counts }
-import ./ranks { Risk }
+import ./ranks { Keys, Risk }
 import ./stays { Days, Stay }
 import ./uncertainty { Sample }
 
@@ -13,10 +13,14 @@ pub fn lineup_of(predictions: [Prediction]) -> Lineup {
   lineup.of(predictions.size, at => predictions[at].stay)
 }
 
+pub fn keys_of(predictions: [Prediction]) -> Keys {
+  Keys.of(predictions.size, at => ranks.key_of(predictions[at].risk))
+}
+
 pub fn sample_of(predictions: [Prediction]) -> Sample { Sample(lineup_of(predictions)) }
 
 pub fn counts_of(predictions: [Prediction]) -> Counts {
-  pairs.count(lineup_of(predictions), at => ranks.key_of(predictions[at].risk))
+  pairs.count(lineup_of(predictions), keys_of(predictions))
 }
 
 pub fn left(days: Days, risk: Risk) -> Prediction {

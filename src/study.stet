@@ -3,7 +3,8 @@ import parallel
 import ./lineup { Lineup }
 import ./names { Names }
 import ./pairs { Counts, Tally }
-import ./risks { Risks, Score }
+import ./ranks { Keys }
+import ./risks { Risks }
 import ./roster { Details, Roster }
 import ./stays { Stay }
 import ./subscribers { Subscriber }
@@ -36,29 +37,18 @@ pub data Study {
 pub fn run(take book: Roster, take given: Risks, max_surprises: Size) -> Study {
   Roster { ids: index, details } = take book
   ids = index.into_names()
-  subscriber_count = ids.count()
+  (coverage, unmatched_rows) = (find_coverage(given, ids.count()), given.unmatched_rows)
+  judged = coverage.filter(score => score.is_judged).map(score => score.name)
+  members = find_members(take given, judged, ids.count())
 
-  var coverage = List<Coverage>(), judged = List<Text>(), scores = List<Score>()
-  for name in given.by_name.keys().sorted() {
-    score = given.by_name.swap_remove(name) else panic("it's one of the keys")
-    is_judged = score.count > 0
-    missing = subscriber_count - score.count
-    coverage.push(Coverage { name, late_rows: score.late_rows, missing, is_judged })
-    if is_judged {
-      judged.push(name)
-      scores.push(score)
-    }
-  }
-
-  members = find_members(subscriber_count, scores)
   ((overall, losses), segments) = parallel.both_complete(
-    () => judge_overall(members, ids, details, scores, max_surprises),
-    () => judge_segments(members, details, scores),
+    () => judge_overall(members, ids, details, max_surprises),
+    () => judge_segments(members, details),
   )
 
   Study {
-    subscriber_count,
-    unmatched_rows: given.unmatched_rows,
+    subscriber_count: ids.count(),
+    unmatched_rows,
     coverage,
     judged,
     overall,
@@ -67,59 +57,70 @@ pub fn run(take book: Roster, take given: Risks, max_surprises: Size) -> Study {
   }
 }
 
-// Returns the numbers of the subscribers who have every score.
-fn find_members(subscriber_count: Size, scores: [Score]) -> List<u32> {
-  if scores.is_empty() { return [] }
+// A score that only strangers have isn't reported on.
+fn find_coverage(given: Risks, subscriber_count: Size) -> List<Coverage> {
+  given.score_names.keys().sorted().filter_map(name => {
+    score = given.scores[given.score_names[name]]
+    if score.count + score.late_rows == 0 { return none }
 
-  var members = List.filled_by(subscriber_count, at => u32(at))
-  for score in scores {
-    if score.count < subscriber_count { members.retain(member => score.has(member)) }
-  }
-
-  members
+    missing = subscriber_count - score.count
+    Coverage { name, late_rows: score.late_rows, missing, is_judged: score.count > 0 }
+  })
 }
 
-fn judge_segments(members: [u32], details: Details, scores: [Score]) -> List<(Text, Group)> {
-  var by_segment = List.filled(details.segment_names.size, List<u32>())
-  for member in members { by_segment[details.segments[member]].push(member) }
+// The numbers of the subscribers who have every score that's judged, and each score's risks for
+// them.
+data Members { numbers: List<u32>, risks: List<Keys> }
 
-  var segments = List<(Text, Size)>()
-  for number, segment in by_segment {
-    if not segment.is_empty() {
-      segments.push((details.segment_names.key_at(number), number))
-    }
+fn find_members(take given: Risks, judged: [Text], subscriber_count: Size) -> Members {
+  scores = judged.map(name => given.score_names[name])
+  var numbers = List.filled_by(if judged.is_empty() { 0 } else { subscriber_count }, at => u32(at))
+  for number in scores {
+    score = given.scores[number]
+    if score.count < subscriber_count { numbers.retain(member => given.has(score, member)) }
+  }
+
+  risks = parallel.map(scores, number => given.keys(given.scores[number], numbers))
+  Members { numbers, risks }
+}
+
+fn judge_segments(members: Members, details: Details) -> List<(Text, Group)> {
+  var by_segment = List.filled(details.segment_names.size, List<u32>())
+  for at, member in members.numbers { by_segment[details.segments[member]].push(u32(at)) }
+
+  var segments = List<(Text, u32)>()
+  for name, number in details.segment_names {
+    if not by_segment[number].is_empty() { segments.push((name, number)) }
   }
 
   parallel.map(segments.sorted(), ((name, number)) => {
-    (line, counts) = count_each(by_segment[number], details, scores)
+    positions = by_segment[number]
+    line =
+      lineup.of(positions.size, at => Stay.unpack(details.stays[members.numbers[positions[at]]]))
+    counts = parallel.map(members.risks, keys => pairs.count(line, keys.pick(positions)))
     (name, summarize(line, counts, segments.size))
   })
 }
 
-fn count_each(members: [u32], details: Details, scores: [Score]) -> (Lineup, List<Counts>) {
-  line = lineup.of(members.size, at => Stay.unpack(details.stays[members[at]]))
-  counts = parallel.map(scores, score => pairs.count(line, at => score.key(members[at])))
-  (line, counts)
-}
-
 // Also returns each score's costliest surprises.
 fn judge_overall(
-  members: [u32],
+  members: Members,
   ids: Names,
   details: Details,
-  scores: [Score],
   max_surprises: Size,
 ) -> (Group, List<List<Loss>>) {
-  (line, counts) = count_each(members, details, scores)
+  numbers = members.numbers
+  line = lineup.of(numbers.size, at => Stay.unpack(details.stays[numbers[at]]))
+  counts = parallel.map(members.risks, keys => pairs.count(line, keys))
   losses = parallel.map(counts, one => {
     found = surprises.costliest(
-      members.size,
-      at => details.values[members[at]],
+      numbers.size,
+      at => details.values[numbers[at]],
       at => one.as_leaver(line, at),
       max_surprises,
     )
     found.map(surprise => {
-      at = members[surprise.at]
+      at = numbers[surprise.at]
       Loss { id: ids.name(at), subscriber: details.subscriber(at), surprise }
     })
   })
