@@ -1,4 +1,5 @@
 // Seats a group's subscribers in order of stay, which settles who is paired with whom.
+import ./marks { Marks }
 import ./ranks
 import ./stays { Stay }
 
@@ -6,18 +7,12 @@ import ./stays { Stay }
 // If they left, they were outlasted by everyone from the seat `outlasted_from` on.
 pub data Cohort { first_seat: u32, sooner: u32, outlasted_from: u32? }
 
-// For 32 seats, the first one's cohort, and a bit for each seat that's the last of its cohort.
-// Unlike a list of every seat's cohort, these stay in the cache.
-data Bench { cohort: u32 = 0, ends: u32 = 0 }
-
-const bench_size = 32
-
-// `seats` has the seat for each position in the group.
+// `seats` has the seat for each position in the group. `ends` marks each cohort's last seat.
 pub type Lineup {
   pub readonly seats: List<u32>,
   pub readonly cohorts: List<Cohort>,
   pub readonly leaver_count: Size,
-  benches: List<Bench>,
+  ends: Marks,
 }
 
 pub fn of(size: Size, stay_of: fn(Int) -> Stay) -> Lineup {
@@ -27,19 +22,19 @@ pub fn of(size: Size, stay_of: fn(Int) -> Stay) -> Lineup {
   shift = min(all_bits.leading_zeros(), 32)
   by_stay = ranks.Keys.of(size, at => stay_of(at).packed() << shift).sort(at => u32(at))
 
-  var seats = List.filled(size, u32(0)), benches = List.filled(size.ceil_div(bench_size), Bench {})
-  var different = List<Stay>(), starts: List<u32> = [0]
-  for seat, entry in by_stay {
-    seats[ranks.index_of(entry)] = u32(seat)
+  var seats = List.filled(size, u32(0))
+  for seat, entry in by_stay { seats[ranks.index_of(entry)] = u32(seat) }
 
-    edit bench = benches[seat / bench_size]
-    if seat % bench_size == 0 { bench.cohort = u32(different.size) }
-    if seat + 1 == size or ranks.rank_of(by_stay[seat + 1]) != ranks.rank_of(entry) {
-      bench.ends |= u32(1) << (seat % bench_size)
-      different.push(stay_of(ranks.index_of(entry)))
+  var different = List<Stay>(), starts: List<u32> = [0]
+  ends = Marks.of(size, seat => {
+    is_last = seat + 1 == size or ranks.rank_of(by_stay[seat + 1]) != ranks.rank_of(by_stay[seat])
+    if is_last {
+      different.push(stay_of(ranks.index_of(by_stay[seat])))
       starts.push(u32(seat + 1))
     }
-  }
+
+    is_last
+  })
 
   var cohorts = starts[..different.size].map(first_seat => Cohort {
     first_seat,
@@ -57,12 +52,17 @@ pub fn of(size: Size, stay_of: fn(Int) -> Stay) -> Lineup {
     if cohort.outlasted_from is not none { sooner += starts[at + 1] - starts[at] }
   }
 
-  Lineup { seats, cohorts, leaver_count: sooner, benches }
+  Lineup { seats, cohorts, leaver_count: sooner, ends }
 }
 
-pub inline fn Lineup.cohort_at(self, seat: u32) -> u32 {
-  bench = @benches[seat / bench_size]
-  bench.cohort + u32((bench.ends & ((u32(1) << Int(seat % bench_size)) - 1)).count_ones())
+pub inline fn Lineup.cohort_at(self, seat: u32) -> u32 { @ends.before(seat) }
+
+// Marks the seats of some positions in the group. If those positions are in order, then they have
+// the same order of seats in a lineup of their own.
+pub fn Lineup.mark(self, positions: [u32]) -> Marks {
+  var is_marked = List.filled(@seats.size, false)
+  for at in positions { is_marked[@seats[at]] = true }
+  Marks.of(@seats.size, seat => is_marked[seat])
 }
 
 // Leavers are numbered in the order of their seats.

@@ -1,8 +1,9 @@
 // Counts the pairs that a score got right, wrong and tied.
 import ./lineup { Lineup }
+import ./marks { Marks }
 import ./prefix
 import ./ranks { Entry, Keys }
-import ./tile
+import ./tile { Shape }
 
 // A pair is right if the one who left sooner had the higher risk.
 pub data Tally { right: Size = 0, wrong: Size = 0, tied: Size = 0 }
@@ -35,22 +36,88 @@ pub fn Counts.as_leaver(self, line: Lineup, at: Size) -> Tally {
   @leavers[cohort.leaver_number(seat)].tally(line.seats.size - outlasted_from)
 }
 
-// A core checks a band of leavers at a time. Each band has to set up its own bits, so they're few.
-const most_bands = 16
-const shortest_band = 1 << 14
+// There's a risk for each position in the group.
+pub fn count(line: Lineup, risks: Keys, shape: Shape = Shape {}) -> Counts {
+  var sweep = Sweep(line, risks.sort(at => line.seats[at]))
+  tile.compare(edit sweep.rows, sweep.by_risk, shape)
+  sweep.finish(line)
+}
 
-// There's a risk for each position in the group. Tests pass a smaller `least_band`, to have
-// several bands with few subscribers.
-pub fn count(line: Lineup, risks: Keys, least_band: Size = shortest_band) -> Counts {
-  by_risk = risks.sort(at => line.seats[at])
+// Some of a group's subscribers. They have a lineup of their own, and `seats` in the group's.
+pub data Part { line: Lineup, seats: Marks }
 
-  var nets_by_seat = List.filled(line.seats.size, i32(0))
-  var rows = find_rows(line, by_risk, edit nets_by_seat)
-  band_size = max(rows.size.ceil_div(most_bands), least_band)
-  rows.parallel_chunks(band_size, (_, edit band) => tile.compare(edit band, by_risk, tile.widest))
+// Counts for a group and for a part of it, and checks the pairs that are in both only once.
+pub fn count_with_part(
+  line: Lineup,
+  part: Part,
+  risks: Keys,
+  shape: Shape = Shape {},
+) -> (Counts, Counts) {
+  var whole = Sweep(line, risks.sort(at => line.seats[at]))
+  places = Marks.of(line.seats.size, place => part.seats.has(ranks.index_of(whole.by_risk[place])))
 
-  (total, leavers) = add_up(line, rows, by_risk, edit nets_by_seat)
-  Counts { total, nets: line.seats.map(seat => nets_by_seat[seat]), leavers }
+  (_, outside) = whole.check_side(part.seats, places, is_inside: false, shape)
+  for at, edit row in whole.rows { row.above = outside[at].above }
+
+  (by_risk, inside) = whole.check_side(part.seats, places, is_inside: true, shape)
+  var own = List<u32>()
+  for at, edit row in whole.rows {
+    row.above += inside[at].above
+    if places.has(row.place) { own.push(inside[at].above) }
+  }
+
+  counts = whole.finish(line)
+  var sweep = Sweep(part.line, by_risk)
+  for at, edit row in sweep.rows { row.above = own[at] }
+  (counts, sweep.finish(part.line))
+}
+
+// A group's seats in order of risk, a row for each leaver, and each seat's net so far.
+data Sweep { by_risk: List<Entry>, rows: List<tile.Row>, nets: List<i32> }
+
+fn Sweep.new(line: Lineup, take by_risk: List<Entry>) -> Sweep {
+  var nets = List.filled(line.seats.size, i32(0))
+  rows = find_rows(line, by_risk, edit nets)
+  Sweep { by_risk, rows, nets }
+}
+
+fn Sweep.finish(take self, line: Lineup) -> Counts {
+  var nets = take @nets
+  (total, leavers) = add_up(line, take @rows, take @by_risk, edit nets)
+  Counts { total, nets: line.seats.map(seat => nets[seat]), leavers }
+}
+
+// Checks every leaver against just those who are inside a part, or outside it. The part is marked
+// by seat, and by place in order of risk. Returns that side, seated by itself, and the rows.
+simd fn Sweep.check_side(
+  self,
+  seats: Marks,
+  places: Marks,
+  is_inside: Bool,
+  shape: Shape,
+) -> (List<Entry>, List<tile.Row>) {
+  // Each entry is written, and one from the other side is then written over, to save a branch.
+  size = count_side(seats, is_inside, u32(@by_risk.size))
+  var by_risk = List.filled(Int(size) + 1, Entry(0)), kept: Size = 0
+  for entry in @by_risk {
+    seat = ranks.index_of(entry)
+    by_risk[kept] = ranks.entry(ranks.rank_of(entry), count_side(seats, is_inside, seat))
+    kept += Int(seats.has(seat) == is_inside)
+  }
+
+  by_risk.truncate(size)
+  var rows = @rows.map(row => tile.Row {
+    place: count_side(places, is_inside, row.place),
+    first_column: count_side(seats, is_inside, row.first_column),
+  })
+
+  tile.compare(edit rows, by_risk, shape)
+  (by_risk, rows)
+}
+
+inline fn count_side(marks: Marks, is_inside: Bool, end: u32) -> u32 {
+  inside = marks.before(end)
+  if is_inside { inside } else { end - inside }
 }
 
 // Returns a row for each leaver, in order of risk. Equal risks are in order of stay, so a row is

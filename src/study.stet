@@ -41,10 +41,18 @@ pub fn run(take book: Roster, take given: Risks, max_surprises: Size) -> Study {
   judged = coverage.filter(score => score.is_judged).map(score => score.name)
   members = find_members(take given, judged, ids.count())
 
-  ((overall, losses), segments) = parallel.both_complete(
-    () => judge_overall(members, ids, details, max_surprises),
-    () => judge_segments(members, details),
+  // The largest segment is judged along with everyone, since it has many of the same pairs.
+  by_size = find_segments(members, details)
+  var ((overall, largest, losses), segments) = parallel.both_complete(
+    () => judge_overall(members, by_size, ids, details, max_surprises),
+    () => parallel.map(
+      by_size.last_items(max(by_size.size - 1, 0)),
+      segment => (segment.name, judge_segment(segment, members, details, by_size.size)),
+    ),
   )
+
+  if by_size.first() is some(segment) { segments.push((segment.name, largest)) }
+  segments.sort_by(((name, _)) => name[..])
 
   Study {
     subscriber_count: ids.count(),
@@ -84,48 +92,91 @@ fn find_members(take given: Risks, judged: [Text], subscriber_count: Size) -> Me
   Members { numbers, risks }
 }
 
-fn judge_segments(members: Members, details: Details) -> List<(Text, Group)> {
-  var by_segment = List.filled(details.segment_names.size, List<u32>())
-  for at, member in members.numbers { by_segment[details.segments[member]].push(u32(at)) }
+// `positions` are among the members.
+data Segment { name: Text, positions: List<u32> }
 
-  var segments = List<(Text, u32)>()
-  for name, number in details.segment_names {
-    if not by_segment[number].is_empty() { segments.push((name, number)) }
-  }
+// Returns the segments that have members, largest first.
+fn find_segments(members: Members, details: Details) -> List<Segment> {
+  var segments = details.segment_names.map((name, _) => Segment { name, positions: [] })
+  for at, member in members.numbers { segments[details.segments[member]].positions.push(u32(at)) }
 
-  parallel.map(segments.sorted(), ((name, number)) => {
-    positions = by_segment[number]
-    line =
-      lineup.of(positions.size, at => Stay.unpack(details.stays[members.numbers[positions[at]]]))
-    counts = parallel.map(members.risks, keys => pairs.count(line, keys.pick(positions)))
-    (name, summarize(line, counts, segments.size))
-  })
+  segments.retain(segment => not segment.positions.is_empty())
+  segments.sort_by(segment => -segment.positions.size)
+  segments
 }
 
-// Also returns each score's costliest surprises.
+fn Members.lineup(self, positions: [u32], details: Details) -> Lineup {
+  lineup.of(positions.size, at => Stay.unpack(details.stays[@numbers[positions[at]]]))
+}
+
+fn judge_segment(
+  segment: Segment,
+  members: Members,
+  details: Details,
+  segment_count: Size,
+) -> Group {
+  line = members.lineup(segment.positions, details)
+  counts = parallel.map(members.risks, keys => pairs.count(line, keys.pick(segment.positions)))
+  summarize(line, counts, segment_count)
+}
+
+// Also judges the first segment, and finds each score's costliest surprises.
 fn judge_overall(
   members: Members,
+  segments: [Segment],
   ids: Names,
   details: Details,
   max_surprises: Size,
-) -> (Group, List<List<Loss>>) {
+) -> (Group, Group, List<List<Loss>>) {
   numbers = members.numbers
-  line = lineup.of(numbers.size, at => Stay.unpack(details.stays[numbers[at]]))
-  counts = parallel.map(members.risks, keys => pairs.count(line, keys))
-  losses = parallel.map(counts, one => {
-    found = surprises.costliest(
-      numbers.size,
-      at => details.values[numbers[at]],
-      at => one.as_leaver(line, at),
-      max_surprises,
-    )
-    found.map(surprise => {
-      at = numbers[surprise.at]
-      Loss { id: ids.name(at), subscriber: details.subscriber(at), surprise }
-    })
-  })
+  positions: [u32] = if segments.is_empty() { [] } else { segments[0].positions }
+  (line, part_line) = parallel.both_complete(
+    () => lineup.of(numbers.size, at => Stay.unpack(details.stays[numbers[at]])),
+    () => members.lineup(positions, details),
+  )
 
-  (summarize(line, counts, group_count: 1), losses)
+  part = pairs.Part { line: part_line, seats: line.mark(positions) }
+  var counts = List<Counts>(), part_counts = List<Counts>()
+  for (whole, own) in take parallel.map(
+    members.risks,
+    keys => pairs.count_with_part(line, part, keys),
+  ) {
+    counts.push(whole)
+    part_counts.push(own)
+  }
+
+  (overall, (largest, losses)) = parallel.both_complete(
+    () => summarize(line, counts, group_count: 1),
+    () => parallel.both_complete(
+      () => summarize(part.line, part_counts, segments.size),
+      () => parallel.map(
+        counts,
+        one => find_losses(line, one, numbers, ids, details, max_surprises),
+      ),
+    ),
+  )
+
+  (overall, largest, losses)
+}
+
+fn find_losses(
+  line: Lineup,
+  counts: Counts,
+  numbers: [u32],
+  ids: Names,
+  details: Details,
+  limit: Size,
+) -> List<Loss> {
+  found = surprises.costliest(
+    numbers.size,
+    at => details.values[numbers[at]],
+    at => counts.as_leaver(line, at),
+    limit,
+  )
+  found.map(surprise => {
+    at = numbers[surprise.at]
+    Loss { id: ids.name(at), subscriber: details.subscriber(at), surprise }
+  })
 }
 
 fn summarize(line: Lineup, counts: [Counts], group_count: Size) -> Group {

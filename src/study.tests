@@ -5,10 +5,10 @@ import ./stays { Status, Stay }
 
 // With so few values, dates, stays and risks often tie.
 type Few = Int where 1 <= it <= 3
-type Segment = north | south
+type Region = north | south
 
 // Everyone has the score a in time. The score b is dated `scored`, which may be too late.
-data Person { segment: Segment, start: Few, days: Few, status: Status, a: Few, b: Few, scored: Few }
+data Person { segment: Region, start: Few, days: Few, status: Status, a: Few, b: Few, scored: Few }
 
 fn study_of(people: [Person], more_scores: Str = "") -> Study {
   var roster_text = "subscriber,segment,value,start,days,status\n"

@@ -10,43 +10,54 @@ const vectors_at_once = 4
 const block_words = lanes * vectors_at_once
 const block_columns = 64 * block_words
 
-// A tile's width, in blocks. Tests use narrow tiles, to reach their edges with few columns.
-pub const widest = 128
-pub type Width = Int where 1 <= it <= widest
+// How many blocks wide a tile is, and the fewest rows in a band. Tests use small ones, to reach
+// their edges with few subscribers.
+pub data Shape { blocks: Positive = 128, least_band: Positive = 8192 }
+pub type Positive = u32 where it > 0
 
 // A row is above the first `place` columns in order of risk. It's checked against the columns from
 // `first_column` on, and `above` counts those of them that it's above.
 pub data Row { place: u32, first_column: u32, above: u32 = 0 }
 
+// A core checks a band of rows at a time. Each band keeps its own bits, so they're few.
+const most_bands = 32
+
 // `by_risk` has an entry for each column. The rows have to be in order of their places.
-pub fn compare(edit rows: [Row], by_risk: [Entry], width: Width) {
-  first_row = rows.first() else return
-  (start, end) = (Int(first_row.place), Int(rows[rows.size - 1].place))
+pub fn compare(edit rows: [Row], by_risk: [Entry], shape: Shape) {
+  band_size = max(rows.size.ceil_div(most_bands), shape.least_band)
 
   var bits = List.filled(by_risk.size.ceil_div(block_columns) * block_words, u64(0))
-  for entry in by_risk[..start] { set_bit(edit bits, ranks.index_of(entry)) }
+  var first_bits = List<List<u64>>(), place: Size = 0
+  for first in 0..rows.size by band_size {
+    for entry in by_risk[place..rows[first].place] { set_bit(edit bits, ranks.index_of(entry)) }
+    place = rows[first].place
+    first_bits.push(bits)
+  }
 
-  for first_word in 0..bits.size by width * block_words {
-    var tile = copy bits[first_word..min(first_word + width * block_words, bits.size)]
+  rows.parallel_chunks(band_size, (first, edit band) => {
+    compare_band(edit band, by_risk, first_bits[first / band_size], Int(shape.blocks) * block_words)
+  })
+}
+
+// `bits` are those of the first row.
+fn compare_band(edit rows: [Row], by_risk: [Entry], bits: [u64], tile_words: Size) {
+  for first_word in 0..bits.size by tile_words {
+    var tile = List<u64>()
+    tile.reserve(tile_words + 1)
+    tile.extend(bits[first_word..min(first_word + tile_words, bits.size)])
     tile.push(0)
-    compare_tile(edit rows, by_risk[..end], start, edit tile, u32(64 * first_word))
+    compare_tile(edit rows, by_risk, edit tile, u32(64 * first_word))
   }
 }
 
 inline fn set_bit(edit bits: [u64], column: u32) { bits[column / 64] |= u64(1) << Int(column % 64) }
 
-// `tile` has the bits for `by_risk[..start]`, from the column `offset` on. It ends with a spare
+// `tile` has the first row's bits, from the column `offset` on. It ends with a spare
 // word, which takes the bits of other tiles' columns and so saves a branch.
-simd fn compare_tile(
-  edit rows: [Row],
-  by_risk: [Entry],
-  start: Size,
-  edit tile: [u64],
-  offset: u32,
-) {
+simd fn compare_tile(edit rows: [Row], by_risk: [Entry], edit tile: [u64], offset: u32) {
   words = tile.size - 1
   columns = u32(64 * words)
-  var place = start
+  var place = rows[0].place
   for edit row in rows {
     for entry in by_risk[place..row.place] {
       // Earlier columns wrap around, to past the end.

@@ -7,8 +7,8 @@ fn plain_compare(rows: [Row], by_risk: [Entry]) -> List<Row> {
   })
 }
 
-fn compared(take rows: List<Row>, by_risk: [Entry], width: Width) -> List<Row> {
-  compare(edit rows, by_risk, width)
+fn compared(take rows: List<Row>, by_risk: [Entry], shape: Shape) -> List<Row> {
+  compare(edit rows, by_risk, shape)
   rows
 }
 
@@ -26,12 +26,13 @@ test "tiles of any shape give the plain counts" (seed: u32, height: u8) {
     })
     .sorted_by(row => row.place)
 
-  expect compared(rows, by_risk, 1 + rng.below(3)) == plain_compare(rows, by_risk)
+  shape = Shape { blocks: u32(1 + rng.below(3)), least_band: u32(1 + rng.below(16)) }
+  expect compared(rows, by_risk, shape) == plain_compare(rows, by_risk)
 }
 
 test "the largest counts don't overflow" {
-  size = widest * block_columns + 1
+  size = Int(Shape {}.blocks) * block_columns + 1
   by_risk = List.filled_by(size, column => ranks.entry(0, u32(column)))
   rows: List<Row> = [0, 1, size].map(place => Row { place: u32(place), first_column: 0 })
-  expect compared(rows, by_risk, widest) == plain_compare(rows, by_risk)
+  expect compared(rows, by_risk, Shape {}) == plain_compare(rows, by_risk)
 }
