@@ -32,16 +32,10 @@ pub fn merge(edit numbering: Numbering, other: Numbering) -> List<u32> {
 data Seen { head: u64 = 0, tail: u64 = 0, size: Size = 0, from: Size = 0, number: u32 = 0 }
 
 // Returns the different names, and the number of each cell's. It's quickest when they're few.
-// It calls `meanwhile` for each row, so that a caller's wait for memory can overlap with this work.
-pub simd fn to_numbered(
-  column: Column,
-  meanwhile: fn(Int) fails Refused,
-) -> (Numbering, List<u32>) {
+pub simd fn to_numbered(column: Column) -> (Numbering, List<u32>) {
   var numbering = Numbering(), lately = [Seen {}; 256]
   text = column.text.bytes
   numbers = List.filled_by(column.size, row => {
-    meanwhile(row)
-
     (from, to) = column.span(row)
     size = to - from
     past_end = 8 * max(8 - size, 0)
@@ -119,6 +113,7 @@ pub simd fn to_money(column: Column) -> List<Money> {
   })
 }
 
+const lanes = 8
 const not_short = u64.max_value()
 const each_byte: u64 = 0x0101_0101_0101_0101
 
@@ -128,34 +123,49 @@ const each_byte: u64 = 0x0101_0101_0101_0101
 //
 // Each cell is read as one word, with no branches, so that a vector can read several.
 inline fn short_numbers(column: Column, convert: fn(u32, u32, Bool) -> u64) -> List<u64> {
-  var shapes = List.filled(column.size, u8(0))
+  var shapes = List.filled(column.size.round_up(lanes), u32(0))
   var words = List.filled_by(column.size, row => {
     (from, to) = column.span(row)
     minus = Int(column.text[from] == '-')
-    shapes[row] = u8(2 * min(to - from - minus, 9) + minus)
+    shapes[row] = u32(2 * min(to - from - minus, 9) + minus)
     names.word_at(column.text, from + minus)
   })
 
-  for row in 0..column.size {
-    (size, is_negative) = (u64(shapes[row] / 2), shapes[row] % 2 == 1)
+  words.grow_to(shapes.size, 0)
+  for first in 0..words.size by lanes {
+    edit some_words = words[first..first + lanes]
+    some_shapes = shapes[first..first + lanes]
+    var numbers = [u64(0); lanes]
+    for k in 0..lanes {
+      numbers[k] = short_number(
+        some_words[k],
+        some_shapes[k] / 2,
+        (digits, scale) => convert(digits, scale, some_shapes[k] % 2 == 1),
+      )
+    }
 
-    // Digits become their values, and zeros are shifted in before them.
-    word = (words[row] ^ (each_byte * '0')) <<% Int((0 -% 8 * size) % 64)
-
-    // `point` has the lowest bit of each byte that's above 9.
-    point = (((word +% each_byte * 0x76) | word) >> 7) & each_byte
-    points = u64(point != 0)
-    rest = word ^ (point *% ('.' ^ '0'))
-    is_short =
-      ((point & (point -% 1)) | (rest & (point *% 0xff)) == 0) & (points < size) & (size <= 8)
-
-    // The digits before the point move up a byte, into its place.
-    digits = eight_digits(rest +% (rest & (point -% points)) *% 0xff)
-    converted = convert(digits, max(eight_digits(point), 1), is_negative)
-    words[row] = if is_short { converted } else { not_short }
+    for k in 0..lanes { some_words[k] = numbers[k] }
   }
 
+  words.truncate(column.size)
   words
+}
+
+// The number is the first `size` bytes of the word.
+inline fn short_number(bytes: u64, size: u64, convert: fn(u32, u32) -> u64) -> u64 {
+  // Digits become their values, and zeros are shifted in before them.
+  word = (bytes ^ (each_byte * '0')) <<% Int((0 -% 8 *% size) % 64)
+
+  // `point` has the lowest bit of each byte that's above 9.
+  point = (((word +% each_byte * 0x76) | word) >> 7) & each_byte
+  points = u64(point != 0)
+  rest = word ^ (point *% ('.' ^ '0'))
+  strays = (point & (point -% 1)) | (rest & (point *% 0xff))
+
+  // The digits before the point move up a byte, into its place.
+  digits = eight_digits(rest +% (rest & (point -% points)) *% 0xff)
+  converted = convert(digits, max(eight_digits(point), 1))
+  if (strays == 0) & (points < size) & (size <= 8) { converted } else { not_short }
 }
 
 // Each byte is a digit, and the lowest is the most significant. Each step joins neighbors, and what

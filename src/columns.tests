@@ -32,8 +32,7 @@ test "names are numbered as they first appear" (seed: u32, count: u8) {
     List.filled_by(count, _ => List.filled_by(1 + rng.below(4), _ => parts[rng.below(4)]).join(""))
   for cell in cells { different.push_unique(cell) }
 
-  (numbering, numbers) =
-    read_as(cells, column => to_numbered(column, _ => {})) else panic("none is blank")
+  (numbering, numbers) = read_as(cells, column => to_numbered(column)) else panic("none is blank")
   expect numbering.keys() == different
   expect numbers.map(number => different[number]) == cells
 }

@@ -122,6 +122,7 @@ inline fn Bucket.first_match(self, digest: u64) -> Found {
 
 // How many names ahead a loop asks for the memory that it will need.
 const lookahead = 32
+const batch_size = 128
 
 // A hash table of different names, each with a number of the caller's as a note.
 pub type Index { pub readonly names: Names, buckets: List<Bucket> }
@@ -231,24 +232,29 @@ fn Index.find(self, digest: u64, name: [u8]) -> Found {
   panic("an index has an empty slot")
 }
 
-// Starts to look up the name `text[from..to]`, and returns its digest. A large index isn't in the
-// cache, so it's best to do other work, and then to finish many lookups together.
-pub inline fn Index.ask(self, text: [u8], from: Size, to: Size) -> u64 {
-  digest = digest_of(text, from, to)
-  @buckets.prefetch(@home(digest))
-  digest
-}
-
-// Finishes some lookups. `span_of` says where each one's name is in `text`. This goes in passes, in
-// which the loads for one name don't wait for those of another.
+// Looks up `count` names, each of which is the part of `text` that `span_of` gives.
+//
+// A large index isn't in the cache. So this goes in short loops, in which the reads for many names
+// are under way at once.
 pub inline fn Index.find_all<E>(
   self,
-  digests: [u64],
   text: [u8],
+  count: Size,
   span_of: fn(Int) -> (Size, Size) fails E,
 ) -> List<Found> {
-  count = digests.size
-  var found = digests.map(digest => @buckets[@home(digest)].first_match(digest))
+  digests = List.filled_by(count, at => {
+    (from, to) = span_of(at)
+    digest_of(text, from, to)
+  })
+
+  homes = digests.map(digest => @home(digest))
+  var found = List.filled_by(count, at => {
+    if at % batch_size == 0 {
+      for home in homes[at..].first_items(batch_size) { @buckets.prefetch(home) }
+    }
+
+    @buckets[homes[at]].first_match(digests[at])
+  })
 
   // A long name's digest is only a hash, so the name itself has to match too.
   if not @names.long.is_empty() {
@@ -271,7 +277,7 @@ pub inline fn Index.find_all<E>(
   }
 
   for k, at in rest {
-    if rest.get(k + lookahead / 2) is some(soon) { @buckets.prefetch(@home(digests[soon]) + 1) }
+    if rest.get(k + lookahead / 2) is some(soon) { @buckets.prefetch(homes[soon] + 1) }
     (from, to) = span_of(at)
     found[at] = @find(digests[at], text[from..to])
   }

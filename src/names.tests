@@ -19,9 +19,7 @@ fn look_up(given: [Text], wanted: [Text]) -> List<Int?>? {
 
   var ends: List<Size> = [0]
   for at, name in wanted { ends.push(ends[at] + name.size) }
-  text = wanted.join("")
-  digests = List.filled_by(wanted.size, at => index.ask(text, ends[at], ends[at + 1]))
-  index.find_all(digests, text, at => (ends[at], ends[at + 1])).map(found => {
+  index.find_all(wanted.join(""), wanted.size, at => (ends[at], ends[at + 1])).map(found => {
     if found.count == 0 { return none }
     expect found.note == 10 * (found.count - 1)
     Int(found.count) - 1

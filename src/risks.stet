@@ -20,15 +20,18 @@ fn Reading.key(self) -> u64 { (u64(@high) << 32) | u64(@low) }
 
 fn Reading.is_disputed(self) -> Bool { @stamp % 2 == 1 }
 
-// A dispute doesn't matter if a newer reading follows.
-fn Reading.update(edit self, given: Reading) {
+// Returns whether the two are in dispute, which won't matter if a newer reading follows.
+inline fn Reading.update(edit self, given: Reading) -> Bool {
   claim @day() == max((old self).day(), given.day())
 
   if given.day() > @day() {
     self = given
-  } else if given.day() == @day() and given.key() != @key() {
-    @stamp |= 1
+    return false
   }
+
+  is_disputed = given.day() == @day() and given.key() != @key()
+  if is_disputed { @stamp |= 1 }
+  is_disputed
 }
 
 // A score keeps its readings in a Map until one subscriber in `sparsest` has one. So a file with a
@@ -36,16 +39,18 @@ fn Reading.update(edit self, given: Reading) {
 const sparsest = 256
 
 // `late_rows` counts the rows that were excluded, and `count` the subscribers who have a risk.
-// Once it has outgrown `few`, its readings are every `stride` in a shared list, from `first` on.
 pub type Score {
   pub readonly late_rows: Size = 0,
   pub readonly count: Size = 0,
   few: Map<u32, Reading> = Map(),
-  first: Size = 0,
-  stride: u32 = 0,
+  layout: Layout = Layout {},
 }
 
-inline fn Score.place(self, subscriber: u32) -> Int { @first + Int(subscriber) * @stride }
+// Once a score has outgrown `few`, its readings are every `stride` in a shared list, from `first`
+// on.
+data Layout { first: Size = 0, stride: u32 = 0 }
+
+inline fn Layout.place(self, subscriber: u32) -> Int { @first + Int(subscriber) * @stride }
 
 // A subscriber's scores often come together, so their readings are side by side in `many`.
 // `unmatched_rows` counts the rows for subscribers who aren't in the other file.
@@ -58,8 +63,8 @@ pub type Risks {
 }
 
 inline fn Risks.reading(self, score: Score, subscriber: u32) -> Reading {
-  if score.stride > 0 {
-    @many[score.place(subscriber)]
+  if score.layout.stride > 0 {
+    @many[score.layout.place(subscriber)]
   } else {
     score.few.get(subscriber) else Reading {}
   }
@@ -94,9 +99,6 @@ fn Risks.has_dispute(self) -> Bool {
     or @scores.any(score => score.few.any((_, reading) => reading.is_disputed()))
 }
 
-// How many rows ahead a loop asks for the memory that it will need.
-const lookahead = 24
-
 data Row { subscriber: u32, score: u32, reading: Reading }
 
 // A piece numbers its scores for itself. `rows` has those that are in time.
@@ -104,13 +106,8 @@ data Piece { score_names: Numbering, rows: List<Row>, late_rows: List<Size>, unm
 
 simd fn parse(cells: Grid, book: Roster) -> Piece {
   ids = cells.column(0)
-  var digests = List.filled(ids.size, u64(0))
-  (score_names, score_numbers) = columns.to_numbered(cells.column(1), row => {
-    (from, to) = ids.span(row)
-    digests[row] = book.ids.ask(ids.text, from, to)
-  })
-
-  found = book.ids.find_all(digests, ids.text, row => ids.span(row))
+  found = book.ids.find_all(ids.text, ids.size, row => ids.span(row))
+  (score_names, score_numbers) = columns.to_numbered(cells.column(1))
   days = columns.to_days(cells.column(2))
   keys = columns.to_risk_keys(cells.column(3))
 
@@ -145,29 +142,12 @@ fn Risks.add(edit self, piece: Piece, subscriber_count: Size) {
   @unmatched_rows += piece.unmatched_rows
   for at, late_rows in piece.late_rows { @scores[numbers[at]].late_rows += late_rows }
 
-  var is_disputed = false
-  for at, row in piece.rows {
-    if piece.rows.get(at + lookahead) is some(soon) {
-      // A reading may end in the cache line where the next begins.
-      place = @scores[numbers[soon.score]].place(soon.subscriber)
-      @many.prefetch(place)
-      @many.prefetch(place + 1)
-    }
+  layouts = numbers.map(number => @scores[number].layout)
+  var gained = List.filled(numbers.size, 0)
+  if layouts.any(layout => layout.stride == 0) { @add_to_few(piece.rows, numbers) }
+  @has_had_dispute |= add_to_many(edit @many, piece.rows, layouts, edit gained)
+  for at, number in numbers { @scores[number].count += gained[at] }
 
-    edit score = @scores[numbers[row.score]]
-    edit kept = if score.stride > 0 {
-      @many[score.place(row.subscriber)]
-    } else {
-      score.few.get_or_insert(row.subscriber, Reading {})
-    }
-
-    is_first = kept.stamp == 0
-    kept.update(row.reading)
-    is_disputed |= kept.is_disputed()
-    score.count += Int(is_first)
-  }
-
-  @has_had_dispute |= is_disputed
   if numbers.any(number => @scores[number].few.size * sparsest > subscriber_count) {
     @spread_out(
       numbers.filter(number => 2 * @scores[number].few.size * sparsest > subscriber_count),
@@ -176,14 +156,51 @@ fn Risks.add(edit self, piece: Piece, subscriber_count: Size) {
   }
 }
 
+fn Risks.add_to_few(edit self, rows: [Row], numbers: [u32]) {
+  for row in rows {
+    edit score = @scores[numbers[row.score]]
+    if score.layout.stride > 0 { continue }
+
+    @has_had_dispute |= score.few.get_or_insert(row.subscriber, Reading {}).update(row.reading)
+    score.count = score.few.size
+  }
+}
+
+// So many readings are asked for from memory together, and then updated.
+const batch_size = 128
+
+// Counts each score's new subscribers in `gained`, and returns whether a row was in dispute.
+fn add_to_many(edit many: [Reading], rows: [Row], layouts: [Layout], edit gained: [Int]) -> Bool {
+  var places = [0; batch_size], is_disputed = false
+  for batch in rows.chunks(batch_size) {
+    for at, row in batch { places[at] = layouts[row.score].place(row.subscriber) }
+
+    // A reading may end in the cache line where the next begins.
+    for place in places[..batch.size] {
+      many.prefetch(place)
+      many.prefetch(place + 1)
+    }
+
+    for at, row in batch {
+      if layouts[row.score].stride == 0 { continue }
+
+      edit kept = many[places[at]]
+      gained[row.score] += Int(kept.stamp == 0)
+      if kept.update(row.reading) { is_disputed = true }
+    }
+  }
+
+  is_disputed
+}
+
 // Moves some scores' readings into a new stretch of `many`, which they share.
 fn Risks.spread_out(edit self, numbers: [u32], subscriber_count: Size) {
   start = @many.size
   @many.grow_by(numbers.size * subscriber_count, Reading {})
   for at, number in numbers {
     edit score = @scores[number]
-    (score.first, score.stride) = (start + at, u32(numbers.size))
-    for subscriber, reading in score.few { @many[score.place(subscriber)] = reading }
+    score.layout = Layout { first: start + at, stride: u32(numbers.size) }
+    for subscriber, reading in score.few { @many[score.layout.place(subscriber)] = reading }
     score.few = Map()
   }
 }

@@ -32,7 +32,7 @@ pub fn load(source: Source) -> Roster {
 data Rows { ids: Names = Names(), details: Details = Details {} }
 
 fn parse(cells: Grid) -> Rows {
-  (segment_names, segments) = columns.to_numbered(cells.column(1), _ => {})
+  (segment_names, segments) = columns.to_numbered(cells.column(1))
   (days, statuses) = (cells.column(4), cells.column(5))
   details = Details {
     segment_names,
