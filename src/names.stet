@@ -144,8 +144,8 @@ pub fn Index.of(take all: Names, notes: [u32]) -> Index? {
 
   digests = if all.long.is_empty() { all.keys[..] } else { hashed[..] }
 
-  // Most of a bucket's four slots are used, but few names spill.
-  var buckets = List.filled(notes.size * 2 / 5 + 1, Bucket {})
+  // Half of the slots are used, so few names spill.
+  var buckets = List.filled(notes.size / 2 + 1, Bucket {})
   entries = Entries { names: all, digests, notes, bucket_count: buckets.size }
   bounds = List.filled_by(part_count + 1, part => buckets.size * part / part_count)
   spilled = parallel.map_parts(

@@ -56,20 +56,13 @@ pub fn count_with_part(
   var whole = Sweep(line, risks.sort(at => line.seats[at]))
   places = Marks.of(line.seats.size, place => part.seats.has(ranks.index_of(whole.by_risk[place])))
 
-  (_, outside) = whole.check_side(part.seats, places, is_inside: false, shape)
-  for at, edit row in whole.rows { row.above = outside[at].above }
-
-  (by_risk, inside) = whole.check_side(part.seats, places, is_inside: true, shape)
-  var own = List<u32>()
-  for at, edit row in whole.rows {
-    row.above += inside[at].above
-    if places.has(row.place) { own.push(inside[at].above) }
-  }
-
+  _ = whole.check_side(part.seats, places, is_inside: false, shape)
+  (by_risk, rights) = whole.check_side(part.seats, places, is_inside: true, shape)
   counts = whole.finish(line)
-  var sweep = Sweep(part.line, by_risk)
-  for at, edit row in sweep.rows { row.above = own[at] }
-  (counts, sweep.finish(part.line))
+
+  var own = Sweep(part.line, by_risk)
+  for at, edit row in own.rows { row.above = rights[at] }
+  (counts, own.finish(part.line))
 }
 
 // A group's seats in order of risk, a row for each leaver, and each seat's net so far.
@@ -82,20 +75,21 @@ fn Sweep.new(line: Lineup, take by_risk: List<Entry>) -> Sweep {
 }
 
 fn Sweep.finish(take self, line: Lineup) -> Counts {
-  var nets = take @nets
-  (total, leavers) = add_up(line, take @rows, take @by_risk, edit nets)
-  Counts { total, nets: line.seats.map(seat => nets[seat]), leavers }
+  (total, leavers) = add_up(line, @rows, @by_risk, edit @nets)
+  (@rows, @by_risk) = ([], [])  // This frees their memory for the result.
+  Counts { total, nets: line.seats.map(seat => @nets[seat]), leavers }
 }
 
 // Checks every leaver against just those who are inside a part, or outside it. The part is marked
-// by seat, and by place in order of risk. Returns that side, seated by itself, and the rows.
+// by seat, and by place in order of risk. Returns that side, seated by itself, and how many of it
+// each of its own leavers is above.
 simd fn Sweep.check_side(
-  self,
+  edit self,
   seats: Marks,
   places: Marks,
   is_inside: Bool,
   shape: Shape,
-) -> (List<Entry>, List<tile.Row>) {
+) -> (List<Entry>, List<u32>) {
   // Each entry is written, and one from the other side is then written over, to save a branch.
   size = count_side(seats, is_inside, u32(@by_risk.size))
   var by_risk = List.filled(Int(size) + 1, Entry(0)), kept: Size = 0
@@ -112,7 +106,16 @@ simd fn Sweep.check_side(
   })
 
   tile.compare(edit rows, by_risk, shape)
-  (by_risk, rows)
+
+  var own = List.filled(rows.size + 1, u32(0)), own_count: Size = 0
+  for at, edit row in @rows {
+    row.above += rows[at].above
+    own[own_count] = rows[at].above
+    own_count += Int(places.has(row.place) == is_inside)
+  }
+
+  own.truncate(own_count)
+  (by_risk, own)
 }
 
 inline fn count_side(marks: Marks, is_inside: Bool, end: u32) -> u32 {
