@@ -66,7 +66,10 @@ pub fn Lineup.mark(self, positions: [u32]) -> Marks {
 }
 
 // Leavers are numbered in the order of their seats.
-pub fn Cohort.leaver_number(self, seat: u32) -> u32 { @sooner + (seat - @first_seat) }
+pub inline fn Lineup.leaver_number(self, seat: u32) -> u32 {
+  cohort = @cohorts[@cohort_at(seat)]
+  cohort.sooner + (seat - cohort.first_seat)
+}
 
 // How many pairs each subscriber is in, on either side, by their position in the group.
 pub fn Lineup.pair_counts(self) -> List<u32> {

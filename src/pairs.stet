@@ -1,4 +1,5 @@
 // Counts the pairs that a score got right, wrong and tied.
+import parallel
 import ./lineup { Lineup }
 import ./marks { Marks }
 import ./prefix
@@ -33,7 +34,7 @@ pub fn Counts.as_leaver(self, line: Lineup, at: Size) -> Tally {
   seat = line.seats[at]
   cohort = line.cohorts[line.cohort_at(seat)]
   outlasted_from = cohort.outlasted_from else return Tally {}
-  @leavers[cohort.leaver_number(seat)].tally(line.seats.size - outlasted_from)
+  @leavers[line.leaver_number(seat)].tally(line.seats.size - outlasted_from)
 }
 
 // There's a risk for each position in the group.
@@ -57,12 +58,15 @@ pub fn count_with_part(
   places = Marks.of(line.seats.size, place => part.seats.has(ranks.index_of(whole.by_risk[place])))
 
   _ = whole.check_side(part.seats, places, is_inside: false, shape)
-  (by_risk, rights) = whole.check_side(part.seats, places, is_inside: true, shape)
-  counts = whole.finish(line)
-
-  var own = Sweep(part.line, by_risk)
-  for at, edit row in own.rows { row.above = rights[at] }
-  (counts, own.finish(part.line))
+  var (by_risk, rights) = whole.check_side(part.seats, places, is_inside: true, shape)
+  parallel.both_complete(
+    () => whole.finish(line),
+    () => {
+      var own = Sweep(part.line, by_risk.take())
+      for at, edit row in own.rows { row.above = rights[at] }
+      own.finish(part.line)
+    },
+  )
 }
 
 // A group's seats in order of risk, a row for each leaver, and each seat's net so far.
@@ -74,7 +78,7 @@ fn Sweep.new(line: Lineup, take by_risk: List<Entry>) -> Sweep {
   Sweep { by_risk, rows, nets }
 }
 
-fn Sweep.finish(take self, line: Lineup) -> Counts {
+fn Sweep.finish(edit self, line: Lineup) -> Counts {
   (total, leavers) = add_up(line, @rows, @by_risk, edit @nets)
   (@rows, @by_risk) = ([], [])  // This frees their memory for the result.
   Counts { total, nets: line.seats.map(seat => @nets[seat]), leavers }
@@ -160,7 +164,7 @@ simd fn find_rows(line: Lineup, by_risk: [Entry], edit nets: [i32]) -> List<tile
 
 // Returns the total, and what was found for each leaver, which it also adds to their net. Those who
 // outlasted a leaver and have the same risk are together in `by_risk`.
-fn add_up(
+simd fn add_up(
   line: Lineup,
   rows: [tile.Row],
   by_risk: [Entry],
@@ -170,7 +174,9 @@ fn add_up(
   var ties_from: Size = 0, ties_end: Size = 0
   for at, row in rows {
     if rows.get(at + ranks.lookahead) is some(soon) {
-      nets.prefetch(ranks.index_of(by_risk[soon.place]))
+      soon_seat = ranks.index_of(by_risk[soon.place])
+      nets.prefetch(soon_seat)
+      leavers.prefetch(line.leaver_number(soon_seat))
     }
 
     (rank, seat) = (ranks.rank_of(by_risk[row.place]), ranks.index_of(by_risk[row.place]))
@@ -179,7 +185,7 @@ fn add_up(
     ties_end = skip_below(ranks.entry(rank, u32(by_risk.size)), by_risk, max(ties_end, ties_from))
 
     found = Found { right: row.above, tied: u32(ties_end - ties_from) }
-    leavers[line.cohorts[line.cohort_at(seat)].leaver_number(seat)] = found
+    leavers[line.leaver_number(seat)] = found
 
     tally = found.tally(by_risk.size - row.first_column)
     total.add(tally)

@@ -27,17 +27,18 @@ pub fn index_of(packed: Entry) -> u32 { u32.wrap(packed) }
 pub type Keys { highs: List<u32>, lows: List<u32> }
 
 pub inline fn Keys.of(count: Size, key: fn(Int) -> u64) -> Keys {
-  var low_bits: u32 = 0
+  var lows = List<u32>()
   highs = List.filled_by(count, at => {
     whole = key(at)
-    low_bits |= u32.wrap(whole)
+    if u32.wrap(whole) != 0 {
+      if lows.is_empty() { lows = List.filled(count, u32(0)) }
+      lows[at] = u32.wrap(whole)
+    }
+
     u32(whole >> 32)
   })
 
-  Keys {
-    highs,
-    lows: List.filled_by(if low_bits == 0 { 0 } else { count }, at => u32.wrap(key(at))),
-  }
+  Keys { highs, lows }
 }
 
 pub fn Keys.pick(self, positions: [u32]) -> Keys {
