@@ -10,7 +10,7 @@ import random
 import subprocess
 import sys
 
-COUNT = int(sys.argv[1]) if len(sys.argv) > 1 else 70_003
+COUNT = int(sys.argv[1]) if len(sys.argv) > 1 else 300_007
 SCORES = ["coarse", "fine", "perfect"]
 SEGMENTS = ["large", "small"]
 Person = collections.namedtuple("Person", "segment days status risks")

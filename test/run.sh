@@ -47,3 +47,27 @@ cat risks | expect_exit 0 "$PROGRAM" people /dev/stdin
 expect_text out 'Overall: 2 subscribers, 1 left, 1 pair'
 sed 's/0\.1/low/' risks | expect_exit 1 "$PROGRAM" people /dev/stdin
 expect_text err 'line 3: risk "low"'
+
+# A file of many pieces gives the same report when its cells have line breaks, at which it's cut.
+write_people() {
+  echo subscriber,segment,value,start,days,status,notes
+  awk -v note="$1" 'BEGIN { for (n = 0; n < 9000; n++) print n ",pro,1,2026-01-01," n % 90 ",left," note }'
+}
+
+write_people none > people
+write_people '"one\n1,pro,1,2026-01-01,1,left,two\nthree"' > noted
+awk 'BEGIN { print "subscriber,score,date,risk"; for (n = 0; n < 9000; n++) print n ",x,2026-01-01," n % 7 }' > risks
+expect_exit 0 "$PROGRAM" people risks
+expect_text out 'Judged 9,000 of 9,000'
+mv out expected
+expect_exit 0 "$PROGRAM" noted risks
+cmp expected out
+
+# A mistake that spans two pieces is named by its lines.
+echo 0,x,2026-01-01,5 >> risks
+expect_exit 1 "$PROGRAM" people risks
+expect_text err 'line 9002: line 2 gives another risk'
+
+# A file that isn't UTF-8 is reported as that, even if a bad row comes first.
+printf '0,x,never,1\n\377\n' >> risks
+expect_exit 2 "$PROGRAM" people risks
