@@ -11,7 +11,6 @@ fn read_as<T: Owned>(cells: [Text], parse: fn(Column) -> T fails Refused) -> T? 
 }
 
 fn expect_plain_number(cell: Text) {
-  trace(cell)
   expect read_as([cell], column => to_risk_keys(column)[0])
     == cell.to_float().map(risk => ranks.key_of(risk))
   expect read_as([cell], column => to_money(column)[0]) == subscribers.to_money(cell)
@@ -70,6 +69,7 @@ test "numbers are read as the plain readers read them" (seed: u32) {
       cell.push_char(Char(choices[rng.below(choices.size)]))
     }
 
+    trace(cell)
     expect_plain_number(cell)
   }
 }

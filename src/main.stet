@@ -74,7 +74,8 @@ fn report_error(exit_code: u8, message: Str) -> u8 {
 }
 
 fn main() -> u8 {
-  cores.use_huge_pages()
+  cores.use_huge_pages()  // Most of the reading waits on large tables that are used at random.
+
   options = cli.read<Options>("who-leaves") catch e { return cli.report(e) }
   run(options) catch failure {
     return match failure {

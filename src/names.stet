@@ -109,7 +109,7 @@ data Bucket {
   found: [Found; bucket_size] = [Found {}; bucket_size],
 }
 
-// The first slot with this digest, or an empty one that may seem to have it.
+// What the first slot with this digest has, if there is one.
 inline fn Bucket.first_match(self, digest: u64) -> Found {
   var matches: u32 = 0
   for k in 0..bucket_size {
@@ -120,7 +120,7 @@ inline fn Bucket.first_match(self, digest: u64) -> Found {
   Found { ..found, count: if matches != 0 { found.count } else { 0 } }
 }
 
-// How many names ahead a loop asks for the memory that it will need.
+// A loop asks for the memory that it will need so many names ahead, or for a batch of them at once.
 const lookahead = 32
 const batch_size = 128
 
@@ -129,51 +129,45 @@ pub type Index { pub readonly names: Names, buckets: List<Bucket> }
 
 pub fn Index.into_names(take self) -> Names { @names }
 
-// The buckets are filled in this many parts, each on a core, and each of which reads every digest.
-const part_count = 4
-
 // Returns none if a name is repeated.
 pub fn Index.of(take all: Names, notes: [u32]) -> Index? {
   require notes.size == all.count()
 
-  hashed: List<u64> = if all.long.is_empty() {
-    []
-  } else {
-    parallel.filled_by(notes.size, number => all.digest(number))
-  }
-
+  // If every name is short, the keys are the digests.
+  hashed = parallel.filled_by(
+    if all.long.is_empty() { 0 } else { notes.size },
+    number => all.digest(number),
+  )
   digests = if all.long.is_empty() { all.keys[..] } else { hashed[..] }
 
   // Half of the slots are used, so few names spill.
   var buckets = List.filled(notes.size / 2 + 1, Bucket {})
   entries = Entries { names: all, digests, notes, bucket_count: buckets.size }
-  bounds = List.filled_by(part_count + 1, part => buckets.size * part / part_count)
-  spilled = parallel.map_parts(
-    edit buckets,
-    bounds,
-    (part, edit some_buckets) => entries.fill(edit some_buckets, bounds[part]),
-  ) catch _ {
-    return none
-  }
-
-  for number in spilled.flatten() {
-    var at = home_of(digests[number], buckets.size)
-    while not (entries.add(number, edit buckets[at]) catch _ { return none }) {
-      at = (at + 1) % buckets.size
-    }
-  }
-
+  entries.place_all(edit buckets) catch Repeated(_) { return none }
   Index { names: all, buckets }
 }
 
 data Entries { names: read Names, digests: [u64], notes: [u32], bucket_count: Size }
 data Repeated {}
 
+// The buckets are filled in this many parts, each on a core, and each of which reads every digest.
+const part_count = 4
+
+fn Entries.place_all(self, edit buckets: [Bucket]) {
+  bounds = List.filled_by(part_count + 1, k => @bucket_count * k / part_count)
+  spilled = parallel.map_parts(edit buckets, bounds, (k, edit part) => @fill(edit part, bounds[k]))
+  for number in spilled.flatten() {
+    var at = home_of(@digests[number], buckets.size)
+    while not @add(number, edit buckets[at]) { at = (at + 1) % buckets.size }
+  }
+}
+
 // Adds the names whose home is in `part`, which starts at the bucket `first`. Returns those that
 // spill past its end.
 simd fn Entries.fill(self, edit part: [Bucket], first: Int) -> List<u32> {
   var own = [u32(0); 4096], spilled = List<u32>()
   for start in 0..@digests.size by own.size {
+    // Each number is written, and another part's is then written over, to save a branch.
     var count: Size = 0
     for number in start..min(start + own.size, @digests.size) {
       own[count] = u32(number)

@@ -20,12 +20,12 @@ fn Tally.add(edit self, more: Tally) {
 }
 
 // Each subscriber has a net, which is how many of their pairs are right, less how many are wrong.
-pub type Counts { pub readonly total: Tally, pub readonly nets: List<i32>, leavers: List<Found> }
+pub type Counts { pub readonly total: Tally, pub readonly nets: List<i32>, leavers: List<Record> }
 
 // Of the pairs in which one leaver left sooner, any that isn't right or tied is wrong.
-data Found { right: u32 = 0, tied: u32 = 0 }
+data Record { right: u32 = 0, tied: u32 = 0 }
 
-fn Found.tally(self, pairs: Size) -> Tally {
+fn Record.tally(self, pairs: Size) -> Tally {
   Tally { right: @right, wrong: pairs - @right - @tied, tied: @tied }
 }
 
@@ -150,7 +150,8 @@ simd fn find_rows(line: Lineup, by_risk: [Entry], edit nets: [i32]) -> List<tile
 
     cohort = line.cohorts[number]
     not_higher = leavers.below(number)
-    nets[seat] = i32((cohort.sooner - not_higher) - (not_higher - tied))
+    (higher, lower) = (cohort.sooner - not_higher, not_higher - tied)
+    nets[seat] = i32(higher - lower)
 
     if cohort.outlasted_from is some(first_column) {
       rows.push(tile.Row { place: u32(place), first_column })
@@ -169,8 +170,8 @@ simd fn add_up(
   rows: [tile.Row],
   by_risk: [Entry],
   edit nets: [i32],
-) -> (Tally, List<Found>) {
-  var total = Tally {}, leavers = List.filled(rows.size, Found {})
+) -> (Tally, List<Record>) {
+  var total = Tally {}, leavers = List.filled(rows.size, Record {})
   var ties_from: Size = 0, ties_end: Size = 0
   for at, row in rows {
     if rows.get(at + ranks.lookahead) is some(soon) {
@@ -184,7 +185,7 @@ simd fn add_up(
       skip_below(ranks.entry(rank, row.first_column), by_risk, max(ties_from, row.place + 1))
     ties_end = skip_below(ranks.entry(rank, u32(by_risk.size)), by_risk, max(ties_end, ties_from))
 
-    found = Found { right: row.above, tied: u32(ties_end - ties_from) }
+    found = Record { right: row.above, tied: u32(ties_end - ties_from) }
     leavers[line.leaver_number(seat)] = found
 
     tally = found.tally(by_risk.size - row.first_column)

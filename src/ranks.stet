@@ -1,4 +1,4 @@
-// Sorts things by a key, and says which of them are tied.
+// Sorts risks or stays by a numeric key, and says which of them are tied.
 import sorted/numbers
 
 // A higher risk means likelier to leave. Only the order matters, so any scale will do.

@@ -1,6 +1,7 @@
 // Each subscriber's risk from each score, which is the latest that was known on their starting day.
 import ./columns { Day, Numbering }
 import ./grid { Grid, Refused }
+import ./names { Found }
 import ./pieces { Source }
 import ./ranks { Keys }
 import ./roster { Roster }
@@ -101,6 +102,10 @@ fn Risks.has_dispute(self) -> Bool {
 
 data Row { subscriber: u32, score: u32, reading: Reading }
 
+spec fn Row.is_in_time_for(self, found: [Found]) -> Bool {
+  any id in found { id.count == @subscriber + 1 and @reading.day() <= id.note }
+}
+
 // A piece numbers its scores for itself. `rows` has those that are in time.
 data Piece { score_names: Numbering, rows: List<Row>, late_rows: List<Size>, unmatched_rows: Size }
 
@@ -110,11 +115,29 @@ simd fn parse(cells: Grid, book: Roster) -> Piece {
   (score_names, score_numbers) = columns.to_numbered(cells.column(1))
   days = columns.to_days(cells.column(2))
   keys = columns.to_risk_keys(cells.column(3))
+  drop_late(found, score_names, score_numbers, days, keys)
+}
+
+// The lists have an item for each row, and an id's note is its subscriber's starting day.
+simd fn drop_late(
+  found: [Found],
+  take score_names: Numbering,
+  score_numbers: [u32],
+  days: [Day],
+  keys: [u64],
+) -> Piece {
+  require score_numbers.size == found.size, days.size == found.size, keys.size == found.size
+
+  // No risk that's kept is dated after its subscriber's starting day.
+  claim every row in result.rows { row.is_in_time_for(found) }
 
   var rows = List.filled(found.size, Row { subscriber: 0, score: 0, reading: Reading {} })
   var late_rows = List.filled(score_names.size, Size(0))
   var kept: Size = 0, unmatched_rows: Size = 0
   for at, id in found {
+    invariant kept <= at and rows.size == found.size
+    invariant every k in 0..kept { rows[k].is_in_time_for(found) }
+
     if id.count == 0 {
       unmatched_rows += 1
       continue

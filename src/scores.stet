@@ -1,4 +1,7 @@
-// The file of dated scores. A subscriber's risk is the latest that was known on their starting day.
+// The plain reader of the dated scores, which goes a row at a time. The command reads them with
+// risks.stet, and only uses this to say what's wrong with a file. Tests compare the two.
+//
+// A subscriber's risk is the latest that was known on their starting day.
 import time
 import ./ranks { Risk }
 import ./sheet { Mistake }

@@ -1,4 +1,5 @@
-// The file of subscribers.
+// The plain reader of the subscribers, which goes a row at a time. The command reads them with
+// roster.stet, and only uses this to say what's wrong with a file. Tests compare the two.
 import time
 import ./sheet { Cell }
 import ./stays { Days, Status, Stay }

@@ -1,4 +1,5 @@
 // The vector code, which checks each leaver (a row) against everyone who outlasted them (columns).
+// The spec calls for checking every pair, so this mustn't become a shortcut that skips them.
 //
 // Each pair is one bit, which says whether the leaver had the higher risk, so a 512-bit vector
 // checks 512 pairs. Rows are taken in order of risk, since a row's bits are then those of the row
