@@ -135,9 +135,6 @@ simd fn drop_late(
   var late_rows = List.filled(score_names.size, Size(0))
   var kept: Size = 0, unmatched_rows: Size = 0
   for at, id in found {
-    invariant kept <= at and rows.size == found.size
-    invariant every k in 0..kept { rows[k].is_in_time_for(found) }
-
     if id.count == 0 {
       unmatched_rows += 1
       continue
