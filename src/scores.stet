@@ -36,7 +36,12 @@ pub fn parse(text: Str, roster: Map<Text, Subscriber>) -> Scores {
     number = risk.text.to_float() else fail risk.mistake("isn't a number")
     reading = Reading { date: date.date(), risk: number, line: risk.line }
     if roster.position(id.name()) is some(at) {
-      by_name.get_or_insert(score_name, Score {}).add(at, roster.value_at(at).start, reading)
+      edit score = by_name.get_or_insert(score_name, Score {})
+
+      // Without these steps, the proof takes most of a minute to find.
+      prove score.is_in_time_for(roster)
+      score.add(at, roster.value_at(at).start, reading)
+      prove score.is_in_time_for(roster)
     } else {
       unmatched_rows += 1
     }
