@@ -12,6 +12,9 @@
 - **What is an expensive surprise?** A subscriber who left, though the score ranked them as safer
   than those who outlasted them. It costs their contract value times the share of those pairs that
   the score missed.
+- **Does "checks all pairs" have to mean visiting each one?** It's taken to, so every pair has a bit
+  of its own that vector code counts, and the time grows with the square of the book. The same
+  counts could come from the sorted risks alone, which would be much quicker for millions.
 
 ## Rules that must always hold
 1. The right, wrong and tied counts are exactly what checking each pair, one by one, would give.

@@ -65,29 +65,41 @@ who then lacks a score is left out for every score. The top of the report counts
 
 ## Speed
 
-Pairs are cut into tiles whose risks are ranked in 16 bits, so one AVX2 instruction compares 16
-pairs, and the tiles run on all cores. With the demo's three scores and segments, on four cores:
+Every leaver is checked against everyone who outlasted them. Each pair is one bit, which says
+whether the leaver had the higher risk, so one AVX-512 instruction counts 512 pairs. Ties, and each
+subscriber's part in the margins, come from the sorted risks. The files are read a piece at a time,
+and both the reading and the counting run on all cores.
 
-| Subscribers | Pairs overall | Time | Memory |
-|-:|-:|-:|-:|
-| 100,000 | 1.8 billion | 0.4 s | 0.1 GB |
-| 1,000,000 | 177 billion | 15 s | 1.1 GB |
-| 2,000,000 | 708 billion | 51 s | 2 GB |
+`python3 demo/make_book.py 500000 tmp` writes a book with 12 segments, and three scores on four dates
+each. On four cores, a report on such a book takes:
+
+| Subscribers | CSV | Pairs overall | Time | Without AVX-512 | Memory |
+|-:|-:|-:|-:|-:|-:|
+| 500,000 | 220 MB | 47 billion | 0.15 s | 0.33 s | 84 MB |
+| 3,000,000 | 1.3 GB | 1.7 trillion | 1.9 s | 8.8 s | 470 MB |
+
+Quoted cells take longer to read. A pipe is held in memory whole, and so is a large file that has
+line breaks inside its cells. A file with a mistake is read again by a plain reader, a row at a time,
+to name the mistake, which takes a few seconds for 200 MB.
 
 ## What's proved, and what isn't
 
 - **Exact counts** are only tested. Generated inputs are compared with a plain version that checks
   one pair at a time (src/plain.tests). The built program is compared with a count in Python, on
-  70,000 subscribers (test/large.py) and on a million (slow/million.sh).
-- **Current subscribers.** It's proved that a status is read as left only if it says `left`, that
-  the leavers to be paired are exactly those who left, and that each is paired with exactly those
-  known to have outlasted them. Counting those pairs, and listing surprises, is only tested.
-- **Late scores.** It's proved that no risk that's kept from the scores file is dated after its
-  subscriber's starting day, and that a late row changes none that's kept. That the latest earlier
-  risk is the one that gets counted is only tested.
+  300,000 subscribers (test/large.py) and on a million (slow/million.sh).
+- **Reading the files.** That the fast readers find what the plain ones do (src/subscribers.stet and
+  src/scores.stet) is only tested, on generated files.
+- **Current subscribers.** It's proved that a status is read as left only if it says `left`. Given a
+  group's different stays in order, it's proved that those to be paired as leavers are exactly the
+  ones that ended, and that each is paired with exactly those known to be longer. Grouping the
+  subscribers by stay, counting their pairs and listing surprises is only tested.
+- **Late scores.** It's proved that each row that's kept from a piece of the scores file is dated no
+  later than the starting day that was looked up for its subscriber. Looking that day up, and that
+  the latest of those rows is the one that gets counted, is only tested.
 - **Winners.** It's proved that the leader wins exactly when each of its leads is above its margin,
   and that a winner has a higher success rate than every other score and a coin toss. The margins
   are only tested, against recounting and by simulation. So is printing the verdict.
-- **The same pairs for every score.** Each comparison checks, as it runs, that every subscriber is
-  in as many pairs for one score as for the other. Choosing the subscribers is only tested.
+- **The same pairs for every score.** A group's pairs are worked out once, for all scores. Each
+  comparison checks, as it runs, that both scores have that many pairs and subscribers. Choosing the
+  subscribers is only tested.
 - **Refusing bad rows** is only tested.
