@@ -1,7 +1,9 @@
-// The plain version, written from the spec's words. It shares only types with the program.
+// The plain version, written from the spec's words. It shares only types with the program, and
+// Student's t.
 import ./pairs { Tally }
 import ./samples { Prediction }
 import ./stays { Stay }
+import ./student
 
 // One subscriber's part in the counts.
 pub data Share {
@@ -41,4 +43,25 @@ pub fn count(predictions: [Prediction]) -> Counts {
   }
 
   Counts { total, shares }
+}
+
+// The margin of a score's lead over its rival, in basis points.
+pub fn margin(score: [Prediction], rival: [Prediction], comparisons: Int) -> Size? {
+  (own, other) = (count(score), count(rival))
+  pair_count = own.shares.sum(share => share.pairs) / 2
+  worth = pair_count * pair_count / own.shares.sum(share => share.pairs * share.pairs)
+  if worth < 2 { return none }
+
+  net = (own.total.right - own.total.wrong) - (other.total.right - other.total.wrong)
+  gap = F64(net) / F64(2 * pair_count)
+  var variance = 0.0
+  for at, share in own.shares {
+    without = F64(net - share.net + other.shares[at].net) / F64(2 * (pair_count - share.pairs))
+    variance += (without - gap).powi(2)
+  }
+
+  chance = 0.05 / F64(comparisons)
+  usual = student.critical_value(chance, worth - 1) * variance.sqrt()
+  least = (1.0 - (chance / 2.0).pow(1.0 / F64(worth))) * (1.0 + gap.abs())
+  (10_000.0 * max(usual, least)).ceil().to_int() else panic("a margin is finite")
 }

@@ -1,3 +1,4 @@
+import random
 import ./pieces
 import ./plain
 import ./samples { Prediction }
@@ -18,6 +19,10 @@ fn study_of(people: [Person], more_scores: Str = "") -> Study {
     scores_text.add("{id},b,2026-01-0{one.scored},{one.b}\n{id},a,2026-01-01,{one.a}\n")
   }
 
+  study_of_files(roster_text, scores_text)
+}
+
+fn study_of_files(roster_text: Str, scores_text: Str) -> Study {
   book = roster.load(pieces.of_text(roster_text))
   run(book, risks.load(pieces.of_text(scores_text), book), max_surprises: 5)
 }
@@ -66,4 +71,44 @@ test "scores made with hindsight change nothing but the count of late rows" (peo
 
   honest = study_of(people)
   expect Study { ..study_of(people, hindsight), coverage: honest.coverage } == honest
+}
+
+test "margins are widened for each rival, and for each segment that's reported on" {
+  (segment_count, score_count) = each((1, 1), (2, 3), (3, 1), (4, 2))
+  var rng = random.new(segment_count)
+  truth = samples.population(edit rng, 90)
+  scores = List.filled_by(score_count, _ => samples.blurred(edit rng, truth, 1.0))
+  segments = truth.map(_ => rng.below(segment_count))
+
+  // Nobody in this segment has a score, so it has no verdict to allow for.
+  var roster_text = "subscriber,segment,value,start,days,status\nx,unscored,1,2026-01-01,1,left\n"
+  var scores_text = "subscriber,score,date,risk\n"
+  for id, one in truth {
+    roster_text.add("{id},{segments[id]},1,2026-01-01,{one.stay.days},{one.stay.status.name}\n")
+    for name, score in scores { scores_text.add("{id},{name},2026-01-01,{score[id].risk}\n") }
+  }
+
+  found = study_of_files(roster_text, scores_text)
+  expect_plain_margins(found.overall, scores, comparisons: score_count)
+  expect found.segments.size == segment_count
+  for number, (_, group) in found.segments {
+    ids = List.filled_by(truth.size, id => id).filter(id => segments[id] == number)
+    inside = scores.map(score => ids.map(id => score[id]))
+    expect_plain_margins(group, inside, comparisons: score_count * segment_count)
+  }
+}
+
+fn expect_plain_margins(group: Group, scores: [List<Prediction>], comparisons: Int) {
+  outcome = group.verdict else panic("the group has pairs")
+  best = scores[outcome.leader]
+  coin = best.map(one => Prediction { ..one, risk: 0.0 })
+  expect outcome.over_coin.margin == plain.margin(best, coin, comparisons)
+  expect outcome.over_scores.map(lead => lead.margin)
+    == scores.map(rival => plain.margin(best, rival, comparisons))
+
+  for at, score in scores {
+    Success { rate, interval } = group.performances[at].success
+    expect interval == plain.margin(score, coin, comparisons: 1)
+      .map(width => (max(rate - width, 0), min(rate + width, 10_000)))
+  }
 }
