@@ -20,9 +20,8 @@ pub fn of(size: Size, stay_of: fn(Int) -> Stay) -> Lineup {
   var all_bits: u64 = 0
   for at in 0..size { all_bits |= stay_of(at).packed() }
   shift = min(all_bits.leading_zeros(), 32)
-  by_stay = ranks.Keys.of(size, at => stay_of(at).packed() << shift).sort(at => u32(at))
-
-  var seats = List.filled(size, u32(0))
+  var seats = List.filled_by(size, at => u32(at))
+  by_stay = ranks.Keys.of(size, at => stay_of(at).packed() << shift).sort(seats)
   for seat, entry in by_stay { seats[ranks.index_of(entry)] = u32(seat) }
 
   var different = List<Stay>(), starts: List<u32> = [0]

@@ -39,7 +39,7 @@ pub fn Counts.as_leaver(self, line: Lineup, at: Size) -> Tally {
 
 // There's a risk for each position in the group.
 pub fn count(line: Lineup, risks: Keys, shape: Shape = Shape {}) -> Counts {
-  var sweep = Sweep(line, risks.sort(at => line.seats[at]))
+  var sweep = Sweep(line, risks.sort(line.seats))
   tile.compare(edit sweep.rows, sweep.by_risk, shape)
   sweep.finish(line)
 }
@@ -54,7 +54,7 @@ pub fn count_with_part(
   risks: Keys,
   shape: Shape = Shape {},
 ) -> (Counts, Counts) {
-  var whole = Sweep(line, risks.sort(at => line.seats[at]))
+  var whole = Sweep(line, risks.sort(line.seats))
   places = Marks.of(line.seats.size, place => part.seats.has(ranks.index_of(whole.by_risk[place])))
 
   _ = whole.check_side(part.seats, places, is_inside: false, shape)

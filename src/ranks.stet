@@ -1,5 +1,6 @@
 // Sorts risks or stays by a numeric key, and says which of them are tied.
 import sorted/numbers
+import ./shuffles { is_shuffle, position_of }
 
 // A higher risk means likelier to leave. Only the order matters, so any scale will do.
 pub type Risk = F64 where not it.is_nan()
@@ -16,7 +17,13 @@ pub inline fn key_from(magnitude: u64, is_negative: Bool) -> u64 {
 // An entry has a rank in its high half and an index in its low half, so it sorts by both.
 pub type Entry = u64
 
-pub fn entry(rank: u32, index: u32) -> Entry { (u64(rank) << 32) | u64(index) }
+const half = 1 << 32
+
+pub fn entry(rank: u32, index: u32) -> Entry {
+  claim result == Int(rank) * half + index
+
+  (u64(rank) << 32) | u64(index)
+}
 
 pub fn rank_of(packed: Entry) -> u32 { u32(packed >> 32) }
 
@@ -25,10 +32,29 @@ pub fn index_of(packed: Entry) -> u32 { u32.wrap(packed) }
 // Keys are kept in halves, since an entry has room for one half. `lows` is empty if they're all 0,
 // as they are for a risk that's a small whole number.
 pub type Keys { highs: List<u32>, lows: List<u32> }
+  claim @lows.size == 0 or @lows.size == @highs.size
+
+pub spec fn Keys.values(self) -> [u64] {
+  opaque
+
+  claim result.size == @highs.size
+  claim every at in 0..result.size {
+    result[at] == Int(@highs[at]) * half + (@lows.get(at) else 0)
+  }
+
+  range_list(0, @highs.size).map(at => entry(@highs[at], @lows.get(at) else 0))
+}
 
 pub inline fn Keys.of(count: Size, key: fn(Int) -> u64) -> Keys {
+  claim result.values().size == count
+  claim every at in 0..count { result.values()[at] == key(at) }
+
   var lows = List<u32>()
   highs = List.filled_by(count, at => {
+    invariant lows.size == 0 or lows.size == count
+    invariant every done in 0..at { (lows.get(done) else 0) == u32.wrap(key(done)) }
+    invariant every later in at..lows.size { lows[later] == 0 }
+
     whole = key(at)
     if u32.wrap(whole) != 0 {
       if lows.is_empty() { lows = List.filled(count, u32(0)) }
@@ -42,26 +68,102 @@ pub inline fn Keys.of(count: Size, key: fn(Int) -> u64) -> Keys {
 }
 
 pub fn Keys.pick(self, positions: [u32]) -> Keys {
+  claim result.values().size == positions.size
+  claim every k, at in positions { at < @values().size and result.values()[k] == @values()[at] }
+
   Keys {
     highs: positions.map(at => @highs[at]),
     lows: if @lows.is_empty() { [] } else { positions.map(at => @lows[at]) },
   }
 }
 
-// Returns an entry for each key, in order. Their ranks compare as their keys do. `index` gives each
-// position a different index, below the number of keys.
-pub inline fn Keys.sort(self, index: fn(Int) -> u32) -> List<Entry> {
-  var entries = List.filled_by(@highs.size, at => entry(@highs[at], index(at)))
+pub spec fn indexes_of(entries: [Entry]) -> [u32] { entries.map(one => index_of(one)) }
+
+// The entries are in order, and their ranks compare as the keys at their indexes do.
+pub spec fn is_ranking(entries: [Entry], keys: [u64]) -> Bool {
+  entries.size == keys.size and is_shuffle(indexes_of(entries)) and every j in 0..entries.size {
+    every i in 0..j { may_follow(entries[i], entries[j], keys) }
+  }
+}
+
+pub spec fn key_for(one: Entry, keys: [u64]) -> Int { keys.get(index_of(one)) else 0 }
+
+pub spec fn may_follow(earlier: Entry, later: Entry, keys: [u64]) -> Bool {
+  earlier <= later
+    and key_for(earlier, keys) <= key_for(later, keys)
+    and (rank_of(earlier) == rank_of(later)) == (key_for(earlier, keys) == key_for(later, keys))
+}
+
+// The keys, each moved to its index.
+pub spec fn by_index(keys: [u64], indexes: [u32]) -> [u64] {
+  opaque
+
+  claim result.size == indexes.size
+  claim every index in 0..result.size {
+    result[index] == (keys.get(position_of(indexes, index)) else 0)
+  }
+
+  range_list(0, indexes.size).map(index => keys.get(position_of(indexes, index)) else 0)
+}
+
+// Returns an entry for each key, with the index that's at the same position.
+pub fn Keys.sort(self, indexes: [u32]) -> List<Entry> {
+  proved require is_shuffle(indexes), indexes.size == @values().size
+  spec keys = by_index(@values(), indexes)
+  claim is_ranking(result, keys)
+
+  var entries = List.filled_by(@highs.size, at => entry(@highs[at], indexes[at]))
+  proof shuffles.positions_undo(indexes)
+  prove indexes_of(entries) == indexes
+  prove every one in entries {
+    rank_of(one) * half <= key_for(one, keys) < (rank_of(one) + 1) * half
+  }
+
+  prove if @lows.is_empty() {
+    every one in entries { rank_of(one) * half == key_for(one, keys) }
+  }
+
   put_in_order(edit entries)
+  prove every one in entries {
+    rank_of(one) * half <= key_for(one, keys) < (rank_of(one) + 1) * half
+  }
+
+  prove if @lows.is_empty() {
+    every one in entries { rank_of(one) * half == key_for(one, keys) }
+  }
+
+  proof shuffles.stays_a_shuffle(indexes, indexes_of(entries))
   if @lows.is_empty() { return entries }
 
   var lows_by_index = List.filled(@lows.size, u32(0))
-  for at, low in @lows { lows_by_index[index(at)] = low }
-  break_ties(edit entries, lows_by_index)
+  for at, low in @lows {
+    invariant every done in 0..at { lows_by_index[indexes[done]] == @lows[done] }
+
+    lows_by_index[indexes[at]] = low
+  }
+
+  prove every index, low in lows_by_index { low == keys[index] % half }
+  spec sorted = entries
+  break_ties(edit entries, lows_by_index, proof_only(keys))
+  proof shuffles.stays_a_shuffle(indexes_of(sorted), indexes_of(entries))
+  proof neighbors_are_enough(entries, keys)
   entries
 }
 
+proof fn neighbors_are_enough(entries: [Entry], keys: [u64]) {
+  require every at in 1..entries.size { may_follow(entries[at - 1], entries[at], keys) }
+  claim every j in 0..entries.size {
+    every i in 0..j { may_follow(entries[i], entries[j], keys) }
+  }
+}
+
 fn put_in_order(edit entries: [Entry]) {
+  claim is_permutation(entries, old entries)
+  claim is_permutation(indexes_of(entries), indexes_of(old entries))
+  claim every j in 0..entries.size {
+    every i in 0..j { entries[i] <= entries[j] }
+  }
+
   if not entries.is_sorted() { numbers.sort_u64s(edit entries) }
 }
 
@@ -69,17 +171,63 @@ fn put_in_order(edit entries: [Entry]) {
 pub const lookahead = 32
 
 // Replaces the high halves with ranks. A run of equal ones is sorted again if its `lows` differ.
-fn break_ties(edit entries: [Entry], lows: [u32]) {
+fn break_ties(edit entries: [Entry], lows: [u32], keys: ProofOnly<List<u64>>) {
+  proved require every j in 0..entries.size {
+    every i in 0..j { entries[i] <= entries[j] }
+  }
+
+  proved require every one in entries {
+    key_for(one, keys) == rank_of(one) * half + low_for(one, lows)
+  }
+
+  claim is_permutation(indexes_of(entries), indexes_of(old entries))
+  claim every at in 1..entries.size { may_follow(entries[at - 1], entries[at], keys) }
+
   var at: Size = 0, run_start: Size = 0, rank: u32 = 0
   var high = rank_of(entries[0]), low = lows[index_of(entries[0])]
   while at < entries.size {
+    invariant run_start <= at <= entries.size
+    invariant is_permutation(indexes_of(entries), indexes_of(old entries))
+    invariant every k in at..entries.size {
+      entries[k] == (old entries)[k] and rank_of(entries[k]) >= high
+    }
+
+    invariant every k in 0..run_start {
+      key_for(entries[k], keys) < high * half and rank_of(entries[k]) < rank
+    }
+
+    invariant every k in run_start..at {
+      key_for(entries[k], keys) == high * half + low_for(entries[k], lows)
+        and rank_of(entries[k]) <= rank
+    }
+
+    invariant if at < entries.size and rank_of(entries[at]) == high {
+      every k in run_start..at {
+        rank_of(entries[k]) == rank
+          and low_for(entries[k], lows) == low
+          and index_of(entries[k]) <= index_of(entries[at])
+      }
+    }
+
+    invariant every k in 1..at { may_follow(entries[k - 1], entries[k], keys) }
+
     if entries.get(at + lookahead) is some(soon) { lows.prefetch(index_of(soon)) }
 
     index = index_of(entries[at])
     is_new_run = rank_of(entries[at]) != high
     if (not is_new_run) & (lows[index] != low) {
-      while at < entries.size and rank_of(entries[at]) == high { at += 1 }
+      while at < entries.size and rank_of(entries[at]) == high {
+        invariant every k in run_start..at {
+          key_for(entries[k], keys) == high * half + low_for(entries[k], lows)
+        }
+
+        at += 1
+      }
+
+      spec before = entries
       rank = rank_by_lows(edit entries[run_start..at], lows, rank)
+      proof run_keeps_its_keys(before[run_start..at], entries[run_start..at], keys, lows, high)
+      proof reordered_inside(before, entries, run_start, at)
       continue
     }
 
@@ -91,17 +239,66 @@ fn break_ties(edit entries: [Entry], lows: [u32]) {
   }
 }
 
+spec fn low_for(one: Entry, lows: [u32]) -> Int { lows.get(index_of(one)) else 0 }
+
+proof fn run_keeps_its_keys(before: [Entry], after: [Entry], keys: [u64], lows: [u32], high: Int) {
+  require is_permutation(indexes_of(after), indexes_of(before))
+  require every one in before { key_for(one, keys) == high * half + low_for(one, lows) }
+  claim every one in after { key_for(one, keys) == high * half + low_for(one, lows) }
+
+  permutation_all(
+    indexes_of(after),
+    indexes_of(before),
+    index => (keys.get(index) else 0) == high * half + (lows.get(index) else 0),
+  )
+}
+
+proof fn reordered_inside(before: [Entry], after: [Entry], from: Int, to: Int) {
+  require 0 <= from <= to <= before.size, after.size == before.size
+  require after[..from] == before[..from], after[to..] == before[to..]
+  require is_permutation(indexes_of(after[from..to]), indexes_of(before[from..to]))
+  claim is_permutation(indexes_of(after), indexes_of(before))
+
+  prove indexes_of(before)
+    == indexes_of(before[..from]) + indexes_of(before[from..to]) + indexes_of(before[to..])
+  prove indexes_of(after)
+    == indexes_of(before[..from]) + indexes_of(after[from..to]) + indexes_of(before[to..])
+}
+
 // Sorts a run, and ranks it from `first` on. Returns the last rank.
 fn rank_by_lows(edit run: [Entry], lows: [u32], first: u32) -> u32 {
-  for edit one in run { one = entry(lows[index_of(one)], index_of(one)) }
-  put_in_order(edit run)
+  claim is_permutation(indexes_of(run), indexes_of(old run))
+  claim first <= result and every one in run { first <= rank_of(one) <= result }
+  claim every at in 1..run.size { follows_by_low(run[at - 1], run[at], lows) }
 
+  for edit one in run { one = entry(lows[index_of(one)], index_of(one)) }
+  prove indexes_of(run) == indexes_of(old run)
+  prove every one in run { rank_of(one) == low_for(one, lows) }
+  put_in_order(edit run)
+  prove every one in run { rank_of(one) == low_for(one, lows) }
+
+  spec sorted = run
   var rank = first, previous = rank_of(run[0])
-  for edit one in run {
+  for at, edit one in run {
+    invariant every k in at..run.size { run[k] == sorted[k] }
+    invariant first <= rank and every k in 0..at {
+      first <= rank_of(run[k]) <= rank and index_of(run[k]) == index_of(sorted[k])
+    }
+
+    invariant at == 0 or rank_of(run[at - 1]) == rank and previous == rank_of(sorted[at - 1])
+    invariant every k in 1..at { follows_by_low(run[k - 1], run[k], lows) }
+
     rank += u32(rank_of(one) != previous)
     previous = rank_of(one)
     one = entry(rank, index_of(one))
   }
 
+  prove indexes_of(run) == indexes_of(sorted)
   rank
+}
+
+spec fn follows_by_low(earlier: Entry, later: Entry, lows: [u32]) -> Bool {
+  earlier <= later
+    and low_for(earlier, lows) <= low_for(later, lows)
+    and (rank_of(earlier) == rank_of(later)) == (low_for(earlier, lows) == low_for(later, lows))
 }

@@ -1,6 +1,6 @@
 // For each key, how many different ranks are below its own.
 fn ranks_of(keys: [u64]) -> List<Int> {
-  entries = Keys.of(keys.size, at => keys[at]).sort(at => u32(at))
+  entries = Keys.of(keys.size, at => keys[at]).sort(List.filled_by(keys.size, at => u32(at)))
   expect entries.is_sorted()
 
   var found = List.filled(keys.size, 0), below = 0
