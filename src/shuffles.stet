@@ -30,3 +30,38 @@ pub proof fn stays_a_shuffle(before: [u32], after: [u32]) {
   permutation_distinct(after, before, number => number)
   permutation_all(after, before, number => number < before.size)
 }
+
+// Moving each item of a list to the place that a shuffle gives it loses none.
+pub proof fn moves_every_item<T: Exact>(places: [u32], before: [T], after: [T]) {
+  require is_shuffle(places), before.size == places.size, after.size == places.size
+  require every at, place in places { identical(after[place], before[at]) }
+  claim is_permutation(before, after)
+
+  if after.size > 0 {
+    (wide, all) = (places.map(place => Int(place)), range_list(0, places.size))
+    has_each_number(places)
+    permutation_map(wide, all, place => after.get(place) else after[0])
+    prove identical(wide.map(place => after.get(place) else after[0]), before)
+    prove identical(all.map(place => after.get(place) else after[0]), after)
+  }
+}
+
+pub proof fn has_each_number(numbers: [u32]) {
+  require is_shuffle(numbers)
+  claim is_permutation(numbers.map(number => Int(number)), range_list(0, numbers.size))
+
+  (wide, all) = (numbers.map(number => Int(number)), range_list(0, numbers.size))
+  positions_undo(numbers)
+  prove every number in 0..numbers.size {
+    wide.count_of(number) == 1 and all.count_of(number) == 1
+  } by {
+    appears_once(wide, position_of(numbers, number))
+    appears_once(all, number)
+  }
+}
+
+proof fn appears_once(numbers: [Int], at: Int) {
+  require 0 <= at < numbers.size,
+    every other, number in numbers { other == at or number != numbers[at] }
+  claim numbers.count_of(numbers[at]) == 1
+}

@@ -54,8 +54,14 @@ pub fn find_leavers(stays: [Stay]) -> List<Leaver> {
   // Everyone who left is listed, once.
   claim result.size == stays.count(stay => stay.status is :left)
   claim every i in 1..result.size { result[i - 1].at < result[i].at }
+  claim every at, stay in stays {
+    if stay.status is :left {
+      any leaver in result { leaver.at == at }
+    }
+  }
 
   // Each is paired with all who are known to have outlasted them, and with nobody else.
+  claim every leaver in result { leaver.outlasted_from <= stays.size }
   claim every leaver in result {
     every at in 0..stays.size {
       (at >= leaver.outlasted_from) == stays[leaver.at].ended_before(stays[at])
