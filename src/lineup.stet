@@ -304,11 +304,22 @@ pub fn Lineup.mark(self, positions: [u32]) -> Marks {
   Marks.of(@seats.size, seat => is_marked[seat])
 }
 
+pub spec fn Lineup.leavers_before(self, seat: u32) -> Int {
+  opaque
+  count_leavers(@seated[..min(Int(seat), @seated.size)])
+}
+
+pub proof fn leaver_numbers_differ(line: Lineup, a: u32, b: u32) {
+  require a != b, a < line.seated.size, b < line.seated.size
+  require line.seated[a].status is :left, line.seated[b].status is :left
+  claim line.leavers_before(a) != line.leavers_before(b)
+
+  prove count_leavers(line.seated[min(a, b)..max(a, b)]) > 0
+}
+
 // Leavers are numbered in the order of their seats.
 pub inline fn Lineup.leaver_number(self, seat: u32) -> u32 {
-  claim if seat < @seats.size and @seated[seat].status is :left {
-    result == count_leavers(@seated[..seat])
-  }
+  claim if seat < @seats.size and @seated[seat].status is :left { result == @leavers_before(seat) }
 
   cohort = @cohorts[@cohort_at(seat)]
   prove if seat < @seats.size {

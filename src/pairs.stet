@@ -1,9 +1,14 @@
 // Counts the pairs that a score got right, wrong and tied.
+part proofs/pairs
+
 import parallel
+import ./exact { Outcome, Person }
 import ./lineup { Lineup }
 import ./marks { Marks }
 import ./prefix
 import ./ranks { Entry, Keys }
+import ./shuffles { is_shuffle }
+import ./stays { Stay }
 import ./tile { Shape }
 
 // A pair is right if the one who left sooner had the higher risk.
@@ -12,6 +17,18 @@ pub data Tally { right: Size = 0, wrong: Size = 0, tied: Size = 0 }
 pub fn Tally.pairs(self) -> Int { @right + @wrong + @tied }
 
 pub fn Tally.net(self) -> Int { @right - @wrong }
+
+pub spec fn Tally.is_total_of(self, group: [Person]) -> Bool {
+  @right == exact.total(group, :right)
+    and @wrong == exact.total(group, :wrong)
+    and @tied == exact.total(group, :tied)
+}
+
+pub spec fn Tally.is_share_of(self, leaver: Person, group: [Person]) -> Bool {
+  @right == exact.as_leaver(leaver, group, :right)
+    and @wrong == exact.as_leaver(leaver, group, :wrong)
+    and @tied == exact.as_leaver(leaver, group, :tied)
+}
 
 fn Tally.add(edit self, more: Tally) {
   @right += more.right
@@ -29,19 +46,62 @@ fn Record.tally(self, pairs: Size) -> Tally {
   Tally { right: @right, wrong: pairs - @right - @tied, tied: @tied }
 }
 
+// The total and each leaver's own counts are what checking each pair, one by one, would give.
+pub spec fn Counts.are_exact(self, line: Lineup, risks: [u64]) -> Bool {
+  risks.size == line.seats.size
+    and @total.is_total_of(exact.people(line.stays, risks))
+    and every at in 0..risks.size { is_recorded(@leavers, at, line, risks) }
+}
+
+spec fn is_recorded(leavers: [Record], at: Int, line: Lineup, risks: [u64]) -> Bool {
+  require 0 <= at < risks.size, risks.size == line.seats.size
+
+  group = exact.people(line.stays, risks)
+  line.stays[at].status is :current
+    or leavers.get(line.leavers_before(line.seats[at])) is some(found)
+      and found.right == exact.as_leaver(group[at], group, :right)
+      and found.tied == exact.as_leaver(group[at], group, :tied)
+}
+
 // The pairs in which the subscriber at a position in the group left sooner.
 pub fn Counts.as_leaver(self, line: Lineup, at: Size) -> Tally {
+  claim at < line.stays.size and if line.stays[at].status is :current { result == Tally {} }
+  claim every risks: List<u64> {
+    group = exact.people(line.stays, risks)
+    if @are_exact(line, risks) { result.is_share_of(group[at], group) }
+  }
+
   seat = line.seats[at]
   cohort = line.cohorts[line.cohort_at(seat)]
+  prove if line.stays[at].status is :current {
+    every risks: List<u64> {
+      if risks.size == line.seats.size {
+        Tally {}.is_share_of(exact.people(line.stays, risks)[at], exact.people(line.stays, risks))
+      }
+    }
+  }
+
   outlasted_from = cohort.outlasted_from else return Tally {}
+  prove every risks: List<u64> {
+    if risks.size == line.seats.size {
+      all_pairs_of(exact.people(line.stays, risks)[at], exact.people(line.stays, risks))
+        == line.seats.size - outlasted_from
+    }
+  } by {
+    the_rest_are_wrong(exact.people(line.stays, risks)[at], outlasted_from, line, risks)
+  }
+
   @leavers[line.leaver_number(seat)].tally(line.seats.size - outlasted_from)
 }
 
 // There's a risk for each position in the group.
 pub fn count(line: Lineup, risks: Keys, shape: Shape = Shape {}) -> Counts {
+  proved require risks.values().size == line.seats.size
+  claim result.are_exact(line, risks.values())
+
   var sweep = Sweep(line, risks.sort(line.seats))
   tile.compare(edit sweep.rows, sweep.by_risk, shape)
-  sweep.finish(line)
+  sweep.finish(line, proof_only(risks.values()))
 }
 
 // Some of a group's subscribers. They have a lineup of their own, and `seats` in the group's.
@@ -59,12 +119,13 @@ pub fn count_with_part(
 
   _ = whole.check_side(part.seats, places, is_inside: false, shape)
   var (by_risk, rights) = whole.check_side(part.seats, places, is_inside: true, shape)
+  all_risks: ProofOnly<List<u64>> = proof_only(risks.values())
   parallel.both_complete(
-    () => whole.finish(line),
+    () => whole.finish(line, all_risks),
     () => {
       var own = Sweep(part.line, by_risk.take())
       for at, edit row in own.rows { row.above = rights[at] }
-      own.finish(part.line)
+      own.finish(part.line, all_risks)
     },
   )
 }
@@ -73,13 +134,20 @@ pub fn count_with_part(
 data Sweep { by_risk: List<Entry>, rows: List<tile.Row>, nets: List<i32> }
 
 fn Sweep.new(line: Lineup, take by_risk: List<Entry>) -> Sweep {
+  claim result.by_risk == old by_risk
+    and are_rows(result.rows, line, result.by_risk, result.by_risk.size)
+  claim every row in result.rows { row.above == 0 }
+
   var nets = List.filled(line.seats.size, i32(0))
   rows = find_rows(line, by_risk, edit nets)
   Sweep { by_risk, rows, nets }
 }
 
-fn Sweep.finish(edit self, line: Lineup) -> Counts {
-  (total, leavers) = add_up(line, @rows, @by_risk, edit @nets)
+fn Sweep.finish(edit self, line: Lineup, risks: ProofOnly<List<u64>>) -> Counts {
+  proved require is_in_risk_order(@by_risk, line, risks), are_counted(@rows, line, @by_risk)
+  claim result.are_exact(line, risks)
+
+  (total, leavers) = add_up(line, @rows, @by_risk, edit @nets, risks)
   (@rows, @by_risk) = ([], [])  // This frees their memory for the result.
   Counts { total, nets: line.seats.map(seat => @nets[seat]), leavers }
 }
@@ -132,6 +200,9 @@ inline fn count_side(marks: Marks, is_inside: Bool, end: u32) -> u32 {
 //
 // For the margins, it also finds each subscriber's net from the pairs in which they lasted longer.
 simd fn find_rows(line: Lineup, by_risk: [Entry], edit nets: [i32]) -> List<tile.Row> {
+  require nets.size == line.seats.size
+  claim are_rows(result, line, by_risk, by_risk.size) and every row in result { row.above == 0 }
+
   var rows = List<tile.Row>(), leavers = prefix.Counter(line.cohorts.size)
   rows.reserve(line.leaver_count)
 
@@ -139,6 +210,8 @@ simd fn find_rows(line: Lineup, by_risk: [Entry], edit nets: [i32]) -> List<tile
   // before the current cohort.
   var rank: u32 = 0, previous: u32 = 0, seen = 0, tied = 0
   for place, entry in by_risk {
+    invariant are_rows(rows, line, by_risk, place) and every row in rows { row.above == 0 }
+
     if by_risk.get(place + ranks.lookahead) is some(soon) { nets.prefetch(ranks.index_of(soon)) }
 
     seat = ranks.index_of(entry)
@@ -170,10 +243,32 @@ simd fn add_up(
   rows: [tile.Row],
   by_risk: [Entry],
   edit nets: [i32],
+  risks: ProofOnly<List<u64>>,
 ) -> (Tally, List<Record>) {
+  proved require is_in_risk_order(by_risk, line, risks), are_counted(rows, line, by_risk)
+  claim result.0.is_total_of(exact.people(line.stays, risks))
+  claim every at in 0..risks.size { is_recorded(result.1, at, line, risks) }
+
   var total = Tally {}, leavers = List.filled(rows.size, Record {})
   var ties_from: Size = 0, ties_end: Size = 0
   for at, row in rows {
+    invariant total.right == total_in(rows[..at], by_risk, line, risks, :right)
+    invariant total.wrong == total_in(rows[..at], by_risk, line, risks, :wrong)
+    invariant total.tied == total_in(rows[..at], by_risk, line, risks, :tied)
+    invariant every done in 0..at { has_record(leavers, by_risk[rows[done].place], line, risks) }
+    invariant ties_from <= ties_end <= by_risk.size
+    invariant if at == 0 {
+      ties_end == 0
+    } else {
+      splits_at(by_risk, ties_from, first_tie(rows[at - 1], by_risk))
+        and splits_at(by_risk, ties_end, past_ties(rows[at - 1], by_risk))
+    }
+
+    proof {
+      ties_come_later(row, by_risk, line, risks)
+      if at > 0 { ties_move_on(rows[at - 1], row, by_risk, line, risks) }
+    }
+
     if rows.get(at + ranks.lookahead) is some(soon) {
       soon_seat = ranks.index_of(by_risk[soon.place])
       nets.prefetch(soon_seat)
@@ -185,6 +280,13 @@ simd fn add_up(
       skip_below(ranks.entry(rank, row.first_column), by_risk, max(ties_from, row.place + 1))
     ties_end = skip_below(ranks.entry(rank, u32(by_risk.size)), by_risk, max(ties_end, ties_from))
 
+    proof {
+      above_is_right(row, by_risk, line, risks)
+      run_is_tied(row, ties_from, ties_end, by_risk, line, risks)
+      the_rest_are_wrong(person_of(by_risk[row.place], line, risks), row.first_column, line, risks)
+      records_are_apart(rows, at, by_risk, line, risks)
+    }
+
     found = Record { right: row.above, tied: u32(ties_end - ties_from) }
     leavers[line.leaver_number(seat)] = found
 
@@ -193,10 +295,24 @@ simd fn add_up(
     nets[seat] += i32(tally.net())
   }
 
+  proof {
+    rows_have_all_pairs(rows, by_risk, line, risks, :right)
+    rows_have_all_pairs(rows, by_risk, line, risks, :wrong)
+    rows_have_all_pairs(rows, by_risk, line, risks, :tied)
+    rows_have_all_leavers(leavers, rows, by_risk, line, risks)
+  }
+
   (total, leavers)
 }
 
 inline fn skip_below(limit: Entry, entries: [Entry], from: Size) -> Size {
+  proved require every j in 0..entries.size {
+    every i in 0..j { entries[i] <= entries[j] }
+  }
+
+  proved require from <= entries.size and every place in 0..from { entries[place] < limit }
+  claim result >= from and splits_at(entries, result, limit)
+
   var at = from
   while at < entries.size and entries[at] < limit { at += 1 }
   at

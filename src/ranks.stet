@@ -86,7 +86,7 @@ pub spec fn is_ranking(entries: [Entry], keys: [u64]) -> Bool {
   }
 }
 
-pub spec fn key_for(one: Entry, keys: [u64]) -> Int { keys.get(index_of(one)) else 0 }
+pub spec fn key_for(one: Entry, keys: [u64]) -> u64 { keys.get(index_of(one)) else 0 }
 
 pub spec fn may_follow(earlier: Entry, later: Entry, keys: [u64]) -> Bool {
   earlier <= later

@@ -1,0 +1,34 @@
+// What the counts have to be, in the spec's words. Only claims use this.
+import ./stays { Stay }
+
+// `risk` is a sort key, which compares as the risk does.
+pub data Person { stay: Stay, risk: u64 }
+
+pub type Outcome = right | wrong | tied
+
+pub spec fn people(group: [Stay], risks: [u64]) -> [Person] {
+  opaque
+
+  claim result.size == min(group.size, risks.size)
+  claim every at, person in result { person == Person { stay: group[at], risk: risks[at] } }
+
+  range_list(0, min(group.size, risks.size)).map(at => Person { stay: group[at], risk: risks[at] })
+}
+
+// Whether the first is known to have left sooner than the other, and the score did so on that pair.
+pub spec fn is_pair(first: Person, other: Person, outcome: Outcome) -> Bool {
+  first.stay.ended_before(other.stay) and match outcome {
+    :right => first.risk > other.risk
+    :wrong => first.risk < other.risk
+    :tied => first.risk == other.risk
+  }
+}
+
+// The pairs in which one person left sooner.
+pub spec fn as_leaver(first: Person, group: [Person], outcome: Outcome) -> Int {
+  group.count(other => is_pair(first, other, outcome))
+}
+
+pub spec fn total(group: [Person], outcome: Outcome) -> Int {
+  group.sum(first => as_leaver(first, group, outcome))
+}
