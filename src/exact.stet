@@ -32,3 +32,8 @@ pub spec fn as_leaver(first: Person, group: [Person], outcome: Outcome) -> Int {
 pub spec fn total(group: [Person], outcome: Outcome) -> Int {
   group.sum(first => as_leaver(first, group, outcome))
 }
+
+// The risks at some positions.
+pub spec fn pick(risks: [u64], positions: [u32]) -> [u64] {
+  positions.map(at => risks.get(at) else 0)
+}

@@ -288,6 +288,7 @@ pub inline fn Lineup.cohort_at(self, seat: u32) -> u32 {
 // Marks the seats of some positions in the group. If those positions are in order, then they have
 // the same order of seats in a lineup of their own.
 pub fn Lineup.mark(self, positions: [u32]) -> Marks {
+  claim result.has_room_for(@seats.size)
   claim every at, seat in @seats {
     result.contains(seat) == any own in positions { own == at }
   }

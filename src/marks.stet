@@ -16,6 +16,8 @@ pub spec fn Marks.contains(self, at: Int) -> Bool {
   at >= 0 and @words.get(at / word_size) is some(word) and has_bit32(word.bits, at % word_size)
 }
 
+pub spec fn Marks.has_room_for(self, size: Int) -> Bool { size < @words.size * word_size }
+
 pub spec fn Marks.count_before(self, end: Int) -> Int {
   claim 0 <= result <= max(end, 0)
 
@@ -24,6 +26,7 @@ pub spec fn Marks.count_before(self, end: Int) -> Int {
 
 pub inline fn Marks.of(size: Size, is_marked: fn(Int) -> Bool) -> Marks {
   claim every at in 0..size { result.contains(at) == is_marked(at) }
+  claim result.has_room_for(size)
 
   var before: u32 = 0, words = List.filled(size / word_size + 1, Word { before: 0, bits: 0 })
   for word in 0..words.size {

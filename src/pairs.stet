@@ -1,5 +1,5 @@
 // Counts the pairs that a score got right, wrong and tied.
-part proofs/pairs
+part proofs/pairs, proofs/parts
 
 import parallel
 import ./exact { Outcome, Person }
@@ -105,7 +105,35 @@ pub fn count(line: Lineup, risks: Keys, shape: Shape = Shape {}) -> Counts {
 }
 
 // Some of a group's subscribers. They have a lineup of their own, and `seats` in the group's.
-pub data Part { line: Lineup, seats: Marks }
+pub type Part {
+  pub readonly line: Lineup,
+  seats: Marks,
+  pub readonly positions: ProofOnly<List<u32>>,
+}
+
+pub spec fn Part.is_part_of(self, whole: Lineup) -> Bool {
+  picks_from(whole, @positions, @line)
+    and @seats.has_room_for(whole.seats.size)
+    and every at, seat in whole.seats {
+      @seats.contains(seat) == any own in @positions { own == at }
+    }
+}
+
+// The positions are in order, and `own` has the stays that are there.
+pub spec fn picks_from(whole: Lineup, positions: [u32], own: Lineup) -> Bool {
+  own.stays.size == positions.size and every j, at in positions {
+    whole.stays.get(at) == own.stays[j] and every i in 0..j { positions[i] < at }
+  }
+}
+
+pub fn Part.new(whole: Lineup, positions: [u32], take own: Lineup) -> Part {
+  proved require picks_from(whole, positions, own)
+  claim result.is_part_of(whole)
+    and result.positions == positions
+    and identical(result.line, old own)
+
+  Part { line: own, seats: whole.mark(positions), positions: proof_only(positions) }
+}
 
 // Counts for a group and for a part of it, and checks the pairs that are in both only once.
 pub fn count_with_part(
@@ -114,20 +142,66 @@ pub fn count_with_part(
   risks: Keys,
   shape: Shape = Shape {},
 ) -> (Counts, Counts) {
-  var whole = Sweep(line, risks.sort(line.seats))
-  places = Marks.of(line.seats.size, place => part.seats.has(ranks.index_of(whole.by_risk[place])))
+  proved require risks.values().size == line.seats.size, part.is_part_of(line)
+  claim result.0.are_exact(line, risks.values())
+  claim result.1.are_exact(part.line, exact.pick(risks.values(), part.positions))
 
+  var whole = Sweep(line, risks.sort(line.seats))
+  places = mark_places(whole.by_risk, part.seats)
+
+  prove marks_agree(whole.by_risk, part.seats, places)
   _ = whole.check_side(part.seats, places, is_inside: false, shape)
+  spec rows = whole.rows
   var (by_risk, rights) = whole.check_side(part.seats, places, is_inside: true, shape)
+
   all_risks: ProofOnly<List<u64>> = proof_only(risks.values())
+  own_risks: ProofOnly<List<u64>> = proof_only(exact.pick(all_risks, part.positions))
+  proof {
+    part_is_in_risk_order(by_risk, whole.by_risk, places, part, line, all_risks)
+    part_has_its_rights(rights, rows, by_risk, whole.by_risk, places, part, line, all_risks)
+    prove every row in whole.rows {
+      row.above == row.count_above(whole.by_risk, whole.by_risk.size)
+    } by {
+      sides_add_up(row.place, row.first_column, whole.by_risk, places)
+    }
+
+    prove are_counted(whole.rows, line, whole.by_risk)
+  }
+
   parallel.both_complete(
     () => whole.finish(line, all_risks),
-    () => {
-      var own = Sweep(part.line, by_risk.take())
-      for at, edit row in own.rows { row.above = rights[at] }
-      own.finish(part.line, all_risks)
-    },
+    () => finish_part(part.line, by_risk.take(), rights, own_risks),
   )
+}
+
+fn mark_places(by_risk: [Entry], seats: Marks) -> Marks {
+  proved require is_shuffle(ranks.indexes_of(by_risk)), seats.has_room_for(by_risk.size)
+  claim marks_agree(by_risk, seats, result)
+
+  proof seats_are_in_range(by_risk)
+  Marks.of(by_risk.size, place => seats.has(ranks.index_of(by_risk[place])))
+}
+
+// `rights` has each leaver's right pairs, in order of risk.
+fn finish_part(
+  line: Lineup,
+  take by_risk: List<Entry>,
+  rights: [u32],
+  risks: ProofOnly<List<u64>>,
+) -> Counts {
+  proved require is_in_risk_order(by_risk, line, risks), are_rights(rights, line, by_risk)
+  claim result.are_exact(line, risks)
+
+  var own = Sweep(line, by_risk)
+  spec before = own.rows
+  for at, edit row in own.rows { row.above = rights[at] }
+  prove every at, row in own.rows { row == tile.Row { ..before[at], above: rights[at] } }
+  prove every row in own.rows { row.above == row.count_above(own.by_risk, own.by_risk.size) } by {
+    above_is_outlasting(row, line, own.by_risk)
+    prove has_right(rights, row.place, line, own.by_risk)
+  }
+
+  own.finish(line, risks)
 }
 
 // A group's seats in order of risk, a row for each leaver, and each seat's net so far.
@@ -162,25 +236,39 @@ simd fn Sweep.check_side(
   is_inside: Bool,
   shape: Shape,
 ) -> (List<Entry>, List<u32>) {
-  // Each entry is written, and one from the other side is then written over, to save a branch.
-  size = count_side(seats, is_inside, u32(@by_risk.size))
-  var by_risk = List.filled(Int(size) + 1, Entry(0)), kept: Size = 0
-  for entry in @by_risk {
-    seat = ranks.index_of(entry)
-    by_risk[kept] = ranks.entry(ranks.rank_of(entry), count_side(seats, is_inside, seat))
-    kept += Int(seats.has(seat) == is_inside)
+  proved require marks_agree(@by_risk, seats, places),
+    every row in @rows { row.place < @by_risk.size }
+  claim @by_risk == old @by_risk and is_side(result.0, @by_risk, seats, places, is_inside)
+  claim @rows.size == old @rows.size and every at, row in @rows {
+    has_checked_side(row, (old @rows)[at], @by_risk, places, is_inside)
   }
 
-  by_risk.truncate(size)
+  claim has_own_counts(result.1, @rows.size, old @rows, @by_risk, places, is_inside)
+
+  by_risk = side_of(@by_risk, seats, places, is_inside)
   var rows = @rows.map(row => tile.Row {
     place: count_side(places, is_inside, row.place),
     first_column: count_side(seats, is_inside, row.first_column),
   })
 
+  proof side_is_a_shuffle(by_risk, @by_risk, seats, places, is_inside)
   tile.compare(edit rows, by_risk, shape)
+  prove every at, row in @rows {
+    rows[at].above == above_on_side(row.place, row.first_column, @by_risk, places, is_inside)
+  } by {
+    side_has_its_counts(row.place, row.first_column, by_risk, @by_risk, seats, places, is_inside)
+  }
 
   var own = List.filled(rows.size + 1, u32(0)), own_count: Size = 0
   for at, edit row in @rows {
+    invariant own_count == rows_on_side(at, old @rows, places, is_inside) and own_count <= at
+    invariant has_own_counts(own[..own_count], at, old @rows, @by_risk, places, is_inside)
+    invariant every done in 0..at {
+      has_checked_side(@rows[done], (old @rows)[done], @by_risk, places, is_inside)
+    }
+
+    invariant every later in at..@rows.size { @rows[later] == (old @rows)[later] }
+
     row.above += rows[at].above
     own[own_count] = rows[at].above
     own_count += Int(places.has(row.place) == is_inside)
@@ -190,7 +278,30 @@ simd fn Sweep.check_side(
   (by_risk, own)
 }
 
+inline fn side_of(by_risk: [Entry], seats: Marks, places: Marks, is_inside: Bool) -> List<Entry> {
+  proved require marks_agree(by_risk, seats, places)
+  claim is_side(result, by_risk, seats, places, is_inside)
+
+  // Each entry is written, and one from the other side is then written over, to save a branch.
+  size = count_side(places, is_inside, u32(by_risk.size))
+  var side = List.filled(Int(size) + 1, Entry(0)), kept: Size = 0
+  for place, entry in by_risk {
+    invariant kept == side_before(places, is_inside, place) and kept <= side.size
+    invariant has_side(side[..kept], place, by_risk, seats, places, is_inside)
+
+    seat = ranks.index_of(entry)
+    side[kept] = ranks.entry(ranks.rank_of(entry), count_side(seats, is_inside, seat))
+    kept += Int(seats.has(seat) == is_inside)
+  }
+
+  proof marks_are_as_many(by_risk, seats, places)
+  side.truncate(size)
+  side
+}
+
 inline fn count_side(marks: Marks, is_inside: Bool, end: u32) -> u32 {
+  claim result == side_before(marks, is_inside, end)
+
   inside = marks.before(end)
   if is_inside { inside } else { end - inside }
 }

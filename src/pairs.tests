@@ -55,7 +55,7 @@ test "a group and a part of it both get the plain counts" (seed: u32, band: u8, 
   chosen = positions.map(at => predictions[at])
 
   line = samples.lineup_of(predictions)
-  part = Part { line: samples.lineup_of(chosen), seats: line.mark(positions) }
+  part = Part(line, positions, samples.lineup_of(chosen))
   (whole, own) =
     count_with_part(line, part, samples.keys_of(predictions), Shape { least_band: u32(band) + 1 })
   expect in_plain_form(line, whole) == plain.count(predictions)

@@ -66,6 +66,10 @@ fn Rows.extend(edit self, more: Rows) {
   all.stays.extend(more.details.stays)
 }
 
+pub spec fn Details.stays_of(self, numbers: [u32]) -> [Stay] {
+  numbers.map(number => Stay.unpack(@stays.get(number) else 0))
+}
+
 pub fn Details.subscriber(self, at: Size) -> Subscriber {
   Subscriber {
     segment: @segment_names.key_at(@segments[at]),

@@ -65,3 +65,35 @@ proof fn appears_once(numbers: [Int], at: Int) {
     every other, number in numbers { other == at or number != numbers[at] }
   claim numbers.count_of(numbers[at]) == 1
 }
+
+pub spec fn count_below(numbers: [u32], limit: Int) -> Int {
+  numbers.count(number => number < limit)
+}
+
+pub proof fn counts_each_once(numbers: [u32], limit: Int) {
+  require every j in 0..numbers.size {
+    every i in 0..j { numbers[i] != numbers[j] }
+  }
+
+  claim count_below(numbers, limit + 1)
+    == count_below(numbers, limit) + Int(any number in numbers { number == limit })
+
+  if numbers.size > 0 { counts_each_once(numbers[..numbers.size - 1], limit) }
+}
+
+// If a shuffle compares as some other numbers do, it says how many of those are below each.
+pub proof fn keeps_its_place(numbers: [u32], others: [u32], at: Int) {
+  require is_shuffle(numbers), others.size == numbers.size, 0 <= at < numbers.size
+  require every k in 0..numbers.size { (others[k] < others[at]) == (numbers[k] < numbers[at]) }
+  claim numbers[at] == count_below(others, others[at])
+
+  positions_undo(numbers)
+  prove every limit in 0..numbers.size { count_below(numbers, limit) == limit } by {
+    counts_each_once(numbers, limit - 1)
+    if limit > 0 { prove numbers[position_of(numbers, limit - 1)] == limit - 1 }
+  }
+
+  prove every end in 0..numbers.size + 1 {
+    count_below(others[..end], others[at]) == count_below(numbers[..end], numbers[at])
+  }
+}

@@ -1,5 +1,6 @@
 // Judges the scores on the subscribers who have all of them, overall and within each segment.
 import parallel
+import ./exact
 import ./lineup { Lineup }
 import ./names { Names }
 import ./pairs { Counts, Tally }
@@ -20,6 +21,17 @@ pub data Performance { tally: Tally, success: Success }
 
 // If a group has no pairs to judge, it has no performances and no verdict.
 pub data Group { size: Size, leavers: Size, performances: List<Performance>, verdict: Verdict? }
+
+// Whether the group has the counts that checking each pair of these subscribers would give. `keys`
+// has a list for each score.
+spec fn Group.is_exact_for(self, stays: [Stay], keys: [List<u64>]) -> Bool {
+  @size == stays.size
+    and @leavers == lineup.count_leavers(stays)
+    and @performances.size == (if @verdict is none { 0 } else { keys.size })
+    and every score, one in @performances {
+      one.tally.is_total_of(exact.people(stays, keys[score]))
+    }
+}
 
 pub data Loss { id: Text, subscriber: Subscriber, surprise: Surprise }
 
@@ -78,7 +90,19 @@ fn find_coverage(given: Risks, subscriber_count: Size) -> List<Coverage> {
 
 // The numbers of the subscribers who have every score that's judged, and each score's risks for
 // them.
-data Members { numbers: List<u32>, risks: List<Keys> }
+type Members { numbers: List<u32>, risks: List<Keys> }
+  claim every keys in @risks { keys.values().size == @numbers.size }
+
+spec fn Group.is_of_all(self, members: Members, details: Details) -> Bool {
+  @is_exact_for(details.stays_of(members.numbers), members.risks.map(keys => keys.values()))
+}
+
+spec fn Group.is_of_some(self, positions: [u32], members: Members, details: Details) -> Bool {
+  @is_exact_for(
+    details.stays_of(positions.map(at => members.numbers.get(at) else 0)),
+    members.risks.map(keys => exact.pick(keys.values(), positions)),
+  )
+}
 
 fn find_members(take given: Risks, judged: [Text], subscriber_count: Size) -> Members {
   scores = judged.map(name => given.score_names[name])
@@ -95,10 +119,48 @@ fn find_members(take given: Risks, judged: [Text], subscriber_count: Size) -> Me
 // `positions` are among the members.
 data Segment { name: Text, positions: List<u32> }
 
+// Whether it has just those of the first `end` members whose segment has this number, in order.
+spec fn Segment.is_number(self, number: Int, end: Int, members: Members, details: Details) -> Bool {
+  0 <= number < details.segment_names.size
+    and @name == details.segment_names.key_at(number)
+    and 0 <= end <= min(members.numbers.size, 1 << 32)
+    and @positions == positions_in(number, end, members.numbers, details.segments)
+}
+
+spec fn positions_in(number: Int, end: Int, members: [u32], segments: [u32]) -> [u32] {
+  require 0 <= end <= min(members.size, 1 << 32)
+  decreases end
+  claim every j, at in result {
+    at < end and every i in 0..j { result[i] < at }
+  }
+
+  if end == 0 { return [] }
+  earlier = positions_in(number, end - 1, members, segments)
+  if segments.get(members[end - 1]) is some(own) and own == number {
+    earlier + [u32(end - 1)]
+  } else {
+    earlier
+  }
+}
+
+spec fn Segment.is_whole(self, members: Members, details: Details) -> Bool {
+  any number in 0..details.segment_names.size {
+    @is_number(number, members.numbers.size, members, details)
+  }
+}
+
 // Returns the segments that have members, largest first.
 fn find_segments(members: Members, details: Details) -> List<Segment> {
+  claim every segment in result { segment.is_whole(members, details) }
+
   var segments = details.segment_names.map((name, _) => Segment { name, positions: [] })
-  for at, member in members.numbers { segments[details.segments[member]].positions.push(u32(at)) }
+  for at, member in members.numbers {
+    invariant every number, segment in segments { segment.is_number(number, at, members, details) }
+
+    segments[details.segments[member]].positions.push(u32(at))
+  }
+
+  prove every segment in segments { segment.is_whole(members, details) }
 
   segments.retain(segment => not segment.positions.is_empty())
   segments.sort_by(segment => -segment.positions.size)
@@ -106,6 +168,8 @@ fn find_segments(members: Members, details: Details) -> List<Segment> {
 }
 
 fn Members.lineup(self, positions: [u32], details: Details) -> Lineup {
+  claim result.stays == details.stays_of(positions.map(at => @numbers.get(at) else 0))
+
   lineup.of(positions.size, at => Stay.unpack(details.stays[@numbers[positions[at]]]))
 }
 
@@ -115,9 +179,20 @@ fn judge_segment(
   details: Details,
   segment_count: Size,
 ) -> Group {
+  claim result.is_of_some(segment.positions, members, details)
+
   line = members.lineup(segment.positions, details)
-  counts = parallel.map(members.risks, keys => pairs.count(line, keys.pick(segment.positions)))
+  counts = parallel.map(members.risks, keys => count_some(line, keys, segment.positions))
   summarize(line, counts, segment_count)
+}
+
+fn count_some(line: Lineup, keys: Keys, positions: [u32]) -> Counts {
+  require positions.size == line.seats.size
+  claim result.are_exact(line, exact.pick(keys.values(), positions))
+
+  picked = keys.pick(positions)
+  prove picked.values() == exact.pick(keys.values(), positions)
+  pairs.count(line, picked)
 }
 
 // Also judges the first segment, and finds each score's costliest surprises.
@@ -128,6 +203,10 @@ fn judge_overall(
   details: Details,
   max_surprises: Size,
 ) -> (Group, Group, List<List<Loss>>) {
+  proved require every segment in segments { segment.is_whole(members, details) }
+  claim result.0.is_of_all(members, details)
+  claim segments.is_empty() or result.1.is_of_some(segments[0].positions, members, details)
+
   numbers = members.numbers
   positions: [u32] = if segments.is_empty() { [] } else { segments[0].positions }
   (line, part_line) = parallel.both_complete(
@@ -135,7 +214,7 @@ fn judge_overall(
     () => members.lineup(positions, details),
   )
 
-  part = pairs.Part { line: part_line, seats: line.mark(positions) }
+  part = pairs.Part(line, positions, part_line)
   var counts = List<Counts>(), part_counts = List<Counts>()
   for (whole, own) in take parallel.map(
     members.risks,
@@ -180,6 +259,10 @@ fn find_losses(
 }
 
 fn summarize(line: Lineup, counts: [Counts], group_count: Size) -> Group {
+  claim result.size == line.stays.size and result.leavers == lineup.count_leavers(line.stays)
+  claim result.performances.size == if result.verdict is none { 0 } else { counts.size }
+  claim every score, one in result.performances { one.tally == counts[score].total }
+
   (size, leavers, sample) = (line.seats.size, line.leaver_count, Sample(line))
   if sample.pairs == 0 {
     return Group { size, leavers, performances: [], verdict: none }

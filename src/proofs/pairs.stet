@@ -47,6 +47,7 @@ spec fn are_rows(rows: [tile.Row], line: Lineup, by_risk: [Entry], end: Int) -> 
   0 <= end <= by_risk.size
     and rows.size == leavers_before(end, line, by_risk)
     and (every row in rows { row.place < end and is_row(row, line, by_risk) })
+    and (every at, row in rows { leavers_before(row.place, line, by_risk) == at })
     and (every at in 1..rows.size { rows[at - 1].place < rows[at].place })
     and every place in 0..end {
       if stay_of(by_risk[place], line).status is :left {
