@@ -59,16 +59,49 @@ pub type Day = u32
 
 pub fn day_of(date: time.Date) -> Day { u32(date.year * 512 + date.month * 32 + date.day) }
 
+pub proof fn days_compare_as_dates(a: time.Date, b: time.Date) {
+  claim (day_of(a) <= day_of(b)) == (a <= b) and day_of(a) > 0
+
+  time.epoch_day_is_monotonic(b, a)
+}
+
 pub fn date_of(day: Day) -> time.Date {
   time.Date.of(day / 512, day / 32 % 16, day % 32) else panic("a day comes from a date")
 }
 
 const date_size = 10
 
+// Whether a cell has the date that `day` stands for.
+pub spec fn is_day_at(column: Column, row: Size, day: Day) -> Bool {
+  day > 0
+    and if column.span(row) returns (from, to) {
+      from <= to <= column.text.size and is_day_in(column.text.bytes[from..to], day)
+    }
+}
+
+spec fn is_day_in(cell: [u8], day: Day) -> Bool {
+  cell.size == date_size and time.Date.parse(cell) is some(date) and day == day_of(date)
+}
+
 // Dates often repeat from one row to the next, and then aren't parsed again.
 pub fn to_days(column: Column) -> List<Day> {
+  claim if succeeds {
+    result.size == column.size and every row, day in result { is_day_at(column, row, day) }
+  }
+
   var previous = (u64(0), u16(0)), day: Day = 0
+  spec var previous_from = 0
   List.filled_by(column.size, row => {
+    invariant if row > 0 {
+      0 <= previous_from <= column.text.size - date_size
+        and previous
+          == (
+            column.text.bytes.load_le64(previous_from),
+            column.text.bytes.load_le16(previous_from + 8),
+          )
+        and is_day_in(column.text.bytes[previous_from..previous_from + date_size], day)
+    }
+
     (from, to) = column.span(row)
     if to - from != date_size { fail Refused {} }
 
@@ -77,8 +110,11 @@ pub fn to_days(column: Column) -> List<Day> {
     if bytes != previous or row == 0 {
       day = day_of(time.Date.parse(cell) else fail Refused {})
       previous = bytes
+      spec previous_from = from
     }
 
+    prove cell == column.text.bytes[previous_from..previous_from + date_size]
+    prove is_day_at(column, row, day)
     day
   })
 }

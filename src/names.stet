@@ -100,6 +100,10 @@ inline fn Names.holds(self, number: Size, name: [u8]) -> Bool {
 // What an index has for a name. `count` is one more than the name's number, or 0 if it isn't there.
 pub data Found { count: u32 = 0, note: u32 = 0 }
 
+pub spec fn Found.has_its_note(self, notes: [u32]) -> Bool {
+  @count == 0 or notes.get(@count - 1) == @note
+}
+
 // A bucket is one cache line, so most short names are found with one read from memory. Its slots
 // are filled in order, and a full bucket spills into the next.
 const bucket_size = 4
@@ -107,6 +111,10 @@ const bucket_size = 4
 data Bucket {
   digests: [u64; bucket_size] = [0; bucket_size],
   found: [Found; bucket_size] = [Found {}; bucket_size],
+}
+
+spec fn Bucket.has_its_notes(self, notes: [u32]) -> Bool {
+  every slot in @found { slot.has_its_note(notes) }
 }
 
 // What the first slot with this digest has, if there is one.
@@ -125,13 +133,20 @@ const lookahead = 32
 const batch_size = 128
 
 // A hash table of different names, each with a number of the caller's as a note.
-pub type Index { pub readonly names: Names, buckets: List<Bucket> }
+pub type Index {
+  pub readonly names: Names,
+  buckets: List<Bucket>,
+  pub readonly notes: ProofOnly<List<u32>>,
+}
+  claim @notes.size == @names.count()
+  claim every bucket in @buckets { bucket.has_its_notes(@notes) }
 
 pub fn Index.into_names(take self) -> Names { @names }
 
 // Returns none if a name is repeated.
 pub fn Index.of(take all: Names, notes: [u32]) -> Index? {
   require notes.size == all.count()
+  claim if result is some(index) { index.notes == notes }
 
   // If every name is short, the keys are the digests.
   hashed = parallel.filled_by(
@@ -144,7 +159,7 @@ pub fn Index.of(take all: Names, notes: [u32]) -> Index? {
   var buckets = List.filled(notes.size / 2 + 1, Bucket {})
   entries = Entries { names: all, digests, notes, bucket_count: buckets.size }
   entries.place_all(edit buckets) catch Repeated(_) { return none }
-  Index { names: all, buckets }
+  Index { names: all, buckets, notes: proof_only(notes) }
 }
 
 data Entries { names: read Names, digests: [u64], notes: [u32], bucket_count: Size }
@@ -154,17 +169,35 @@ data Repeated {}
 const part_count = 4
 
 fn Entries.place_all(self, edit buckets: [Bucket]) {
+  proved require every bucket in buckets { bucket.has_its_notes(@notes) }
+  claim if succeeds {
+    every bucket in buckets { bucket.has_its_notes(@notes) }
+  }
+
   bounds = List.filled_by(part_count + 1, k => @bucket_count * k / part_count)
-  spilled = parallel.map_parts(edit buckets, bounds, (k, edit part) => @fill(edit part, bounds[k]))
-  for number in spilled.flatten() {
-    var at = home_of(@digests[number], buckets.size)
-    while not @add(number, edit buckets[at]) { at = (at + 1) % buckets.size }
+  spilled: List<List<u32>?> = parallel.map_parts(edit buckets, bounds, (k, edit part) => {
+    invariant every bucket in buckets { bucket.has_its_notes(@notes) }
+
+    @fill(edit part, bounds[k]) catch Repeated(_) { none }
+  })
+
+  prove every bucket in buckets { bucket.has_its_notes(@notes) }
+  for from_part in spilled {
+    numbers = from_part else fail Repeated {}
+    for number in numbers {
+      var at = home_of(@digests[number], buckets.size)
+      while not @add(number, edit buckets[at]) { at = (at + 1) % buckets.size }
+    }
   }
 }
 
 // Adds the names whose home is in `part`, which starts at the bucket `first`. Returns those that
 // spill past its end.
 simd fn Entries.fill(self, edit part: [Bucket], first: Int) -> List<u32> {
+  claim if every bucket in old part { bucket.has_its_notes(@notes) } {
+    every bucket in part { bucket.has_its_notes(@notes) }
+  }
+
   var own = [u32(0); 4096], spilled = List<u32>()
   for start in 0..@digests.size by own.size {
     // Each number is written, and another part's is then written over, to save a branch.
@@ -190,6 +223,8 @@ simd fn Entries.fill(self, edit part: [Bucket], first: Int) -> List<u32> {
 
 // Returns false if the bucket is full.
 inline fn Entries.add(self, number: u32, edit bucket: Bucket) -> Bool {
+  claim if (old bucket).has_its_notes(@notes) { bucket.has_its_notes(@notes) }
+
   var used: Size = 0
   for k in 0..bucket_size {
     other = bucket.found[k].count
@@ -212,6 +247,8 @@ inline fn home_of(digest: u64, bucket_count: Size) -> Int {
 inline fn Index.home(self, digest: u64) -> Int { home_of(digest, @buckets.size) }
 
 fn Index.find(self, digest: u64, name: [u8]) -> Found {
+  claim result.has_its_note(@notes)
+
   var at = @home(digest)
   for _ in 0..@buckets.size {
     for k, found in @buckets[at].found {
@@ -236,6 +273,10 @@ pub inline fn Index.find_all<E>(
   count: Size,
   span_of: fn(Int) -> (Size, Size) fails E,
 ) -> List<Found> {
+  claim if succeeds {
+    result.size == count and every one in result { one.has_its_note(@notes) }
+  }
+
   digests = List.filled_by(count, at => {
     (from, to) = span_of(at)
     digest_of(text, from, to)

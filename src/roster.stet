@@ -15,8 +15,17 @@ pub data Details {
   stays: List<u64> = [],
 }
 
-// Each id's note is its starting day.
-pub data Roster { ids: Index, details: Details }
+pub type Roster { pub readonly ids: Index, pub readonly details: Details }
+  // Each id's note is its starting day.
+  claim @ids.notes == @details.starts
+
+// Frees the index, which only the reading of scores needs.
+pub fn Roster.without_index(take self) -> (Names, Details) {
+  claim identical(result.1, old @details) and result.0.count() == result.1.starts.size
+
+  Roster { ids, details } = take self
+  (ids.into_names(), details)
+}
 
 // Accepts the same files as `subscribers.parse`, and finds the same subscribers.
 pub fn load(source: Source) -> Roster {
@@ -32,6 +41,10 @@ pub fn load(source: Source) -> Roster {
 data Rows { ids: Names = Names(), details: Details = Details {} }
 
 fn parse(cells: Grid) -> Rows {
+  claim if succeeds {
+    every row, day in result.details.starts { columns.is_day_at(cells.column(3), row, day) }
+  }
+
   (segment_names, segments) = columns.to_numbered(cells.column(1))
   (days, statuses) = (cells.column(4), cells.column(5))
   details = Details {
@@ -56,6 +69,10 @@ fn packed_stay(days: Str, status: Str) -> u64 {
 }
 
 fn Rows.extend(edit self, more: Rows) {
+  // Joining pieces leaves each subscriber with their own starting day and stay.
+  claim @details.starts == old @details.starts + more.details.starts
+  claim @details.stays == old @details.stays + more.details.stays
+
   @ids.extend(more.ids)
 
   edit all = @details

@@ -47,8 +47,7 @@ pub data Study {
 }
 
 pub fn run(take book: Roster, take given: Risks, max_surprises: Size) -> Study {
-  Roster { ids: index, details } = take book
-  ids = index.into_names()
+  (ids, details) = book.without_index()
   (coverage, unmatched_rows) = (find_coverage(given, ids.count()), given.unmatched_rows)
   judged = coverage.filter(score => score.is_judged).map(score => score.name)
   members = find_members(take given, judged, ids.count())
