@@ -19,13 +19,46 @@ pub fn to_names(column: Column) -> Names {
 // Different names, each with its number, which is its position.
 pub type Numbering = Map<Text, u32>
 
+pub spec fn is_numbered(numbering: Numbering) -> Bool {
+  every at in 0..numbering.size { numbering.value_at(at) == at }
+}
+
+// Whether `numbers` has the number in `all` for each of the names in `some_names`.
+pub spec fn renumbers(numbers: [u32], some_names: Numbering, all: Numbering) -> Bool {
+  numbers.size == some_names.size and every at, number in numbers {
+    number < all.size and all.key_at(number) == some_names.key_at(at)
+  }
+}
+
 fn number_of(edit numbering: Numbering, name: Str) -> u32 {
   numbering.get_or_insert(name, u32(numbering.size))
 }
 
 // Returns the number in `numbering` for each of the other's names, and adds those that are new.
 pub fn merge(edit numbering: Numbering, other: Numbering) -> List<u32> {
-  other.map((name, _) => number_of(edit numbering, name))
+  claim extends(numbering, old numbering)
+  claim if is_numbered(old numbering) {
+    is_numbered(numbering) and renumbers(result, other, numbering)
+  }
+
+  var numbers = List<u32>()
+  for next in 0..other.size {
+    invariant numbers.size == next and extends(numbering, old numbering)
+    invariant if is_numbered(old numbering) {
+      is_numbered(numbering) and every at, number in numbers {
+        number < numbering.size and numbering.key_at(number) == other.key_at(at)
+      }
+    }
+
+    numbers.push(number_of(edit numbering, other.key_at(next)))
+  }
+
+  numbers
+}
+
+pub spec fn extends(longer: Numbering, shorter: Numbering) -> Bool {
+  longer.size >= shorter.size
+    and every at in 0..shorter.size { longer.key_at(at) == shorter.key_at(at) }
 }
 
 // A name that was seen lately. Its size and the words at its ends are all of it, up to 16 bytes.

@@ -1,6 +1,9 @@
 // Each subscriber's risk from each score, which is the latest that was known on their starting day.
+part proofs/risks
+
 import ./columns { Day, Numbering }
 import ./grid { Grid, Refused }
+import ./latest { Dated, Given }
 import ./names { Found }
 import ./pieces { Source }
 import ./ranks { Keys }
@@ -24,6 +27,7 @@ fn Reading.is_disputed(self) -> Bool { @stamp % 2 == 1 }
 // Returns whether the two are in dispute, which won't matter if a newer reading follows.
 inline fn Reading.update(edit self, given: Reading) -> Bool {
   claim @day() == max((old self).day(), given.day())
+  claim @value() == (old self).value().or_newer(given.value())
 
   if given.day() > @day() {
     self = given
@@ -51,19 +55,46 @@ pub type Score {
 // on.
 data Layout { first: Size = 0, stride: u32 = 0 }
 
-inline fn Layout.place(self, subscriber: u32) -> Int { @first + Int(subscriber) * @stride }
+inline fn Layout.place(self, subscriber: u32) -> Int {
+  claim result == @slot(subscriber)
+
+  @first + Int(subscriber) * @stride
+}
 
 // A subscriber's scores often come together, so their readings are side by side in `many`.
 // `unmatched_rows` counts the rows for subscribers who aren't in the other file.
+// For proofs, `given` has all the other rows, late or not.
 pub type Risks {
   pub readonly score_names: Numbering = Map(),
   pub readonly scores: List<Score> = [],
   pub readonly unmatched_rows: Size = 0,
   many: List<Reading> = [],
   has_had_dispute: Bool = false,
+  pub readonly subscriber_count: u32,
+  pub readonly given: ProofOnly<List<Given>> = proof_only([]),
+}
+  claim columns.is_numbered(@score_names) and @scores.size == @score_names.size
+  claim every row in @given { @score_names.has(row.score) }
+  claim is_laid_out(@scores, @subscriber_count, @many.size)
+  // Each risk that's kept is the latest that was given on or before its subscriber's starting day.
+  claim every number, score in @scores {
+    every subscriber in 0..@subscriber_count {
+      latest.is_latest_in_time(
+        score.kept(@many, u32(subscriber)),
+        @score_names.key_at(number),
+        u32(subscriber),
+        @given,
+      )
+    }
+  }
+
+pub spec fn Risks.kept(self, score: Score, subscriber: u32) -> Dated {
+  score.kept(@many, subscriber)
 }
 
 inline fn Risks.reading(self, score: Score, subscriber: u32) -> Reading {
+  claim result.value() == @kept(score, subscriber)
+
   if score.layout.stride > 0 {
     @many[score.layout.place(subscriber)]
   } else {
@@ -77,18 +108,32 @@ pub fn Risks.has(self, score: Score, subscriber: u32) -> Bool {
 
 // The sort keys of the risks of some subscribers, who all have one from this score.
 pub fn Risks.keys(self, score: Score, subscribers: [u32]) -> Keys {
+  claim result.values() == subscribers.map(subscriber => @kept(score, subscriber).key)
+
   Keys.of(subscribers.size, at => @reading(score, subscribers[at]).key())
 }
 
 // Accepts the same files as `scores.parse`, and keeps the same risks. It also lists any score that
 // only strangers have, with no rows.
 pub fn load(source: Source, book: Roster) -> Risks {
-  subscriber_count = book.ids.names.count()
+  claim if succeeds { result.subscriber_count == book.details.starts.size }
+
+  // No risk that's kept is dated after its subscriber's starting day.
+  claim if succeeds { latest.have_own_starts(result.given, book.details.starts) }
+  claim if succeeds {
+    every score in result.scores {
+      every subscriber, start in book.details.starts {
+        result.kept(score, u32(subscriber)).day <= start
+      }
+    }
+  }
+
+  subscriber_count = u32(book.ids.names.count())
   all = source.fold(
     scores.headings,
-    Risks {},
+    Risks { subscriber_count },
     cells => parse(cells, book),
-    (edit so_far, take piece) => so_far.add(piece, subscriber_count),
+    (edit so_far, take piece) => so_far.add(piece),
   )
 
   if all.has_had_dispute and all.has_dispute() { fail Refused {} }
@@ -102,20 +147,58 @@ fn Risks.has_dispute(self) -> Bool {
 
 data Row { subscriber: u32, score: u32, reading: Reading }
 
-spec fn Row.is_in_time_for(self, found: [Found]) -> Bool {
-  any id in found { id.count == @subscriber + 1 and @reading.day() <= id.note }
+// Those of the first `end` rows in some columns whose subscribers are known.
+spec fn given_in(
+  end: Int,
+  found: [Found],
+  score_names: Numbering,
+  score_numbers: [u32],
+  days: [Day],
+  keys: [u64],
+) -> [Given] {
+  require end <= found.size, end <= score_numbers.size, end <= days.size, end <= keys.size
+  decreases end
+
+  if end <= 0 { return [] }
+  at = end - 1
+  earlier = given_in(at, found, score_names, score_numbers, days, keys)
+  if found[at].count == 0 { return earlier }
+
+  risk = Dated { day: days[at], key: keys[at] }
+  earlier + [
+    Given {
+      score: name_of(score_numbers[at], score_names),
+      subscriber: found[at].count - 1,
+      start: found[at].note,
+      risk,
+    },
+  ]
 }
 
 // A piece numbers its scores for itself. `rows` has those that are in time.
-data Piece { score_names: Numbering, rows: List<Row>, late_rows: List<Size>, unmatched_rows: Size }
+type Piece {
+  score_names: Numbering,
+  rows: List<Row>,
+  late_rows: List<Size>,
+  unmatched_rows: Size,
+  subscriber_count: u32,
+  given: ProofOnly<List<Given>>,
+}
+  claim every row in @rows {
+    row.score < @score_names.size and row.subscriber < @subscriber_count
+  }
+  claim every row in @given { @score_names.has(row.score) }
+  claim named(@rows, @score_names) == latest.in_time(@given)
 
 simd fn parse(cells: Grid, book: Roster) -> Piece {
+  claim if succeeds { latest.have_own_starts(result.given, book.details.starts) }
+
   ids = cells.column(0)
   found = book.ids.find_all(ids.text, ids.size, row => ids.span(row))
   (score_names, score_numbers) = columns.to_numbered(cells.column(1))
   days = columns.to_days(cells.column(2))
   keys = columns.to_risk_keys(cells.column(3))
-  drop_late(found, score_names, score_numbers, days, keys)
+  drop_late(found, score_names, score_numbers, days, keys, book)
 }
 
 // The lists have an item for each row, and an id's note is its subscriber's starting day.
@@ -125,16 +208,30 @@ simd fn drop_late(
   score_numbers: [u32],
   days: [Day],
   keys: [u64],
+  book: Roster,
 ) -> Piece {
   require score_numbers.size == found.size, days.size == found.size, keys.size == found.size
+  proved require every id in found { id.has_its_note(book.details.starts) }
 
-  // No risk that's kept is dated after its subscriber's starting day.
-  claim every row in result.rows { row.is_in_time_for(found) }
+  // Every row is accounted for, so by Piece's claim, just the late ones are dropped.
+  claim result.given == given_in(found.size, found, old score_names, score_numbers, days, keys)
+  claim latest.have_own_starts(result.given, book.details.starts)
 
   var rows = List.filled(found.size, Row { subscriber: 0, score: 0, reading: Reading {} })
   var late_rows = List.filled(score_names.size, Size(0))
   var kept: Size = 0, unmatched_rows: Size = 0
   for at, id in found {
+    spec given = given_in(at, found, score_names, score_numbers, days, keys)
+
+    invariant kept <= at and rows.size == found.size and late_rows.size == score_names.size
+    invariant every row in rows[..kept] {
+      row.score < score_names.size and row.subscriber < book.details.starts.size
+    }
+
+    invariant every row in given { score_names.has(row.score) }
+    invariant named(rows[..kept], score_names) == latest.in_time(given)
+    invariant latest.have_own_starts(given, book.details.starts)
+
     if id.count == 0 {
       unmatched_rows += 1
       continue
@@ -153,47 +250,174 @@ simd fn drop_late(
   }
 
   rows.truncate(kept)
-  Piece { score_names, rows, late_rows, unmatched_rows }
+  all: ProofOnly<List<Given>> =
+    proof_only(given_in(found.size, found, score_names, score_numbers, days, keys))
+  Piece {
+    score_names,
+    rows,
+    late_rows,
+    unmatched_rows,
+    subscriber_count: u32(book.ids.names.count()),
+    given: all,
+  }
 }
 
-fn Risks.add(edit self, piece: Piece, subscriber_count: Size) {
+fn Risks.add(edit self, piece: Piece) {
+  require piece.subscriber_count == @subscriber_count
+  claim @given == old @given + piece.given and @subscriber_count == old @subscriber_count
+
+  subscriber_count = @subscriber_count
   numbers = columns.merge(edit @score_names, piece.score_names)
   @scores.grow_to(@score_names.size, Score {})
   @unmatched_rows += piece.unmatched_rows
-  for at, late_rows in piece.late_rows { @scores[numbers[at]].late_rows += late_rows }
 
-  layouts = numbers.map(number => @scores[number].layout)
-  var gained = List.filled(numbers.size, 0)
-  if layouts.any(layout => layout.stride == 0) { @add_to_few(piece.rows, numbers) }
-  @has_had_dispute |= add_to_many(edit @many, piece.rows, layouts, edit gained)
-  for at, number in numbers { @scores[number].count += gained[at] }
-
-  if numbers.any(number => @scores[number].few.size * sparsest > subscriber_count) {
-    @spread_out(
-      numbers.filter(number => 2 * @scores[number].few.size * sparsest > subscriber_count),
-      subscriber_count,
-    )
+  spec (earlier, earlier_many) = (@scores, @many)
+  prove is_laid_out(@scores, subscriber_count, @many.size)
+  prove every number, score in @scores {
+    every subscriber in 0..subscriber_count {
+      latest.is_latest_in_time(
+        score.kept(@many, subscriber),
+        @score_names.key_at(number),
+        subscriber,
+        @given,
+      )
+    }
   }
+
+  @has_had_dispute |= add_rows(edit @scores, edit @many, piece, numbers, subscriber_count)
+  spread_crowded(edit @scores, edit @many, numbers, subscriber_count)
+  prove every number, score in @scores {
+    every subscriber in 0..subscriber_count {
+      latest.is_latest_in_time(
+        score.kept(@many, subscriber),
+        @score_names.key_at(number),
+        subscriber,
+        @given + piece.given,
+      )
+    }
+  } by {
+    kept = earlier[number].kept(earlier_many, subscriber)
+    numbers_stand_for_names(
+      piece.rows.size, kept, piece.rows, piece.score_names, @score_names, numbers, number,
+      subscriber,
+    )
+    latest.stays_latest(kept, @score_names.key_at(number), subscriber, @given, piece.given)
+  }
+
+  @given = proof_only(@given + piece.given)
 }
 
-fn Risks.add_to_few(edit self, rows: [Row], numbers: [u32]) {
-  for row in rows {
-    edit score = @scores[numbers[row.score]]
+// `numbers` has the position in `all` of each of the piece's scores. Returns whether a row was in
+// dispute.
+fn add_rows(
+  edit all: [Score],
+  edit many: [Reading],
+  piece: Piece,
+  numbers: [u32],
+  subscriber_count: u32,
+) -> Bool {
+  proved require is_laid_out(all, subscriber_count, many.size),
+    piece.subscriber_count == subscriber_count
+  claim is_laid_out(all, subscriber_count, many.size)
+  claim every number, score in all {
+    every subscriber in 0..subscriber_count {
+      kept = (old all)[number].kept(old many, subscriber)
+      score.kept(many, subscriber)
+        == after_rows(kept, piece.rows, piece.rows.size, numbers, number, subscriber)
+    }
+  }
+
+  layouts = numbers.map(number => all[number].layout)
+  every_layout: ProofOnly<List<Layout>> = proof_only(layouts_of(all))
+  var gained = List.filled(numbers.size, 0), is_disputed = false
+  if layouts.any(layout => layout.stride == 0) {
+    is_disputed = add_to_few(edit all, piece.rows, numbers, proof_only(subscriber_count))
+  } else {
+    prove every number, score in all {
+      score.has_few_after(score, piece.rows, piece.rows.size, numbers, number, subscriber_count)
+    } by {
+      if score.layout.stride == 0 {
+        has_no_rows(score, piece.rows, piece.rows.size, numbers, number, subscriber_count)
+      }
+    }
+  }
+
+  is_disputed |= add_to_many(
+    edit many,
+    piece.rows,
+    layouts,
+    edit gained,
+    proof_only(Places { layouts: every_layout, numbers, count: subscriber_count }),
+  )
+  spec before = all
+  for at, number in numbers {
+    invariant every k, score in all {
+      score.layout == before[k].layout and identical(score.few, before[k].few)
+    }
+
+    all[number].count += gained[at]
+    all[number].late_rows += piece.late_rows[at]
+  }
+
+  prove layouts_of(all) == every_layout
+  is_disputed
+}
+
+fn add_to_few(
+  edit all: [Score],
+  rows: [Row],
+  numbers: [u32],
+  subscriber_count: ProofOnly<u32>,
+) -> Bool {
+  proved require every row in rows { row.subscriber < subscriber_count }
+  proved require every score in all { score.has_only(subscriber_count) }
+  claim every number, score in all {
+    score.has_few_after((old all)[number], rows, rows.size, numbers, number, subscriber_count)
+  }
+
+  var is_disputed = false
+  for at, row in rows {
+    invariant every number, one in all {
+      one.has_few_after((old all)[number], rows, at, numbers, number, subscriber_count)
+    }
+
+    edit score = all[numbers[row.score]]
     if score.layout.stride > 0 { continue }
 
-    @has_had_dispute |= score.few.get_or_insert(row.subscriber, Reading {}).update(row.reading)
+    is_disputed |= score.few.get_or_insert(row.subscriber, Reading {}).update(row.reading)
     score.count = score.few.size
   }
+
+  is_disputed
 }
 
 // So many readings are asked for from memory together, and then updated.
 const batch_size = 128
 
 // Counts each score's new subscribers in `gained`, and returns whether a row was in dispute.
-fn add_to_many(edit many: [Reading], rows: [Row], layouts: [Layout], edit gained: [Int]) -> Bool {
-  var places = [0; batch_size], is_disputed = false
-  for batch in rows.chunks(batch_size) {
-    for at, row in batch { places[at] = layouts[row.score].place(row.subscriber) }
+fn add_to_many(
+  edit many: [Reading],
+  rows: [Row],
+  layouts: [Layout],
+  edit gained: [Int],
+  all: ProofOnly<Places>,
+) -> Bool {
+  proved require all.are_for(rows, layouts, many.size)
+  claim all.have_rows(many, old many, rows, rows.size)
+
+  var places = [0; batch_size], is_disputed = false, first: Size = 0
+  while first < rows.size {
+    invariant first <= rows.size and all.have_rows(many, old many, rows, first)
+
+    batch = rows[first..].first_items(batch_size)
+    for at, row in batch {
+      invariant every k in 0..at {
+        batch[k].score < layouts.size
+          and places[k] == layouts[batch[k].score].slot(batch[k].subscriber)
+      }
+
+      places[at] = layouts[row.score].place(row.subscriber)
+    }
 
     // A reading may end in the cache line where the next begins.
     for place in places[..batch.size] {
@@ -202,25 +426,128 @@ fn add_to_many(edit many: [Reading], rows: [Row], layouts: [Layout], edit gained
     }
 
     for at, row in batch {
+      invariant all.have_rows(many, old many, rows, first + at)
+
+      prove row == rows[first + at]
       if layouts[row.score].stride == 0 { continue }
 
+      spec before = many
       edit kept = many[places[at]]
       gained[row.score] += Int(kept.stamp == 0)
       if kept.update(row.reading) { is_disputed = true }
+      proof one_more_row(all, layouts, many, before, old many, rows, first + at)
     }
+
+    first += batch.size
   }
 
   is_disputed
 }
 
+// Once one of these scores has outgrown `few`, spreads out all of them that are halfway there.
+fn spread_crowded(
+  edit all: [Score],
+  edit many: List<Reading>,
+  numbers: [u32],
+  subscriber_count: u32,
+) {
+  proved require is_laid_out(all, subscriber_count, many.size), are_different(numbers)
+  claim is_laid_out(all, subscriber_count, many.size)
+  claim keep_the_same(all, many, old all, old many, subscriber_count)
+
+  if numbers.all(number => all[number].few.size * sparsest <= subscriber_count) { return }
+
+  crowded = numbers.filter(number => 2 * all[number].few.size * sparsest > subscriber_count)
+  spread_out(edit all, edit many, crowded, subscriber_count)
+}
+
 // Moves some scores' readings into a new stretch of `many`, which they share.
-fn Risks.spread_out(edit self, numbers: [u32], subscriber_count: Size) {
-  start = @many.size
-  @many.grow_by(numbers.size * subscriber_count, Reading {})
+fn spread_out(edit all: [Score], edit many: List<Reading>, numbers: [u32], subscriber_count: u32) {
+  proved require is_laid_out(all, subscriber_count, many.size), are_different(numbers)
+  proved require every number in numbers { number < all.size and all[number].layout.stride == 0 }
+  claim is_laid_out(all, subscriber_count, many.size)
+  claim keep_the_same(all, many, old all, old many, subscriber_count)
+
+  (start, stride) = (many.size, u32(numbers.size))
+  many.grow_by(numbers.size * subscriber_count, Reading {})
+  prove every at in 0..numbers.size {
+    is_free(Layout { first: start + at, stride }, all, many, subscriber_count)
+  } by {
+    take_turns(
+      Layout { first: start + at, stride },
+      Layout { first: start + at, stride },
+      start,
+      subscriber_count,
+    )
+  }
+
   for at, number in numbers {
-    edit score = @scores[number]
-    score.layout = Layout { first: start + at, stride: u32(numbers.size) }
-    for subscriber, reading in score.few { @many[score.layout.place(subscriber)] = reading }
-    score.few = Map()
+    invariant many.size == start + numbers.size * subscriber_count
+      and is_laid_out(all, subscriber_count, many.size)
+    invariant keep_the_same(all, many, old all, old many, subscriber_count)
+    invariant every later in at..numbers.size { all[numbers[later]].layout.stride == 0 }
+    invariant every later in at..numbers.size {
+      is_free(Layout { first: start + later, stride }, all, many, subscriber_count)
+    }
+
+    layout = Layout { first: start + at, stride }
+    prove every later in at + 1..numbers.size {
+      layout.avoids(Layout { first: start + later, stride }, subscriber_count)
+    } by {
+      take_turns(layout, Layout { first: start + later, stride }, start, subscriber_count)
+    }
+
+    move_to(layout, edit all, edit many, number, proof_only(subscriber_count))
+  }
+}
+
+fn move_to(
+  layout: Layout,
+  edit all: [Score],
+  edit many: [Reading],
+  number: u32,
+  count: ProofOnly<u32>,
+) {
+  proved require is_laid_out(all, count, many.size),
+    number < all.size,
+    all[number].layout.stride == 0
+  proved require is_free(layout, all, many, count)
+  claim is_laid_out(all, count, many.size) and keep_the_same(all, many, old all, old many, count)
+  claim every other, score in all {
+    score.layout == if other == number { layout } else { (old all)[other].layout }
+  }
+
+  claim every spare: Layout {
+    if is_free(spare, old all, old many, count) and layout.avoids(spare, count) {
+      is_free(spare, all, many, count)
+    }
+  }
+
+  copy_to(layout, all[number].few, edit many, count)
+  (all[number].layout, all[number].few) = (layout, Map())
+}
+
+fn copy_to(layout: Layout, few: Map<u32, Reading>, edit many: [Reading], count: ProofOnly<u32>) {
+  proved require layout.is_blank(many, count), every subscriber, _ in few { subscriber < count }
+  claim every subscriber in 0..count {
+    many[layout.slot(subscriber)] == (few.get(subscriber) else Reading {})
+  }
+
+  claim every at, reading in many {
+    reading == (old many)[at] or any subscriber in 0..count { layout.slot(subscriber) == at }
+  }
+
+  for subscriber, reading in few {
+    invariant every other in 0..count {
+      many[layout.slot(other)]
+        == if _rest.has(other) { Reading {} } else { few.get(other) else Reading {} }
+    }
+
+    invariant every at, one in many {
+      one == (old many)[at] or any other in 0..count { layout.slot(other) == at }
+    }
+
+    proof slots_differ(layout, subscriber, count)
+    many[layout.place(subscriber)] = reading
   }
 }

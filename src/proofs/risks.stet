@@ -1,0 +1,224 @@
+// Why the readings that are merged from a file's pieces are each the latest one in time.
+part of risks
+
+spec fn Reading.value(self) -> Dated { Dated { day: @day(), key: @key() } }
+
+spec fn name_of(number: u32, score_names: Numbering) -> Text {
+  if number < score_names.size { score_names.key_at(number) } else { "" }
+}
+
+spec fn Row.named(self, score_names: Numbering) -> latest.Rating {
+  latest.Rating {
+    score: name_of(@score, score_names),
+    subscriber: @subscriber,
+    risk: @reading.value(),
+  }
+}
+
+spec fn named(rows: [Row], score_names: Numbering) -> [latest.Rating] {
+  rows.map(row => row.named(score_names))
+}
+
+// What's kept after the first `end` rows, for a score that's known by its number in the whole file.
+spec fn after_rows(
+  kept: Dated,
+  rows: [Row],
+  end: Int,
+  numbers: [u32],
+  number: Int,
+  subscriber: Int,
+) -> Dated {
+  decreases end
+
+  row = rows.get(end - 1) else return kept
+  earlier = after_rows(kept, rows, end - 1, numbers, number, subscriber)
+  is_own = numbers.get(row.score) is some(own) and own == number and row.subscriber == subscriber
+  if is_own { earlier.or_newer(row.reading.value()) } else { earlier }
+}
+
+spec fn Layout.slot(self, subscriber: Int) -> Int {
+  opaque
+  @first + subscriber * @stride
+}
+
+spec fn Score.kept(self, many: [Reading], subscriber: u32) -> Dated {
+  reading = if @layout.stride > 0 {
+    many.get(@layout.slot(subscriber))
+  } else {
+    @few.get(subscriber)
+  }
+
+  (reading else Reading {}).value()
+}
+
+// Each of `count` subscribers has a place of their own in `many`, for each score that has a layout.
+spec fn are_apart(layouts: [Layout], count: Int, room: Int) -> Bool {
+  every number, layout in layouts {
+    layout.stride == 0
+      or layout.fits(count, room) and every other, rival in layouts {
+        other == number or rival.stride == 0 or layout.avoids(rival, count)
+      }
+  }
+}
+
+spec fn Layout.fits(self, count: Int, room: Int) -> Bool {
+  every subscriber in 0..count { 0 <= @slot(subscriber) < room }
+}
+
+spec fn Layout.avoids(self, other: Layout, count: Int) -> Bool {
+  every a in 0..count {
+    every b in 0..count { @slot(a) != other.slot(b) }
+  }
+}
+
+spec fn layouts_of(all: [Score]) -> [Layout] { all.map(score => score.layout) }
+
+// A score keeps its readings in one way or the other.
+spec fn is_laid_out(all: [Score], count: Int, room: Int) -> Bool {
+  are_apart(layouts_of(all), count, room) and every score in all { score.has_only(count) }
+}
+
+spec fn Score.has_only(self, count: Int) -> Bool {
+  (@layout.stride == 0 or @few.size == 0) and every subscriber, _ in @few { subscriber < count }
+}
+
+spec fn are_different(numbers: [u32]) -> Bool {
+  every j in 0..numbers.size {
+    every i in 0..j { numbers[i] != numbers[j] }
+  }
+}
+
+spec fn keep_the_same(
+  all: [Score],
+  many: [Reading],
+  earlier: [Score],
+  earlier_many: [Reading],
+  count: u32,
+) -> Bool {
+  all.size == earlier.size and every number, score in all {
+    every subscriber in 0..count {
+      score.kept(many, subscriber) == earlier[number].kept(earlier_many, subscriber)
+    }
+  }
+}
+
+spec fn Layout.is_blank(self, many: [Reading], count: Int) -> Bool {
+  @stride > 0
+    and @fits(count, many.size)
+    and every subscriber in 0..count { many[@slot(subscriber)] == Reading {} }
+}
+
+spec fn is_free(layout: Layout, all: [Score], many: [Reading], count: Int) -> Bool {
+  layout.is_blank(many, count)
+    and every taken in layouts_of(all) { taken.stride == 0 or layout.avoids(taken, count) }
+}
+
+// Whether this is the score `before`, with the first `end` rows added if it has no layout.
+spec fn Score.has_few_after(
+  self,
+  before: Score,
+  rows: [Row],
+  end: Int,
+  numbers: [u32],
+  number: Int,
+  count: u32,
+) -> Bool {
+  @layout == before.layout
+    and @has_only(count)
+    and if @layout.stride == 0 {
+      every subscriber in 0..count {
+        @kept([], subscriber)
+          == after_rows(before.kept([], subscriber), rows, end, numbers, number, subscriber)
+      }
+    }
+}
+
+// Every score's layout, the numbers of a piece's scores among them, and the number of subscribers.
+spec data Places { layouts: List<Layout>, numbers: List<u32>, count: Int }
+
+spec fn Places.are_for(self, rows: [Row], own: [Layout], room: Int) -> Bool {
+  are_apart(@layouts, @count, room)
+    and own.size == @numbers.size
+    and (every at, number in @numbers { @layouts.get(number) == own[at] })
+    and every row in rows { row.subscriber < @count }
+}
+
+// Whether `many` is `before`, with the first `end` rows added for each score that has a layout.
+spec fn Places.have_rows(self, many: [Reading], before: [Reading], rows: [Row], end: Int) -> Bool {
+  every number, layout in @layouts {
+    layout.stride == 0 or every subscriber in 0..@count {
+      kept = (before.get(layout.slot(subscriber)) else Reading {}).value()
+      (many.get(layout.slot(subscriber)) else Reading {}).value()
+        == after_rows(kept, rows, end, @numbers, number, subscriber)
+    }
+  }
+}
+
+proof fn one_more_row(
+  all: Places,
+  own: [Layout],
+  many: [Reading],
+  before: [Reading],
+  first: [Reading],
+  rows: [Row],
+  at: Int,
+) {
+  require all.are_for(rows, own, many.size), all.have_rows(before, first, rows, at)
+  require 0 <= at < rows.size, rows[at].score < own.size, own[rows[at].score].stride > 0
+
+  spec place = own[rows[at].score].slot(rows[at].subscriber)
+
+  require 0 <= place < many.size, many.size == before.size
+  require every other, reading in many { other == place or reading == before[other] }
+  require many[place].value() == before[place].value().or_newer(rows[at].reading.value())
+
+  claim all.have_rows(many, first, rows, at + 1)
+
+  slots_differ(own[rows[at].score], rows[at].subscriber, all.count)
+}
+
+proof fn slots_differ(layout: Layout, subscriber: Int, count: Int) {
+  require layout.stride > 0
+  claim every other in 0..count {
+    other == subscriber or layout.slot(other) != layout.slot(subscriber)
+  }
+}
+
+// Scores that share a stretch of `many` take turns in it.
+proof fn take_turns(a: Layout, b: Layout, start: Int, count: Int) {
+  require a.stride == b.stride,
+    0 <= start,
+    start <= a.first < start + a.stride,
+    start <= b.first < start + a.stride
+  claim every subscriber in 0..count { start <= a.slot(subscriber) < start + a.stride * count }
+  claim if a != b { a.avoids(b, count) }
+}
+
+proof fn numbers_stand_for_names(
+  end: Int,
+  kept: Dated,
+  rows: [Row],
+  own: Numbering,
+  all: Numbering,
+  numbers: [u32],
+  number: Int,
+  subscriber: u32,
+) {
+  require 0 <= end <= rows.size, 0 <= number < all.size, columns.renumbers(numbers, own, all)
+  require every row in rows { row.score < own.size }
+  decreases end
+  claim after_rows(kept, rows, end, numbers, number, subscriber)
+    == kept.after(named(rows, own)[..end], all.key_at(number), subscriber)
+
+  if end > 0 {
+    numbers_stand_for_names(end - 1, kept, rows, own, all, numbers, number, subscriber)
+  }
+}
+
+proof fn has_no_rows(score: Score, rows: [Row], end: Int, numbers: [u32], number: Int, count: u32) {
+  require score.has_only(count), every own in numbers { own != number }
+  decreases end
+  claim score.has_few_after(score, rows, end, numbers, number, count)
+
+  if end > 0 { has_no_rows(score, rows, end - 1, numbers, number, count) }
+}
