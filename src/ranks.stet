@@ -8,6 +8,8 @@ pub type Risk = F64 where not it.is_nan()
 // Keys compare as their risks do. A float's bits rise with its magnitude, and 0 and -0 are tied.
 pub fn key_of(risk: Risk) -> u64 { key_from(risk.abs().bits(), risk < 0.0) }
 
+pub proof fn keys_compare_as_risks(a: Risk, b: Risk) { claim (key_of(a) < key_of(b)) == (a < b) }
+
 // A magnitude's top bit is 0, so nothing wraps. This way a vector needs no test for it.
 pub inline fn key_from(magnitude: u64, is_negative: Bool) -> u64 {
   zero = u64(1) << 63

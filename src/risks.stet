@@ -76,6 +76,7 @@ pub type Risks {
   claim columns.is_numbered(@score_names) and @scores.size == @score_names.size
   claim every row in @given { @score_names.has(row.score) }
   claim is_laid_out(@scores, @subscriber_count, @many.size)
+  claim are_counted(@scores, @many, @subscriber_count)
   // Each risk that's kept is the latest that was given on or before its subscriber's starting day.
   claim every number, score in @scores {
     every subscriber in 0..@subscriber_count {
@@ -92,6 +93,16 @@ pub spec fn Risks.kept(self, score: Score, subscriber: u32) -> Dated {
   score.kept(@many, subscriber)
 }
 
+// The sort keys that are kept for some subscribers, from the score that has this name.
+pub spec fn Risks.keys_from(self, name: Text, subscribers: [u32]) -> [u64] {
+  subscribers.map(subscriber => @kept(@score_named(name), subscriber).key)
+}
+
+spec fn Risks.score_named(self, name: Text) -> Score {
+  number = @score_names.get(name) else return Score {}
+  @scores.get(number) else Score {}
+}
+
 inline fn Risks.reading(self, score: Score, subscriber: u32) -> Reading {
   claim result.value() == @kept(score, subscriber)
 
@@ -102,14 +113,54 @@ inline fn Risks.reading(self, score: Score, subscriber: u32) -> Reading {
   }
 }
 
-pub fn Risks.has(self, score: Score, subscriber: u32) -> Bool {
-  @reading(score, subscriber).stamp != 0
+fn Risks.has(self, score: Score, subscriber: u32) -> Bool {
+  claim result == (@kept(score, subscriber).day > 0)
+
+  @reading(score, subscriber).day() != 0
+}
+
+// The subscribers who have a risk from each of these scores. With no scores, it's nobody.
+pub spec fn Risks.having_all(self, score_names: [Text]) -> [u32] {
+  last = score_names.last() else return []
+  others = score_names[..score_names.size - 1]
+  so_far = if others.is_empty() { numbers_below(@subscriber_count) } else { @having_all(others) }
+  so_far.filter(subscriber => @kept(@score_named(last), subscriber).day > 0)
+}
+
+pub fn Risks.find_having_all(self, score_names: [Text]) -> List<u32> {
+  claim result == @having_all(score_names)
+
+  if score_names.is_empty() { return [] }
+
+  var numbers = List.filled_by(@subscriber_count, at => u32(at))
+  for at, name in score_names {
+    invariant numbers
+      == if at == 0 { numbers_below(@subscriber_count) } else { @having_all(score_names[..at]) }
+    invariant every subscriber in numbers { subscriber < @subscriber_count }
+
+    score = @scores[@score_names[name]]
+    prove identical(score, @score_named(name))
+    prove score.layout == layouts_of(@scores)[@score_names[name]]
+    prove score.layout.stride == 0 or score.layout.fits(@subscriber_count, @many.size)
+    prove every subscriber in numbers { @has(score, subscriber) returns _ }
+    spec having = numbers.filter(subscriber => @kept(@score_named(name), subscriber).day > 0)
+    if score.count < @subscriber_count {
+      numbers.retain(subscriber => @has(score, subscriber))
+    } else {
+      prove every subscriber in numbers { @kept(score, subscriber).day > 0 }
+    }
+
+    prove numbers == having
+  }
+
+  numbers
 }
 
 // The sort keys of the risks of some subscribers, who all have one from this score.
-pub fn Risks.keys(self, score: Score, subscribers: [u32]) -> Keys {
-  claim result.values() == subscribers.map(subscriber => @kept(score, subscriber).key)
+pub fn Risks.keys(self, name: Str, subscribers: [u32]) -> Keys {
+  claim result.values() == @keys_from(name, subscribers)
 
+  score = @scores[@score_names[name]]
   Keys.of(subscribers.size, at => @reading(score, subscribers[at]).key())
 }
 
@@ -185,7 +236,7 @@ type Piece {
   given: ProofOnly<List<Given>>,
 }
   claim every row in @rows {
-    row.score < @score_names.size and row.subscriber < @subscriber_count
+    row.score < @score_names.size and row.subscriber < @subscriber_count and row.reading.day() > 0
   }
   claim every row in @given { @score_names.has(row.score) }
   claim named(@rows, @score_names) == latest.in_time(@given)
@@ -212,6 +263,7 @@ simd fn drop_late(
 ) -> Piece {
   require score_numbers.size == found.size, days.size == found.size, keys.size == found.size
   proved require every id in found { id.has_its_note(book.details.starts) }
+  proved require every day in days { day > 0 }
 
   // Every row is accounted for, so by Piece's claim, just the late ones are dropped.
   claim result.given == given_in(found.size, found, old score_names, score_numbers, days, keys)
@@ -225,7 +277,9 @@ simd fn drop_late(
 
     invariant kept <= at and rows.size == found.size and late_rows.size == score_names.size
     invariant every row in rows[..kept] {
-      row.score < score_names.size and row.subscriber < book.details.starts.size
+      row.score < score_names.size
+        and row.subscriber < book.details.starts.size
+        and row.reading.day() > 0
     }
 
     invariant every row in given { score_names.has(row.score) }
@@ -273,6 +327,7 @@ fn Risks.add(edit self, piece: Piece) {
 
   spec (earlier, earlier_many) = (@scores, @many)
   prove is_laid_out(@scores, subscriber_count, @many.size)
+  prove Score {}.having(@many, subscriber_count) == 0
   prove every number, score in @scores {
     every subscriber in 0..subscriber_count {
       latest.is_latest_in_time(
@@ -285,7 +340,12 @@ fn Risks.add(edit self, piece: Piece) {
   }
 
   @has_had_dispute |= add_rows(edit @scores, edit @many, piece, numbers, subscriber_count)
+  spec (crowded, crowded_many) = (@scores, @many)
   spread_crowded(edit @scores, edit @many, numbers, subscriber_count)
+  prove every number, score in @scores { score.count == score.having(@many, subscriber_count) } by {
+    has_as_many(score, @many, crowded[number], crowded_many, subscriber_count)
+  }
+
   prove every number, score in @scores {
     every subscriber in 0..subscriber_count {
       latest.is_latest_in_time(
@@ -318,6 +378,8 @@ fn add_rows(
 ) -> Bool {
   proved require is_laid_out(all, subscriber_count, many.size),
     piece.subscriber_count == subscriber_count
+  proved require are_different(numbers), are_counted(all, many, subscriber_count)
+  claim are_counted(all, many, subscriber_count)
   claim is_laid_out(all, subscriber_count, many.size)
   claim every number, score in all {
     every subscriber in 0..subscriber_count {
@@ -328,7 +390,8 @@ fn add_rows(
   }
 
   layouts = numbers.map(number => all[number].layout)
-  every_layout: ProofOnly<List<Layout>> = proof_only(layouts_of(all))
+  places: ProofOnly<Places> =
+    proof_only(Places { layouts: layouts_of(all), numbers, count: subscriber_count })
   var gained = List.filled(numbers.size, 0), is_disputed = false
   if layouts.any(layout => layout.stride == 0) {
     is_disputed = add_to_few(edit all, piece.rows, numbers, proof_only(subscriber_count))
@@ -342,24 +405,27 @@ fn add_rows(
     }
   }
 
-  is_disputed |= add_to_many(
-    edit many,
-    piece.rows,
-    layouts,
-    edit gained,
-    proof_only(Places { layouts: every_layout, numbers, count: subscriber_count }),
-  )
+  is_disputed |= add_to_many(edit many, piece.rows, layouts, edit gained, places)
   spec before = all
   for at, number in numbers {
     invariant every k, score in all {
       score.layout == before[k].layout and identical(score.few, before[k].few)
     }
 
+    invariant every k, score in all {
+      score.count == before[k].count + gain_of(k, numbers, gained, at)
+    }
+
     all[number].count += gained[at]
     all[number].late_rows += piece.late_rows[at]
   }
 
-  prove layouts_of(all) == every_layout
+  prove layouts_of(all) == places.layouts
+  prove every number, score in all { score.count == score.having(many, subscriber_count) } by {
+    gain_is_right(number, places, layouts, gained, many, old many, piece.rows)
+    count_is_right(score, many, before[number], (old all)[number], old many, subscriber_count)
+  }
+
   is_disputed
 }
 
@@ -369,7 +435,7 @@ fn add_to_few(
   numbers: [u32],
   subscriber_count: ProofOnly<u32>,
 ) -> Bool {
-  proved require every row in rows { row.subscriber < subscriber_count }
+  proved require every row in rows { row.subscriber < subscriber_count and row.reading.day() > 0 }
   proved require every score in all { score.has_only(subscriber_count) }
   claim every number, score in all {
     score.has_few_after((old all)[number], rows, rows.size, numbers, number, subscriber_count)
@@ -384,8 +450,12 @@ fn add_to_few(
     edit score = all[numbers[row.score]]
     if score.layout.stride > 0 { continue }
 
-    is_disputed |= score.few.get_or_insert(row.subscriber, Reading {}).update(row.reading)
-    score.count = score.few.size
+    spec before = score
+    edit kept = score.few.get_or_insert(row.subscriber, Reading {})
+    is_first = kept.day() == 0
+    is_disputed |= kept.update(row.reading)
+    score.count += Int(is_first)
+    proof differs_by_one(score, [], before, [], row.subscriber, subscriber_count)
   }
 
   is_disputed
@@ -403,11 +473,14 @@ fn add_to_many(
   all: ProofOnly<Places>,
 ) -> Bool {
   proved require all.are_for(rows, layouts, many.size)
+  proved require gained.size == layouts.size, every count in gained { count == 0 }
   claim all.have_rows(many, old many, rows, rows.size)
+  claim are_gains(gained, layouts, many, old many, all.count)
 
   var places = [0; batch_size], is_disputed = false, first: Size = 0
   while first < rows.size {
     invariant first <= rows.size and all.have_rows(many, old many, rows, first)
+    invariant are_gains(gained, layouts, many, old many, all.count)
 
     batch = rows[first..].first_items(batch_size)
     for at, row in batch {
@@ -427,13 +500,14 @@ fn add_to_many(
 
     for at, row in batch {
       invariant all.have_rows(many, old many, rows, first + at)
+      invariant are_gains(gained, layouts, many, old many, all.count)
 
       prove row == rows[first + at]
       if layouts[row.score].stride == 0 { continue }
 
       spec before = many
       edit kept = many[places[at]]
-      gained[row.score] += Int(kept.stamp == 0)
+      gained[row.score] += Int(kept.day() == 0)
       if kept.update(row.reading) { is_disputed = true }
       proof one_more_row(all, layouts, many, before, old many, rows, first + at)
     }

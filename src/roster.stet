@@ -87,6 +87,12 @@ pub spec fn Details.stays_of(self, numbers: [u32]) -> [Stay] {
   numbers.map(number => Stay.unpack(@stays.get(number) else 0))
 }
 
+pub spec fn Details.is_in_segment(self, number: u32, name: Text) -> Bool {
+  @segments.get(number) is some(segment)
+    and segment < @segment_names.size
+    and @segment_names.key_at(segment) == name
+}
+
 pub fn Details.subscriber(self, at: Size) -> Subscriber {
   Subscriber {
     segment: @segment_names.key_at(@segments[at]),

@@ -33,6 +33,22 @@ spec fn Group.is_exact_for(self, stays: [Stay], keys: [List<u64>]) -> Bool {
     }
 }
 
+// The same, for the subscribers who have these numbers and the scores that have these names.
+spec fn Group.is_about(
+  self,
+  numbers: [u32],
+  judged: [Text],
+  details: Details,
+  given: Risks,
+) -> Bool {
+  @is_exact_for(details.stays_of(numbers), judged.map(name => given.keys_from(name, numbers)))
+}
+
+// Whether each margin in its verdict shares the error rate among this many leads.
+spec fn Group.allows_for(self, comparisons: Int) -> Bool {
+  if @verdict is some(outcome) { outcome.allows_for(comparisons) }
+}
+
 pub data Loss { id: Text, subscriber: Subscriber, surprise: Surprise }
 
 // Groups and `losses` refer to a score by its position in `judged`.
@@ -47,10 +63,32 @@ pub data Study {
 }
 
 pub fn run(take book: Roster, take given: Risks, max_surprises: Size) -> Study {
+  require given.subscriber_count == book.details.starts.size
+
+  spec everyone = (old given).having_all(result.judged)
+
+  // The counts are what checking each pair would give, overall and among each segment's own
+  // members.
+  claim result.overall.is_about(everyone, result.judged, old book.details, old given)
+  claim every (name, group) in result.segments {
+    inside = everyone.filter(member => (old book.details).is_in_segment(member, name))
+    group.is_about(inside, result.judged, old book.details, old given)
+  }
+
+  // A verdict's margins are widened for every rival, and a segment's for every segment too.
+  claim result.overall.allows_for(result.judged.size)
+  claim every (_, group) in result.segments {
+    group.allows_for(result.judged.size * result.segments.size)
+  }
+
+  // A current subscriber is never listed as a surprise.
+  claim every losses in result.losses { are_leavers(losses) }
+
   (ids, details) = book.without_index()
   (coverage, unmatched_rows) = (find_coverage(given, ids.count()), given.unmatched_rows)
   judged = coverage.filter(score => score.is_judged).map(score => score.name)
-  members = find_members(take given, judged, ids.count())
+  spec all_risks = given
+  members = find_members(take given, judged)
 
   // The largest segment is judged along with everyone, since it has many of the same pairs.
   by_size = find_segments(members, details)
@@ -63,6 +101,21 @@ pub fn run(take book: Roster, take given: Risks, max_surprises: Size) -> Study {
   )
 
   if by_size.first() is some(segment) { segments.push((segment.name, largest)) }
+  prove every segment in by_size {
+    every group: Group {
+      if group.is_of_some(segment.positions, members, details) {
+        group.is_about(
+          members.numbers.filter(member => details.is_in_segment(member, segment.name)),
+          judged,
+          details,
+          all_risks,
+        )
+      }
+    }
+  } by {
+    segment_has_its_members(segment, members, judged, details, all_risks)
+  }
+
   segments.sort_by(((name, _)) => name[..])
 
   Study {
@@ -92,6 +145,11 @@ fn find_coverage(given: Risks, subscriber_count: Size) -> List<Coverage> {
 type Members { numbers: List<u32>, risks: List<Keys> }
   claim every keys in @risks { keys.values().size == @numbers.size }
 
+spec fn Members.have_risks_from(self, given: Risks, judged: [Text]) -> Bool {
+  @risks.size == judged.size
+    and every at, name in judged { @risks[at].values() == given.keys_from(name, @numbers) }
+}
+
 spec fn Group.is_of_all(self, members: Members, details: Details) -> Bool {
   @is_exact_for(details.stays_of(members.numbers), members.risks.map(keys => keys.values()))
 }
@@ -103,15 +161,12 @@ spec fn Group.is_of_some(self, positions: [u32], members: Members, details: Deta
   )
 }
 
-fn find_members(take given: Risks, judged: [Text], subscriber_count: Size) -> Members {
-  scores = judged.map(name => given.score_names[name])
-  var numbers = List.filled_by(if judged.is_empty() { 0 } else { subscriber_count }, at => u32(at))
-  for number in scores {
-    score = given.scores[number]
-    if score.count < subscriber_count { numbers.retain(member => given.has(score, member)) }
-  }
+fn find_members(take given: Risks, judged: [Text]) -> Members {
+  claim result.numbers == (old given).having_all(judged)
+    and result.have_risks_from(old given, judged)
 
-  risks = parallel.map(scores, number => given.keys(given.scores[number], numbers))
+  numbers = given.find_having_all(judged)
+  risks = parallel.map(judged, name => given.keys(name, numbers))
   Members { numbers, risks }
 }
 
@@ -148,6 +203,34 @@ spec fn Segment.is_whole(self, members: Members, details: Details) -> Bool {
   }
 }
 
+proof fn segment_has_its_members(
+  segment: Segment,
+  members: Members,
+  judged: [Text],
+  details: Details,
+  given: Risks,
+) {
+  require segment.is_whole(members, details), members.have_risks_from(given, judged)
+
+  spec inside = members.numbers.filter(member => details.is_in_segment(member, segment.name))
+  claim segment.positions.map(at => members.numbers.get(at) else 0) == inside
+  claim members.risks.map(keys => exact.pick(keys.values(), segment.positions))
+    == judged.map(name => given.keys_from(name, inside))
+
+  number = details.segment_names.position(segment.name) else 0
+  prove segment.is_number(number, members.numbers.size, members, details)
+  prove every end in 0..members.numbers.size + 1 {
+    positions_in(number, end, members.numbers, details.segments)
+        .map(at => members.numbers.get(at) else 0)
+      == members.numbers[..end].filter(member => details.is_in_segment(member, segment.name))
+  }
+
+  prove segment.positions.map(at => members.numbers.get(at) else 0) == inside
+  prove every at, name in judged {
+    exact.pick(members.risks[at].values(), segment.positions) == given.keys_from(name, inside)
+  }
+}
+
 // Returns the segments that have members, largest first.
 fn find_segments(members: Members, details: Details) -> List<Segment> {
   claim every segment in result { segment.is_whole(members, details) }
@@ -179,6 +262,7 @@ fn judge_segment(
   segment_count: Size,
 ) -> Group {
   claim result.is_of_some(segment.positions, members, details)
+  claim result.allows_for(members.risks.size * segment_count)
 
   line = members.lineup(segment.positions, details)
   counts = parallel.map(members.risks, keys => count_some(line, keys, segment.positions))
@@ -205,6 +289,9 @@ fn judge_overall(
   proved require every segment in segments { segment.is_whole(members, details) }
   claim result.0.is_of_all(members, details)
   claim segments.is_empty() or result.1.is_of_some(segments[0].positions, members, details)
+  claim result.0.allows_for(members.risks.size)
+  claim result.1.allows_for(members.risks.size * segments.size)
+  claim every losses in result.2 { are_leavers(losses) }
 
   numbers = members.numbers
   positions: [u32] = if segments.is_empty() { [] } else { segments[0].positions }
@@ -237,6 +324,10 @@ fn judge_overall(
   (overall, largest, losses)
 }
 
+spec fn are_leavers(losses: [Loss]) -> Bool {
+  every loss in losses { loss.subscriber.stay.status is :left }
+}
+
 fn find_losses(
   line: Lineup,
   counts: Counts,
@@ -245,22 +336,23 @@ fn find_losses(
   details: Details,
   limit: Size,
 ) -> List<Loss> {
-  found = surprises.costliest(
-    numbers.size,
-    at => details.values[numbers[at]],
-    at => counts.as_leaver(line, at),
-    limit,
-  )
-  found.map(surprise => {
+  claim if line.stays == details.stays_of(numbers) { are_leavers(result) }
+
+  found = surprises.costliest(line, counts, at => details.values[numbers[at]], limit)
+  var losses = List<Loss>()
+  for surprise in found {
     at = numbers[surprise.at]
-    Loss { id: ids.name(at), subscriber: details.subscriber(at), surprise }
-  })
+    losses.push(Loss { id: ids.name(at), subscriber: details.subscriber(at), surprise })
+  }
+
+  losses
 }
 
 fn summarize(line: Lineup, counts: [Counts], group_count: Size) -> Group {
   claim result.size == line.stays.size and result.leavers == lineup.count_leavers(line.stays)
   claim result.performances.size == if result.verdict is none { 0 } else { counts.size }
   claim every score, one in result.performances { one.tally == counts[score].total }
+  claim result.allows_for(counts.size * group_count)
 
   (size, leavers, sample) = (line.seats.size, line.leaver_count, Sample(line))
   if sample.pairs == 0 {

@@ -1,5 +1,6 @@
 // Finds the valuable subscribers who left although a score ranked them as safe.
-import ./pairs { Tally }
+import ./lineup { Lineup }
+import ./pairs { Counts, Tally }
 import ./subscribers { Money }
 
 // `at` is the subscriber's position, and `tally` has the pairs in which they left sooner.
@@ -7,18 +8,20 @@ pub data Surprise { at: Size, tally: Tally, cost: Money }
 
 // The costliest come first, and equal costs keep their subscribers' order.
 pub fn costliest(
-  count: Size,
+  line: Lineup,
+  counts: Counts,
   value_of: fn(Int) -> Money,
-  tally_of: fn(Int) -> Tally,
   limit: Size,
 ) -> List<Surprise> {
+  claim every surprise in result { line.stays.get(surprise.at)?.status == :left }
+
   var found = List<Surprise>(), least_cost: Money = 0
-  for at in 0..count {
+  for at in 0..line.seats.size {
     // A surprise never costs more than its contract's value, which rules out nearly everyone.
     value = value_of(at)
     if value < least_cost { continue }
 
-    tally = tally_of(at)
+    tally = counts.as_leaver(line, at)
     if tally.wrong + tally.tied == 0 { continue }
 
     cost = cost_of(value, tally)

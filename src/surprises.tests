@@ -3,7 +3,7 @@ import ./samples { Prediction, current, left }
 
 fn top(values: [Money], predictions: [Prediction], limit: Size) -> List<Surprise> {
   (line, counts) = (samples.lineup_of(predictions), samples.counts_of(predictions))
-  costliest(values.size, at => values[at], at => counts.as_leaver(line, at), limit)
+  costliest(line, counts, at => values[at], limit)
 }
 
 test "surprises are ranked by the value that was missed" {

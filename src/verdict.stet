@@ -5,12 +5,18 @@ import ./uncertainty { Lead, Sample }
 // The score that did best, and its lead over a coin toss and over each score, itself included.
 pub data Verdict { leader: Size, over_coin: Lead, over_scores: List<Lead> }
 
+pub spec fn Verdict.allows_for(self, comparisons: Int) -> Bool {
+  @over_coin.comparisons == comparisons
+    and every lead in @over_scores { lead.comparisons == comparisons }
+}
+
 // The error rate is shared among the leader's rivals, which are the coin and the other scores. It's
 // also shared among `group_count` verdicts, or one of many segments would have a winner by luck.
 pub fn decide(sample: Sample, scores: [Counts], group_count: Int) -> Verdict {
   require scores.size > 0, scores.all(counts => counts.total.pairs() > 0)
 
   claim result.leader < scores.size and result.over_scores.size == scores.size
+  claim result.allows_for(scores.size * group_count)
 
   // The calls never go to a score that another has matched, or that's wrong as often as it's right.
   claim if result.winner() is some(winner) {

@@ -51,6 +51,47 @@ spec fn Score.kept(self, many: [Reading], subscriber: u32) -> Dated {
   (reading else Reading {}).value()
 }
 
+spec fn numbers_below(end: u32) -> [u32] {
+  claim result.size == end and every at, number in result { number == at }
+
+  if end == 0 { [] } else { numbers_below(end - 1) + [end - 1] }
+}
+
+// How many of the subscribers before `end` have a risk.
+spec fn Score.having(self, many: [Reading], end: u32) -> Int {
+  claim 0 <= result <= end
+  claim if result == end {
+    every subscriber in 0..end { @kept(many, subscriber).day > 0 }
+  }
+
+  if end == 0 { 0 } else { @having(many, end - 1) + Int(@kept(many, end - 1).day > 0) }
+}
+
+spec fn are_counted(all: [Score], many: [Reading], count: u32) -> Bool {
+  every score in all { score.count == score.having(many, count) }
+}
+
+// `gained` has how many more subscribers have a risk in each layout than had one in `before`.
+spec fn are_gains(
+  gained: [Int],
+  layouts: [Layout],
+  many: [Reading],
+  before: [Reading],
+  count: u32,
+) -> Bool {
+  gained.size == layouts.size and every at, layout in layouts {
+    gained[at] == Score { layout }.having(many, count) - Score { layout }.having(before, count)
+  }
+}
+
+spec fn gain_of(number: Int, numbers: [u32], gained: [Int], end: Int) -> Int {
+  decreases end
+
+  own = numbers.get(end - 1) else return 0
+  gain_of(number, numbers, gained, end - 1)
+    + if own == number { gained.get(end - 1) else 0 } else { 0 }
+}
+
 // Each of `count` subscribers has a place of their own in `many`, for each score that has a layout.
 spec fn are_apart(layouts: [Layout], count: Int, room: Int) -> Bool {
   every number, layout in layouts {
@@ -96,7 +137,7 @@ spec fn keep_the_same(
   count: u32,
 ) -> Bool {
   all.size == earlier.size and every number, score in all {
-    every subscriber in 0..count {
+    score.count == earlier[number].count and every subscriber in 0..count {
       score.kept(many, subscriber) == earlier[number].kept(earlier_many, subscriber)
     }
   }
@@ -125,6 +166,8 @@ spec fn Score.has_few_after(
 ) -> Bool {
   @layout == before.layout
     and @has_only(count)
+    and @count - before.count
+      == (if @layout.stride == 0 { @having([], count) - before.having([], count) } else { 0 })
     and if @layout.stride == 0 {
       every subscriber in 0..count {
         @kept([], subscriber)
@@ -134,13 +177,14 @@ spec fn Score.has_few_after(
 }
 
 // Every score's layout, the numbers of a piece's scores among them, and the number of subscribers.
-spec data Places { layouts: List<Layout>, numbers: List<u32>, count: Int }
+spec data Places { layouts: List<Layout>, numbers: List<u32>, count: u32 }
 
 spec fn Places.are_for(self, rows: [Row], own: [Layout], room: Int) -> Bool {
   are_apart(@layouts, @count, room)
     and own.size == @numbers.size
     and (every at, number in @numbers { @layouts.get(number) == own[at] })
-    and every row in rows { row.subscriber < @count }
+    and are_different(@numbers)
+    and every row in rows { row.subscriber < @count and row.reading.day() > 0 }
 }
 
 // Whether `many` is `before`, with the first `end` rows added for each score that has a layout.
@@ -173,6 +217,25 @@ proof fn one_more_row(
   require many[place].value() == before[place].value().or_newer(rows[at].reading.value())
 
   claim all.have_rows(many, first, rows, at + 1)
+  claim every k, layout in own {
+    Score { layout }.having(many, all.count)
+      == Score { layout }.having(before, all.count)
+        + Int(k == rows[at].score and before[place].day() == 0)
+  } by {
+    if k == rows[at].score {
+      slots_differ(layout, rows[at].subscriber, all.count)
+      differs_by_one(
+        Score { layout },
+        many,
+        Score { layout },
+        before,
+        rows[at].subscriber,
+        all.count,
+      )
+    } else {
+      has_as_many(Score { layout }, many, Score { layout }, before, all.count)
+    }
+  }
 
   slots_differ(own[rows[at].score], rows[at].subscriber, all.count)
 }
@@ -221,4 +284,128 @@ proof fn has_no_rows(score: Score, rows: [Row], end: Int, numbers: [u32], number
   claim score.has_few_after(score, rows, end, numbers, number, count)
 
   if end > 0 { has_no_rows(score, rows, end - 1, numbers, number, count) }
+}
+
+proof fn is_left_alone(
+  kept: Dated,
+  rows: [Row],
+  end: Int,
+  numbers: [u32],
+  number: Int,
+  subscriber: u32,
+) {
+  require every own in numbers { own != number }
+  claim after_rows(kept, rows, end, numbers, number, subscriber) == kept
+}
+
+proof fn has_as_many(score: Score, many: [Reading], earlier: Score, before: [Reading], count: u32) {
+  require every subscriber in 0..count {
+    score.kept(many, subscriber) == earlier.kept(before, subscriber)
+  }
+
+  claim score.having(many, count) == earlier.having(before, count)
+
+  if count > 0 { has_as_many(score, many, earlier, before, count - 1) }
+}
+
+proof fn differs_by_one(
+  score: Score,
+  many: [Reading],
+  earlier: Score,
+  before: [Reading],
+  changed: u32,
+  count: u32,
+) {
+  require every subscriber in 0..count {
+    subscriber == changed or score.kept(many, subscriber) == earlier.kept(before, subscriber)
+  }
+
+  require score.kept(many, changed).day > 0
+  claim score.having(many, count)
+    == earlier.having(before, count)
+      + Int(changed < count and earlier.kept(before, changed).day == 0)
+
+  if count > 0 {
+    differs_by_one(score, many, earlier, before, changed, count - 1)
+  }
+}
+
+proof fn finds_its_gain(number: Int, numbers: [u32], gained: [Int], end: Int) {
+  require are_different(numbers), gained.size == numbers.size, 0 <= end <= numbers.size
+  claim every at in 0..end {
+    numbers[at] != number or gain_of(number, numbers, gained, end) == gained[at]
+  }
+
+  claim gain_of(number, numbers, gained, end) == 0 or any at in 0..end { numbers[at] == number }
+
+  if end > 0 { finds_its_gain(number, numbers, gained, end - 1) }
+}
+
+proof fn gain_is_right(
+  number: Int,
+  all: Places,
+  own: [Layout],
+  gained: [Int],
+  many: [Reading],
+  before: [Reading],
+  rows: [Row],
+) {
+  require 0 <= number < all.layouts.size, all.are_for(rows, own, many.size)
+  require all.have_rows(many, before, rows, rows.size),
+    are_gains(gained, own, many, before, all.count)
+
+  spec score = Score { layout: all.layouts[number] }
+  claim gain_of(number, all.numbers, gained, all.numbers.size)
+    == score.having(many, all.count) - score.having(before, all.count)
+
+  finds_its_gain(number, all.numbers, gained, all.numbers.size)
+  if every other in all.numbers { other != number } {
+    prove every subscriber in 0..all.count {
+      score.kept(many, subscriber) == score.kept(before, subscriber)
+    } by {
+      is_left_alone(
+        score.kept(before, subscriber),
+        rows,
+        rows.size,
+        all.numbers,
+        number,
+        subscriber,
+      )
+    }
+
+    has_as_many(score, many, score, before, all.count)
+  }
+}
+
+// A score's count goes up with its Map, which `with_few` has, or else with its layout.
+proof fn count_is_right(
+  score: Score,
+  many: [Reading],
+  with_few: Score,
+  earlier: Score,
+  before: [Reading],
+  count: u32,
+) {
+  require score.layout == with_few.layout,
+    score.layout == earlier.layout,
+    identical(score.few, with_few.few)
+
+  spec laid_out = Score { layout: score.layout }
+  claim score.having(many, count) - earlier.having(before, count)
+    == laid_out.having(many, count)
+      - laid_out.having(before, count)
+      + if score.layout.stride == 0 {
+        with_few.having([], count) - earlier.having([], count)
+      } else {
+        0
+      }
+
+  if score.layout.stride == 0 {
+    has_as_many(score, many, with_few, [], count)
+    has_as_many(earlier, before, earlier, [], count)
+    has_as_many(laid_out, many, laid_out, before, count)
+  } else {
+    has_as_many(score, many, laid_out, many, count)
+    has_as_many(earlier, before, laid_out, before, count)
+  }
 }
