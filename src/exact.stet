@@ -29,6 +29,19 @@ pub spec fn as_leaver(first: Person, group: [Person], outcome: Outcome) -> Int {
   group.count(other => is_pair(first, other, outcome))
 }
 
+// The pairs in which one person lasted longer.
+pub spec fn as_outlaster(other: Person, group: [Person], outcome: Outcome) -> Int {
+  group.count(first => is_pair(first, other, outcome))
+}
+
+// Of the pairs that one person is in, on either side, how many more are right than wrong.
+pub spec fn net(own: Person, group: [Person]) -> Int {
+  as_leaver(own, group, :right)
+    + as_outlaster(own, group, :right)
+    - as_leaver(own, group, :wrong)
+    - as_outlaster(own, group, :wrong)
+}
+
 pub spec fn total(group: [Person], outcome: Outcome) -> Int {
   group.sum(first => as_leaver(first, group, outcome))
 }

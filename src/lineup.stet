@@ -31,6 +31,28 @@ pub spec fn Cohort.pairs_up(self, seated: [Stay], seat: Int) -> Bool {
 
 pub spec fn count_leavers(group: [Stay]) -> Int { group.count(stay => stay.status is :left) }
 
+pub spec fn count_sooner(own: Stay, group: [Stay]) -> Int {
+  group.count(other => other.ended_before(own))
+}
+
+pub spec fn count_longer(own: Stay, group: [Stay]) -> Int {
+  group.count(other => own.ended_before(other))
+}
+
+pub spec fn count_pairs(group: [Stay]) -> Int { group.sum(stay => count_longer(stay, group)) }
+
+pub proof fn pairs_have_two_sides(group: [Stay]) {
+  claim group.sum(stay => count_sooner(stay, group)) == count_pairs(group)
+
+  sum_by_rows_or_columns(
+    group,
+    group,
+    (a, b) => Int(a.ended_before(b)),
+    stay => count_longer(stay, group),
+    stay => count_sooner(stay, group),
+  )
+}
+
 // `seats` has the seat for each position in the group. `ends` marks each cohort's last seat.
 // For proofs, `stays` has the group's stays by position, and `seated` has them by seat.
 pub type Lineup {
@@ -45,6 +67,11 @@ pub type Lineup {
   claim is_seating(@seats, @stays, @seated)
   claim every j in 0..@seated.size {
     every i in 0..j { @seated[i].packed() <= @seated[j].packed() }
+  }
+  claim every a, first in @seated {
+    every b, second in @seated {
+      (@ends.count_before(a) < @ends.count_before(b)) == (first.packed() < second.packed())
+    }
   }
   // A current subscriber is never counted or paired as a leaver, and every leaver is.
   claim @leaver_count == count_leavers(@stays)
@@ -332,9 +359,46 @@ pub inline fn Lineup.leaver_number(self, seat: u32) -> u32 {
 
 // How many pairs each subscriber is in, on either side, by their position in the group.
 pub fn Lineup.pair_counts(self) -> List<u32> {
+  claim result.size == @stays.size
+  claim every at, stay in @stays {
+    result[at] == count_sooner(stay, @stays) + count_longer(stay, @stays)
+  }
+
   by_cohort = @cohorts.map(cohort => {
     cohort.sooner + (cohort.outlasted_from.map(seat => u32(@seats.size) - seat) else 0)
   })
 
+  prove every seat, stay in @seated {
+    by_cohort[@cohort_number(seat)] == count_sooner(stay, @stays) + count_longer(stay, @stays)
+  } by {
+    cohort_has_its_pairs(self, seat)
+  }
+
   @seats.map(seat => by_cohort[@cohort_at(seat)])
+}
+
+pub proof fn cohort_has_its_pairs(line: Lineup, seat: Int) {
+  require 0 <= seat < line.seated.size
+
+  spec cohort = line.cohorts[line.cohort_number(seat)]
+  spec own = line.seated[seat]
+  claim count_sooner(own, line.stays) == cohort.sooner
+  claim count_longer(own, line.stays)
+    == if cohort.outlasted_from is some(first) { line.seats.size - first } else { 0 }
+
+  shuffles.moves_every_item(line.seats, line.stays, line.seated)
+  prove every at, other in line.seated {
+    other.ended_before(own) == (other.status is :left and at < cohort.first_seat)
+  }
+
+  prove every end in 0..line.seated.size + 1 {
+    count_sooner(own, line.seated[..end])
+      == count_leavers(line.seated[..min(end, Int(cohort.first_seat))])
+  }
+
+  if cohort.outlasted_from is some(first) {
+    prove every end in 0..line.seated.size + 1 {
+      count_longer(own, line.seated[..end]) == max(end - first, 0)
+    }
+  }
 }

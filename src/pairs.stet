@@ -1,5 +1,5 @@
 // Counts the pairs that a score got right, wrong and tied.
-part proofs/pairs, proofs/parts
+part proofs/nets, proofs/pairs, proofs/parts
 
 import parallel
 import ./exact { Outcome, Person }
@@ -46,10 +46,14 @@ fn Record.tally(self, pairs: Size) -> Tally {
   Tally { right: @right, wrong: pairs - @right - @tied, tied: @tied }
 }
 
-// The total and each leaver's own counts are what checking each pair, one by one, would give.
+// The total, each leaver's own counts and each net are what checking each pair would give.
 pub spec fn Counts.are_exact(self, line: Lineup, risks: [u64]) -> Bool {
   risks.size == line.seats.size
     and @total.is_total_of(exact.people(line.stays, risks))
+    and @nets.size == risks.size
+    and (every at, own in exact.people(line.stays, risks) {
+      @nets[at] == exact.net(own, exact.people(line.stays, risks))
+    })
     and every at in 0..risks.size { is_recorded(@leavers, at, line, risks) }
 }
 
@@ -99,7 +103,7 @@ pub fn count(line: Lineup, risks: Keys, shape: Shape = Shape {}) -> Counts {
   proved require risks.values().size == line.seats.size
   claim result.are_exact(line, risks.values())
 
-  var sweep = Sweep(line, risks.sort(line.seats))
+  var sweep = Sweep(line, risks.sort(line.seats), proof_only(risks.values()))
   tile.compare(edit sweep.rows, sweep.by_risk, shape)
   sweep.finish(line, proof_only(risks.values()))
 }
@@ -146,7 +150,7 @@ pub fn count_with_part(
   claim result.0.are_exact(line, risks.values())
   claim result.1.are_exact(part.line, exact.pick(risks.values(), part.positions))
 
-  var whole = Sweep(line, risks.sort(line.seats))
+  var whole = Sweep(line, risks.sort(line.seats), proof_only(risks.values()))
   places = mark_places(whole.by_risk, part.seats)
 
   prove marks_agree(whole.by_risk, part.seats, places)
@@ -192,7 +196,7 @@ fn finish_part(
   proved require is_in_risk_order(by_risk, line, risks), are_rights(rights, line, by_risk)
   claim result.are_exact(line, risks)
 
-  var own = Sweep(line, by_risk)
+  var own = Sweep(line, by_risk, risks)
   spec before = own.rows
   for at, edit row in own.rows { row.above = rights[at] }
   prove every at, row in own.rows { row == tile.Row { ..before[at], above: rights[at] } }
@@ -207,21 +211,25 @@ fn finish_part(
 // A group's seats in order of risk, a row for each leaver, and each seat's net so far.
 data Sweep { by_risk: List<Entry>, rows: List<tile.Row>, nets: List<i32> }
 
-fn Sweep.new(line: Lineup, take by_risk: List<Entry>) -> Sweep {
+fn Sweep.new(line: Lineup, take by_risk: List<Entry>, risks: ProofOnly<List<u64>>) -> Sweep {
+  proved require is_in_risk_order(by_risk, line, risks)
+  claim are_nets(result.nets, 0, result.by_risk, line, risks)
   claim result.by_risk == old by_risk
     and are_rows(result.rows, line, result.by_risk, result.by_risk.size)
   claim every row in result.rows { row.above == 0 }
 
   var nets = List.filled(line.seats.size, i32(0))
-  rows = find_rows(line, by_risk, edit nets)
+  rows = find_rows(line, by_risk, edit nets, risks)
   Sweep { by_risk, rows, nets }
 }
 
 fn Sweep.finish(edit self, line: Lineup, risks: ProofOnly<List<u64>>) -> Counts {
   proved require is_in_risk_order(@by_risk, line, risks), are_counted(@rows, line, @by_risk)
+  proved require are_nets(@nets, 0, @by_risk, line, risks)
   claim result.are_exact(line, risks)
 
   (total, leavers) = add_up(line, @rows, @by_risk, edit @nets, risks)
+  proof everyone_has_a_net(@nets, @by_risk, line, risks)
   (@rows, @by_risk) = ([], [])  // This frees their memory for the result.
   Counts { total, nets: line.seats.map(seat => @nets[seat]), leavers }
 }
@@ -310,8 +318,15 @@ inline fn count_side(marks: Marks, is_inside: Bool, end: u32) -> u32 {
 // only put above those of them that it isn't paired with.
 //
 // For the margins, it also finds each subscriber's net from the pairs in which they lasted longer.
-simd fn find_rows(line: Lineup, by_risk: [Entry], edit nets: [i32]) -> List<tile.Row> {
-  require nets.size == line.seats.size
+simd fn find_rows(
+  line: Lineup,
+  by_risk: [Entry],
+  edit nets: [i32],
+  risks: ProofOnly<List<u64>>,
+) -> List<tile.Row> {
+  require nets.size == line.seats.size, by_risk.size <= u32.max_value()
+  proved require is_in_risk_order(by_risk, line, risks)
+  claim are_nets(nets, 0, by_risk, line, risks)
   claim are_rows(result, line, by_risk, by_risk.size) and every row in result { row.above == 0 }
 
   var rows = List<tile.Row>(), leavers = prefix.Counter(line.cohorts.size)
@@ -322,6 +337,27 @@ simd fn find_rows(line: Lineup, by_risk: [Entry], edit nets: [i32]) -> List<tile
   var rank: u32 = 0, previous: u32 = 0, seen = 0, tied = 0
   for place, entry in by_risk {
     invariant are_rows(rows, line, by_risk, place) and every row in rows { row.above == 0 }
+    invariant leavers.added.size <= place and leavers.highest == max(line.cohorts.size - 1, 0)
+    invariant every limit in 0..line.cohorts.size {
+      leavers.added.count(other => other < limit) == leavers_among(place, 0, limit, line, by_risk)
+    }
+
+    invariant place == 0
+      or rank == ranks.rank_of(by_risk[place - 1])
+        and previous == cohort_of(by_risk[place - 1], line)
+    invariant seen == leavers_among(place, rank, line.cohorts.size, line, by_risk)
+    invariant tied == leavers_among(place, rank, previous, line, by_risk)
+    invariant every done in 0..place {
+      nets.get(ranks.index_of(by_risk[done])) is some(net)
+        and net == longer_net(by_risk[done], line, risks)
+    }
+
+    proof {
+      seats_are_in_range(by_risk)
+      longer_net_is_found(place, by_risk, line, risks)
+      lineup.cohort_has_its_pairs(line, ranks.index_of(entry))
+      if place > 0 { ties_start_again(place, by_risk, line, risks) }
+    }
 
     if by_risk.get(place + ranks.lookahead) is some(soon) { nets.prefetch(ranks.index_of(soon)) }
 
@@ -335,6 +371,9 @@ simd fn find_rows(line: Lineup, by_risk: [Entry], edit nets: [i32]) -> List<tile
     cohort = line.cohorts[number]
     not_higher = leavers.below(number)
     (higher, lower) = (cohort.sooner - not_higher, not_higher - tied)
+    prove tied == leavers_among(place, rank, number, line, by_risk)
+    prove not_higher == leavers_among(place, 0, number, line, by_risk)
+    prove higher - lower == longer_net(entry, line, risks)
     nets[seat] = i32(higher - lower)
 
     if cohort.outlasted_from is some(first_column) {
@@ -357,6 +396,8 @@ simd fn add_up(
   risks: ProofOnly<List<u64>>,
 ) -> (Tally, List<Record>) {
   proved require is_in_risk_order(by_risk, line, risks), are_counted(rows, line, by_risk)
+  proved require are_nets(nets, 0, by_risk, line, risks)
+  claim are_nets(nets, by_risk.size, by_risk, line, risks)
   claim result.0.is_total_of(exact.people(line.stays, risks))
   claim every at in 0..risks.size { is_recorded(result.1, at, line, risks) }
 
@@ -367,6 +408,13 @@ simd fn add_up(
     invariant total.wrong == total_in(rows[..at], by_risk, line, risks, :wrong)
     invariant total.tied == total_in(rows[..at], by_risk, line, risks, :tied)
     invariant every done in 0..at { has_record(leavers, by_risk[rows[done].place], line, risks) }
+    invariant are_nets(
+      nets,
+      if at == 0 { 0 } else { Int(rows[at - 1].place) + 1 },
+      by_risk,
+      line,
+      risks,
+    )
     invariant ties_from <= ties_end <= by_risk.size
     invariant if at == 0 {
       ties_end == 0
@@ -396,6 +444,8 @@ simd fn add_up(
       run_is_tied(row, ties_from, ties_end, by_risk, line, risks)
       the_rest_are_wrong(person_of(by_risk[row.place], line, risks), row.first_column, line, risks)
       records_are_apart(rows, at, by_risk, line, risks)
+      seats_are_in_range(by_risk)
+      nets_skip_to(row.place, at, nets, rows, by_risk, line, risks)
     }
 
     found = Record { right: row.above, tied: u32(ties_end - ties_from) }
@@ -411,6 +461,7 @@ simd fn add_up(
     rows_have_all_pairs(rows, by_risk, line, risks, :wrong)
     rows_have_all_pairs(rows, by_risk, line, risks, :tied)
     rows_have_all_leavers(leavers, rows, by_risk, line, risks)
+    nets_skip_to(by_risk.size, rows.size, nets, rows, by_risk, line, risks)
   }
 
   (total, leavers)

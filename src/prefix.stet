@@ -5,37 +5,133 @@
 
 const base = 64
 
-pub type Counter { nodes: List<[u32; base]>, level_starts: List<u32> }
+pub type Counter {
+  nodes: List<[u32; base]>,
+  level_starts: List<u32>,
+  pub readonly highest: ProofOnly<Size>,
+  pub readonly added: ProofOnly<List<u32>> = proof_only([]),
+}
+  claim every number in @added { number <= @highest }
+  claim shortened(@highest, @level_starts.size) == 0
+    and are_apart(@level_starts, @highest, @nodes.size)
+  claim every level, start in @level_starts { has_counts(@nodes, start, level, @highest, @added) }
+
+// The number without its last digits.
+spec fn shortened(number: Int, digits: Int) -> Int {
+  claim if number >= 0 { result >= 0 }
+
+  if digits <= 0 { number } else { shortened(number, digits - 1) / base }
+}
+
+// Each level has room for its own nodes.
+spec fn are_apart(starts: [u32], highest: Int, room: Int) -> Bool {
+  every level, start in starts {
+    last = start + shortened(highest, level + 1)
+    last < room and every later in level + 1..starts.size { last < starts[later] }
+  }
+}
+
+spec fn count_below(added: [u32], level: Int, limit: Int) -> Int {
+  claim 0 <= result <= added.size
+
+  added.count(number => shortened(number, level) < limit)
+}
+
+spec fn has_counts(
+  nodes: [[u32; base]],
+  start: Int,
+  level: Int,
+  highest: Int,
+  added: [u32],
+) -> Bool {
+  every at in start..start + shortened(highest, level + 1) + 1 {
+    0 <= at < nodes.size and every digit in 0..base {
+      nodes[at][digit]
+        == count_below(added, level, (at - start) * base + digit)
+          - count_below(added, level, (at - start) * base)
+    }
+  }
+}
+
+proof fn keeps_its_order(a: Int, b: Int, digits: Int) {
+  require 0 <= a <= b
+  claim shortened(a, digits) <= shortened(b, digits)
+}
+
+proof fn goes_up_a_level(added: [u32], level: Int, limit: Int) {
+  require level >= 0
+  claim count_below(added, level, limit * base) == count_below(added, level + 1, limit)
+}
 
 // It takes numbers below `limit`.
 pub fn Counter.new(limit: Size) -> Counter {
+  claim result.added.is_empty() and result.highest == max(limit - 1, 0)
+
   var level_starts = List<u32>(), node_count = 0, width = limit
   while width > 1 {
+    invariant max(width - 1, 0) == shortened(max(limit - 1, 0), level_starts.size)
+    invariant are_apart(level_starts, max(limit - 1, 0), node_count)
+
     level_starts.push(u32(node_count))
     width = width.ceil_div(base)
     node_count += width
   }
 
-  Counter { nodes: List.filled(node_count, [u32(0); base]), level_starts }
+  Counter {
+    nodes: List.filled(node_count, [u32(0); base]),
+    level_starts,
+    highest: proof_only(max(limit - 1, 0)),
+  }
 }
 
 // There are fewer than 2^32 subscribers to add, so `+%` never wraps.
 pub inline fn Counter.add(edit self, number: u32) {
+  proved require number <= @highest, @added.size < u32.max_value()
+  claim @added == old @added + [number] and @highest == old @highest
+
   var rest = number
-  for start in @level_starts {
-    edit node = @nodes[Int(start) + rest / base]
-    for digit in 0..base { node[digit] = node[digit] +% u32(u32(digit) > rest % base) }
+  for level, start in @level_starts {
+    invariant rest == shortened(number, level)
+    invariant every other, first in @level_starts {
+      has_counts(
+        @nodes,
+        first,
+        other,
+        @highest,
+        if other < level { @added + [number] } else { @added },
+      )
+    }
+
+    proof keeps_its_order(number, @highest, level + 1)
+    add_digit(edit @nodes[Int(start) + rest / base], rest % base)
     rest /= base
   }
+
+  @added = proof_only(@added + [number])
+}
+
+inline fn add_digit(edit node: [u32; base], added: u32) {
+  claim every digit in 0..base { node[digit] == (old node)[digit] +% u32(digit > added) }
+
+  for digit in 0..base { node[digit] = node[digit] +% u32(u32(digit) > added) }
 }
 
 pub inline fn Counter.below(self, number: u32) -> Int {
+  proved require number <= @highest
+  claim result == @added.count(other => other < number)
+
   var rest = number, count = 0
-  for start in @level_starts {
+  for level, start in @level_starts {
+    invariant rest == shortened(number, level)
+    invariant count == count_below(@added, 0, number) - count_below(@added, level, rest)
+
+    proof keeps_its_order(number, @highest, level + 1)
+    proof goes_up_a_level(@added, level, rest / base)
     count += @nodes[Int(start) + rest / base][rest % base]
     rest /= base
   }
 
+  proof keeps_its_order(number, @highest, @level_starts.size)
   count
 }
 

@@ -27,6 +27,7 @@ pub data Group { size: Size, leavers: Size, performances: List<Performance>, ver
 spec fn Group.is_exact_for(self, stays: [Stay], keys: [List<u64>]) -> Bool {
   @size == stays.size
     and @leavers == lineup.count_leavers(stays)
+    and (@verdict is none) == (lineup.count_pairs(stays) == 0)
     and @performances.size == (if @verdict is none { 0 } else { keys.size })
     and every score, one in @performances {
       one.tally.is_total_of(exact.people(stays, keys[score]))
@@ -352,6 +353,7 @@ fn summarize(line: Lineup, counts: [Counts], group_count: Size) -> Group {
   claim result.size == line.stays.size and result.leavers == lineup.count_leavers(line.stays)
   claim result.performances.size == if result.verdict is none { 0 } else { counts.size }
   claim every score, one in result.performances { one.tally == counts[score].total }
+  claim (result.verdict is none) == (lineup.count_pairs(line.stays) == 0)
   claim result.allows_for(counts.size * group_count)
 
   (size, leavers, sample) = (line.seats.size, line.leaver_count, Sample(line))

@@ -29,13 +29,20 @@ pub data Success { rate: Int, interval: (Int, Int)? }
 pub type Sample { pub readonly pairs: Size, pair_counts: List<u32>, effective_size: Int }
 
 pub fn Sample.new(line: Lineup) -> Sample {
+  claim result.pairs == lineup.count_pairs(line.stays) and result.pair_counts == line.pair_counts()
+
   pair_counts = line.pair_counts()
   var sides: Size = 0, squares: i128 = 0
-  for count in pair_counts {
+  for at, count in pair_counts {
+    invariant sides
+      == line.stays[..at].sum(stay => lineup.count_sooner(stay, line.stays))
+        + line.stays[..at].sum(stay => lineup.count_longer(stay, line.stays))
+
     sides += count
     squares += u64(count) * count
   }
 
+  proof lineup.pairs_have_two_sides(line.stays)
   total = sides / 2
   effective_size = if total == 0 { 0 } else { Int(i128(total) * total / squares) }
   Sample { pairs: total, pair_counts, effective_size }
