@@ -70,6 +70,20 @@ test "--top limits the surprises" with scenarios {
   })
 }
 
+test "surprises are listed under the score that missed them" with scenarios {
+  var risks = "subscriber,score,date,risk\n"
+  for rank, id in ["ann", "bo", "cy"] {
+    risks.add("{id},apt,2026-01-01,{-rank}\n{id},backward,2026-01-01,{rank}\n")
+  }
+
+  with_tool(() => {
+    write_file("risks", risks)
+    printed = run_command("people risks").stdout
+    expect printed.lines().filter(line => line.contains("surprises"))
+      == ["Most expensive surprises for backward"]
+  })
+}
+
 test "each segment can have its own winner, with none overall" with scenarios {
   var people = "subscriber,segment,value,start,days,status\n"
   var risks = "subscriber,score,date,risk\n"

@@ -141,4 +141,16 @@ test "a lead is put in words" {
   expect lead_text(Lead { gap: 251, margin: 250 }) == "+2.51 ± 2.50 points, clearly better"
   expect lead_text(Lead { gap: 250, margin: 250 }) == "+2.50 ± 2.50 points, too close to call"
   expect lead_text(Lead { gap: -9, margin: 5 }) == "-0.09 ± 0.05 points, clearly worse"
+  expect lead_text(Lead { gap: -5, margin: 5 }) == "-0.05 ± 0.05 points, too close to call"
+}
+
+test "a verdict gives each rival its own lead, and one that's too close leaves no winner" {
+  leads = [100, 0, 300, 400].map(gap => Lead { gap, margin: 200 })
+  outcome = Verdict { leader: 1, over_coin: leads[3], over_scores: leads[..3] }
+  expect verdict_text(outcome, ["a", "b", "c"]).lines() == [
+    "  b against a: +1.00 ± 2.00 points, too close to call",
+    "  b against c: +3.00 ± 2.00 points, clearly better",
+    "  b against a coin toss: +4.00 ± 2.00 points, clearly better",
+    "  No winner.",
+  ]
 }

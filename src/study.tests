@@ -9,13 +9,24 @@ type Few = Int where 1 <= it <= 3
 type Region = north | south
 
 // Everyone has the score a in time. The score b is dated `scored`, which may be too late.
-data Person { segment: Region, start: Few, days: Few, status: Status, a: Few, b: Few, scored: Few }
+data Person {
+  segment: Region,
+  start: Few,
+  days: Few,
+  status: Status,
+  a: Few,
+  b: Few,
+  scored: Few,
+  value: Few,
+}
 
 fn study_of(people: [Person], more_scores: Str = "") -> Study {
   var roster_text = "subscriber,segment,value,start,days,status\n"
   var scores_text = "subscriber,score,date,risk\n{more_scores}"
   for id, one in people {
-    roster_text.add("{id},{one.segment.name},1,2026-01-0{one.start},{one.days},{one.status.name}\n")
+    roster_text.add(
+      "{id},{one.segment.name},{one.value},2026-01-0{one.start},{one.days},{one.status.name}\n"
+    )
     scores_text.add("{id},b,2026-01-0{one.scored},{one.b}\n{id},a,2026-01-01,{one.a}\n")
   }
 
@@ -27,16 +38,15 @@ fn study_of_files(roster_text: Str, scores_text: Str) -> Study {
   run(book, risks.load(pieces.of_text(scores_text), book), max_surprises: 5)
 }
 
+fn Person.prediction(self, name: Str) -> Prediction {
+  Prediction {
+    risk: F64(if name == "a" { @a } else { @b }),
+    stay: Stay { days: @days, status: @status },
+  }
+}
+
 fn plain_tallies(people: [Person]) -> List<Tally> {
-  tallies = ["a", "b"].map(name => {
-    predictions = people.map(one => Prediction {
-      risk: F64(if name == "a" { one.a } else { one.b }),
-      stay: Stay { days: one.days, status: one.status },
-    })
-
-    plain.count(predictions).total
-  })
-
+  tallies = ["a", "b"].map(name => plain.count(people.map(one => one.prediction(name))).total)
   tallies.filter(tally => tally != Tally {})
 }
 
@@ -59,6 +69,34 @@ test "each group has the plain counts, of those with every score in time" (peopl
   for (name, group) in found.segments {
     expect group.tallies() == plain_tallies(kept.filter(one => one.segment.name == name))
   }
+}
+
+// The id, value, pairs and missed cents of each of a score's five costliest surprises.
+fn plain_losses(people: [Person], ids: [Int], name: Str) -> List<(Text, Int, Tally, Int)> {
+  predictions = ids.map(id => people[id].prediction(name))
+  var losses = List<(Text, Int, Tally, Int)>()
+  for at, share in plain.count(predictions).shares {
+    (cents, tally) = (100 * people[ids[at]].value, share.as_leaver)
+    if tally.right == tally.pairs() { continue }
+
+    missed = (cents * (2 * tally.wrong + tally.tied) + tally.pairs()) / (2 * tally.pairs())
+    losses.push(("{ids[at]}", cents, tally, missed))
+  }
+
+  losses.sorted_by(loss => -loss.3).first_items(5)
+}
+
+test "each score's surprises name the right people, when others are left out" (
+  people: List<Person>,
+) {
+  ids = List.filled_by(people.size, id => id).filter(id => people[id].scored <= people[id].start)
+  if ids.is_empty() { return }
+
+  found = study_of(people).losses.map(losses => losses.map(loss => {
+    (loss.id, Int(loss.subscriber.value.units), loss.surprise.tally, Int(loss.surprise.cost.units))
+  }))
+
+  expect found == ["a", "b"].map(name => plain_losses(people, ids, name))
 }
 
 test "scores made with hindsight change nothing but the count of late rows" (people: List<Person>) {
