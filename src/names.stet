@@ -84,6 +84,11 @@ fn Names.digest(self, number: Size) -> u64 {
 
 // Whether a long name is the one that has this number.
 inline fn Names.holds(self, number: Size, name: [u8]) -> Bool {
+  claim if result {
+    at = Int(@keys[number] & below_mark)
+    is_long(@keys[number]) and appears_at(@long, name + [padding], at)
+  }
+
   key = @keys[number]
   start = Int(key & below_mark)
   if not is_long(key) or @long.get(start + name.size) != padding { return false }
@@ -91,6 +96,10 @@ inline fn Names.holds(self, number: Size, name: [u8]) -> Bool {
   last = name.size - 8
   var differences = @long.load_le64(start + last) ^ name.load_le64(last)
   for at in 0..last by 8 {
+    invariant if differences == 0 {
+      every k in 0..name.size { at <= k < last or @long[start + k] == name[k] }
+    }
+
     differences |= @long.load_le64(start + at) ^ name.load_le64(at)
   }
 

@@ -69,3 +69,13 @@ test "long names with the same hash are told apart" {
   expect look_up([a], [a, b]) == [0, none]
   expect look_up([a, b], [b, a]) == [1, 0]
 }
+
+test "a long name isn't taken for one that differs in any byte, or that it starts with" {
+  name: Text = "a name that spans several words"
+  all = names_of([name])
+  expect all.holds(0, name) and not all.holds(0, name.first_bytes(name.size - 1))
+
+  var other = copy name.bytes
+  other[each(0..name.size)] = '!'
+  expect not all.holds(0, other)
+}

@@ -63,3 +63,10 @@ test "a dispute is refused, unless a newer row settles it or it's too late to co
   for at, date in dates { text.add("0,x,2026-{date},{at % 2}\n") }
   expect (summary(pieces.of_text(text, each(1, 1000)), book) is none) == is_refused
 }
+
+test "risks that differ only in their last bit are in dispute" {
+  people = "subscriber,segment,value,start,days,status\n0,pro,1,2026-01-31,5,left\n"
+  text = "subscriber,score,date,risk\n0,x,2026-01-01,1\n0,x,2026-01-01,1.0000000000000002\n"
+  book = roster.load(pieces.of_text(people))
+  expect summary(pieces.of_text(text, each(1, 1000)), book) is none
+}

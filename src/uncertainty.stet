@@ -51,6 +51,12 @@ pub fn Sample.new(line: Lineup) -> Sample {
 pub fn Sample.success(self, counts: Counts) -> Success {
   require counts.total.pairs() > 0
 
+  // The rate is the exact one, with a tie as half, to the nearest basis point.
+  spec exact = 20_000 * counts.total.right + 10_000 * counts.total.tied
+  claim (2 * result.rate - 1) * counts.total.pairs()
+    <= exact
+    < (2 * result.rate + 1) * counts.total.pairs()
+
   half_points = 2 * counts.total.right + counts.total.tied
   rate = half_points.mul_div(hundred_percent, 2 * counts.total.pairs(), :half_up)
     else panic("a rate is at most 100%")

@@ -18,6 +18,12 @@ pub fn decide(sample: Sample, scores: [Counts], group_count: Int) -> Verdict {
   claim result.leader < scores.size and result.over_scores.size == scores.size
   claim result.allows_for(scores.size * group_count)
 
+  // No score did better than the leader, so a clear winner isn't passed over.
+  claim every other in scores {
+    other.total.right - other.total.wrong
+      <= scores[result.leader].total.right - scores[result.leader].total.wrong
+  }
+
   // The calls never go to a score that another has matched, or that's wrong as often as it's right.
   claim if result.winner() is some(winner) {
     scores[winner].total.right > scores[winner].total.wrong
