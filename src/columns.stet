@@ -42,16 +42,7 @@ pub fn merge(edit numbering: Numbering, other: Numbering) -> List<u32> {
   }
 
   var numbers = List<u32>()
-  for next in 0..other.size {
-    invariant numbers.size == next and extends(numbering, old numbering)
-    invariant if is_numbered(old numbering) {
-      is_numbered(numbering) and every at, number in numbers {
-        number < numbering.size and numbering.key_at(number) == other.key_at(at)
-      }
-    }
-
-    numbers.push(number_of(edit numbering, other.key_at(next)))
-  }
+  for next in 0..other.size { numbers.push(number_of(edit numbering, other.key_at(next))) }
 
   numbers
 }
@@ -94,8 +85,6 @@ pub fn day_of(date: time.Date) -> Day { u32(date.year * 512 + date.month * 32 + 
 
 pub proof fn days_compare_as_dates(a: time.Date, b: time.Date) {
   claim (day_of(a) <= day_of(b)) == (a <= b) and day_of(a) > 0
-
-  time.epoch_day_is_monotonic(b, a)
 }
 
 pub fn date_of(day: Day) -> time.Date {
@@ -147,7 +136,6 @@ pub fn to_days(column: Column) -> List<Day> {
     }
 
     prove cell == column.text.bytes[previous_from..previous_from + date_size]
-    prove is_day_at(column, row, day)
     day
   })
 }

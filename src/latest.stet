@@ -67,6 +67,5 @@ pub proof fn stays_latest(kept: Dated, score: Text, subscriber: u32, rows: [Give
   if more.last() is some(row) {
     earlier = more[..more.size - 1]
     stays_latest(kept, score, subscriber, rows, earlier)
-    prove rows + more == rows + earlier + [row]
   }
 }

@@ -152,7 +152,6 @@ fn find_seats(group: [Stay]) -> (List<Entry>, List<u32>) {
 
   var seats = List.filled_by(group.size, at => u32(at))
   keys = keys_of(group)
-  proof shuffles.positions_undo(seats)
   prove ranks.by_index(keys.values(), seats) == keys.values()
   by_stay = keys.sort(seats)
   for seat, entry in by_stay {
@@ -162,7 +161,6 @@ fn find_seats(group: [Stay]) -> (List<Entry>, List<u32>) {
   }
 
   proof shuffles.positions_undo(ranks.indexes_of(by_stay))
-  prove every at, seat in seats { seat == shuffles.position_of(ranks.indexes_of(by_stay), at) }
   prove every at, seat in seats { seat < by_stay.size and ranks.index_of(by_stay[seat]) == at }
   (by_stay, seats)
 }
@@ -209,7 +207,6 @@ fn find_different(group: [Stay], by_stay: [Entry], ends: Marks) -> (List<Stay>, 
   var different = List<Stay>(), starts: List<u32> = [0]
   for seat in 0..by_stay.size {
     invariant are_runs(different, starts, seated) and different.size == ends.count_before(seat)
-    invariant starts[different.size] <= seat
     invariant if seat < seated.size {
       (every other in Int(starts[different.size])..seat { seated[other] == seated[seat] })
         and every stay in different { stay.packed() < seated[seat].packed() }
@@ -284,11 +281,6 @@ fn find_cohorts(
       prove other == different[run_of(starts, seat, different.size - 1)]
     }
 
-    prove count_leavers(seated[first_seat..end])
-      == if stay.status is :left { end - first_seat } else { 0 }
-
-    prove if outlasted_from[at] is some(run) { run == at + 1 }
-
     cohorts.push(Cohort {
       first_seat,
       sooner,
@@ -341,8 +333,6 @@ pub proof fn leaver_numbers_differ(line: Lineup, a: u32, b: u32) {
   require a != b, a < line.seated.size, b < line.seated.size
   require line.seated[a].status is :left, line.seated[b].status is :left
   claim line.leavers_before(a) != line.leavers_before(b)
-
-  prove count_leavers(line.seated[min(a, b)..max(a, b)]) > 0
 }
 
 // Leavers are numbered in the order of their seats.

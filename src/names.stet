@@ -185,12 +185,12 @@ fn Entries.place_all(self, edit buckets: [Bucket]) {
 
   bounds = List.filled_by(part_count + 1, k => @bucket_count * k / part_count)
   spilled: List<List<u32>?> = parallel.map_parts(edit buckets, bounds, (k, edit part) => {
+    // A proof can't follow a pass that fails, so a part with a repeated name returns none.
     invariant every bucket in buckets { bucket.has_its_notes(@notes) }
 
     @fill(edit part, bounds[k]) catch Repeated(_) { none }
   })
 
-  prove every bucket in buckets { bucket.has_its_notes(@notes) }
   for from_part in spilled {
     numbers = from_part else fail Repeated {}
     for number in numbers {

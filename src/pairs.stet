@@ -153,7 +153,6 @@ pub fn count_with_part(
   var whole = Sweep(line, risks.sort(line.seats), proof_only(risks.values()))
   places = mark_places(whole.by_risk, part.seats)
 
-  prove marks_agree(whole.by_risk, part.seats, places)
   _ = whole.check_side(part.seats, places, is_inside: false, shape)
   spec rows = whole.rows
   var (by_risk, rights) = whole.check_side(part.seats, places, is_inside: true, shape)
@@ -168,8 +167,6 @@ pub fn count_with_part(
     } by {
       sides_add_up(row.place, row.first_column, whole.by_risk, places)
     }
-
-    prove are_counted(whole.rows, line, whole.by_risk)
   }
 
   parallel.both_complete(
@@ -182,7 +179,6 @@ fn mark_places(by_risk: [Entry], seats: Marks) -> Marks {
   proved require is_shuffle(ranks.indexes_of(by_risk)), seats.has_room_for(by_risk.size)
   claim marks_agree(by_risk, seats, result)
 
-  proof seats_are_in_range(by_risk)
   Marks.of(by_risk.size, place => seats.has(ranks.index_of(by_risk[place])))
 }
 
@@ -197,12 +193,9 @@ fn finish_part(
   claim result.are_exact(line, risks)
 
   var own = Sweep(line, by_risk, risks)
-  spec before = own.rows
   for at, edit row in own.rows { row.above = rights[at] }
-  prove every at, row in own.rows { row == tile.Row { ..before[at], above: rights[at] } }
   prove every row in own.rows { row.above == row.count_above(own.by_risk, own.by_risk.size) } by {
     above_is_outlasting(row, line, own.by_risk)
-    prove has_right(rights, row.place, line, own.by_risk)
   }
 
   own.finish(line, risks)
@@ -271,11 +264,6 @@ simd fn Sweep.check_side(
   for at, edit row in @rows {
     invariant own_count == rows_on_side(at, old @rows, places, is_inside) and own_count <= at
     invariant has_own_counts(own[..own_count], at, old @rows, @by_risk, places, is_inside)
-    invariant every done in 0..at {
-      has_checked_side(@rows[done], (old @rows)[done], @by_risk, places, is_inside)
-    }
-
-    invariant every later in at..@rows.size { @rows[later] == (old @rows)[later] }
 
     row.above += rows[at].above
     own[own_count] = rows[at].above
@@ -347,10 +335,6 @@ simd fn find_rows(
         and previous == cohort_of(by_risk[place - 1], line)
     invariant seen == leavers_among(place, rank, line.cohorts.size, line, by_risk)
     invariant tied == leavers_among(place, rank, previous, line, by_risk)
-    invariant every done in 0..place {
-      nets.get(ranks.index_of(by_risk[done])) is some(net)
-        and net == longer_net(by_risk[done], line, risks)
-    }
 
     proof {
       seats_are_in_range(by_risk)
@@ -371,9 +355,6 @@ simd fn find_rows(
     cohort = line.cohorts[number]
     not_higher = leavers.below(number)
     (higher, lower) = (cohort.sooner - not_higher, not_higher - tied)
-    prove tied == leavers_among(place, rank, number, line, by_risk)
-    prove not_higher == leavers_among(place, 0, number, line, by_risk)
-    prove higher - lower == longer_net(entry, line, risks)
     nets[seat] = i32(higher - lower)
 
     if cohort.outlasted_from is some(first_column) {
@@ -407,7 +388,6 @@ simd fn add_up(
     invariant total.right == total_in(rows[..at], by_risk, line, risks, :right)
     invariant total.wrong == total_in(rows[..at], by_risk, line, risks, :wrong)
     invariant total.tied == total_in(rows[..at], by_risk, line, risks, :tied)
-    invariant every done in 0..at { has_record(leavers, by_risk[rows[done].place], line, risks) }
     invariant are_nets(
       nets,
       if at == 0 { 0 } else { Int(rows[at - 1].place) + 1 },
@@ -456,6 +436,7 @@ simd fn add_up(
     nets[seat] += i32(tally.net())
   }
 
+  // Every pair is in its leaver's row, so nothing is missing from the rows' totals.
   proof {
     rows_have_all_pairs(rows, by_risk, line, risks, :right)
     rows_have_all_pairs(rows, by_risk, line, risks, :wrong)

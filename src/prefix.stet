@@ -69,9 +69,6 @@ pub fn Counter.new(limit: Size) -> Counter {
 
   var level_starts = List<u32>(), node_count = 0, width = limit
   while width > 1 {
-    invariant max(width - 1, 0) == shortened(max(limit - 1, 0), level_starts.size)
-    invariant are_apart(level_starts, max(limit - 1, 0), node_count)
-
     level_starts.push(u32(node_count))
     width = width.ceil_div(base)
     node_count += width

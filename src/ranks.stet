@@ -117,22 +117,8 @@ pub fn Keys.sort(self, indexes: [u32]) -> List<Entry> {
   var entries = List.filled_by(@highs.size, at => entry(@highs[at], indexes[at]))
   proof shuffles.positions_undo(indexes)
   prove indexes_of(entries) == indexes
-  prove every one in entries {
-    rank_of(one) * half <= key_for(one, keys) < (rank_of(one) + 1) * half
-  }
-
-  prove if @lows.is_empty() {
-    every one in entries { rank_of(one) * half == key_for(one, keys) }
-  }
 
   put_in_order(edit entries)
-  prove every one in entries {
-    rank_of(one) * half <= key_for(one, keys) < (rank_of(one) + 1) * half
-  }
-
-  prove if @lows.is_empty() {
-    every one in entries { rank_of(one) * half == key_for(one, keys) }
-  }
 
   proof shuffles.stays_a_shuffle(indexes, indexes_of(entries))
   if @lows.is_empty() { return entries }
@@ -144,10 +130,7 @@ pub fn Keys.sort(self, indexes: [u32]) -> List<Entry> {
     lows_by_index[indexes[at]] = low
   }
 
-  prove every index, low in lows_by_index { low == keys[index] % half }
-  spec sorted = entries
   break_ties(edit entries, lows_by_index, proof_only(keys))
-  proof shuffles.stays_a_shuffle(indexes_of(sorted), indexes_of(entries))
   proof neighbors_are_enough(entries, keys)
   entries
 }
@@ -189,7 +172,6 @@ fn break_ties(edit entries: [Entry], lows: [u32], keys: ProofOnly<List<u64>>) {
   var high = rank_of(entries[0]), low = lows[index_of(entries[0])]
   while at < entries.size {
     invariant run_start <= at <= entries.size
-    invariant is_permutation(indexes_of(entries), indexes_of(old entries))
     invariant every k in at..entries.size {
       entries[k] == (old entries)[k] and rank_of(entries[k]) >= high
     }
@@ -247,12 +229,6 @@ proof fn run_keeps_its_keys(before: [Entry], after: [Entry], keys: [u64], lows: 
   require is_permutation(indexes_of(after), indexes_of(before))
   require every one in before { key_for(one, keys) == high * half + low_for(one, lows) }
   claim every one in after { key_for(one, keys) == high * half + low_for(one, lows) }
-
-  permutation_all(
-    indexes_of(after),
-    indexes_of(before),
-    index => (keys.get(index) else 0) == high * half + (lows.get(index) else 0),
-  )
 }
 
 proof fn reordered_inside(before: [Entry], after: [Entry], from: Int, to: Int) {
@@ -261,8 +237,6 @@ proof fn reordered_inside(before: [Entry], after: [Entry], from: Int, to: Int) {
   require is_permutation(indexes_of(after[from..to]), indexes_of(before[from..to]))
   claim is_permutation(indexes_of(after), indexes_of(before))
 
-  prove indexes_of(before)
-    == indexes_of(before[..from]) + indexes_of(before[from..to]) + indexes_of(before[to..])
   prove indexes_of(after)
     == indexes_of(before[..from]) + indexes_of(after[from..to]) + indexes_of(before[to..])
 }
@@ -275,14 +249,12 @@ fn rank_by_lows(edit run: [Entry], lows: [u32], first: u32) -> u32 {
 
   for edit one in run { one = entry(lows[index_of(one)], index_of(one)) }
   prove indexes_of(run) == indexes_of(old run)
-  prove every one in run { rank_of(one) == low_for(one, lows) }
   put_in_order(edit run)
   prove every one in run { rank_of(one) == low_for(one, lows) }
 
   spec sorted = run
   var rank = first, previous = rank_of(run[0])
   for at, edit one in run {
-    invariant every k in at..run.size { run[k] == sorted[k] }
     invariant first <= rank and every k in 0..at {
       first <= rank_of(run[k]) <= rank and index_of(run[k]) == index_of(sorted[k])
     }
@@ -295,7 +267,6 @@ fn rank_by_lows(edit run: [Entry], lows: [u32], first: u32) -> u32 {
     one = entry(rank, index_of(one))
   }
 
-  prove indexes_of(run) == indexes_of(sorted)
   rank
 }
 

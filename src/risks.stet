@@ -275,16 +275,7 @@ simd fn drop_late(
   for at, id in found {
     spec given = given_in(at, found, score_names, score_numbers, days, keys)
 
-    invariant kept <= at and rows.size == found.size and late_rows.size == score_names.size
-    invariant every row in rows[..kept] {
-      row.score < score_names.size
-        and row.subscriber < book.details.starts.size
-        and row.reading.day() > 0
-    }
-
-    invariant every row in given { score_names.has(row.score) }
     invariant named(rows[..kept], score_names) == latest.in_time(given)
-    invariant latest.have_own_starts(given, book.details.starts)
 
     if id.count == 0 {
       unmatched_rows += 1
@@ -327,7 +318,6 @@ fn Risks.add(edit self, piece: Piece) {
 
   spec (earlier, earlier_many) = (@scores, @many)
   prove is_laid_out(@scores, subscriber_count, @many.size)
-  prove Score {}.having(@many, subscriber_count) == 0
   prove every number, score in @scores {
     every subscriber in 0..subscriber_count {
       latest.is_latest_in_time(
@@ -479,9 +469,6 @@ fn add_to_many(
 
   var places = [0; batch_size], is_disputed = false, first: Size = 0
   while first < rows.size {
-    invariant first <= rows.size and all.have_rows(many, old many, rows, first)
-    invariant are_gains(gained, layouts, many, old many, all.count)
-
     batch = rows[first..].first_items(batch_size)
     for at, row in batch {
       invariant every k in 0..at {
@@ -500,7 +487,6 @@ fn add_to_many(
 
     for at, row in batch {
       invariant all.have_rows(many, old many, rows, first + at)
-      invariant are_gains(gained, layouts, many, old many, all.count)
 
       prove row == rows[first + at]
       if layouts[row.score].stride == 0 { continue }
@@ -544,21 +530,8 @@ fn spread_out(edit all: [Score], edit many: List<Reading>, numbers: [u32], subsc
 
   (start, stride) = (many.size, u32(numbers.size))
   many.grow_by(numbers.size * subscriber_count, Reading {})
-  prove every at in 0..numbers.size {
-    is_free(Layout { first: start + at, stride }, all, many, subscriber_count)
-  } by {
-    take_turns(
-      Layout { first: start + at, stride },
-      Layout { first: start + at, stride },
-      start,
-      subscriber_count,
-    )
-  }
 
   for at, number in numbers {
-    invariant many.size == start + numbers.size * subscriber_count
-      and is_laid_out(all, subscriber_count, many.size)
-    invariant keep_the_same(all, many, old all, old many, subscriber_count)
     invariant every later in at..numbers.size { all[numbers[later]].layout.stride == 0 }
     invariant every later in at..numbers.size {
       is_free(Layout { first: start + later, stride }, all, many, subscriber_count)
@@ -615,10 +588,6 @@ fn copy_to(layout: Layout, few: Map<u32, Reading>, edit many: [Reading], count: 
     invariant every other in 0..count {
       many[layout.slot(other)]
         == if _rest.has(other) { Reading {} } else { few.get(other) else Reading {} }
-    }
-
-    invariant every at, one in many {
-      one == (old many)[at] or any other in 0..count { layout.slot(other) == at }
     }
 
     proof slots_differ(layout, subscriber, count)

@@ -25,10 +25,6 @@ pub proof fn positions_undo(numbers: [u32]) {
 pub proof fn stays_a_shuffle(before: [u32], after: [u32]) {
   require is_shuffle(before), is_permutation(after, before)
   claim is_shuffle(after)
-
-  permutation_size(after, before)
-  permutation_distinct(after, before, number => number)
-  permutation_all(after, before, number => number < before.size)
 }
 
 // Moving each item of a list to the place that a shuffle gives it loses none.
@@ -40,7 +36,6 @@ pub proof fn moves_every_item<T: Exact>(places: [u32], before: [T], after: [T]) 
   if after.size > 0 {
     (wide, all) = (places.map(place => Int(place)), range_list(0, places.size))
     has_each_number(places)
-    permutation_map(wide, all, place => after.get(place) else after[0])
     prove identical(wide.map(place => after.get(place) else after[0]), before)
     prove identical(all.map(place => after.get(place) else after[0]), after)
   }
@@ -56,7 +51,6 @@ pub proof fn has_each_number(numbers: [u32]) {
     wide.count_of(number) == 1 and all.count_of(number) == 1
   } by {
     appears_once(wide, position_of(numbers, number))
-    appears_once(all, number)
   }
 }
 

@@ -225,11 +225,6 @@ proof fn segment_has_its_members(
         .map(at => members.numbers.get(at) else 0)
       == members.numbers[..end].filter(member => details.is_in_segment(member, segment.name))
   }
-
-  prove segment.positions.map(at => members.numbers.get(at) else 0) == inside
-  prove every at, name in judged {
-    exact.pick(members.risks[at].values(), segment.positions) == given.keys_from(name, inside)
-  }
 }
 
 // Returns the segments that have members, largest first.
@@ -242,8 +237,6 @@ fn find_segments(members: Members, details: Details) -> List<Segment> {
 
     segments[details.segments[member]].positions.push(u32(at))
   }
-
-  prove every segment in segments { segment.is_whole(members, details) }
 
   segments.retain(segment => not segment.positions.is_empty())
   segments.sort_by(segment => -segment.positions.size)
@@ -275,7 +268,6 @@ fn count_some(line: Lineup, keys: Keys, positions: [u32]) -> Counts {
   claim result.are_exact(line, exact.pick(keys.values(), positions))
 
   picked = keys.pick(positions)
-  prove picked.values() == exact.pick(keys.values(), positions)
   pairs.count(line, picked)
 }
 

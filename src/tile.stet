@@ -57,7 +57,6 @@ pub fn compare(edit rows: [Row], by_risk: [Entry], shape: Shape) {
 
     invariant every at in first..rows.size { rows[at] == before[at] }
 
-    prove first / band_size * band_size == first
     compare_band(edit band, by_risk, first_bits[first / band_size], Int(shape.blocks) * block_words)
   })
 }
@@ -80,8 +79,6 @@ fn find_first_bits(rows: [Row], by_risk: [Entry], band_size: Int) -> List<List<u
 
     end = rows[next * band_size].place
     for at, entry in by_risk[place..end] {
-      invariant are_row_bits(bits, by_risk, place + at)
-
       proof is_new(by_risk, place + at)
       set_bit(edit bits, ranks.index_of(entry))
     }
@@ -116,12 +113,6 @@ fn compare_band(edit rows: [Row], by_risk: [Entry], bits: [u64], tile_words: Siz
     compare_tile(edit rows, by_risk, edit tile, u32(64 * first_word))
     first_word = end
   }
-
-  prove every row in old rows {
-    row.count_above(by_risk, 64 * bits.size) == row.count_above(by_risk, by_risk.size)
-  } by {
-    padding_is_empty(row, by_risk, 64 * bits.size)
-  }
 }
 
 inline fn set_bit(edit bits: [u64], column: u32) {
@@ -145,7 +136,6 @@ simd fn compare_tile(edit rows: [Row], by_risk: [Entry], edit tile: [u64], offse
   var place = rows[0].place
   for done, edit row in rows {
     invariant are_bits(tile, by_risk, place, offset, end)
-    invariant every at in 0..done { rows[at].has_gained((old rows)[at], by_risk, offset, end) }
     invariant every at in done..rows.size { rows[at] == (old rows)[at] }
 
     for at, entry in by_risk[place..row.place] {
@@ -161,10 +151,6 @@ simd fn compare_tile(edit rows: [Row], by_risk: [Entry], edit tile: [u64], offse
     first = max(Int(row.first_column) - offset, 0)
     proof counts_split(by_risk[..place], row.first_column, offset, end)
     if first < columns {
-      prove every column in 0..Int(columns) {
-        is_set(tile[..words], column) == is_set(tile, column)
-      }
-
       proof bits_count_entries(tile[..words], by_risk, place, offset, first)
       row.above += count_from(first, tile[..words])
     }
@@ -189,7 +175,6 @@ inline fn count_from(first: Size, bits: [u64]) -> u32 {
     add_block(edit sums, rest[block * block_words..(block + 1) * block_words])
   }
 
-  prove total_of(sums) == ones_in(bits[first_word + 1..])
   u32(total +% add_lanes(sums))
 }
 

@@ -63,10 +63,8 @@ proof fn ties_start_again(place: Int, by_risk: [Entry], line: Lineup, risks: [u6
   claim if rank != ranks.rank_of(by_risk[place - 1]) { seen == 0 and tied == 0 }
   claim if cohort != cohort_of(by_risk[place - 1], line) { tied == seen }
 
-  seats_are_in_range(by_risk)
   if rank != ranks.rank_of(by_risk[place - 1]) {
     sees_no_leavers(place, rank, cohort, line, by_risk)
-    sees_no_leavers(place, rank, line.cohorts.size, line, by_risk)
   } else {
     if cohort != cohort_of(by_risk[place - 1], line) {
       sees_same_leavers(place, (rank, cohort), (rank, line.cohorts.size), line, by_risk)
@@ -86,15 +84,11 @@ proof fn longer_net_is_found(place: Int, by_risk: [Entry], line: Lineup, risks: 
       + leavers_among(place, rank, cohort, line, by_risk)
 
   ranked = by_risk.map(entry => person_of(entry, line, risks))
-  group = exact.people(line.stays, risks)
   has_everyone(by_risk, line, risks)
   net_so_far(by_risk.size, place, by_risk, line, risks)
   prove ranked[..by_risk.size] == ranked
-  prove group.map(other => other.stay) == line.stays
   prove ranked.count(other => other.stay.ended_before(own.stay))
     == lineup.count_sooner(own.stay, line.stays)
-  prove exact.as_outlaster(own, ranked, :right) == exact.as_outlaster(own, group, :right)
-  prove exact.as_outlaster(own, ranked, :wrong) == exact.as_outlaster(own, group, :wrong)
 }
 
 proof fn net_so_far(end: Int, place: Int, by_risk: [Entry], line: Lineup, risks: [u64]) {
@@ -145,7 +139,6 @@ proof fn nets_skip_to(
     every i in 0..j { rows[i].place < rows[j].place }
   }
 
-  prove every place in from..end { stay_of(by_risk[place], line).status is :current }
   prove every place in from..end {
     pairs_of(by_risk[place], line, risks, :right) == 0
       and pairs_of(by_risk[place], line, risks, :wrong) == 0
@@ -162,7 +155,6 @@ proof fn everyone_has_a_net(nets: [i32], by_risk: [Entry], line: Lineup, risks: 
     shuffles.positions_undo(line.seats)
     shuffles.positions_undo(ranks.indexes_of(by_risk))
     entry = by_risk[shuffles.position_of(ranks.indexes_of(by_risk), seat)]
-    prove ranks.index_of(entry) == seat
     prove person_of(entry, line, risks) == group[at]
   }
 }

@@ -98,8 +98,6 @@ proof fn seats_are_in_range(by_risk: [Entry]) {
     ranks.index_of(entry) < by_risk.size
       and every i in 0..j { ranks.index_of(by_risk[i]) != ranks.index_of(entry) }
   }
-
-  prove every at, entry in by_risk { ranks.index_of(entry) == ranks.indexes_of(by_risk)[at] }
 }
 
 proof fn has_everyone(by_risk: [Entry], line: Lineup, risks: [u64]) {
@@ -110,7 +108,6 @@ proof fn has_everyone(by_risk: [Entry], line: Lineup, risks: [u64]) {
   )
 
   by_seat = exact.people(line.seated, ranks.by_index(risks, line.seats))
-  shuffles.positions_undo(line.seats)
   shuffles.moves_every_item(line.seats, exact.people(line.stays, risks), by_seat)
   shuffles.moves_every_item(
     ranks.indexes_of(by_risk),
@@ -152,8 +149,6 @@ proof fn ties_move_on(
 proof fn ties_come_later(row: tile.Row, by_risk: [Entry], line: Lineup, risks: [u64]) {
   require is_in_risk_order(by_risk, line, risks), is_row(row, line, by_risk)
   claim every place in 0..Int(row.place) + 1 { by_risk[place] < first_tie(row, by_risk) }
-
-  seats_are_in_range(by_risk)
 }
 
 proof fn above_is_right(row: tile.Row, by_risk: [Entry], line: Lineup, risks: [u64]) {
@@ -162,7 +157,6 @@ proof fn above_is_right(row: tile.Row, by_risk: [Entry], line: Lineup, risks: [u
 
   first = person_of(by_risk[row.place], line, risks)
   seats_are_in_range(by_risk)
-  ties_come_later(row, by_risk, line, risks)
   pairs_by_risk(by_risk[row.place], by_risk, line, risks, :right)
   prove every place, entry in by_risk {
     exact.is_pair(first, person_of(entry, line, risks), :right)
@@ -194,7 +188,6 @@ proof fn run_is_tied(
   claim pairs_of(by_risk[row.place], line, risks, :tied) == to - from
 
   first = person_of(by_risk[row.place], line, risks)
-  seats_are_in_range(by_risk)
   pairs_by_risk(by_risk[row.place], by_risk, line, risks, :tied)
   prove every place, entry in by_risk {
     exact.is_pair(first, person_of(entry, line, risks), :tied) == (from <= place < to)
@@ -297,13 +290,7 @@ proof fn records_are_apart(
     line.leavers_before(ranks.index_of(by_risk[rows[done].place]))
       != line.leavers_before(ranks.index_of(by_risk[rows[at].place]))
   } by {
-    seats_are_in_range(by_risk)
     prove rows[done].place < rows[at].place
-    lineup.leaver_numbers_differ(
-      line,
-      ranks.index_of(by_risk[rows[done].place]),
-      ranks.index_of(by_risk[rows[at].place]),
-    )
   }
 }
 
@@ -320,8 +307,6 @@ proof fn rows_have_all_leavers(
     shuffles.positions_undo(line.seats)
     shuffles.positions_undo(ranks.indexes_of(by_risk))
     entry = by_risk[shuffles.position_of(ranks.indexes_of(by_risk), line.seats[at])]
-    prove ranks.index_of(entry) == line.seats[at]
-    prove person_of(entry, line, risks) == exact.people(line.stays, risks)[at]
     prove line.stays[at].status is :current or has_record(leavers, entry, line, risks)
   }
 }

@@ -136,11 +136,7 @@ proof fn side_keeps_order(marks: Marks, is_inside: Bool, a: Int, b: Int) {
   require a >= 0, b >= 0, marks.contains(a) == is_inside
   claim (side_before(marks, is_inside, a) < side_before(marks, is_inside, b)) == (a < b)
 
-  if a < b {
-    side_never_shrinks(marks, is_inside, a + 1, b)
-  } else {
-    side_never_shrinks(marks, is_inside, b, a)
-  }
+  if a < b { side_never_shrinks(marks, is_inside, a + 1, b) }
 }
 
 proof fn side_never_shrinks(marks: Marks, is_inside: Bool, a: Int, b: Int) {
@@ -214,8 +210,6 @@ proof fn side_has_its_counts(
   if end > 0 {
     side_has_its_counts(end - 1, first, side, by_risk, seats, places, is_inside)
     if places.contains(end - 1) == is_inside {
-      seats_are_in_range(by_risk)
-      side_keeps_order(seats, is_inside, ranks.index_of(by_risk[end - 1]), first)
       side_keeps_order(seats, is_inside, ranks.index_of(by_risk[end - 1]), by_risk.size)
     }
   }
@@ -228,7 +222,6 @@ proof fn sides_add_up(end: Int, first: Int, by_risk: [Entry], places: Marks) {
       + above_on_side(end, first, by_risk, places, true)
     == tile.count_between(by_risk[..end], first, by_risk.size)
 
-  seats_are_in_range(by_risk)
   if end > 0 { sides_add_up(end - 1, first, by_risk, places) }
 }
 
@@ -241,32 +234,21 @@ proof fn seats_agree(part: Part, line: Lineup) {
   }
 
   taken = part.positions.map(at => line.seats.get(at) else 0)
-  prove every k, at in part.positions { taken[k] == line.seats[at] }
-  prove every j in 0..taken.size {
-    every i in 0..j { taken[i] != taken[j] }
-  }
 
   prove every seat in 0..line.seats.size {
     part.seats.contains(seat) == any own in taken { own == seat }
   } by {
     shuffles.positions_undo(line.seats)
-    prove line.seats[shuffles.position_of(line.seats, seat)] == seat
   }
 
   prove every end in 0..line.seats.size + 1 {
     part.seats.count_before(end) == shuffles.count_below(taken, end)
-  } by {
-    shuffles.counts_each_once(taken, end - 1)
   }
 
   prove shuffles.count_below(taken, line.seats.size) == taken.size
   prove every k in 0..taken.size {
     part.line.seats[k] == shuffles.count_below(taken, taken[k])
   } by {
-    prove every j in 0..taken.size {
-      (taken[j] < taken[k]) == (part.line.seats[j] < part.line.seats[k])
-    }
-
     shuffles.keeps_its_place(part.line.seats, taken, k)
   }
 }
@@ -319,7 +301,6 @@ proof fn part_is_in_risk_order(
   } by {
     a = nth_on_side(places, true, i, by_risk.size)
     b = nth_on_side(places, true, j, by_risk.size)
-    side_keeps_order(places, true, a, b)
     side_keeps_order(part.seats, true, ranks.index_of(by_risk[b]), ranks.index_of(by_risk[a]))
     part_has_same_people(a, side, by_risk, places, part, line, risks)
     part_has_same_people(b, side, by_risk, places, part, line, risks)
@@ -434,10 +415,4 @@ proof fn above_is_outlasting(row: tile.Row, line: Lineup, by_risk: [Entry]) {
 
   spec stay = stay_of(by_risk[row.place], line)
   claim row.count_above(by_risk, by_risk.size) == outlasting(row.place, stay, line, by_risk)
-
-  seats_are_in_range(by_risk)
-  prove every end in 0..by_risk.size {
-    tile.count_between(by_risk[..end], row.first_column, by_risk.size)
-      == outlasting(end, stay, line, by_risk)
-  }
 }

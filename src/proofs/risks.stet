@@ -372,8 +372,6 @@ proof fn gain_is_right(
         subscriber,
       )
     }
-
-    has_as_many(score, many, score, before, all.count)
   }
 }
 
@@ -399,13 +397,4 @@ proof fn count_is_right(
       } else {
         0
       }
-
-  if score.layout.stride == 0 {
-    has_as_many(score, many, with_few, [], count)
-    has_as_many(earlier, before, earlier, [], count)
-    has_as_many(laid_out, many, laid_out, before, count)
-  } else {
-    has_as_many(score, many, laid_out, many, count)
-    has_as_many(earlier, before, laid_out, before, count)
-  }
 }

@@ -67,13 +67,6 @@ proof fn counts_split(entries: [Entry], from: Int, middle: Int, to: Int) {
   claim if from >= to { count_between(entries, from, to) == 0 }
 }
 
-proof fn padding_is_empty(row: Row, by_risk: [Entry], end: Int) {
-  require is_shuffle(ranks.indexes_of(by_risk)), end >= by_risk.size
-  claim row.count_above(by_risk, end) == row.count_above(by_risk, by_risk.size)
-
-  prove every at, entry in by_risk { ranks.index_of(entry) == ranks.indexes_of(by_risk)[at] }
-}
-
 proof fn lowest_bit_comes_off(word: u64, bit: Int) {
   require 0 <= bit < 64
   claim (word >> bit).count_ones()
