@@ -1,4 +1,6 @@
 // Seats a group's subscribers in order of stay, which settles who is paired with whom.
+part proofs/lineup
+
 import ./marks { Marks }
 import ./ranks { Entry }
 import ./shuffles { is_shuffle }
@@ -41,18 +43,6 @@ pub spec fn count_longer(own: Stay, group: [Stay]) -> Int {
 
 pub spec fn count_pairs(group: [Stay]) -> Int { group.sum(stay => count_longer(stay, group)) }
 
-pub proof fn pairs_have_two_sides(group: [Stay]) {
-  claim group.sum(stay => count_sooner(stay, group)) == count_pairs(group)
-
-  sum_by_rows_or_columns(
-    group,
-    group,
-    (a, b) => Int(a.ended_before(b)),
-    stay => count_longer(stay, group),
-    stay => count_sooner(stay, group),
-  )
-}
-
 // `seats` has the seat for each position in the group. `ends` marks each cohort's last seat.
 // For proofs, `stays` has the group's stays by position, and `seated` has them by seat.
 pub type Lineup {
@@ -65,6 +55,7 @@ pub type Lineup {
 }
   // Each subscriber has a seat of their own, with their own stay.
   claim is_seating(@seats, @stays, @seated)
+  // Seats and cohorts are both in order of stay.
   claim every j in 0..@seated.size {
     every i in 0..j { @seated[i].packed() <= @seated[j].packed() }
   }
@@ -125,26 +116,6 @@ inline fn ends_a_rank(by_stay: [Entry], seat: Int) -> Bool {
   seat + 1 == by_stay.size or ranks.rank_of(by_stay[seat + 1]) != ranks.rank_of(by_stay[seat])
 }
 
-pub proof fn seating_keeps_leavers(seats: [u32], group: [Stay], seated: [Stay]) {
-  require is_seating(seats, group, seated)
-  claim count_leavers(seated) == count_leavers(group)
-
-  shuffles.moves_every_item(seats, group, seated)
-}
-
-spec fn in_order_of(by_stay: [Entry], group: [Stay]) -> [Stay] {
-  by_stay.map(entry => group.get(ranks.index_of(entry)) else Stay { days: 0, status: :current })
-}
-
-spec fn ranks_stays(by_stay: [Entry], seated: [Stay]) -> Bool {
-  by_stay.size == seated.size and every j in 0..seated.size {
-    every i in 0..j {
-      seated[i].packed() <= seated[j].packed()
-        and (ranks.rank_of(by_stay[i]) == ranks.rank_of(by_stay[j])) == (seated[i] == seated[j])
-    }
-  }
-}
-
 // Returns an entry for each seat, with its position in the group, and the seat for each position.
 fn find_seats(group: [Stay]) -> (List<Entry>, List<u32>) {
   claim is_seating(result.1, group, in_order_of(result.0, group))
@@ -176,21 +147,6 @@ fn keys_of(group: [Stay]) -> ranks.Keys {
 
   scale: u64 = if group.all(stay => stay.packed() <= u32.max_value()) { 1 << 32 } else { 1 }
   ranks.Keys.of(group.size, at => group[at].packed() * scale)
-}
-
-// The seats from each start up to the next all have that one of the different stays.
-spec fn are_runs(different: [Stay], starts: [u32], seated: [Stay]) -> Bool {
-  starts.size == different.size + 1
-    and starts[0] == 0
-    and (every j in 0..starts.size {
-      starts[j] <= seated.size and every i in 0..j { starts[i] < starts[j] }
-    })
-    and (every j in 0..different.size {
-      every i in 0..j { different[i].packed() < different[j].packed() }
-    })
-    and every run, stay in different {
-      every seat in Int(starts[run])..Int(starts[run + 1]) { seated[seat] == stay }
-    }
 }
 
 // Returns the different stays, and the first seat of each, followed by the number of seats.
@@ -228,13 +184,6 @@ fn find_different(group: [Stay], by_stay: [Entry], ends: Marks) -> (List<Stay>, 
   }
 
   (different, starts)
-}
-
-spec fn run_of(starts: [u32], seat: Int, last: Int) -> Int {
-  require 0 <= last < starts.size - 1, starts[0] <= seat < starts[last + 1]
-  claim 0 <= result <= last and starts[result] <= seat < starts[result + 1]
-
-  if starts[last] <= seat { last } else { run_of(starts, seat, last - 1) }
 }
 
 // For each of the different stays that ended, finds the first that outlasted it.
@@ -329,12 +278,6 @@ pub spec fn Lineup.leavers_before(self, seat: u32) -> Int {
   count_leavers(@seated[..min(Int(seat), @seated.size)])
 }
 
-pub proof fn leaver_numbers_differ(line: Lineup, a: u32, b: u32) {
-  require a != b, a < line.seated.size, b < line.seated.size
-  require line.seated[a].status is :left, line.seated[b].status is :left
-  claim line.leavers_before(a) != line.leavers_before(b)
-}
-
 // Leavers are numbered in the order of their seats.
 pub inline fn Lineup.leaver_number(self, seat: u32) -> u32 {
   claim if seat < @seats.size and @seated[seat].status is :left { result == @leavers_before(seat) }
@@ -365,30 +308,4 @@ pub fn Lineup.pair_counts(self) -> List<u32> {
   }
 
   @seats.map(seat => by_cohort[@cohort_at(seat)])
-}
-
-pub proof fn cohort_has_its_pairs(line: Lineup, seat: Int) {
-  require 0 <= seat < line.seated.size
-
-  spec cohort = line.cohorts[line.cohort_number(seat)]
-  spec own = line.seated[seat]
-  claim count_sooner(own, line.stays) == cohort.sooner
-  claim count_longer(own, line.stays)
-    == if cohort.outlasted_from is some(first) { line.seats.size - first } else { 0 }
-
-  shuffles.moves_every_item(line.seats, line.stays, line.seated)
-  prove every at, other in line.seated {
-    other.ended_before(own) == (other.status is :left and at < cohort.first_seat)
-  }
-
-  prove every end in 0..line.seated.size + 1 {
-    count_sooner(own, line.seated[..end])
-      == count_leavers(line.seated[..min(end, Int(cohort.first_seat))])
-  }
-
-  if cohort.outlasted_from is some(first) {
-    prove every end in 0..line.seated.size + 1 {
-      count_longer(own, line.seated[..end]) == max(end - first, 0)
-    }
-  }
 }

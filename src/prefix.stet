@@ -2,6 +2,7 @@
 //
 // It's a tree with a level for each digit in base 64. A node says, for each digit, how many of its
 // numbers have a lower one. So asking reads one count at each level, and adding is vector work.
+part proofs/prefix
 
 const base = 64
 
@@ -15,53 +16,6 @@ pub type Counter {
   claim shortened(@highest, @level_starts.size) == 0
     and are_apart(@level_starts, @highest, @nodes.size)
   claim every level, start in @level_starts { has_counts(@nodes, start, level, @highest, @added) }
-
-// The number without its last digits.
-spec fn shortened(number: Int, digits: Int) -> Int {
-  claim if number >= 0 { result >= 0 }
-
-  if digits <= 0 { number } else { shortened(number, digits - 1) / base }
-}
-
-// Each level has room for its own nodes.
-spec fn are_apart(starts: [u32], highest: Int, room: Int) -> Bool {
-  every level, start in starts {
-    last = start + shortened(highest, level + 1)
-    last < room and every later in level + 1..starts.size { last < starts[later] }
-  }
-}
-
-spec fn count_below(added: [u32], level: Int, limit: Int) -> Int {
-  claim 0 <= result <= added.size
-
-  added.count(number => shortened(number, level) < limit)
-}
-
-spec fn has_counts(
-  nodes: [[u32; base]],
-  start: Int,
-  level: Int,
-  highest: Int,
-  added: [u32],
-) -> Bool {
-  every at in start..start + shortened(highest, level + 1) + 1 {
-    0 <= at < nodes.size and every digit in 0..base {
-      nodes[at][digit]
-        == count_below(added, level, (at - start) * base + digit)
-          - count_below(added, level, (at - start) * base)
-    }
-  }
-}
-
-proof fn keeps_its_order(a: Int, b: Int, digits: Int) {
-  require 0 <= a <= b
-  claim shortened(a, digits) <= shortened(b, digits)
-}
-
-proof fn goes_up_a_level(added: [u32], level: Int, limit: Int) {
-  require level >= 0
-  claim count_below(added, level, limit * base) == count_below(added, level + 1, limit)
-}
 
 // It takes numbers below `limit`.
 pub fn Counter.new(limit: Size) -> Counter {

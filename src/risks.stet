@@ -198,34 +198,6 @@ fn Risks.has_dispute(self) -> Bool {
 
 data Row { subscriber: u32, score: u32, reading: Reading }
 
-// Those of the first `end` rows in some columns whose subscribers are known.
-spec fn given_in(
-  end: Int,
-  found: [Found],
-  score_names: Numbering,
-  score_numbers: [u32],
-  days: [Day],
-  keys: [u64],
-) -> [Given] {
-  require end <= found.size, end <= score_numbers.size, end <= days.size, end <= keys.size
-  decreases end
-
-  if end <= 0 { return [] }
-  at = end - 1
-  earlier = given_in(at, found, score_names, score_numbers, days, keys)
-  if found[at].count == 0 { return earlier }
-
-  risk = Dated { day: days[at], key: keys[at] }
-  earlier + [
-    Given {
-      score: name_of(score_numbers[at], score_names),
-      subscriber: found[at].count - 1,
-      start: found[at].note,
-      risk,
-    },
-  ]
-}
-
 // A piece numbers its scores for itself. `rows` has those that are in time.
 type Piece {
   score_names: Numbering,

@@ -50,7 +50,7 @@ def outlasted(other, leaver):
 
 
 def count_pairs(people, scores):
-    """Returns how many pairs each person is in, and by score, how many more are right than wrong."""
+    """Returns each person's number of pairs, and by score, how many more are right than wrong."""
     pair_counts = [0] * len(people)
     nets = {score: [0] * len(people) for score in scores + [COIN]}
     risks = {score: [person.risks[score] for person in people] for score in scores}
@@ -91,7 +91,8 @@ def expected_lines(title, people, group_count):
     for score in scores:
         rate = (10_000 * (pairs + sum(nets[score]) // 2) + pairs) // (2 * pairs)
         width = margin(pair_counts, nets[score], comparisons=1)
-        yield f"{score} {rate / 100:.2f}% {(rate - width) / 100:.2f}% to {(rate + width) / 100:.2f}%"
+        low, high = rate - width, rate + width
+        yield f"{score} {rate / 100:.2f}% {low / 100:.2f}% to {high / 100:.2f}%"
 
     leader, has_won = max(scores, key=lambda score: sum(nets[score])), True
     rivals = [rival for rival in nets if rival != leader]
