@@ -84,22 +84,36 @@ to name the mistake, which takes a few seconds for 200 MB.
 
 ## What's proved, and what isn't
 
-- **Exact counts** are only tested. Generated inputs are compared with a plain version that checks
-  one pair at a time (src/plain.tests). The built program is compared with a count in Python, on
-  300,000 subscribers (test/large.py) and on a million (slow/million.sh).
-- **Reading the files.** That the fast readers find what the plain ones do (src/subscribers.stet and
-  src/scores.stet) is only tested, on generated files.
-- **Current subscribers.** It's proved that a status is read as left only if it says `left`. Given a
-  group's different stays in order, it's proved that those to be paired as leavers are exactly the
-  ones that ended, and that each is paired with exactly those known to be longer. Grouping the
-  subscribers by stay, counting their pairs and listing surprises is only tested.
-- **Late scores.** It's proved that each row that's kept from a piece of the scores file is dated no
-  later than the starting day that was looked up for its subscriber. Looking that day up, and that
-  the latest of those rows is the one that gets counted, is only tested.
-- **Winners.** It's proved that the leader wins exactly when each of its leads is above its margin,
-  and that a winner has a higher success rate than every other score and a coin toss. The margins
-  are only tested, against recounting and by simulation. So is printing the verdict.
-- **The same pairs for every score.** A group's pairs are worked out once, for all scores. Each
-  comparison checks, as it runs, that both scores have that many pairs and subscribers. Choosing the
-  subscribers is only tested.
-- **Refusing bad rows** is only tested.
+The proofs are about the code that the command runs, from the files' cells to the numbers that it
+reports. They don't rule out a panic, as on a book of over about 2 billion subscribers. The main
+claims are on `study.run`, `risks.load`, `Risks` and `verdict.decide`. src/exact.stet and
+src/latest.stet define their terms, and src/proofs/ has the lemmas.
+
+- **Exact counts.** It's proved that the right, wrong and tied counts, overall and in each segment,
+  are what checking each pair of its subscribers would give. That covers the sorting and the vector
+  code, and a group goes without counts only if it has no pairs. That every segment is listed, once,
+  is only tested. Tests also compare the counts with a plain version (src/plain.tests), and the built
+  program with Python, on 300,000 subscribers (test/large.py) and on a million (slow/million.sh).
+- **Current subscribers.** It's proved that a status is read as left only if it says `left`, and that
+  someone who was read as current is never counted as a leaver, paired as one or listed as a
+  surprise. Each leaver is paired with exactly those who are known to have stayed longer. Which
+  leavers are the costliest surprises is only tested.
+- **Late scores.** It's proved that no risk that counts is dated after its subscriber's starting
+  day, and that it's the latest in time of all the rows that were read for that subscriber and score.
+  That covers comparing dates, fetching the starting day and merging the file's pieces. Matching a
+  row's id and score name to the right subscriber and score is only tested, as is the number of
+  excluded rows.
+- **The same pairs for every score.** It's proved that every score is judged on the same
+  subscribers, who are exactly those with a risk in time from each score that's judged. Which scores
+  are judged is only tested.
+- **Winners.** It's proved that no score did better than the leader, that the leader wins exactly
+  when each of its leads is above its margin, and that a winner has a higher success rate than every
+  other score and a coin toss.
+- **Margins.** It's proved that the counts they're worked out from are exact, and that the formula
+  for a lead's margin is given the right number of rivals and segments. The formula itself, and so a
+  margin's size, is only tested: against a plain version, against recounting, by simulation, and
+  against Python on the example above (test/margins.py).
+- **Reading the files.** That the fast readers find the rows and cells that the plain ones do
+  (src/subscribers.stet and src/scores.stet) is only tested, on generated files. So is refusing a bad
+  row, or two risks for one date.
+- **Printing the report** is only tested.
