@@ -84,25 +84,26 @@ to name the mistake, which takes a few seconds for 200 MB.
 
 ## What's proved, and what isn't
 
-The proofs are about the code that the command runs, from the files' cells to the numbers that it
-reports. They don't rule out a panic, as on a book of over about 2 billion subscribers. The main
-claims are on `study.run`, `risks.load`, `Risks` and `verdict.decide`. src/exact.stet and
+The proofs are about the code that the command runs, from the values that it has read to the counts
+that it reports. They don't rule out a panic, as on a book of over about 2 billion subscribers. The
+main claims are on `study.run`, `risks.load`, `Risks` and `verdict.decide`. src/exact.stet and
 src/latest.stet define their terms, and src/proofs/ has the lemmas.
 
 - **Exact counts.** It's proved that the right, wrong and tied counts, overall and in each segment,
   are what checking each pair of its subscribers would give. That covers the sorting and the vector
   code, and a group goes without counts only if it has no pairs. That every segment is listed, once,
-  is only tested. Tests also compare the counts with a plain version (src/plain.tests), and the built
-  program with Python, on 300,000 subscribers (test/large.py) and on a million (slow/million.sh).
-- **Current subscribers.** It's proved that a status is read as left only if it says `left`, and that
-  someone who was read as current is never counted as a leaver, paired as one or listed as a
+  is only tested. Tests also compare the counts with a plain version (src/plain.tests), and the
+  built program with Python, on 300,000 subscribers (test/large.py) and on a million
+  (slow/million.sh).
+- **Current subscribers.** It's proved that a status is read as left only if it says `left`, and
+  that someone who was read as current is never counted as a leaver, paired as one or listed as a
   surprise. Each leaver is paired with exactly those who are known to have stayed longer. Which
   leavers are the costliest surprises is only tested.
 - **Late scores.** It's proved that no risk that counts is dated after its subscriber's starting
-  day, and that it's the latest in time of all the rows that were read for that subscriber and score.
-  That covers comparing dates, fetching the starting day and merging the file's pieces. Matching a
-  row's id and score name to the right subscriber and score is only tested, as is the number of
-  excluded rows.
+  day, and that it's the latest in time of all the rows that were read for that subscriber and
+  score. That covers comparing dates, fetching the starting day and merging the file's pieces. That
+  every row of the file is read, and matched to the right subscriber and score, is only tested, as
+  is the number of excluded rows.
 - **The same pairs for every score.** It's proved that every score is judged on the same
   subscribers, who are exactly those with a risk in time from each score that's judged. Which scores
   are judged is only tested.
@@ -114,6 +115,6 @@ src/latest.stet define their terms, and src/proofs/ has the lemmas.
   margin's size, is only tested: against a plain version, against recounting, by simulation, and
   against Python on the example above (test/margins.py).
 - **Reading the files.** That the fast readers find the rows and cells that the plain ones do
-  (src/subscribers.stet and src/scores.stet) is only tested, on generated files. So is refusing a bad
-  row, or two risks for one date.
-- **Printing the report** is only tested.
+  (src/subscribers.stet and src/scores.stet) is only tested, on generated files. So is refusing a
+  bad row, or two risks for one date.
+- **Printing the report,** with each verdict under its own group, is only tested.
