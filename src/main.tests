@@ -125,6 +125,18 @@ test "names from the files can't control the terminal" with scenarios {
   })
 }
 
+fn expect_usual_report(people: Str) {
+  with_tool(() => {
+    usual = run_command("people risks")
+    write_file("people", people)
+    expect run_command("people risks") == usual
+  })
+}
+
+test "columns that are ignored may share a name" with scenarios {
+  expect_usual_report(roster_text.lines().map(line => "{line},notes,Notes\n").join(""))
+}
+
 // Changes one byte of a text, or cuts the text off there.
 fn damaged(text: Str, position: u16, new_byte: u8?) -> Text {
   var bytes = copy text.bytes
