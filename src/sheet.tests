@@ -1,0 +1,38 @@
+// The fast and plain readers share this module's rules, so comparing them can't check those. These
+// tests know what they wrote instead.
+
+// Each row's line and its cells from the columns a and b, or the line that's refused.
+type Outcome = rows(List<(Size, Text, Text)>) | refused(Size)
+
+fn outcome_of(text: Str) -> Outcome {
+  var rows = List<(Size, Text, Text)>()
+  each_row(text, ["a", "b"], cells => {
+    rows.push((cells[0].line, cells[0].text, cells[1].text))
+  }) catch e {
+    return :refused(e.line)
+  }
+
+  :rows(rows)
+}
+
+table Heading | spelling: Str | column: Str {
+  a           | "a"           | "a"
+  loud_a      | " A"          | "a"
+  b           | "b"           | "b"
+  notes       | "notes"       | "notes"
+  loud_notes  | "NOTES "      | "notes"
+  unnamed     | ""            | ""
+}
+
+test "a header needs each wanted column once, whatever else it has" {
+  headings = List.filled_by(4, _ => each(Heading.all))
+  names = headings.map(heading => heading.column)
+  found = outcome_of("{headings.map(heading => heading.spelling).join(",")},last\n0,1,2,3,4\n")
+  if names.count(name => name == "a") == 1 and names.count(name => name == "b") == 1 {
+    expect names.find("a") is some(a)
+      and names.find("b") is some(b)
+      and found == :rows([(2, "{a}", "{b}")])
+  } else {
+    expect found == :refused(1)
+  }
+}
