@@ -25,7 +25,7 @@ pub fn header_size(start: [u8]) -> Size? {
 
 pub fn read_header<n>(text: Str, columns: [Str; n]) -> Header<n> {
   (reader, places) = sheet.open(text, columns) catch _ { fail Refused {} }
-  Header { text, columns, places, width: reader.names.size }
+  Header { text, columns, places, width: reader.row.size }
 }
 
 // `starts` has the offset of each cell, row by row, and then the end. One byte follows each cell.

@@ -29,9 +29,13 @@ pub fn each_row<n>(text: Str, columns: [Str; n], handle: fn([Cell; n]) fails Mis
 
 fn read_rows<n>(text: Str, columns: [Str; n], handle: fn([Cell; n]) fails Mistake) {
   var (reader, places) = open(text, columns)
+  width = reader.row.size
   while reader.next() {
     // A spreadsheet saves an empty row as a line of commas.
     if reader.row.all(cell => cell.is_blank()) { continue }
+    if reader.row.size != width {
+      fail csv.ParseError { line: reader.line, kind: :wrong_cell_count }
+    }
 
     var cells = [Cell { text: "", column: "", line: reader.line }; n]
     for i, edit cell in cells {
@@ -42,15 +46,20 @@ fn read_rows<n>(text: Str, columns: [Str; n], handle: fn([Cell; n]) fails Mistak
   }
 }
 
-// Reads the header, and finds each column's place in it.
+// Returns a reader whose current row is the header, and each column's place in that.
 pub fn open(text: Str, columns: [Str]) -> (csv.Reader, List<Size>) {
-  var reader = csv.named_reader(text, ',')
-  reader.rename_columns(name => name.trim().lower_ascii())
-  places = columns.map(column => find_column(reader.names, column))
+  var reader = csv.reader(text, ',')
+  _ = reader.next()
+  names = reader.row.map(name => name.trim().lower_ascii())
+  places = columns.map(column => find_column(names, column))
   (reader, places)
 }
 
 fn find_column(names: [Text], column: Str) -> Size {
+  if names.count(name => name == column) > 1 {
+    fail Mistake { line: 1, message: "more than one column is named {column}" }
+  }
+
   names.find_where(name => name == column)
     else fail Mistake { line: 1, message: "there's no column named {column}" }
 }
