@@ -137,6 +137,10 @@ test "columns that are ignored may share a name" with scenarios {
   expect_usual_report(roster_text.lines().map(line => "{line},notes,Notes\n").join(""))
 }
 
+test "blank rows are skipped, even if they're short or above the header" with scenarios {
+  expect_usual_report(each(",,,,,\n{roster_text}", "{roster_text}\n \n"))
+}
+
 // Changes one byte of a text, or cuts the text off there.
 fn damaged(text: Str, position: u16, new_byte: u8?) -> Text {
   var bytes = copy text.bytes
