@@ -1,4 +1,6 @@
+import random
 import system { FakeDisk }
+import ./sheets
 
 with Fs, Disk, FileInfo, FileControl = FakeDisk.new()
 
@@ -27,6 +29,18 @@ test "each row is read once, wherever the cuts fall" {
   piece_size = each(3..20)
   expect streamed(text, piece_size) == cells
   expect cells_of(of_text(text, piece_size)) == cells
+}
+
+test "blank rows are skipped, wherever they are" (seed: u32, piece_size: u8) {
+  var rng = random.new(seed), text = ""
+  if rng.chance(0.5) { text.add("\u{feff}") }
+  for line in ["a,b\n", "1,x\n", "2,x\n", ""] {
+    text.add("{sheets.any_blank_rows(edit rng)}{line}")
+  }
+
+  trace(text)
+  expect streamed(text, usual_size) == ["1", "2"]
+  expect cells_of(of_text(text, 1 + Int(piece_size))) == ["1", "2"]
 }
 
 test "a long line is looked through for its end" {

@@ -1,5 +1,7 @@
 // The fast and plain readers share this module's rules, so comparing them can't check those. These
 // tests know what they wrote instead.
+import random
+import ./sheets
 
 // Each row's line and its cells from the columns a and b, or the line that's refused.
 type Outcome = rows(List<(Size, Text, Text)>) | refused(Size)
@@ -35,4 +37,21 @@ test "a header needs each wanted column once, whatever else it has" {
   } else {
     expect found == :refused(1)
   }
+}
+
+test "blank rows change nothing but line numbers, wherever they are" (seed: u32) {
+  var rng = random.new(seed), rows = List<(Size, Text, Text)>()
+  var text = "{sheets.any_blank_rows(edit rng)}a,b\n"
+  for number in 0..rng.below(4) {
+    text.add("{sheets.any_blank_rows(edit rng)}{number},x\n")
+    rows.push((text.count("\n"), "{number}", "x"))
+  }
+
+  text.add(sheets.any_blank_rows(edit rng))
+  trace(text)
+  expect outcome_of(text) == :rows(rows)
+}
+
+test "a row that isn't blank needs a cell for each heading" {
+  expect outcome_of("a,b\n{each("1", "1,2,", ",,3")}\n") == :refused(2)
 }

@@ -13,6 +13,20 @@ fn any_date(edit rng: random.Rng) -> Text {
   ])
 }
 
+pub fn any_blank_rows(edit rng: random.Rng) -> Text {
+  var text = ""
+  for _ in 0..rng.below(3) {
+    width = 1 + rng.below(3)
+    cells = List.filled_by(width, _ => {
+      one_of(edit rng, ["", "", " ", "\t", "\u{a0}", "\"\"", "\" \n\""])
+    })
+
+    text.add(cells.join(",") + one_of(edit rng, ["\n", "\r\n"]))
+  }
+
+  text
+}
+
 // Writes the rows in one of several styles. A few files have a cell spoiled.
 fn written(edit rng: random.Rng, take rows: List<List<Text>>) -> Text {
   if rng.chance(0.2) {
