@@ -8,16 +8,15 @@ pub data Refused {}
 // A file's first row. `places` says where each of the wanted `columns` is.
 pub type Header<n> { text: Text, columns: [Str; n], places: List<Size>, width: Size }
 
-const line_ends = ascii_set("\r\n")
-const byte_order_mark = "\u{feff}"
-
-// Returns the size of the header, with anything before it, if all of it is in `start`.
+// Returns the size of the header, with the blank rows above it, if all of it is in `start`.
 pub fn header_size(start: [u8]) -> Size? {
-  skipped = if start.starts_with(byte_order_mark) { byte_order_mark.size } else { 0 }
-  var is_quoted = false
-  for at in start.skip(skipped, line_ends)..start.size {
-    if start[at] == '"' { is_quoted = not is_quoted }
-    if start[at] == '\n' and not is_quoted { return at + 1 }
+  var is_quoted = false, row_start: Size = 0
+  for at, byte in start {
+    if byte == '"' { is_quoted = not is_quoted }
+    if byte == '\n' and not is_quoted {
+      if not sheet.has_only_blank_rows(start[row_start..at + 1].utf8_lossy()) { return at + 1 }
+      row_start = at + 1
+    }
   }
 
   none

@@ -30,9 +30,7 @@ pub fn each_row<n>(text: Str, columns: [Str; n], handle: fn([Cell; n]) fails Mis
 fn read_rows<n>(text: Str, columns: [Str; n], handle: fn([Cell; n]) fails Mistake) {
   var (reader, places) = open(text, columns)
   width = reader.row.size
-  while reader.next() {
-    // A spreadsheet saves an empty row as a line of commas.
-    if reader.row.all(cell => cell.is_blank()) { continue }
+  while next_filled_row(edit reader) {
     if reader.row.size != width {
       fail csv.ParseError { line: reader.line, kind: :wrong_cell_count }
     }
@@ -46,10 +44,24 @@ fn read_rows<n>(text: Str, columns: [Str; n], handle: fn([Cell; n]) fails Mistak
   }
 }
 
+// Returns false if only blank rows are left. A spreadsheet saves one as a line of commas.
+fn next_filled_row(edit reader: csv.Reader) -> Bool {
+  while reader.next() {
+    if reader.row.any(cell => not cell.is_blank()) { return true }
+  }
+
+  false
+}
+
+pub fn has_only_blank_rows(text: Str) -> Bool {
+  var reader = csv.reader(text, ',')
+  (not next_filled_row(edit reader)) catch _ { false }
+}
+
 // Returns a reader whose current row is the header, and each column's place in that.
 pub fn open(text: Str, columns: [Str]) -> (csv.Reader, List<Size>) {
   var reader = csv.reader(text, ',')
-  _ = reader.next()
+  _ = next_filled_row(edit reader)
   names = reader.row.map(name => name.trim().lower_ascii())
   places = columns.map(column => find_column(names, column))
   (reader, places)
