@@ -39,3 +39,4 @@ test "a bad row is refused, with its line and the reason" {
 
 expect refusal("") == "1: there's no column named subscriber"
 expect refusal("subscriber,segment,value,start,days\n") == "1: there's no column named status"
+expect refusal("\n\nsubscriber,value\n") == "3: there's no column named segment"
