@@ -55,3 +55,17 @@ test "blank rows change nothing but line numbers, wherever they are" (seed: u32)
 test "a row that isn't blank needs a cell for each heading" {
   expect outcome_of("a,b\n{each("1", "1,2,", ",,3")}\n") == :refused(2)
 }
+
+test "a mistake is named by the line that it's on" (seed: u32) {
+  (above, bad_row): (Str, Str) = each(
+    ("", "a,c"),
+    ("", "a,b,a"),
+    ("", "a,b\""),
+    ("a,b\n", "1"),
+    ("a,b\n\"two\nlines\",2\n", "1,2\""),
+  )
+
+  var rng = random.new(seed)
+  text = "{sheets.any_blank_rows(edit rng)}{above}{bad_row}\n"
+  expect outcome_of(text) == :refused(text.count("\n"))
+}
