@@ -63,15 +63,15 @@ pub fn open(text: Str, columns: [Str]) -> (csv.Reader, List<Size>) {
   var reader = csv.reader(text, ',')
   _ = next_filled_row(edit reader)
   names = reader.row.map(name => name.trim().lower_ascii())
-  places = columns.map(column => find_column(names, column))
+  places = columns.map(column => find_column(names, column, reader.line))
   (reader, places)
 }
 
-fn find_column(names: [Text], column: Str) -> Size {
+fn find_column(names: [Text], column: Str, line: Size) -> Size {
   if names.count(name => name == column) > 1 {
-    fail Mistake { line: 1, message: "more than one column is named {column}" }
+    fail Mistake { line, message: "more than one column is named {column}" }
   }
 
   names.find_where(name => name == column)
-    else fail Mistake { line: 1, message: "there's no column named {column}" }
+    else fail Mistake { line, message: "there's no column named {column}" }
 }
