@@ -70,3 +70,18 @@ test "risks that differ only in their last bit are in dispute" {
   book = roster.load(pieces.of_text(people))
   expect summary(pieces.of_text(text, each(1, 1000)), book) is none
 }
+
+// How many readings there's room for, if the rows take turns among the subscribers and the scores.
+fn room_for(subscriber_count: Size, score_count: Size, row_count: Size, piece_size: Size) -> Size {
+  var people = "subscriber,segment,value,start,days,status\n", text = "subscriber,score,date,risk\n"
+  for id in 0..subscriber_count { people.add("{id},pro,1,2026-01-31,5,left\n") }
+  for row in 0..row_count {
+    text.add("{row % subscriber_count},{row % score_count},2026-01-01,1\n")
+  }
+
+  load(pieces.of_text(text, piece_size), roster.load(pieces.of_text(people))).many.size
+}
+
+test "scores that few subscribers have don't each take room for everyone" {
+  expect room_for(1000, score_count: 250, row_count: 1000, piece_size: pieces.usual_size) <= 8000
+}
