@@ -85,3 +85,9 @@ fn room_for(subscriber_count: Size, score_count: Size, row_count: Size, piece_si
 test "scores that few subscribers have don't each take room for everyone" {
   expect room_for(1000, score_count: 250, row_count: 1000, piece_size: pieces.usual_size) <= 8000
 }
+
+test "the room for readings is in proportion to the files, whatever their shape" (seed: u32) {
+  var rng = random.new(seed)
+  (people, names, rows) = (1 + rng.below(600), 1 + rng.below(200), rng.below(600))
+  expect room_for(people, names, rows, piece_size: 1 + rng.below(2000)) <= 8 * people + 32 * rows
+}
