@@ -39,9 +39,12 @@ inline fn Reading.update(edit self, given: Reading) -> Bool {
   is_disputed
 }
 
-// A score keeps its readings in a Map until one subscriber in `sparsest` has one. So a file with a
-// great many scores doesn't need room for every subscriber in each.
+// A score keeps its readings in a Map until one subscriber in `sparsest` has one. It then gets room
+// for everyone, which is quicker. With more than `several` scores that room adds up, so they wait
+// until they'd fill more of it.
 const sparsest = 256
+const several = 8
+const sparsest_among_many = 16
 
 // `late_rows` counts the rows that were excluded, and `count` the subscribers who have a risk.
 pub type Score {
@@ -487,9 +490,10 @@ fn spread_crowded(
   claim is_laid_out(all, subscriber_count, many.size)
   claim keep_the_same(all, many, old all, old many, subscriber_count)
 
-  if numbers.all(number => all[number].few.size * sparsest <= subscriber_count) { return }
+  one_in = if all.size <= several { sparsest } else { sparsest_among_many }
+  if numbers.all(number => all[number].few.size * one_in <= subscriber_count) { return }
 
-  crowded = numbers.filter(number => 2 * all[number].few.size * sparsest > subscriber_count)
+  crowded = numbers.filter(number => 2 * all[number].few.size * one_in > subscriber_count)
   spread_out(edit all, edit many, crowded, subscriber_count)
 }
 
