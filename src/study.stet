@@ -47,9 +47,12 @@ spec fn Group.is_about(
   @is_exact_for(details.stays_of(numbers), judged.map(name => given.keys_from(name, numbers)))
 }
 
-// Whether each margin in its verdict shares the error rate among this many leads.
-spec fn Group.allows_for(self, comparisons: Int) -> Bool {
-  if @verdict is some(outcome) { outcome.allows_for(comparisons) }
+// Whether its leader and winner are borne out by the counts that are reported with them, and each
+// margin in its verdict shares the error rate among this many leads.
+spec fn Group.is_fair(self, comparisons: Int) -> Bool {
+  if @verdict is some(outcome) {
+    outcome.is_fair_to(@performances.map(one => one.tally)) and outcome.allows_for(comparisons)
+  }
 }
 
 pub data Loss { id: Text, subscriber: Subscriber, surprise: Surprise }
@@ -78,10 +81,11 @@ pub fn run(take book: Roster, take given: Risks, max_surprises: Size) -> Study {
     group.is_about(inside, result.judged, old book.details, old given)
   }
 
-  // A verdict's margins are widened for every rival, and a segment's for every segment too.
-  claim result.overall.allows_for(result.judged.size)
+  // A verdict fits its own group's counts. Its margins are widened for every rival, and a segment's
+  // for every segment too.
+  claim result.overall.is_fair(result.judged.size)
   claim every (_, group) in result.segments {
-    group.allows_for(result.judged.size * result.segments.size)
+    group.is_fair(result.judged.size * result.segments.size)
   }
 
   // A current subscriber is never listed as a surprise.
@@ -189,7 +193,7 @@ fn judge_segment(
   segment_count: Size,
 ) -> Group {
   claim result.is_of_some(segment.positions, members, details)
-  claim result.allows_for(members.risks.size * segment_count)
+  claim result.is_fair(members.risks.size * segment_count)
 
   line = members.lineup(segment.positions, details)
   counts = parallel.map(members.risks, keys => count_some(line, keys, segment.positions))
@@ -215,8 +219,8 @@ fn judge_overall(
   proved require every segment in segments { segment.is_whole(members, details) }
   claim result.0.is_of_all(members, details)
   claim segments.is_empty() or result.1.is_of_some(segments[0].positions, members, details)
-  claim result.0.allows_for(members.risks.size)
-  claim result.1.allows_for(members.risks.size * segments.size)
+  claim result.0.is_fair(members.risks.size)
+  claim result.1.is_fair(members.risks.size * segments.size)
   claim every losses in result.2 { are_leavers(losses) }
 
   numbers = members.numbers
@@ -279,7 +283,7 @@ fn summarize(line: Lineup, counts: [Counts], group_count: Size) -> Group {
   claim result.performances.size == if result.verdict is none { 0 } else { counts.size }
   claim every score, one in result.performances { one.tally == counts[score].total }
   claim (result.verdict is none) == (lineup.count_pairs(line.stays) == 0)
-  claim result.allows_for(counts.size * group_count)
+  claim result.is_fair(counts.size * group_count)
 
   (size, leavers, sample) = (line.seats.size, line.leaver_count, Sample(line))
   if sample.pairs == 0 {

@@ -1,5 +1,5 @@
 // Decides whether any score has won.
-import ./pairs { Counts }
+import ./pairs { Counts, Tally }
 import ./uncertainty { Lead, Sample }
 
 // The score that did best, and its lead over a coin toss and over each score, itself included.
@@ -10,31 +10,33 @@ pub spec fn Verdict.allows_for(self, comparisons: Int) -> Bool {
     and every lead in @over_scores { lead.comparisons == comparisons }
 }
 
+// No score did better than the leader, so a clear winner isn't passed over. And the calls never go
+// to a score that another has matched, or that's wrong as often as it's right.
+pub spec fn Verdict.is_fair_to(self, totals: [Tally]) -> Bool {
+  best = totals.get(@leader) else return false
+  @over_scores.size == totals.size
+    and (every other in totals { other.right - other.wrong <= best.right - best.wrong })
+    and if @winner() is some(winner) {
+      winner == @leader and best.right > best.wrong and every at, other in totals {
+        at == winner or other.right - other.wrong < best.right - best.wrong
+      }
+    }
+}
+
 // The error rate is shared among the leader's rivals, which are the coin and the other scores. It's
 // also shared among `group_count` verdicts, or one of many segments would have a winner by luck.
 pub fn decide(sample: Sample, scores: [Counts], group_count: Int) -> Verdict {
   require scores.size > 0, scores.all(counts => counts.total.pairs() > 0)
 
-  claim result.leader < scores.size and result.over_scores.size == scores.size
+  claim result.is_fair_to(scores.map(counts => counts.total))
   claim result.allows_for(scores.size * group_count)
 
-  // No score did better than the leader, so a clear winner isn't passed over.
-  claim every other in scores {
-    other.total.right - other.total.wrong
-      <= scores[result.leader].total.right - scores[result.leader].total.wrong
-  }
-
-  // The calls never go to a score that another has matched, or that's wrong as often as it's right.
-  claim if result.winner() is some(winner) {
-    scores[winner].total.right > scores[winner].total.wrong
-  }
-
-  claim if result.winner() is some(winner) {
-    every other in 0..scores.size {
-      other == winner
-        or scores[winner].total.right - scores[winner].total.wrong
-          > scores[other].total.right - scores[other].total.wrong
-    }
+  // Each gap and margin is the leader's own, against that rival.
+  spec leading = scores[result.leader]
+  spec lead_count = scores.size * group_count
+  claim result.over_coin == sample.lead(leading, none, lead_count)
+  claim every at, rival in scores {
+    result.over_scores[at] == sample.lead(leading, rival, lead_count)
   }
 
   leader = scores.find_max_by(counts => counts.total.net()) else panic("there's a score")
