@@ -219,6 +219,13 @@ type Piece {
 simd fn parse(cells: Grid, book: Roster) -> Piece {
   claim if succeeds { latest.have_own_starts(result.given, book.details.starts) }
 
+  // The days that are compared with the starting days are the file's own.
+  claim if succeeds {
+    every row in result.given {
+      any at in 0..cells.row_count { columns.is_day_at(cells.column(2), at, row.risk.day) }
+    }
+  }
+
   ids = cells.column(0)
   found = book.ids.find_all(ids.text, ids.size, row => ids.span(row))
   (score_names, score_numbers) = columns.to_numbered(cells.column(1))

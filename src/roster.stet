@@ -45,6 +45,15 @@ fn parse(cells: Grid) -> Rows {
     every row, day in result.details.starts { columns.is_day_at(cells.column(3), row, day) }
   }
 
+  // Each subscriber has the status from their own row.
+  claim if succeeds {
+    result.details.stays.size == cells.row_count and every row, stay in result.details.stays {
+      if cells.column(5).cell(row) returns status {
+        (Stay.unpack(stay).status is :left) == (status == "left")
+      }
+    }
+  }
+
   (segment_names, segments) = columns.to_numbered(cells.column(1))
   (days, statuses) = (cells.column(4), cells.column(5))
   details = Details {

@@ -410,6 +410,9 @@ spec fn given_in(
 ) -> [Given] {
   require end <= found.size, end <= score_numbers.size, end <= days.size, end <= keys.size
   decreases end
+  claim every row in result {
+    any at in 0..end { row.risk.day == days[at] }
+  }
 
   if end <= 0 { return [] }
   at = end - 1
