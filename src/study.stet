@@ -81,6 +81,11 @@ pub fn run(take book: Roster, take given: Risks, max_surprises: Size) -> Study {
     group.is_about(inside, result.judged, old book.details, old given)
   }
 
+  // Nobody who is judged is missing from the segments.
+  claim every member in everyone {
+    any (name, _) in result.segments { (old book.details).is_in_segment(member, name) }
+  }
+
   // A verdict fits its own group's counts. Its margins are widened for every rival, and a segment's
   // for every segment too.
   claim result.overall.is_fair(result.judged.size)
@@ -121,6 +126,10 @@ pub fn run(take book: Roster, take given: Risks, max_surprises: Size) -> Study {
     }
   } by {
     segment_has_its_members(segment, members, judged, details, all_risks)
+  }
+
+  prove every at, segment in by_size {
+    segments[if at == 0 { by_size.size - 1 } else { at - 1 }].0 == segment.name
   }
 
   segments.sort_by(((name, _)) => name[..])
@@ -167,10 +176,18 @@ data Segment { name: Text, positions: List<u32> }
 // Returns the segments that have members, largest first.
 fn find_segments(members: Members, details: Details) -> List<Segment> {
   claim every segment in result { segment.is_whole(members, details) }
+  claim every member in members.numbers {
+    any segment in result { details.is_in_segment(member, segment.name) }
+  }
 
   var segments = details.segment_names.map((name, _) => Segment { name, positions: [] })
   for at, member in members.numbers {
     invariant every number, segment in segments { segment.is_number(number, at, members, details) }
+    invariant every done in 0..at {
+      details.segments.get(members.numbers[done]) is some(number)
+        and number < segments.size
+        and segments[number].positions.size > 0
+    }
 
     segments[details.segments[member]].positions.push(u32(at))
   }
