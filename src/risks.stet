@@ -101,7 +101,7 @@ pub spec fn Risks.keys_from(self, name: Text, subscribers: [u32]) -> [u64] {
   subscribers.map(subscriber => @kept(@score_named(name), subscriber).key)
 }
 
-spec fn Risks.score_named(self, name: Text) -> Score {
+pub spec fn Risks.score_named(self, name: Text) -> Score {
   number = @score_names.get(name) else return Score {}
   @scores.get(number) else Score {}
 }

@@ -73,6 +73,11 @@ pub fn run(take book: Roster, take given: Risks, max_surprises: Size) -> Study {
 
   spec everyone = (old given).having_all(result.judged)
 
+  // Every score that anybody had in time is judged.
+  claim every name, _ in (old given).score_names {
+    if (old given).score_named(name).count > 0 { result.judged.has(name) }
+  }
+
   // The counts are what checking each pair would give, overall and among each segment's own
   // members.
   claim result.overall.is_about(everyone, result.judged, old book.details, old given)
@@ -147,6 +152,12 @@ pub fn run(take book: Roster, take given: Risks, max_surprises: Size) -> Study {
 
 // A score that only strangers have isn't reported on.
 fn find_coverage(given: Risks, subscriber_count: Size) -> List<Coverage> {
+  claim every name, _ in given.score_names {
+    if given.score_named(name).count > 0 {
+      any score in result { score.name == name and score.is_judged }
+    }
+  }
+
   given.score_names.keys().sorted().filter_map(name => {
     score = given.scores[given.score_names[name]]
     if score.count + score.late_rows == 0 { return none }
