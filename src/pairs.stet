@@ -325,7 +325,6 @@ simd fn find_rows(
   var rank: u32 = 0, previous: u32 = 0, seen = 0, tied = 0
   for place, entry in by_risk {
     invariant are_rows(rows, line, by_risk, place) and every row in rows { row.above == 0 }
-    invariant leavers.added.size <= place and leavers.highest == max(line.cohorts.size - 1, 0)
     invariant every limit in 0..line.cohorts.size {
       leavers.added.count(other => other < limit) == leavers_among(place, 0, limit, line, by_risk)
     }
@@ -404,7 +403,6 @@ simd fn add_up(
     }
 
     proof {
-      ties_come_later(row, by_risk, line, risks)
       if at > 0 { ties_move_on(rows[at - 1], row, by_risk, line, risks) }
     }
 

@@ -166,7 +166,6 @@ fn break_ties(edit entries: [Entry], lows: [u32], keys: ProofOnly<List<u64>>) {
   var at: Size = 0, run_start: Size = 0, rank: u32 = 0
   var high = rank_of(entries[0]), low = lows[index_of(entries[0])]
   while at < entries.size {
-    invariant run_start <= at <= entries.size
     invariant every k in at..entries.size {
       entries[k] == (old entries)[k] and rank_of(entries[k]) >= high
     }

@@ -73,6 +73,8 @@ fn find_first_bits(rows: [Row], by_risk: [Entry], band_size: Int) -> List<List<u
   proof pigeonhole_in_range(ranks.indexes_of(by_risk), index => Int(index), 0, 1 << 32)
   for next in 0..rows.size.ceil_div(band_size) {
     invariant first_bits.size == next and are_row_bits(bits, by_risk, place)
+
+    // Each band so far has its own first row's bits.
     invariant every band, kept in first_bits {
       rows.get(band * band_size) is some(row) and are_row_bits(kept, by_risk, row.place)
     }

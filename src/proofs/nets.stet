@@ -86,7 +86,6 @@ proof fn longer_net_is_found(place: Int, by_risk: [Entry], line: Lineup, risks: 
   ranked = by_risk.map(entry => person_of(entry, line, risks))
   has_everyone(by_risk, line, risks)
   net_so_far(by_risk.size, place, by_risk, line, risks)
-  prove ranked[..by_risk.size] == ranked
   prove ranked.count(other => other.stay.ended_before(own.stay))
     == lineup.count_sooner(own.stay, line.stays)
 }

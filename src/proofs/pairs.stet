@@ -146,11 +146,6 @@ proof fn ties_move_on(
   }
 }
 
-proof fn ties_come_later(row: tile.Row, by_risk: [Entry], line: Lineup, risks: [u64]) {
-  require is_in_risk_order(by_risk, line, risks), is_row(row, line, by_risk)
-  claim every place in 0..Int(row.place) + 1 { by_risk[place] < first_tie(row, by_risk) }
-}
-
 proof fn above_is_right(row: tile.Row, by_risk: [Entry], line: Lineup, risks: [u64]) {
   require is_in_risk_order(by_risk, line, risks), is_row(row, line, by_risk)
   claim pairs_of(by_risk[row.place], line, risks, :right) == row.count_above(by_risk, by_risk.size)
@@ -189,6 +184,8 @@ proof fn run_is_tied(
 
   first = person_of(by_risk[row.place], line, risks)
   pairs_by_risk(by_risk[row.place], by_risk, line, risks, :tied)
+
+  // Those who are tied with this leaver are one run, in order of risk.
   prove every place, entry in by_risk {
     exact.is_pair(first, person_of(entry, line, risks), :tied) == (from <= place < to)
   }

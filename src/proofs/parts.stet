@@ -245,7 +245,6 @@ proof fn seats_agree(part: Part, line: Lineup) {
     part.seats.count_before(end) == shuffles.count_below(taken, end)
   }
 
-  prove shuffles.count_below(taken, line.seats.size) == taken.size
   prove every k in 0..taken.size {
     part.line.seats[k] == shuffles.count_below(taken, taken[k])
   } by {
