@@ -28,7 +28,7 @@ This is part of what it prints:
       s2485       enterprise      7 days  139,217.68  2,201  2,748     0     77,302.52
 
 It exits with 0 after any report, 1 for a bad row or header, 2 for a wrong option or a file that it
-can't read as UTF-8, and 3 if output was lost.
+can't read as UTF-8, 3 if output was lost, and 141 if its reader went away, as after `| head`.
 
 ## The two files
 
@@ -60,8 +60,10 @@ who then lacks a score is left out for every score. The top of the report counts
 - **A winner** has to lead every other score, and a coin toss, by more than the ± beside that lead.
   These margins compare scores on the same subscribers, so a lead can be clear where two intervals
   overlap. They're widened for the number of rivals, and of segments.
-- **A surprise** is someone who left though the score ranked them as safe. The value missed is their
-  contract's value times the share of their pairs that were wrong, again with a tie as half.
+- **A surprise** is a leaver whom the score didn't rank above everyone who outlasted them. They're
+  listed by the value missed, which is their contract's value times the share of those pairs that
+  were wrong, again with a tie as half. So a large contract can head the list though the score
+  mostly saw it coming. Its right and wrong counts show that.
 
 ## Speed
 
@@ -91,29 +93,30 @@ src/latest.stet define their terms, and src/proofs/ has the lemmas.
 
 - **Exact counts.** It's proved that the right, wrong and tied counts, overall and in each segment,
   are what checking each pair of its subscribers would give. That covers the sorting and the vector
-  code, and a group goes without counts only if it has no pairs. That every segment is listed, once,
-  is only tested. Tests also compare the counts with a plain version (src/plain.tests), and the
-  built program with Python, on 300,000 subscribers (test/large.py) and on a million
-  (slow/million.sh).
-- **Current subscribers.** It's proved that a status is read as left only if it says `left`, and
-  that someone who was read as current is never counted as a leaver, paired as one or listed as a
-  surprise. Each leaver is paired with exactly those who are known to have stayed longer. Which
-  leavers are the costliest surprises is only tested.
+  code, and a group goes without counts only if it has no pairs. Every judged subscriber's segment
+  is proved to be listed. That it's listed just once is only tested. Tests also compare the counts
+  with a plain version (src/plain.tests), and the built program with Python, on 300,000 subscribers
+  (test/large.py) and on a million (slow/million.sh).
+- **Current subscribers.** It's proved that a row is read as left only if its own status says
+  `left`, and that someone who was read as current is never counted as a leaver, paired as one or
+  listed as a surprise. Each leaver is paired with exactly those who are known to have stayed
+  longer. Which leavers are the costliest surprises is only tested.
 - **Late scores.** It's proved that no risk that counts is dated after its subscriber's starting
   day, and that it's the latest in time of all the rows that were read for that subscriber and
   score. That covers comparing dates, fetching the starting day and merging the file's pieces. That
   every row of the file is read, and matched to the right subscriber and score, is only tested, as
   is the number of excluded rows.
 - **The same pairs for every score.** It's proved that every score is judged on the same
-  subscribers, who are exactly those with a risk in time from each score that's judged. Which scores
-  are judged is only tested.
-- **Winners.** It's proved that no score did better than the leader, that the leader wins exactly
-  when each of its leads is above its margin, and that a winner has a higher success rate than every
-  other score and a coin toss.
-- **Margins.** It's proved that the counts they're worked out from are exact, and that the formula
-  for a lead's margin is given the right number of rivals and segments. The formula itself, and so a
-  margin's size, is only tested: against a plain version, against recounting, by simulation, and
-  against Python on the example above (test/margins.py).
+  subscribers, who are exactly those with a risk in time from each score that's judged, and that
+  every score that anybody had in time is judged. That no other score is judged is only tested.
+- **Winners.** It's proved, overall and in each segment, that no score did better than the leader,
+  that the leader wins exactly when each of its leads is above its margin, and that a winner has a
+  higher success rate than every other score and a coin toss.
+- **Margins.** It's proved that each subscriber's part in the counts is exact, and that
+  `verdict.decide` works out each lead's margin from the right two scores, and the right number of
+  rivals and segments. The formula itself, the 95% intervals and a margin's way into the report are
+  only tested: against a plain version, against recounting, by simulation, and against Python on the
+  example above (test/margins.py).
 - **Reading the files.** That the fast readers find the rows and cells that the plain ones do
   (src/subscribers.stet and src/scores.stet) is only tested, on generated files. So is refusing a
   bad row, or two risks for one date.
