@@ -1,24 +1,7 @@
 # Notes
 
 ## Open questions
-- **Is "the starting day" one day for everyone?** Each subscriber's row gives its own, and their
-  stay is counted from it. For one common day, put the same date in every row.
-- **Did someone who left after 30 days leave sooner than someone who is still here after 30?** Yes,
-  as is usual for Harrell's C. Two who both left after 30 days aren't compared.
-- **What if a subscriber lacks one of the scores?** They're left out for every score, so that all
-  are judged on the same pairs. The report says how many were. So a pilot score that only one
-  segment has makes "Overall" just that segment, which can change the winner, and one row with a
-  misspelled score leaves one subscriber to judge. Should the user name the scores to judge, or a
-  score that most subscribers lack be set aside?
-- **Can the best score win if it's no better than tossing a coin?** No, since it wouldn't deserve
-  the calls.
-- **What is an expensive surprise?** A leaver whom the score didn't rank above everyone who
-  outlasted them. It costs their contract value times the share of those pairs that the score
-  missed. So a contract of 1,000,000 with 999 of 1,000 pairs right is listed above one of 900 with
-  every pair wrong. Should only those with at least half of their pairs missed be listed?
-- **Does "checks all pairs" have to mean visiting each one?** It's taken to, so every pair has a bit
-  of its own that vector code counts, and the time grows with the square of the book. The same
-  counts could come from the sorted risks alone, which would be much quicker for millions.
+None.
 
 ## Rules that must always hold
 1. The right, wrong and tied counts are exactly what checking each pair, one by one, would give.
@@ -27,8 +10,25 @@
 4. No winner is named when the difference is within its uncertainty.
 5. Every score is judged on the same subscribers and the same pairs.
 6. A row that can't be understood stops the run, and is named. It's never guessed at.
+7. A score that somebody had in time is judged exactly when its reach is at least half of the
+   largest. Its reach is how many subscribers in the subscribers file had a risk from it on or
+   before their starting day.
+8. A score that's set aside is always named, and never changes another score's counts, margins,
+   surprises or the winner.
+9. Nobody is listed as a surprise for a score that got more of their pairs right than wrong.
 
 ## Other rules
+- Each subscriber has their own starting day, and their stay is counted from it.
+- Someone who left after 30 days left sooner than someone who is still here after 30. Two who both
+  left after 30 days aren't compared.
+- A winner has to beat a coin toss, as well as every other score that's judged.
+- Every pair is checked by vector code, though the sorted risks alone could give the counts.
+- Anyone who lacks a score that's judged is left out for every score. Nobody is left out for lacking
+  one that's set aside.
+- The rows of a score that's set aside are still checked, and its late rows and those for unknown
+  subscribers are still counted in the report.
+- A surprise is a leaver who left sooner than somebody, and for whom the score missed at least half
+  of those pairs, with a tie as half. `--top N` lists the N costliest of those.
 - Headings may be in any case, and only those of ignored columns may be repeated.
 - Spaces and tabs around a cell's text are dropped, but no-break spaces aren't, and a space outside
   its quotes is refused. Ids, names and statuses have to match exactly.
