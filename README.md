@@ -48,7 +48,21 @@ Both are CSV with a header. Columns may come in any order, and others are ignore
 | | `risk` | A number on any scale, where higher means likelier to leave |
 
 The latest risk on or before a subscriber's starting day counts, and later ones are excluded. Anyone
-who then lacks a score is left out for every score. The top of the report counts both.
+who then lacks a score that's judged is left out for every score. The top of the report counts both.
+
+## Scores that few had
+
+A score's *reach* is how many subscribers in the subscribers file have a risk from it on or before
+their starting day. A score with less than half of the largest reach is set aside, as a small pilot
+or a misspelled name would be. Its rows are still checked, but the other scores are judged as if it
+weren't there, and the top of the report says so:
+
+    pilot: not judged, since only 1,353 subscribers had it and 5,000 had another score
+
+A score with half of the largest reach or more is judged, so it still narrows the study to those who
+have it, which can change the winner.
+
+To judge a pilot, give a subscribers file of just its subscribers, with the same scores file.
 
 ## Reading the report
 

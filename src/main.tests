@@ -185,3 +185,223 @@ test "a reader that goes away ends the tool with 141" with scenarios {
     expect process.wait_for_exit(1m) == 141
   })
 }
+
+// Consumers named a, b, c and so on, who stayed for 10, 20, 30 days and so on. The first few left.
+fn consumers(values: [Int], leavers: Size) -> Text {
+  var text = "subscriber,segment,value,start,days,status\n"
+  for at, value in values {
+    status = if at < leavers { "left" } else { "current" }
+    text.add("{Char(u8('a') + u8(at))},consumer,{value},2026-01-01,{10 * (at + 1)},{status}\n")
+  }
+
+  text
+}
+
+// A score's rows, from ids and risks such as "a=5 b=1".
+fn rated(score: Str, risks: Str, date: Str = "2026-01-01") -> Text {
+  risks.words().map(word => word.replace("=", ",{score},{date},") + "\n").join("")
+}
+
+fn run_on(people: Str, rows: [Text], options: Str = "") -> CommandResult {
+  write_file("people", people)
+  write_file("risks", "subscriber,score,date,risk\n{rows.join("")}")
+  run_command("people risks {options}")
+}
+
+fn expect_report(expected: Str, people: Str, rows: [Text], options: Str = "") {
+  with_tool(() => {
+    expect run_on(people, rows, options) == CommandResult { stdout: expected }
+  })
+}
+
+test "a pilot for one small segment is set aside" with scenarios {
+  var people = "subscriber,segment,value,start,days,status\n", usage = "", support = ""
+  for number in 1..=30 {
+    (days, is_business) = (10 * number, number % 5 == 1)
+    contract = if is_business { "business,2400" } else { "consumer,120" }
+    status = if number <= 24 { "left" } else { "current" }
+    people.add("s{number},{contract},2026-01-01,{days},{status}\n")
+    usage.add("s{number}={31 - number} ")
+    support.add("s{number}={if is_business { 51 - number } else { days - 10 }} ")
+  }
+
+  pilot = "s1=3 s6=1 s11=4 s16=1 s21=5 s26=9"
+  rows = [rated("usage", usage), rated("support", support), rated("pilot", pilot)]
+  expected = """
+    Judged 30 of 30 subscribers
+      pilot: not judged, since only 6 subscribers had it and 30 had another score
+
+    Overall: 30 subscribers, 24 left, 420 pairs
+      score    success       95% interval  right  wrong  tied
+      support   15.00%    0.00% to 70.30%     62    356     2
+      usage    100.00%  38.55% to 100.00%    420      0     0
+      usage against support: +85.00 ± 86.08 points, too close to call
+      usage against a coin toss: +50.00 ± 69.80 points, too close to call
+      No winner.
+
+    Segment business: 6 subscribers, 5 left, 15 pairs
+      score    success  95% interval  right  wrong  tied
+      support  100.00%       unknown     15      0     0
+      usage    100.00%       unknown     15      0     0
+      support against usage: 0.00 points, too few subscribers to tell
+      support against a coin toss: +50.00 points, too few subscribers to tell
+      No winner.
+
+    Segment consumer: 24 subscribers, 19 left, 266 pairs
+      score    success       95% interval  right  wrong  tied
+      support    0.00%    0.00% to 78.28%      0    266     0
+      usage    100.00%  21.72% to 100.00%    266      0     0
+      usage against support: +100.00 ± 127.53 points, too close to call
+      usage against a coin toss: +50.00 ± 95.65 points, too close to call
+      No winner.
+
+    Most expensive surprises for support
+      subscriber  segment   left after     value  right  wrong  tied  value missed
+      s21         business    210 days  2,400.00      1      8     0      2,133.33
+
+    """
+
+  expect_report(expected, people, rows, "--top 1")
+}
+
+test "one row with a misspelled score leaves nobody out" with scenarios {
+  rows = [rated("usage", "a=5 b=1 c=4 d=2 e=3"), rated("Usage", "a=9")]
+  expected = """
+    Judged 5 of 5 subscribers
+      Usage: not judged, since only 1 subscriber had it and 5 had another score
+
+    Overall: 5 subscribers, 3 left, 9 pairs
+      score  success  95% interval  right  wrong  tied
+      usage   66.67%       unknown      6      3     0
+      usage against a coin toss: +16.66 points, too few subscribers to tell
+      No winner.
+
+    Segment consumer: 5 subscribers, 3 left, 9 pairs
+      score  success  95% interval  right  wrong  tied
+      usage   66.67%       unknown      6      3     0
+      usage against a coin toss: +16.66 points, too few subscribers to tell
+      No winner.
+
+    Most expensive surprises for usage
+      subscriber  segment   left after   value  right  wrong  tied  value missed
+      b           consumer     20 days  200.00      0      3     0        200.00
+
+    """
+
+  expect_report(expected, consumers([100, 200, 300, 400, 500], leavers: 3), rows)
+}
+
+test "a score with exactly half of the largest reach still narrows the study" with scenarios {
+  rows = [
+    rated("usage", "a=6 b=5 c=4 d=3 e=2 f=1"),
+    rated("billing", "a=1 b=3 d=2"),
+    rated("pilot", "e=1 f=2"),
+  ]
+
+  expected = """
+    Judged 3 of 6 subscribers
+      billing: missing for 3 subscribers, left out for every score
+      pilot: not judged, since only 2 subscribers had it and 6 had another score
+
+    Overall: 3 subscribers, 2 left, 3 pairs
+      score    success  95% interval  right  wrong  tied
+      billing   33.33%       unknown      1      2     0
+      usage    100.00%       unknown      3      0     0
+      usage against billing: +66.66 points, too few subscribers to tell
+      usage against a coin toss: +50.00 points, too few subscribers to tell
+      No winner.
+
+    Segment consumer: 3 subscribers, 2 left, 3 pairs
+      score    success  95% interval  right  wrong  tied
+      billing   33.33%       unknown      1      2     0
+      usage    100.00%       unknown      3      0     0
+      usage against billing: +66.66 points, too few subscribers to tell
+      usage against a coin toss: +50.00 points, too few subscribers to tell
+      No winner.
+
+    Most expensive surprises for billing
+      subscriber  segment   left after   value  right  wrong  tied  value missed
+      a           consumer     10 days  100.00      0      2     0        100.00
+
+    """
+
+  expect_report(expected, consumers([100, 200, 300, 400, 500, 600], leavers: 3), rows)
+}
+
+test "the size of the subscribers file plays no part in setting a score aside" with scenarios {
+  people = consumers(List.filled_by(12, at => 100 * (at + 1)), leavers: 4)
+  rows = [
+    rated("usage", "a=5 b=4 c=3 d=2 e=1"),
+    rated("billing", "a=3 b=1 e=2"),
+    rated("pilot", "a=1 b=2"),
+  ]
+
+  expected = """
+    Judged 3 of 12 subscribers
+      billing: missing for 9 subscribers, left out for every score
+      pilot: not judged, since only 2 subscribers had it and 5 had another score
+      usage: missing for 7 subscribers, left out for every score
+
+    Overall: 3 subscribers, 2 left, 3 pairs
+      score    success  95% interval  right  wrong  tied
+      billing   66.67%       unknown      2      1     0
+      usage    100.00%       unknown      3      0     0
+      usage against billing: +33.33 points, too few subscribers to tell
+      usage against a coin toss: +50.00 points, too few subscribers to tell
+      No winner.
+
+    Segment consumer: 3 subscribers, 2 left, 3 pairs
+      score    success  95% interval  right  wrong  tied
+      billing   66.67%       unknown      2      1     0
+      usage    100.00%       unknown      3      0     0
+      usage against billing: +33.33 points, too few subscribers to tell
+      usage against a coin toss: +50.00 points, too few subscribers to tell
+      No winner.
+
+    """
+
+  expect_report(expected, people, rows, "--top 0")
+}
+
+test "older rows, late rows and strangers add nothing to a score's reach" with scenarios {
+  rows = [
+    rated("usage", "a=5 b=4 c=3 d=2 e=1"),
+    rated("pilot", "a=1 b=2"),
+    rated("pilot", "a=3 b=4", "2025-12-01"),
+    rated("pilot", "c=1 d=2 e=3", "2026-01-02"),
+    rated("pilot", "x=1 y=2"),
+    rated("exit", "a=9", "2026-02-01"),
+  ]
+
+  expected = """
+    Judged 5 of 5 subscribers
+      exit: excluded 1 row dated after the starting day
+      exit: not judged, since nobody had it by their starting day
+      pilot: excluded 3 rows dated after the starting day
+      pilot: not judged, since only 2 subscribers had it and 5 had another score
+      Ignored 2 score rows for unknown subscribers.
+
+    Overall: 5 subscribers, 2 left, 7 pairs
+      score  success  95% interval  right  wrong  tied
+      usage  100.00%       unknown      7      0     0
+      usage against a coin toss: +50.00 points, too few subscribers to tell
+      No winner.
+
+    Segment consumer: 5 subscribers, 2 left, 7 pairs
+      score  success  95% interval  right  wrong  tied
+      usage  100.00%       unknown      7      0     0
+      usage against a coin toss: +50.00 points, too few subscribers to tell
+      No winner.
+
+    """
+
+  expect_report(expected, consumers([100, 200, 300, 400, 500], leavers: 2), rows)
+}
+
+test "a dispute or a bad row stops the run, even in a score that's set aside" with scenarios {
+  rows = [rated("usage", "a=5 b=4 c=3 d=2 e=1"), rated("pilot", each("a=1 a=2", "a=1 b=high"))]
+  with_tool(() => {
+    found = run_on(consumers([100, 200, 300, 400, 500], leavers: 2), rows)
+    expect found.exit_code == 1 and found.stdout == "" and found.stderr.contains("line 8")
+  })
+}

@@ -35,10 +35,13 @@ fn coverage_text(found: Study) -> Text {
       )
     }
 
-    if not score.is_judged {
+    if score.reach == 0 {
       out.add("  {name}: not judged, since nobody had it by their starting day\n")
-    } else if score.missing > 0 {
-      missing = score.missing.with_noun("subscriber")
+    } else if not score.is_judged {
+      out.add("  {name}: not judged, since only {score.reach.with_noun("subscriber")} had it ")
+      out.add("and {found.largest_reach.with_commas()} had another score\n")
+    } else if score.reach < found.subscriber_count {
+      missing = (found.subscriber_count - score.reach).with_noun("subscriber")
       out.add("  {name}: missing for {missing}, left out for every score\n")
     }
   }

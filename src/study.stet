@@ -1,4 +1,5 @@
-// Judges the scores on the subscribers who have all of them, overall and within each segment.
+// Sets aside the scores that few had, and judges the rest on the subscribers who have all of them,
+// overall and within each segment.
 part proofs/study
 
 import parallel
@@ -15,9 +16,14 @@ import ./surprises { Surprise }
 import ./uncertainty { Sample, Success }
 import ./verdict { Verdict }
 
-// `missing` counts the subscribers who had no risk from this score by their starting day.
-// A score that nobody had isn't judged, or it would leave nobody to judge the others on.
-pub data Coverage { name: Text, late_rows: Size, missing: Size, is_judged: Bool }
+// `reach` counts the subscribers who had a risk from this score by their starting day.
+pub data Coverage { name: Text, late_rows: Size, reach: Size, is_judged: Bool }
+
+// Whether somebody had this score in time, and no score reached more than twice as many.
+spec fn deserves_judging(name: Text, given: Risks) -> Bool {
+  reach = given.score_named(name).count
+  reach > 0 and every other in given.scores { other.count <= 2 * reach }
+}
 
 pub data Performance { tally: Tally, success: Success }
 
@@ -61,6 +67,7 @@ pub data Loss { id: Text, subscriber: Subscriber, surprise: Surprise }
 pub data Study {
   subscriber_count: Size,
   unmatched_rows: Size,
+  largest_reach: Size,
   coverage: List<Coverage>,
   judged: List<Text>,
   overall: Group,
@@ -73,9 +80,9 @@ pub fn run(take book: Roster, take given: Risks, max_surprises: Size) -> Study {
 
   spec everyone = (old given).having_all(result.judged)
 
-  // Every score that anybody had in time is judged.
+  // Every score that anybody had in time is judged, unless it's set aside.
   claim every name, _ in (old given).score_names {
-    if (old given).score_named(name).count > 0 { result.judged.has(name) }
+    if deserves_judging(name, old given) { result.judged.has(name) }
   }
 
   // The counts are what checking each pair would give, overall and among each segment's own
@@ -102,7 +109,8 @@ pub fn run(take book: Roster, take given: Risks, max_surprises: Size) -> Study {
   claim every losses in result.losses { are_leavers(losses) }
 
   (ids, details) = book.without_index()
-  (coverage, unmatched_rows) = (find_coverage(given, ids.count()), given.unmatched_rows)
+  largest_reach = given.scores.map(score => score.count).max() else 0
+  (coverage, unmatched_rows) = (find_coverage(given, largest_reach), given.unmatched_rows)
   judged = coverage.filter(score => score.is_judged).map(score => score.name)
   spec all_risks = given
   members = find_members(take given, judged)
@@ -142,6 +150,7 @@ pub fn run(take book: Roster, take given: Risks, max_surprises: Size) -> Study {
   Study {
     subscriber_count: ids.count(),
     unmatched_rows,
+    largest_reach,
     coverage,
     judged,
     overall,
@@ -151,9 +160,9 @@ pub fn run(take book: Roster, take given: Risks, max_surprises: Size) -> Study {
 }
 
 // A score that only strangers have isn't reported on.
-fn find_coverage(given: Risks, subscriber_count: Size) -> List<Coverage> {
+fn find_coverage(given: Risks, largest_reach: Size) -> List<Coverage> {
   claim every name, _ in given.score_names {
-    if given.score_named(name).count > 0 {
+    if reaches_enough(given.score_named(name).count, largest_reach) {
       any score in result { score.name == name and score.is_judged }
     }
   }
@@ -162,9 +171,14 @@ fn find_coverage(given: Risks, subscriber_count: Size) -> List<Coverage> {
     score = given.scores[given.score_names[name]]
     if score.count + score.late_rows == 0 { return none }
 
-    missing = subscriber_count - score.count
-    Coverage { name, late_rows: score.late_rows, missing, is_judged: score.count > 0 }
+    is_judged = reaches_enough(score.count, largest_reach)
+    Coverage { name, late_rows: score.late_rows, reach: score.count, is_judged }
   })
+}
+
+// A score that few had isn't judged, or it would leave only those few to judge the others on.
+fn reaches_enough(reach: Size, largest_reach: Size) -> Bool {
+  reach > 0 and 2 * reach >= largest_reach
 }
 
 // The numbers of the subscribers who have every score that's judged, and each score's risks for

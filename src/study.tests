@@ -55,14 +55,15 @@ fn Group.tallies(self) -> List<Tally> { @performances.map(one => one.tally) }
 test "each group has the plain counts, of those with every score in time" (people: List<Person>) {
   found = study_of(people)
   kept = people.filter(one => one.scored <= one.start)
-  if kept.is_empty() {
+  if kept.is_empty() or 2 * kept.size < people.size {
     expect found.judged.join(" ") == if people.is_empty() { "" } else { "a" }
     expect found.overall.size == people.size
+    expect found.overall.tallies() == plain_tallies(people).first_items(1)
     return
   }
 
   expect found.judged == ["a", "b"]
-  expect found.coverage[1].missing == people.size - kept.size
+  expect found.coverage[1].reach == kept.size and found.subscriber_count == people.size
   expect found.overall.tallies() == plain_tallies(kept)
   expect found.overall.leavers == kept.count(one => one.status is :left)
   expect found.segments.sum(((_, group)) => group.size) == kept.size
@@ -89,14 +90,18 @@ fn plain_losses(people: [Person], ids: [Int], name: Str) -> List<(Text, Int, Tal
 test "each score's surprises name the right people, when others are left out" (
   people: List<Person>,
 ) {
-  ids = List.filled_by(people.size, id => id).filter(id => people[id].scored <= people[id].start)
-  if ids.is_empty() { return }
+  if people.is_empty() { return }
+
+  everyone = List.filled_by(people.size, id => id)
+  having_b = everyone.filter(id => people[id].scored <= people[id].start)
+  names: List<Str> = if 2 * having_b.size < people.size { ["a"] } else { ["a", "b"] }
+  ids = if names.has("b") { having_b } else { everyone }
 
   found = study_of(people).losses.map(losses => losses.map(loss => {
     (loss.id, Int(loss.subscriber.value.units), loss.surprise.tally, Int(loss.surprise.cost.units))
   }))
 
-  expect found == ["a", "b"].map(name => plain_losses(people, ids, name))
+  expect found == names.map(name => plain_losses(people, ids, name))
 }
 
 test "scores made with hindsight change nothing but the count of late rows" (people: List<Person>) {
@@ -109,6 +114,51 @@ test "scores made with hindsight change nothing but the count of late rows" (peo
 
   honest = study_of(people)
   expect Study { ..study_of(people, hindsight), coverage: honest.coverage } == honest
+}
+
+// Gives a score to the first `reach` of `size` subscribers, twice each. The rest have it too late,
+// and `size` strangers have it too.
+fn rows_reaching(name: Str, reach: Size, size: Size) -> Text {
+  var rows = ""
+  for id in 0..size {
+    year = if id < reach { 2025 } else { 9999 }
+    rows.add("{id},{name},{year}-01-01,0\n{id},{name},{year}-01-02,{id}\n")
+    rows.add("stranger {id},{name},2025-01-01,0\n")
+  }
+
+  rows
+}
+
+test "a score is judged just if it has half of the largest reach, whatever the book's size" {
+  (size, reaches) = (each(5, 11), [each(0..6), each(0..6), each(0..6)])
+  var roster_text = "subscriber,segment,value,start,days,status\n"
+  var scores_text = "subscriber,score,date,risk\n"
+  for id in 0..size { roster_text.add("{id},north,1,2026-01-01,{id},left\n") }
+  for name, reach in reaches { scores_text.add(rows_reaching("{name}", reach, size)) }
+
+  found = study_of_files(roster_text, scores_text)
+  largest = max(reaches[0], max(reaches[1], reaches[2]))
+  judged = [0, 1, 2].filter(name => reaches[name] >= max(largest.ceil_div(2), 1))
+  expect found.largest_reach == largest
+  expect found.coverage.map(score => (score.name, Int(score.reach), score.is_judged))
+    == [0, 1, 2].map(name => ("{name}", reaches[name], judged.has(name)))
+  expect found.judged == judged.map(name => "{name}")
+  expect found.overall.size == (judged.map(name => reaches[name]).min() else 0)
+}
+
+test "a score that's set aside changes nothing but the top of the report" (
+  people: List<Person>,
+  drawn: u8,
+) {
+  if people.size < 3 { return }
+
+  // These come before, between and after the scores that are judged.
+  name = each("A", "ab", "c")
+  reach = 1 + Int(drawn) % ((people.size - 1) / 2)
+  (usual, found) = (study_of(people), study_of(people, rows_reaching(name, reach, people.size)))
+  aside = Coverage { name, late_rows: 2 * (people.size - reach), reach, is_judged: false }
+  coverage = (usual.coverage + [aside]).sorted_by(score => score.name[..])
+  expect found == Study { ..usual, coverage, unmatched_rows: people.size }
 }
 
 test "margins are widened for each rival, and for each segment that's reported on" {

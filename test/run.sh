@@ -71,3 +71,13 @@ expect_text err 'line 9002: line 2 gives another risk'
 # A file that isn't UTF-8 is reported as that, even if a bad row comes first.
 printf '0,x,never,1\n\377\n' >> risks
 expect_exit 2 "$PROGRAM" people risks
+
+# A pilot for the demo's businesses adds one line to its report, and changes no margin or winner.
+python3 "$(dirname "$0")/../demo/make_data.py" 5000 .
+expect_exit 0 "$PROGRAM" subscribers.csv scores.csv
+mv out expected
+awk -F, '$2 == "business" { print $1 ",pilot," $4 "," NR % 7 }' subscribers.csv >> scores.csv
+expect_exit 0 "$PROGRAM" subscribers.csv scores.csv
+set_aside='  pilot: not judged, since only 1,353 subscribers had it and 5,000 had another score'
+expect_text out "$set_aside"
+grep -vxF "$set_aside" out | cmp expected -
