@@ -74,10 +74,10 @@ To judge a pilot, give a subscribers file of just its subscribers, with the same
 - **A winner** has to lead every other score, and a coin toss, by more than the ± beside that lead.
   These margins compare scores on the same subscribers, so a lead can be clear where two intervals
   overlap. They're widened for the number of rivals, and of segments.
-- **A surprise** is a leaver whom the score didn't rank above everyone who outlasted them. They're
-  listed by the value missed, which is their contract's value times the share of those pairs that
-  were wrong, again with a tie as half. So a large contract can head the list though the score
-  mostly saw it coming. Its right and wrong counts show that.
+- **A surprise** is a leaver who left sooner than somebody, and for whom the score missed at least
+  half of those pairs, again with a tie as half. So wrong is at least right. `--top N` lists the N
+  costliest, by the value missed, which is their contract's value times the share that was missed.
+  A score with no surprise has no section.
 
 ## Speed
 

@@ -51,9 +51,8 @@ test "a whole report, worked out by hand" with scenarios {
       No winner.
 
     Most expensive surprises for usage
-      subscriber  segment  left after     value  right  wrong  tied  value missed
-      bo          pro         20 days    500.50      0      1     0        500.50
-      ann         pro         10 days  1,200.00      1      0     1        300.00
+      subscriber  segment  left after   value  right  wrong  tied  value missed
+      bo          pro         20 days  500.50      0      1     0        500.50
 
     """
 
@@ -64,7 +63,10 @@ test "a whole report, worked out by hand" with scenarios {
 
 test "--top limits the surprises" with scenarios {
   with_tool(() => {
-    expect run_command("people risks --top 1").stdout.ends_with(" 500.50\n")
+    // With this risk, half of ann's pairs are missed, so there are two surprises.
+    write_file("risks", scores_text.replace("ann,usage,2026-01-01,0.5", "ann,usage,2026-01-01,0.4"))
+    expect run_command("people risks --top 2").stdout.ends_with(" 500.50\n")
+    expect run_command("people risks --top 1").stdout.ends_with(" 600.00\n")
     expect run_command("people risks --top 0").stdout.ends_with("No winner.\n")
     expect run_command("people risks --top -1").exit_code == 2
   })
@@ -404,4 +406,73 @@ test "a dispute or a bad row stops the run, even in a score that's set aside" wi
     found = run_on(consumers([100, 200, 300, 400, 500], leavers: 2), rows)
     expect found.exit_code == 1 and found.stdout == "" and found.stderr.contains("line 8")
   })
+}
+
+test "a large contract that was foreseen takes up no place among the surprises" with scenarios {
+  rows = [rated("usage", "a=4 b=1 c=2 d=3 e=5"), rated("billing", "a=4 b=3 c=1 d=2 e=5")]
+  expected = """
+    Judged 5 of 5 subscribers
+
+    Overall: 5 subscribers, 2 left, 7 pairs
+      score    success  95% interval  right  wrong  tied
+      billing   71.43%       unknown      5      2     0
+      usage     42.86%       unknown      3      4     0
+      billing against usage: +28.57 points, too few subscribers to tell
+      billing against a coin toss: +21.42 points, too few subscribers to tell
+      No winner.
+
+    Segment consumer: 5 subscribers, 2 left, 7 pairs
+      score    success  95% interval  right  wrong  tied
+      billing   71.43%       unknown      5      2     0
+      usage     42.86%       unknown      3      4     0
+      billing against usage: +28.57 points, too few subscribers to tell
+      billing against a coin toss: +21.42 points, too few subscribers to tell
+      No winner.
+
+    Most expensive surprises for usage
+      subscriber  segment   left after   value  right  wrong  tied  value missed
+      b           consumer     20 days  900.00      0      3     0        900.00
+
+    """
+
+  expect_report(expected, consumers([1_000_000, 900, 100, 100, 100], leavers: 2), rows, "--top 1")
+}
+
+test "exactly half of a leaver's pairs missed is a surprise, but no pairs isn't" with scenarios {
+  rows = [rated("usage", "a=3 b=2 c=3 d=3 e=1 f=1"), rated("flat", "a=1 b=1 c=1 d=1 e=1 f=1")]
+  expected = """
+    Judged 6 of 6 subscribers
+
+    Overall: 6 subscribers, 6 left, 15 pairs
+      score  success  95% interval  right  wrong  tied
+      flat    50.00%       unknown      0      0    15
+      usage   73.33%       unknown      9      2     4
+      usage against flat: +23.33 points, too few subscribers to tell
+      usage against a coin toss: +23.33 points, too few subscribers to tell
+      No winner.
+
+    Segment consumer: 6 subscribers, 6 left, 15 pairs
+      score  success  95% interval  right  wrong  tied
+      flat    50.00%       unknown      0      0    15
+      usage   73.33%       unknown      9      2     4
+      usage against flat: +23.33 points, too few subscribers to tell
+      usage against a coin toss: +23.33 points, too few subscribers to tell
+      No winner.
+
+    Most expensive surprises for flat
+      subscriber  segment   left after     value  right  wrong  tied  value missed
+      a           consumer     10 days  1,000.00      0      0     5        500.00
+      b           consumer     20 days    800.00      0      0     4        400.00
+      c           consumer     30 days    600.00      0      0     3        300.00
+      d           consumer     40 days    400.00      0      0     2        200.00
+      e           consumer     50 days    200.00      0      0     1        100.00
+
+    Most expensive surprises for usage
+      subscriber  segment   left after   value  right  wrong  tied  value missed
+      b           consumer     20 days  800.00      2      2     0        400.00
+      e           consumer     50 days  200.00      0      0     1        100.00
+
+    """
+
+  expect_report(expected, consumers([1000, 800, 600, 400, 200, 5000], leavers: 6), rows)
 }

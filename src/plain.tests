@@ -45,6 +45,13 @@ pub fn count(predictions: [Prediction]) -> Counts {
   Counts { total, shares }
 }
 
+// They left sooner than somebody, and at least half of those pairs were missed, with a tie as half.
+pub fn is_surprise(as_leaver: Tally) -> Bool {
+  pair_count = as_leaver.right + as_leaver.wrong + as_leaver.tied
+  missed = F64(as_leaver.wrong) + F64(as_leaver.tied) / 2.0
+  pair_count > 0 and missed >= F64(pair_count) / 2.0
+}
+
 // The margin of a score's lead over its rival, in basis points.
 pub fn margin(score: [Prediction], rival: [Prediction], comparisons: Int) -> Size? {
   (own, other) = (count(score), count(rival))

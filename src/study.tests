@@ -78,7 +78,7 @@ fn plain_losses(people: [Person], ids: [Int], name: Str) -> List<(Text, Int, Tal
   var losses = List<(Text, Int, Tally, Int)>()
   for at, share in plain.count(predictions).shares {
     (cents, tally) = (100 * people[ids[at]].value, share.as_leaver)
-    if tally.right == tally.pairs() { continue }
+    if not plain.is_surprise(tally) { continue }
 
     missed = (cents * (2 * tally.wrong + tally.tied) + tally.pairs()) / (2 * tally.pairs())
     losses.push(("{ids[at]}", cents, tally, missed))

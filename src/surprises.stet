@@ -1,4 +1,4 @@
-// Finds the valuable subscribers who left although a score ranked them as safe.
+// Finds the valuable leavers for whom a score did no better than a coin toss.
 import ./lineup { Lineup }
 import ./pairs { Counts, Tally }
 import ./subscribers { Money }
@@ -22,7 +22,7 @@ pub fn costliest(
     if value < least_cost { continue }
 
     tally = counts.as_leaver(line, at)
-    if tally.wrong + tally.tied == 0 { continue }
+    if not is_surprise(tally) { continue }
 
     cost = cost_of(value, tally)
     if cost >= least_cost { found.push(Surprise { at, tally, cost }) }
@@ -37,6 +37,9 @@ pub fn costliest(
   found.truncate(limit)
   found
 }
+
+// Whether a leaver has pairs, and the score missed at least half of them, with a tie as half.
+fn is_surprise(tally: Tally) -> Bool { tally.pairs() > 0 and tally.wrong >= tally.right }
 
 // The contract's value times the share of pairs that were missed, with a tie as half.
 fn cost_of(value: Money, tally: Tally) -> Money {

@@ -10,17 +10,18 @@ test "surprises are ranked by the value that was missed" {
   predictions = [
     left(1, 0.9),  // foreseen
     left(1, 0.0),  // two pairs wrong and one tied, so 5/6 missed
-    left(1, 0.4),  // two right and one tied, so 1/6 missed
+    left(1, 0.4),  // two right and one tied, so foreseen, though 1/6 of a large value was missed
     left(1, 0.0),  // as costly as the second
+    left(1, 0.2),  // one right, one wrong and one tied, so exactly half missed
     current(9, 0.4),
     current(9, 0.2),
     left(10, 0.0),  // not known to have left sooner than anyone
   ]
 
-  values: List<Money> = [9000, 100, 1000.02, 100, 9000, 9000, 9000]
+  values: List<Money> = [9000, 100, 1000.02, 100, 200.01, 9000, 9000, 9000]
   expect top(values, predictions, 9).map(one => "{one.at}: {one.cost}")
-    == ["2: 166.67", "1: 83.33", "3: 83.33"]
-  expect top(values, predictions, 1).map(one => one.at) == [2]
+    == ["4: 100.01", "1: 83.33", "3: 83.33"]
+  expect top(values, predictions, 1).map(one => one.at) == [4]
 }
 
 test "a current subscriber is never a surprise" (predictions: List<Prediction>, value: Money) {
@@ -37,7 +38,7 @@ test "the shortlist is the top of the whole list" (people: List<(u8, u8, u8)>, l
   var all = List<Surprise>()
   for at, share in plain.count(predictions).shares {
     tally = share.as_leaver
-    if tally.right < tally.pairs() {
+    if plain.is_surprise(tally) {
       all.push(Surprise { at, tally, cost: cost_of(values[at], tally) })
     }
   }
