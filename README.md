@@ -120,9 +120,13 @@ src/latest.stet define their terms, and src/proofs/ has the lemmas.
   score. That covers comparing dates, fetching the starting day and merging the file's pieces. That
   every row of the file is read, and matched to the right subscriber and score, is only tested, as
   is the number of excluded rows.
-- **The same pairs for every score.** It's proved that every score is judged on the same
-  subscribers, who are exactly those with a risk in time from each score that's judged, and that
-  every score that anybody had in time is judged. That no other score is judged is only tested.
+- **Which scores are judged.** It's proved that a score is judged exactly when somebody had it in
+  time and its reach is at least half of the largest. It's proved that one that's set aside is handed
+  to the report by name, with its reach and the largest. Printing its line is only tested.
+- **The same pairs for every score.** It's proved that every score that's judged is judged on the
+  same subscribers, who are exactly those with a risk in time from each of them. So a score that's
+  set aside changes no count of pairs. That it changes no margin, winner or surprise is only tested,
+  by comparing whole studies with and without its rows.
 - **Winners.** It's proved, overall and in each segment, that no score did better than the leader,
   that the leader wins exactly when each of its leads is above its margin, and that a winner has a
   higher success rate than every other score and a coin toss.

@@ -25,6 +25,15 @@ spec fn deserves_judging(name: Text, given: Risks) -> Bool {
   reach > 0 and every other in given.scores { other.count <= 2 * reach }
 }
 
+spec fn Coverage.is_true_to(self, given: Risks) -> Bool {
+  @reach == given.score_named(@name).count and @is_judged == deserves_judging(@name, given)
+}
+
+spec fn is_largest_reach(reach: Int, given: Risks) -> Bool {
+  (reach == 0 or any score in given.scores { score.count == reach })
+    and every score in given.scores { score.count <= reach }
+}
+
 pub data Performance { tally: Tally, success: Success }
 
 // If a group has no pairs to judge, it has no performances and no verdict.
@@ -80,10 +89,18 @@ pub fn run(take book: Roster, take given: Risks, max_surprises: Size) -> Study {
 
   spec everyone = (old given).having_all(result.judged)
 
-  // Every score that anybody had in time is judged, unless it's set aside.
+  // Every score that anybody had in time is judged, unless it's set aside, and no other is.
+  claim every name: Text { result.judged.has(name) == deserves_judging(name, old given) }
+
+  // Each of them is named, even if it's set aside, with its own reach and the largest.
   claim every name, _ in (old given).score_names {
-    if deserves_judging(name, old given) { result.judged.has(name) }
+    if (old given).score_named(name).count > 0 {
+      any score in result.coverage { score.name == name }
+    }
   }
+
+  claim every score in result.coverage { score.is_true_to(old given) }
+  claim is_largest_reach(result.largest_reach, old given)
 
   // The counts are what checking each pair would give, overall and among each segment's own
   // members.
@@ -161,9 +178,11 @@ pub fn run(take book: Roster, take given: Risks, max_surprises: Size) -> Study {
 
 // A score that only strangers have isn't reported on.
 fn find_coverage(given: Risks, largest_reach: Size) -> List<Coverage> {
+  proved require is_largest_reach(largest_reach, given)
+  claim every score in result { score.is_true_to(given) }
   claim every name, _ in given.score_names {
-    if reaches_enough(given.score_named(name).count, largest_reach) {
-      any score in result { score.name == name and score.is_judged }
+    if given.score_named(name).count > 0 {
+      any score in result { score.name == name }
     }
   }
 
