@@ -114,15 +114,18 @@ src/latest.stet define their terms, and src/proofs/ has the lemmas.
 - **Current subscribers.** It's proved that a row is read as left only if its own status says
   `left`, and that someone who was read as current is never counted as a leaver, paired as one or
   listed as a surprise. Each leaver is paired with exactly those who are known to have stayed
-  longer. Which leavers are the costliest surprises is only tested.
+  longer.
+- **Surprises.** It's proved that each surprise has one leaver's exact counts for that score, with
+  at least one pair, and no more right than wrong. That it bears that leaver's id, and that the
+  costliest are all listed, in order, is only tested.
 - **Late scores.** It's proved that no risk that counts is dated after its subscriber's starting
   day, and that it's the latest in time of all the rows that were read for that subscriber and
   score. That covers comparing dates, fetching the starting day and merging the file's pieces. That
   every row of the file is read, and matched to the right subscriber and score, is only tested, as
   is the number of excluded rows.
 - **Which scores are judged.** It's proved that a score is judged exactly when somebody had it in
-  time and its reach is at least half of the largest. It's proved that one that's set aside is handed
-  to the report by name, with its reach and the largest. Printing its line is only tested.
+  time and its reach is at least half of the largest. It's proved that one that's set aside is
+  handed to the report by name, with its reach and the largest. Printing its line is only tested.
 - **The same pairs for every score.** It's proved that every score that's judged is judged on the
   same subscribers, who are exactly those with a risk in time from each of them. So a score that's
   set aside changes no count of pairs. That it changes no margin, winner or surprise is only tested,

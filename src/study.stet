@@ -125,6 +125,12 @@ pub fn run(take book: Roster, take given: Risks, max_surprises: Size) -> Study {
   // A current subscriber is never listed as a surprise.
   claim every losses in result.losses { are_leavers(losses) }
 
+  // Nor is anyone for whom that score got more pairs right than wrong.
+  claim result.losses.size == result.judged.size and every score, name in result.judged {
+    keys = (old given).keys_from(name, everyone)
+    were_missed(result.losses[score], (old book.details).stays_of(everyone), keys)
+  }
+
   (ids, details) = book.without_index()
   largest_reach = given.scores.map(score => score.count).max() else 0
   (coverage, unmatched_rows) = (find_coverage(given, largest_reach), given.unmatched_rows)
@@ -283,6 +289,9 @@ fn judge_overall(
   claim result.0.is_fair(members.risks.size)
   claim result.1.is_fair(members.risks.size * segments.size)
   claim every losses in result.2 { are_leavers(losses) }
+  claim result.2.size == members.risks.size and every score, keys in members.risks {
+    were_missed(result.2[score], details.stays_of(members.numbers), keys.values())
+  }
 
   numbers = members.numbers
   positions: [u32] = if segments.is_empty() { [] } else { segments[0].positions }
@@ -319,6 +328,10 @@ spec fn are_leavers(losses: [Loss]) -> Bool {
   every loss in losses { loss.subscriber.stay.status is :left }
 }
 
+spec fn were_missed(losses: [Loss], stays: [Stay], keys: [u64]) -> Bool {
+  every loss in losses { loss.surprise.is_real_in(exact.people(stays, keys)) }
+}
+
 fn find_losses(
   line: Lineup,
   counts: Counts,
@@ -328,6 +341,9 @@ fn find_losses(
   limit: Size,
 ) -> List<Loss> {
   claim if line.stays == details.stays_of(numbers) { are_leavers(result) }
+  claim every keys: List<u64> {
+    if counts.are_exact(line, keys) { were_missed(result, line.stays, keys) }
+  }
 
   found = surprises.costliest(line, counts, at => details.values[numbers[at]], limit)
   var losses = List<Loss>()

@@ -1,10 +1,20 @@
 // Finds the valuable leavers for whom a score did no better than a coin toss.
+import ./exact { Person }
 import ./lineup { Lineup }
 import ./pairs { Counts, Tally }
 import ./subscribers { Money }
 
 // `at` is the subscriber's position, and `tally` has the pairs in which they left sooner.
 pub data Surprise { at: Size, tally: Tally, cost: Money }
+
+// Whether it has what checking each of that subscriber's pairs would give, and there are some, and
+// no more of them are right than wrong.
+pub spec fn Surprise.is_real_in(self, group: [Person]) -> Bool {
+  @at < group.size
+    and @tally.is_share_of(group[@at], group)
+    and @tally != Tally {}
+    and @tally.right <= @tally.wrong
+}
 
 // The costliest come first, and equal costs keep their subscribers' order.
 pub fn costliest(
@@ -14,6 +24,11 @@ pub fn costliest(
   limit: Size,
 ) -> List<Surprise> {
   claim every surprise in result { line.stays.get(surprise.at)?.status == :left }
+  claim every risks: List<u64> {
+    if counts.are_exact(line, risks) {
+      every surprise in result { surprise.is_real_in(exact.people(line.stays, risks)) }
+    }
+  }
 
   var found = List<Surprise>(), least_cost: Money = 0
   for at in 0..line.seats.size {
