@@ -321,6 +321,13 @@ fn judge_overall(
     ),
   )
 
+  // Without these steps, the claim about the first segment needs the prover's longer search.
+  prove every score, keys in members.risks {
+    own = exact.people(part.line.stays, exact.pick(keys.values(), positions))
+    part_counts[score].total.is_total_of(own)
+  }
+
+  prove largest.is_of_some(positions, members, details)
   (overall, largest, losses)
 }
 
