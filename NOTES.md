@@ -16,6 +16,11 @@ None.
 8. A score that's set aside is always named, and never changes another score's counts, margins,
    surprises or the winner.
 9. Nobody is listed as a surprise for a score that got more of their pairs right than wrong.
+10. Every call list uses exactly N calls, each counted once as left, stayed or not known, and the
+    order of the files' rows never changes the section on calls.
+11. On a call list, a current subscriber never counts as left, nor as stayed before `--within` days
+    have passed.
+12. No winner for calls is named when any lead is within its margin.
 
 ## Other rules
 - Each subscriber has their own starting day, and their stay is counted from it.
@@ -43,3 +48,8 @@ None.
   and it has no winner.
 - A lead is rounded down to 0.01 points, and its margin up, before the two are compared.
 - Scores and segments are listed by name. Surprises that cost the same keep the file's order.
+- Call lists are level only if their exact numbers of leavers are equal, and not if they just round
+  alike.
+- Each cell of the table of calls is rounded by itself, so a printed row can be 0.01 off N.
+- A lead in leavers, and its margin, have commas between thousands, as the table does.
+- The section on calls is printed even if nobody left, or there are no pairs.
