@@ -71,6 +71,10 @@ pub inline fn Keys.of(count: Size, key: fn(Int) -> u64) -> Keys {
   Keys { highs, lows }
 }
 
+pub inline fn Keys.value_at(self, at: Size) -> u64 {
+  entry(@highs[at], if @lows.is_empty() { 0 } else { @lows[at] })
+}
+
 pub fn Keys.pick(self, positions: [u32]) -> Keys {
   claim result.values().size == positions.size
   claim every k, at in positions { at < @values().size and result.values()[k] == @values()[at] }
