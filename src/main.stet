@@ -2,6 +2,8 @@ import cli
 import cores
 import io
 import system
+import ./call_list { CallCount }
+import ./calls { Plan }
 import ./grid { Refused }
 import ./pieces { Source }
 import ./report
@@ -9,6 +11,7 @@ import ./risks
 import ./roster
 import ./scores
 import ./sheet
+import ./stays { Days }
 import ./study
 import ./subscribers
 
@@ -17,9 +20,15 @@ data Options {
   subscribers: cli.File,  // CSV with subscriber, segment, value, start, days, status
   scores: cli.File,       // CSV with subscriber, score, date, risk
   top: Size = 5,          // how many surprises to list for each score
+  calls: CallCount?,      // show what each score's top N calls would have reached
+  within: Days?,          // with --calls, count those who left within DAYS days (90 by default)
+} where calls is not none or within is none, "--within needs --calls"
+
+Options is cli.Cli {
+  subscribers as "SUBSCRIBERS", scores as "SCORES", within as "--within DAYS"
 }
 
-Options is cli.Cli { subscribers as "SUBSCRIBERS", scores as "SCORES" }
+const default_within = 90
 
 type Failure = bad_data(Text) | read_failed(Text) | write_failed(Text)
 
@@ -62,7 +71,9 @@ fn run(options: Options) {
     source => risks.load(source, book),
     text => { _ = scores.parse(text, book.by_id()) },
   )
-  output = report.text(study.run(book, given, options.top))
+  within = options.within else default_within
+  plan = options.calls.map(count => Plan { calls: count, within })
+  output = report.text(study.run(book, given, options.top, plan))
   io.with_stdout(printer => printer(output)) catch e {
     fail Failure.write_failed("the output is incomplete: {e.text()}")
   }

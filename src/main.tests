@@ -476,3 +476,137 @@ test "exactly half of a leaver's pairs missed is a surprise, but no pairs isn't"
 
   expect_report(expected, consumers([1000, 800, 600, 400, 200, 5000], leavers: 6), rows)
 }
+
+// Subscribers named s1, s2 and so on, from values, days and statuses such as "100,5,left".
+fn numbered(contracts: Str, segments: [Str] = ["a"]) -> Text {
+  var text = "subscriber,segment,value,start,days,status\n"
+  for at, contract in contracts.words().list() {
+    (value, some(stay)) = contract.cut(',') else panic("a value comes first")
+    text.add("s{at + 1},{segments[at % segments.size]},{value},2026-01-01,{stay}\n")
+  }
+
+  text
+}
+
+// A score's rows for s1, s2 and so on.
+fn in_turn(score: Str, risks: [Int], date: Str = "2026-01-01") -> Text {
+  List.filled_by(risks.size, at => "s{at + 1},{score},{date},{risks[at]}\n").join("")
+}
+
+// The report is what it would be without `options`, and then a blank line and the section.
+fn expect_calls(section: Str, people: Str, rows: [Text], options: Str) {
+  with_tool(() => {
+    usual = run_on(people, rows).stdout
+    expect run_on(people, rows, options) == CommandResult { stdout: "{usual}\n{section}\n" }
+  })
+}
+
+test "--calls looks 90 days ahead, and adds its section after the surprises" with scenarios {
+  people = numbered("""
+    1200.50,10,left 300,90,left 5000,91,left 100,90,current
+    100,89,current 2000,45,left 100,400,current 100,0,current
+    """)
+  rows = [in_turn("billing", [1, 2, 8, 7, 6, 5, 4, 3]), in_turn("usage", [8, 7, 6, 1, 5, 2, 3, 4])]
+  section = """
+    Top 4 calls: 3 left within 90 days, worth 3,500.50
+      score         left  stayed  not known  value reached
+      billing       1.00    2.00       1.00       2,000.00
+      usage         2.00    1.00       1.00       1,500.50
+      random calls  1.50    1.50       1.00       1,750.25
+    """
+
+  expect_calls(section, people, rows, "--calls 4")
+}
+
+test "those who are tied at the cut share the remaining calls" with scenarios {
+  people = numbered("""
+    100,5,left 1000.01,20,left 50,30,left 100,12,current
+    100,60,current 100,60,current 100,200,left
+    """)
+  rows = [in_turn("flat", [1; 7]), in_turn("support", [5, 3, 1, 3, 3, 2, 1])]
+  section = """
+    Top 3 calls: 3 left within 30 days, worth 1,150.01
+      score         left  stayed  not known  value reached
+      flat          1.29    1.29       0.43         492.86
+      support       1.67    0.67       0.67         766.67
+      random calls  1.29    1.29       0.43         492.86
+    """
+
+  expect_calls(section, people, rows, "--calls 3 --within 30")
+}
+
+test "only those who are judged are called, and all of them if there are too few" with scenarios {
+  people = numbered("100,0,left 250,1,left 100,1,current 100,0,current 9000,1,left 100,2,left")
+  rows = [
+    rated("billing", "s1=5 s2=4 s3=3 s4=2 s6=1"),
+    in_turn("usage", [1, 2, 3, 4, 9, 5]),
+    rated("pilot", "s1=1"),
+    rated("billing", "s5=9999", "2026-01-02"),
+  ]
+
+  section = """
+    Top 5 calls: 2 left within 1 day, worth 350.00
+      score         left  stayed  not known  value reached
+      billing       2.00    2.00       1.00         350.00
+      usage         2.00    2.00       1.00         350.00
+      random calls  2.00    2.00       1.00         350.00
+    """
+
+  expect_calls(section, people, rows, "--calls {each(50, Int.max_value())} --within 1")
+}
+
+test "one call is shared with halves rounded up, even if there are no pairs" with scenarios {
+  people = numbered("0.04,9,left {"1,8,current ".repeat(7)}")
+  section = """
+    Top 1 call: 1 left within 90 days, worth 0.04
+      score         left  stayed  not known  value reached
+      flat          0.13    0.00       0.88           0.01
+      random calls  0.13    0.00       0.88           0.01
+    """
+
+  expect_calls(section, people, [in_turn("flat", [1; 8])], "--calls 1")
+}
+
+test "the value of the largest contracts is exact" with scenarios {
+  people = numbered("92233720368547758.07,1,left ".repeat(3))
+  section = """
+    Top 2 calls: 3 left within 90 days, worth 276,701,161,105,643,274.21
+      score         left  stayed  not known               value reached
+      usage         2.00    0.00       0.00  184,467,440,737,095,516.14
+      random calls  2.00    0.00       0.00  184,467,440,737,095,516.14
+    """
+
+  expect_calls(section, people, [in_turn("usage", [1, 2, 3])], "--calls 2")
+}
+
+test "--calls adds nothing if nobody is judged" with scenarios {
+  expected = """
+    Judged 0 of 2 subscribers
+      billing: missing for 1 subscriber, left out for every score
+      usage: missing for 1 subscriber, left out for every score
+
+    Overall: 0 subscribers, 0 left
+      No winner: nobody is known to have left sooner than another.
+
+    """
+
+  rows = [rated("billing", "s1=1"), rated("usage", "s2=1")]
+  expect_report(expected, numbered("100,5,left 100,50,current"), rows, "--top 0 --calls 1")
+}
+
+test "a bad number, or --within without --calls, is a wrong option" with scenarios {
+  (options, named) = each(
+    ("--within 30", "--calls"),
+    ("--within 90", "--calls"),
+    ("--calls 0", "--calls"),
+    ("--calls -1", "--calls"),
+    ("--calls 1.5", "--calls"),
+    ("--calls", "--calls"),
+    ("--calls 1 --within -1", "--within"),
+    ("--calls 1 --within soon", "--within"),
+  )
+  with_tool(() => {
+    found = run_command("people risks {options}")
+    expect found.exit_code == 2 and found.stdout == "" and found.stderr.contains(named)
+  })
+}

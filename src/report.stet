@@ -1,6 +1,8 @@
 // Writes a study out for people to read.
 import printf
 import unicode
+import ./call_list { CallList }
+import ./calls { Comparison }
 import ./study { Group, Loss, Study }
 import ./uncertainty { Lead }
 import ./verdict { Verdict }
@@ -18,6 +20,8 @@ pub fn text(found: Study) -> Text {
     if losses.is_empty() { continue }
     sections.push("Most expensive surprises for {names[score]}\n{loss_table(losses)}")
   }
+
+  if found.calls is some(comparison) { sections.push(calls_text(comparison, names)) }
 
   sections.join("\n")
 }
@@ -127,6 +131,35 @@ fn loss_table(losses: [Loss]) -> Text {
   }
 
   indented_table(rows, text_columns: 2)
+}
+
+fn calls_text(comparison: Comparison, names: [Text]) -> Text {
+  Comparison { plan, leavers, worth, lists, random } = comparison
+  var out = "Top {plan.calls.with_noun("call")}: {leavers.with_commas()} left "
+  out.add("within {plan.within.with_noun("day")}, worth {hundredths(worth)}\n")
+
+  var rows: List<List<Text>> = [["score", "left", "stayed", "not known", "value reached"]]
+  for score, list in lists { rows.push(call_row(names[score], list)) }
+  rows.push(call_row("random calls", random))
+  out.add(indented_table(rows, text_columns: 1))
+  out
+}
+
+fn call_row(name: Str, list: CallList) -> List<Text> {
+  counts = [list.left, list.stayed, list.not_known].map(parts => share_text(100 * parts, list))
+  [name, counts[0], counts[1], counts[2], share_text(list.value, list)]
+}
+
+// Writes a sum of shares, which is given in hundredths of the list's parts.
+fn share_text(sum: i128, list: CallList) -> Text {
+  hundredths(sum.div_round(list.cut.tied, :half_up) else panic("somebody is at the cut"))
+}
+
+// A sum of contracts may not fit in a Decimal.
+fn hundredths(amount: i128) -> Text {
+  require amount >= 0
+
+  "{amount / 100}.{Int(amount % 100).zero_pad(2)}".with_commas()
 }
 
 fn percent(basis_points: Int) -> Text { "{Points.units(basis_points)}%" }

@@ -3,6 +3,8 @@
 part proofs/study
 
 import parallel
+import ./call_list { Customer }
+import ./calls { Comparison, Plan }
 import ./exact
 import ./lineup { Lineup }
 import ./names { Names }
@@ -72,7 +74,7 @@ spec fn Group.is_fair(self, comparisons: Int) -> Bool {
 
 pub data Loss { id: Text, subscriber: Subscriber, surprise: Surprise }
 
-// Groups and `losses` refer to a score by its position in `judged`.
+// Groups, `losses` and `calls` refer to a score by its position in `judged`.
 pub data Study {
   subscriber_count: Size,
   unmatched_rows: Size,
@@ -82,9 +84,10 @@ pub data Study {
   overall: Group,
   segments: List<(Text, Group)>,
   losses: List<List<Loss>>,
+  calls: Comparison?,
 }
 
-pub fn run(take book: Roster, take given: Risks, max_surprises: Size) -> Study {
+pub fn run(take book: Roster, take given: Risks, max_surprises: Size, plan: Plan? = none) -> Study {
   require given.subscriber_count == book.details.starts.size
 
   spec everyone = (old given).having_all(result.judged)
@@ -137,6 +140,7 @@ pub fn run(take book: Roster, take given: Risks, max_surprises: Size) -> Study {
   judged = coverage.filter(score => score.is_judged).map(score => score.name)
   spec all_risks = given
   members = find_members(take given, judged)
+  comparison = compare_calls(plan, members, details)
 
   // The largest segment is judged along with everyone, since it has many of the same pairs.
   by_size = find_segments(members, details)
@@ -179,6 +183,7 @@ pub fn run(take book: Roster, take given: Risks, max_surprises: Size) -> Study {
     overall,
     segments,
     losses,
+    calls: comparison,
   }
 }
 
@@ -218,6 +223,18 @@ fn find_members(take given: Risks, judged: [Text]) -> Members {
   numbers = given.find_having_all(judged)
   risks = parallel.map(judged, name => given.keys(name, numbers))
   Members { numbers, risks }
+}
+
+fn compare_calls(plan: Plan?, members: Members, details: Details) -> Comparison? {
+  wanted = try plan
+  if members.numbers.is_empty() { return none }
+
+  customers = members.numbers.map(number => Customer {
+    stay: Stay.unpack(details.stays[number]),
+    value: details.values[number],
+  })
+
+  calls.compare(wanted, customers, members.risks)
 }
 
 // `positions` are among the members.
