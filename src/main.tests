@@ -513,6 +513,9 @@ test "--calls looks 90 days ahead, and adds its section after the surprises" wit
       billing       1.00    2.00       1.00       2,000.00
       usage         2.00    1.00       1.00       1,500.50
       random calls  1.50    1.50       1.00       1,750.25
+      usage against billing: +1.00 ± 4.47 leavers, too close to call
+      usage against random calls: +0.50 ± 3.45 leavers, too close to call
+      No winner for calls.
     """
 
   expect_calls(section, people, rows, "--calls 4")
@@ -530,6 +533,9 @@ test "those who are tied at the cut share the remaining calls" with scenarios {
       flat          1.29    1.29       0.43         492.86
       support       1.67    0.67       0.67         766.67
       random calls  1.29    1.29       0.43         492.86
+      support against flat: +0.38 ± 3.47 leavers, too close to call
+      support against random calls: +0.38 ± 3.47 leavers, too close to call
+      No winner for calls.
     """
 
   expect_calls(section, people, rows, "--calls 3 --within 30")
@@ -550,6 +556,9 @@ test "only those who are judged are called, and all of them if there are too few
       billing       2.00    2.00       1.00         350.00
       usage         2.00    2.00       1.00         350.00
       random calls  2.00    2.00       1.00         350.00
+      billing against usage: 0.00 ± 1.00 leavers, too close to call
+      billing against random calls: 0.00 ± 1.00 leavers, too close to call
+      No winner for calls.
     """
 
   expect_calls(section, people, rows, "--calls {each(50, Int.max_value())} --within 1")
@@ -562,6 +571,8 @@ test "one call is shared with halves rounded up, even if there are no pairs" wit
       score         left  stayed  not known  value reached
       flat          0.13    0.00       0.88           0.01
       random calls  0.13    0.00       0.88           0.01
+      flat against random calls: 0.00 ± 1.94 leavers, too close to call
+      No winner for calls.
     """
 
   expect_calls(section, people, [in_turn("flat", [1; 8])], "--calls 1")
@@ -574,9 +585,72 @@ test "the value of the largest contracts is exact" with scenarios {
       score         left  stayed  not known               value reached
       usage         2.00    0.00       0.00  184,467,440,737,095,516.14
       random calls  2.00    0.00       0.00  184,467,440,737,095,516.14
+      usage against random calls: 0.00 ± 3.31 leavers, too close to call
+      No winner for calls.
     """
 
   expect_calls(section, people, [in_turn("usage", [1, 2, 3])], "--calls 2")
+}
+
+// Of 60 subscribers, usage calls the 12 who left early, and billing calls the next 12. Of those,
+// the first few are current after 29 days, and the rest left late.
+fn expect_calls_of_sixty(section: Str, not_known: Size) {
+  contracts = List.filled_by(60, at => {
+    if at < 12 { return "{100 * (at + 1)},{at + 1},left" }
+    if at < 12 + not_known { return "100,29,current" }
+    if at < 40 { "100,{88 + at},left" } else { "100,365,current" }
+  })
+
+  billing =
+    List.filled_by(60, at => if at < 12 { 48 - at } else if at < 24 { 72 - at } else { 60 - at })
+  usage = List.filled_by(60, at => if at < 12 { 100 - at } else { at - 12 })
+  rows = [in_turn("billing", billing), in_turn("usage", usage)]
+  expect_calls(section, numbered(contracts.join(" "), ["a", "b"]), rows, "--calls 12 --within 30")
+}
+
+test "usage can win for calls, across segments, where billing wins overall" with scenarios {
+  section = """
+    Top 12 calls: 12 left within 30 days, worth 7,800.00
+      score          left  stayed  not known  value reached
+      billing        0.00   12.00       0.00           0.00
+      usage         12.00    0.00       0.00       7,800.00
+      random calls   2.40    9.60       0.00       1,560.00
+      usage against billing: +12.00 ± 7.93 leavers, clearly better
+      usage against random calls: +9.60 ± 7.20 leavers, clearly better
+      Winner for calls: usage
+    """
+
+  expect_calls_of_sixty(section, not_known: 0)
+}
+
+test "those who may yet leave can cost the leader its win" with scenarios {
+  section = """
+    Top 12 calls: 12 left within 30 days, worth 7,800.00
+      score          left  stayed  not known  value reached
+      billing        0.00    5.00       7.00           0.00
+      usage         12.00    0.00       0.00       7,800.00
+      random calls   2.40    8.20       1.40       1,560.00
+      usage against billing: +12.00 ± 14.93 leavers, too close to call
+      usage against random calls: +9.60 ± 8.60 leavers, clearly better
+      No winner for calls.
+    """
+
+  expect_calls_of_sixty(section, not_known: 7)
+}
+
+test "the only score can be clearly worse than random calls" with scenarios {
+  people = numbered("10,0,left ".repeat(20) + "10,50,current ".repeat(20))
+  rows = [in_turn("usage", List.filled_by(40, at => at)), in_turn("usage", [999; 20], "2026-01-02")]
+  section = """
+    Top 20 calls: 20 left within 0 days, worth 200.00
+      score          left  stayed  not known  value reached
+      usage          0.00   20.00       0.00           0.00
+      random calls  10.00   10.00       0.00         100.00
+      usage against random calls: -10.00 ± 7.33 leavers, clearly worse
+      No winner for calls.
+    """
+
+  expect_calls(section, people, rows, "--calls 20 --within 0")
 }
 
 test "--calls adds nothing if nobody is judged" with scenarios {

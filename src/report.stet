@@ -9,6 +9,12 @@ import ./verdict { Verdict }
 
 type Points = Decimal(2)
 
+// What a verdict is about, and the words for it.
+table Contest | unit: Str | chance: Str    | scope: Str {
+  pairs       | "points"  | "a coin toss"  | ""
+  calls       | "leavers" | "random calls" | " for calls"
+}
+
 pub fn text(found: Study) -> Text {
   names = found.judged.map(name => printf.replace_control_chars(name))
   var sections: List<Text> = [coverage_text(found), group_text("Overall", found.overall, names)]
@@ -83,23 +89,23 @@ fn performance_table(group: Group, names: [Text]) -> Text {
   indented_table(rows, text_columns: 1)
 }
 
-fn verdict_text(outcome: Verdict, names: [Text]) -> Text {
+fn verdict_text(outcome: Verdict, names: [Text], contest: Contest = :pairs) -> Text {
   leader = names[outcome.leader]
   var out = ""
   for rival, lead in outcome.over_scores {
     if rival != outcome.leader {
-      out.add("  {leader} against {names[rival]}: {lead_text(lead)}\n")
+      out.add("  {leader} against {names[rival]}: {lead_text(lead, contest)}\n")
     }
   }
 
-  out.add("  {leader} against a coin toss: {lead_text(outcome.over_coin)}\n")
-  out.add(outcome.winner().map(winner => "  Winner: {names[winner]}\n") else "  No winner.\n")
-  out
+  out.add("  {leader} against {contest.chance}: {lead_text(outcome.over_coin, contest)}\n")
+  winner = outcome.winner() else return "{out}  No winner{contest.scope}.\n"
+  "{out}  Winner{contest.scope}: {names[winner]}\n"
 }
 
-fn lead_text(lead: Lead) -> Text {
-  gap = "{if lead.gap > 0 { "+" } else { "" }}{Points.units(lead.gap)}"
-  margin = lead.margin else return "{gap} points, too few subscribers to tell"
+fn lead_text(lead: Lead, contest: Contest = :pairs) -> Text {
+  gap = "{if lead.gap > 0 { "+" } else { "" }}{contest.number(lead.gap)}"
+  margin = lead.margin else return "{gap} {contest.unit}, too few subscribers to tell"
   meaning = if lead.is_clear() {
     "clearly better"
   } else if -lead.gap > margin {
@@ -108,7 +114,14 @@ fn lead_text(lead: Lead) -> Text {
     "too close to call"
   }
 
-  "{gap} ± {Points.units(margin)} points, {meaning}"
+  "{gap} ± {contest.number(margin)} {contest.unit}, {meaning}"
+}
+
+fn Contest.number(self, units: Int) -> Text {
+  match self {
+    :pairs => Points.units(units).text()
+    :calls => Points.units(units).text().with_commas()
+  }
 }
 
 fn loss_table(losses: [Loss]) -> Text {
@@ -134,15 +147,14 @@ fn loss_table(losses: [Loss]) -> Text {
 }
 
 fn calls_text(comparison: Comparison, names: [Text]) -> Text {
-  Comparison { plan, leavers, worth, lists, random } = comparison
+  Comparison { plan, leavers, worth, lists, random, verdict: outcome } = comparison
   var out = "Top {plan.calls.with_noun("call")}: {leavers.with_commas()} left "
   out.add("within {plan.within.with_noun("day")}, worth {hundredths(worth)}\n")
 
   var rows: List<List<Text>> = [["score", "left", "stayed", "not known", "value reached"]]
   for score, list in lists { rows.push(call_row(names[score], list)) }
-  rows.push(call_row("random calls", random))
-  out.add(indented_table(rows, text_columns: 1))
-  out
+  rows.push(call_row(Contest.calls.chance, random))
+  "{out}{indented_table(rows, text_columns: 1)}{verdict_text(outcome, names, :calls)}"
 }
 
 fn call_row(name: Str, list: CallList) -> List<Text> {
@@ -178,6 +190,11 @@ test "a lead is put in words" {
   expect lead_text(Lead { gap: 250, margin: 250 }) == "+2.50 ± 2.50 points, too close to call"
   expect lead_text(Lead { gap: -9, margin: 5 }) == "-0.09 ± 0.05 points, clearly worse"
   expect lead_text(Lead { gap: -5, margin: 5 }) == "-0.05 ± 0.05 points, too close to call"
+}
+
+test "thousands of leavers have commas" {
+  expect lead_text(Lead { gap: -12_345_600, margin: 100_000 }, :calls)
+    == "-123,456.00 ± 1,000.00 leavers, clearly worse"
 }
 
 test "a verdict gives each rival its own lead, and one that's too close leaves no winner" {
