@@ -1,5 +1,5 @@
 #!/bin/sh
-# Checks the counts on a million subscribers. PROGRAM is the full path of an optimized build.
+# Checks the counts and calls on a million subscribers. PROGRAM is an optimized build's full path.
 set -e
 
 project=$(cd "$(dirname "$0")/.." && pwd)
@@ -7,3 +7,4 @@ work=$(mktemp -d)
 trap 'rm -r "$work"' EXIT
 cd "$work"
 python3 "$project/test/large.py" 1000000
+python3 "$project/test/calls.py" 1000000

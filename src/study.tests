@@ -20,7 +20,12 @@ data Person {
   value: Few,
 }
 
-fn study_of(people: [Person], more_scores: Str = "") -> Study {
+fn study_of(people: [Person], more_scores: Str = "", plan: Plan? = none) -> Study {
+  (roster_text, scores_text) = files_of(people, more_scores)
+  study_of_files(roster_text, scores_text, plan)
+}
+
+fn files_of(people: [Person], more_scores: Str = "") -> (Text, Text) {
   var roster_text = "subscriber,segment,value,start,days,status\n"
   var scores_text = "subscriber,score,date,risk\n{more_scores}"
   for id, one in people {
@@ -30,12 +35,12 @@ fn study_of(people: [Person], more_scores: Str = "") -> Study {
     scores_text.add("{id},b,2026-01-0{one.scored},{one.b}\n{id},a,2026-01-01,{one.a}\n")
   }
 
-  study_of_files(roster_text, scores_text)
+  (roster_text, scores_text)
 }
 
-fn study_of_files(roster_text: Str, scores_text: Str) -> Study {
+fn study_of_files(roster_text: Str, scores_text: Str, plan: Plan? = none) -> Study {
   book = roster.load(pieces.of_text(roster_text))
-  run(book, risks.load(pieces.of_text(scores_text), book), max_surprises: 5)
+  run(book, risks.load(pieces.of_text(scores_text), book), max_surprises: 5, plan)
 }
 
 fn Person.prediction(self, name: Str) -> Prediction {
@@ -159,6 +164,38 @@ test "a score that's set aside changes nothing but the top of the report" (
   aside = Coverage { name, late_rows: 2 * (people.size - reach), reach, is_judged: false }
   coverage = (usual.coverage + [aside]).sorted_by(score => score.name[..])
   expect found == Study { ..usual, coverage, unmatched_rows: people.size }
+}
+
+fn with_rows_shuffled(edit rng: random.Rng, file: Str) -> Text {
+  var lines = file.lines()
+  rng.shuffle(edit lines[1..])
+  lines.join("\n")
+}
+
+test "the order of the files' rows never changes the calls" (
+  people: List<Person>,
+  drawn: u8,
+  within: Few,
+) {
+  var rng = random.new(drawn)
+  plan = Plan { calls: 1 + rng.below(people.size + 1), within }
+  (roster_text, scores_text) = files_of(people)
+  shuffled = [roster_text, scores_text].map(file => with_rows_shuffled(edit rng, file))
+  expect study_of_files(shuffled[0], shuffled[1], plan).calls == study_of(people, plan: plan).calls
+}
+
+test "calls change nothing else, and late or set-aside scores don't change them" (
+  people: List<Person>,
+  count: Few,
+  within: Few,
+) {
+  plan = Plan { calls: count, within }
+  found = study_of(people, plan: plan)
+  expect Study { ..found, calls: none } == study_of(people)
+  expect (found.calls is none) == people.is_empty()
+
+  pilot = rows_reaching("A", max(people.size - 1, 0) / 2, people.size)
+  expect study_of(people, pilot, plan).calls == found.calls
 }
 
 test "margins are widened for each rival, and for each segment that's reported on" {
