@@ -72,6 +72,8 @@ pub inline fn Keys.of(count: Size, key: fn(Int) -> u64) -> Keys {
 }
 
 pub inline fn Keys.value_at(self, at: Size) -> u64 {
+  claim at < @values().size and result == @values()[at]
+
   entry(@highs[at], if @lows.is_empty() { 0 } else { @lows[at] })
 }
 

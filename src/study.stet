@@ -134,6 +134,14 @@ pub fn run(take book: Roster, take given: Risks, max_surprises: Size, plan: Plan
     were_missed(result.losses[score], (old book.details).stays_of(everyone), keys)
   }
 
+  // If calls are asked for and anybody is judged, the lists are of just those who are judged, with
+  // their own stays, values and risks.
+  claim (result.calls is not none) == (plan is not none and everyone.size > 0)
+  claim if plan is some(wanted) and result.calls is some(found) {
+    keys = result.judged.map(name => (old given).keys_from(name, everyone))
+    found.is_exact_for(wanted, customers_of(everyone, old book.details), keys) and found.is_fair()
+  }
+
   (ids, details) = book.without_index()
   largest_reach = given.scores.map(score => score.count).max() else 0
   (coverage, unmatched_rows) = (find_coverage(given, largest_reach), given.unmatched_rows)
@@ -225,8 +233,21 @@ fn find_members(take given: Risks, judged: [Text]) -> Members {
   Members { numbers, risks }
 }
 
+spec fn customers_of(numbers: [u32], details: Details) -> [Customer] {
+  numbers.map(number => Customer {
+    stay: Stay.unpack(details.stays.get(number) else 0),
+    value: details.values.get(number) else 0,
+  })
+}
+
 fn compare_calls(plan: Plan?, members: Members, details: Details) -> Comparison? {
-  wanted = try plan
+  claim (result is not none) == (plan is not none and members.numbers.size > 0)
+  claim if plan is some(wanted) and result is some(found) {
+    keys = members.risks.map(one => one.values())
+    found.is_exact_for(wanted, customers_of(members.numbers, details), keys) and found.is_fair()
+  }
+
+  asked = try plan
   if members.numbers.is_empty() { return none }
 
   customers = members.numbers.map(number => Customer {
@@ -234,7 +255,7 @@ fn compare_calls(plan: Plan?, members: Members, details: Details) -> Comparison?
     value: details.values[number],
   })
 
-  calls.compare(wanted, customers, members.risks)
+  calls.compare(asked, customers, members.risks)
 }
 
 // `positions` are among the members.
