@@ -111,6 +111,7 @@ fn Difference.lead(self) -> Lead {
   prove root * root * @whole <= 40_000 * @disputed
   prove (margin - 101) * @whole - 100 * @pending < root * @whole
   while not @is_covered_by(margin) {
+    // The search starts low enough, so it stops at the least margin that will do.
     invariant not is_enough(margin - 1, @disputed, @pending, @whole)
 
     margin += 1

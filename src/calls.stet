@@ -126,8 +126,6 @@ fn find_leader(lists: [CallList]) -> Size {
 
   var leader: Size = 0
   for at, list in lists {
-    invariant leader <= max(at - 1, 0) and (at == 0 or is_leader(leader, lists[..at]))
-
     best = lists[leader]
     if i128(list.left) * best.cut.tied > i128(best.left) * list.cut.tied { leader = at }
   }

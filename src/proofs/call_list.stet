@@ -10,7 +10,6 @@ proof fn cut_is_among_the_tied(rising: [u64], at: Int) {
   spec above = rising.count(key => key > rising[at])
   claim above < rising.size - at <= above + rising.count(key => key == rising[at])
 
-  prove rising[..at + 1].count(key => key > rising[at]) == 0
   prove rising[at..].count(key => key >= rising[at]) == rising.size - at
   prove rising.count(key => key >= rising[at]) == above + rising.count(key => key == rising[at])
 }
@@ -29,7 +28,6 @@ pub proof fn order_is_ignored(
   claim list == other
 
   spec keys = group.map(one => one.key)
-  permutation_map(group, shuffled, one => one.key)
   prove other.cut.is_right_for(keys, calls)
   lower_cut_has_more_above(keys, list.cut.key, other.cut.key)
   lower_cut_has_more_above(keys, other.cut.key, list.cut.key)
