@@ -79,9 +79,11 @@ def lead_text(own, rival):
     pending = max(sum(behind["not known"]) - sum(ahead["not known"]), 0) if exact else 0
     gap = math.floor(100 * exact)
     margin = math.ceil(100 * (1 + 2 * as_decimal(disputed).sqrt() + as_decimal(pending)))
-    words = "clearly better" if gap > margin else "clearly worse" if -gap > margin else None
+    words = "too close to call"
+    if abs(gap) > margin:
+        words = "clearly better" if gap > 0 else "clearly worse"
     sign = "+" if gap > 0 else ""
-    return f"{sign}{hundredths(gap)} ± {hundredths(margin)} leavers, {words or 'too close to call'}"
+    return f"{sign}{hundredths(gap)} ± {hundredths(margin)} leavers, {words}"
 
 
 def expected_section(people, calls, within):
