@@ -3,7 +3,8 @@
 `who-leaves` tells a renewals team which cancellation risk score deserves its phone calls. It checks
 every pair of subscribers in which one is known to have left sooner, and counts whether that one had
 the higher risk. It reports each score's success overall and by segment, with its uncertainty, and
-the most expensive surprises.
+the most expensive surprises. With `--calls`, it also shows whom each score's top calls would have
+reached.
 
 ## Try it
 
@@ -79,6 +80,44 @@ To judge a pilot, give a subscribers file of just its subscribers, with the same
   costliest, by the value missed, which is their contract's value times the share that was missed.
   A score with no surprise has no section.
 
+## What the calls would have reached
+
+A team can phone only its riskiest few, and success over all pairs doesn't say what those calls
+would reach. `--calls N` adds a section at the report's end, unless nobody is judged.
+`--within DAYS` says how soon someone has to leave to count as a leaver there. It's 90 by default,
+and needs `--calls`. On the demo's 50,000 subscribers, `--calls 2500` adds:
+
+    Top 2,500 calls: 4,416 left within 90 days, worth 8,940,546.77
+      score           left    stayed  not known  value reached
+      billing       607.00  1,717.00     176.00   1,332,663.53
+      support       395.62  1,913.48     190.90     183,788.61
+      usage         692.00  1,644.00     164.00   1,585,404.45
+      random calls  220.80  2,080.65     198.55     447,027.34
+      usage against billing: +85.00 ± 70.31 leavers, clearly better
+      usage against support: +296.38 ± 86.47 leavers, clearly better
+      usage against random calls: +471.20 ± 93.64 leavers, clearly better
+      Winner for calls: usage
+
+**This shows who'd have been reached, and not who'd have been saved.** The files don't say whether a
+call would have changed anyone's mind.
+
+- **A score's list** has the N judged subscribers with its highest risks, across all segments, or
+  all of them if there are fewer. Those tied at the cut share the remaining calls equally, so with
+  two calls left for three, each has a share of 2/3. `random calls` gives everyone who's judged an
+  equal share.
+- **Left** means that they left after DAYS days or fewer. **Not known** means that they're current,
+  with fewer than DAYS days so far, and they still take up their call. Everyone else **stayed**,
+  even if they left later. Each column adds up shares, to the nearest 0.01 with halves up.
+- **Value reached** adds up each leaver's share times their contract's value. The heading counts and
+  values all the judged leavers.
+- **The leader** reaches the most leavers, or is the first by name of those that are level. Value
+  doesn't decide it. It wins only if its lead over each other score, and over random calls, is above
+  the ± beside it. The overall winner may be another score.
+- **The margin** is 1 + 2√D + U. D counts the leavers on just one of the two lists, where one with
+  the shares a and b adds a + b − 2ab. U is how many more "not known" the list with fewer leavers
+  has, since those may yet leave. It's 0 if that list has no more, or the two are level. A lead is
+  rounded down to 0.01, and its margin up, before they're compared.
+
 ## Speed
 
 Every leaver is checked against everyone who outlasted them. Each pair is one bit, which says
@@ -94,6 +133,8 @@ each. On four cores, a report on such a book takes:
 | 500,000 | 220 MB | 47 billion | 0.15 s | 0.33 s | 84 MB |
 | 3,000,000 | 1.3 GB | 1.7 trillion | 1.9 s | 8.8 s | 470 MB |
 
+`--calls` adds under 0.1 s for 500,000 subscribers, whatever N is.
+
 Quoted cells take longer to read. A pipe is held in memory whole, and so is a large file that has
 line breaks inside its cells. A file with a mistake is read again by a plain reader, a row at a time,
 to name the mistake, which takes a few seconds for 200 MB.
@@ -102,8 +143,8 @@ to name the mistake, which takes a few seconds for 200 MB.
 
 The proofs are about the code that the command runs, from the values that it has read to the counts
 that it reports. They don't rule out a panic, as on a book of over about 2 billion subscribers. The
-main claims are on `study.run`, `risks.load`, `Risks` and `verdict.decide`. src/exact.stet and
-src/latest.stet define their terms, and src/proofs/ has the lemmas.
+main claims are on `study.run`, `risks.load`, `Risks`, `verdict.decide` and `calls.compare`.
+src/exact.stet and src/latest.stet define their terms, and src/proofs/ has the lemmas.
 
 - **Exact counts.** It's proved that the right, wrong and tied counts, overall and in each segment,
   are what checking each pair of its subscribers would give. That covers the sorting and the vector
@@ -138,6 +179,17 @@ src/latest.stet define their terms, and src/proofs/ has the lemmas.
   rivals and segments. The formula itself, the 95% intervals and a margin's way into the report are
   only tested: against a plain version, against recounting, by simulation, and against Python on the
   example above (test/margins.py).
+- **Call lists.** It's proved that each list has the riskiest of just those who are judged, with
+  equal shares at the cut, and uses exactly N calls, each counted once as left, stayed or not known.
+  Its exact sums, and the heading's, are proved too. So is that a current subscriber never counts as
+  left, nor as stayed before DAYS days, and that a list's sums don't depend on the subscribers'
+  order. That the order of the files' rows changes nothing in the whole section is only tested.
+- **The winner for calls.** It's proved that the leader is the first of those with the most leavers,
+  that each lead and margin is the formula's, rounded as above, and that the leader wins exactly
+  when each lead is above its margin. A winner has reached more leavers than every other score and
+  random calls. Reading the options, and rounding and printing the table, are only tested. Tests
+  also compare the section with a plain version (src/calls.tests), and with Python's fractions on
+  50,000 subscribers (test/calls.py) and on a million (slow/million.sh).
 - **Reading the files.** That the fast readers find the rows and cells that the plain ones do
   (src/subscribers.stet and src/scores.stet) is only tested, on generated files. So is refusing a
   bad row, or two risks for one date.
