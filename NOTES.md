@@ -1,18 +1,20 @@
 # Notes
 
 ## Open questions
-None.
+- Is `--fresh` meant to look only backward? Its ticket calls a risk fresh if it's "within DAYS
+  calendar days of" the starting day, and counts the "nearest", which could take in a later one.
+  That would break rule 3, so a late risk is never fresh, however near it is.
 
 ## Rules that must always hold
 1. The right, wrong and tied counts are exactly what checking each pair, one by one, would give.
 2. A current subscriber is never treated as having left.
-3. A score dated after the starting day never counts.
+3. A score dated after the starting day never counts, with or without `--fresh`.
 4. No winner is named when the difference is within its uncertainty.
 5. Every score is judged on the same subscribers and the same pairs.
 6. A row that can't be understood stops the run, and is named. It's never guessed at.
 7. A score that somebody had in time is judged exactly when its reach is at least half of the
    largest. Its reach is how many subscribers in the subscribers file had a risk from it on or
-   before their starting day.
+   before their starting day. With `--fresh`, only fresh risks count for either.
 8. A score that's set aside is always named, and never changes another score's counts, margins,
    surprises or the winner.
 9. Nobody is listed as a surprise for a score that got more of their pairs right than wrong.
@@ -21,6 +23,8 @@ None.
 11. On a call list, a current subscriber never counts as left, nor as stayed before `--within` days
     have passed.
 12. No winner for calls is named when any lead is within its margin.
+13. With `--fresh DAYS`, a risk that's more than DAYS calendar days old on the starting day never
+    changes a count of pairs, a margin, a surprise, a call list or a winner.
 
 ## Other rules
 - Each subscriber has their own starting day, and their stay is counted from it.
@@ -41,8 +45,12 @@ None.
 - A contract's value can't be negative or have more than two decimal places.
 - Risks are compared as 64-bit floats, so two that differ only past about 16 digits are tied.
 - Two different risks for one subscriber, score and date are refused, if that date would count.
+- Rows that are too old are still checked, but their dates wouldn't count, so their risks may differ.
 - Score rows for unknown subscribers are ignored, and the report counts them.
 - A score that nobody had by their starting day isn't judged, and the others still are.
+- A score is "too old" for those who'd have had it without `--fresh`, and now lack it. That line
+  comes first among the score's, whether or not it's judged, and is omitted at 0.
+- With `--fresh`, the report says that nobody had "a fresh risk" even if every row was late.
 - A segment isn't listed if all of its subscribers were left out.
 - If a group's pairs come from too few subscribers, such as one leaver, its intervals are "unknown"
   and it has no winner.
