@@ -4,6 +4,7 @@ import time
 import ./grid { Column, Refused }
 import ./names { Names }
 import ./ranks
+import ./stays { Days }
 import ./subscribers { Money }
 
 pub fn to_names(column: Column) -> Names {
@@ -89,6 +90,13 @@ pub proof fn days_compare_as_dates(a: time.Date, b: time.Date) {
 
 pub fn date_of(day: Day) -> time.Date {
   time.Date.of(day / 512, day / 32 % 16, day % 32) else panic("a day comes from a date")
+}
+
+// The earliest day that's at most `days` calendar days before `day`. Days can't just be subtracted,
+// as there are gaps between their months. It's 0 if that goes back past the earliest date of all.
+pub fn earliest_within(days: Days, day: Day) -> Day {
+  earliest = date_of(day).plus_days(-days) else return 0
+  day_of(earliest)
 }
 
 const date_size = 10
