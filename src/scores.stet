@@ -1,10 +1,11 @@
 // The plain reader of the dated scores, which goes a row at a time. The command reads them with
 // risks.stet, and only uses this to say what's wrong with a file. Tests compare the two.
 //
-// A subscriber's risk is the latest that was known on their starting day.
+// A subscriber's risk is the latest that was known on their starting day, unless it's too old.
 import time
 import ./ranks { Risk }
 import ./sheet { Mistake }
+import ./stays { Days }
 import ./subscribers { Subscriber }
 
 // One row's risk. `disputed_on` is a line that gives another risk for the same date.
@@ -14,14 +15,19 @@ pub data Reading { date: time.Date, risk: Risk, line: Size, disputed_on: Size? =
 pub type Score {
   pub readonly readings: Map<Size, Reading> = Map(),
   pub readonly late_rows: Size = 0,
+  having_old_rows: Set<Size> = Set(),
 }
+
+// How many subscribers lack this score just because their risks are too old.
+pub fn Score.too_old(self) -> Size { @having_old_rows.count(at => not @readings.has(at)) }
 
 // `unmatched_rows` counts the rows for subscribers who aren't in the other file.
 pub data Scores { by_name: Map<Text, Score>, unmatched_rows: Size }
 
 pub const headings: [Str; 4] = ["subscriber", "score", "date", "risk"]
 
-pub fn parse(text: Str, roster: Map<Text, Subscriber>) -> Scores {
+// With `fresh`, a risk may be at most that many days old on the starting day.
+pub fn parse(text: Str, roster: Map<Text, Subscriber>, fresh: Days? = none) -> Scores {
   // No risk that's kept is dated after its subscriber's starting day.
   claim if succeeds {
     every _, score in result.by_name { score.is_in_time_for(roster) }
@@ -40,7 +46,7 @@ pub fn parse(text: Str, roster: Map<Text, Subscriber>) -> Scores {
 
       // Without these steps, the proof takes most of a minute to find.
       prove score.is_in_time_for(roster)
-      score.add(at, roster.value_at(at).start, reading)
+      score.add(at, roster.value_at(at).start, reading, fresh)
       prove score.is_in_time_for(roster)
     } else {
       unmatched_rows += 1
@@ -58,15 +64,21 @@ spec fn Score.is_in_time_for(self, roster: Map<Text, Subscriber>) -> Bool {
   }
 }
 
-fn Score.add(edit self, subscriber: Size, start: time.Date, reading: Reading) {
-  // A late row can't displace or dispute an earlier one either.
-  claim if reading.date > start { identical(@readings, old @readings) }
-  claim if reading.date <= start {
+fn Score.add(edit self, subscriber: Size, start: time.Date, reading: Reading, fresh: Days?) {
+  // A row that's late or too old can't displace or dispute another either.
+  spec may_count = reading.date <= start and not is_too_old(reading.date, start, fresh)
+  claim if not may_count { identical(@readings, old @readings) }
+  claim if may_count {
     @readings.get(subscriber) is some(kept) and kept.date >= reading.date
   }
 
   if reading.date > start {
     @late_rows += 1
+    return
+  }
+
+  if is_too_old(reading.date, start, fresh) {
+    @having_old_rows.add(subscriber)
     return
   }
 
@@ -76,6 +88,10 @@ fn Score.add(edit self, subscriber: Size, start: time.Date, reading: Reading) {
   } else if reading.date == kept.date and reading.risk != kept.risk {
     kept.disputed_on = reading.line
   }
+}
+
+fn is_too_old(date: time.Date, start: time.Date, fresh: Days?) -> Bool {
+  fresh is some(days) and start.day_number() - date.day_number() > days
 }
 
 // This waits for the end of the file, since a dispute doesn't matter if a newer row follows.

@@ -4,8 +4,8 @@ const roster_text = """
   bo,pro,1,2026-03-01,5,current
   """
 
-fn parse_rows(rows: [Str]) -> Scores {
-  parse("subscriber,score,date,risk\n{rows.join("\n")}", subscribers.parse(roster_text))
+fn parse_rows(rows: [Str], fresh: Days? = none) -> Scores {
+  parse("subscriber,score,date,risk\n{rows.join("\n")}", subscribers.parse(roster_text), fresh)
 }
 
 fn Score.risks(self) -> List<(Size, F64)> {
@@ -52,4 +52,23 @@ test "a bad row is refused, even if it wouldn't have counted" {
   )
 
   expect parse_rows([row]) fails Mistake { line: 2, .. }
+}
+
+test "a risk is fresh for exactly so many days, and a late one never is" {
+  rows: List<Str> = [
+    "ann,x,2025-12-31,1", "ann,x,2026-01-01,2", "ann,x,2026-02-01,3",
+    "bo,x,2026-01-28,4", "bo,x,2026-01-29,5", "bo,x,2026-03-02,6",
+  ]
+
+  score = parse_rows(rows, fresh: 30).by_name["x"]
+  expect score.risks() == [(0, 2.0)]
+  expect score.too_old() == 1 and score.late_rows == 2
+}
+
+test "a dispute is named only if its date is fresh" {
+  rows: List<Str> = [
+    "ann,x,2026-01-01,1", "ann,x,2026-01-01,2", "bo,x,2026-03-01,1", "bo,x,2026-03-01,2",
+  ]
+  expect parse_rows(rows, fresh: 30) fails Mistake { line: 3, .. }
+  expect parse_rows(rows, fresh: 29) fails Mistake { line: 5, .. }
 }
