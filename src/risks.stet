@@ -1,4 +1,5 @@
 // Each subscriber's risk from each score, which is the latest that was known on their starting day.
+// If only fresh risks are wanted and that one is too old, they have none.
 part proofs/risks
 
 import ./columns { Day, Numbering }
@@ -9,6 +10,7 @@ import ./pieces { Source }
 import ./ranks { Keys }
 import ./roster { Roster }
 import ./scores
+import ./stays { Days }
 
 // A risk's sort key is in halves, so that a reading takes 12 bytes. `stamp` is twice its day, and
 // one more if that day has another risk too. It's 0 where there's no reading.
@@ -39,6 +41,13 @@ inline fn Reading.update(edit self, given: Reading) -> Bool {
   is_disputed
 }
 
+// Returns whether there was a risk to drop.
+fn Reading.drop_if_before(edit self, earliest: Day) -> Bool {
+  is_old = 0 < @day() < earliest
+  if is_old { self = Reading {} }
+  is_old
+}
+
 // A score keeps its readings in a Map until one subscriber in `sparsest` has one. It then gets room
 // for everyone, which is quicker. With more than `several` scores that room adds up, so they wait
 // until they'd fill more of it.
@@ -47,9 +56,11 @@ const several = 8
 const sparsest_among_many = 16
 
 // `late_rows` counts the rows that were excluded, and `count` the subscribers who have a risk.
+// `too_old` counts those who lack one just because it wasn't fresh.
 pub type Score {
   pub readonly late_rows: Size = 0,
   pub readonly count: Size = 0,
+  pub readonly too_old: Size = 0,
   few: Map<u32, Reading> = Map(),
   layout: Layout = Layout {},
 }
@@ -66,7 +77,8 @@ inline fn Layout.place(self, subscriber: u32) -> Int {
 
 // A subscriber's scores often come together, so their readings are side by side in `many`.
 // `unmatched_rows` counts the rows for subscribers who aren't in the other file.
-// For proofs, `given` has all the other rows, late or not.
+// For proofs, `given` has all the other rows, late or not. With `fresh`, no risk that's kept is
+// more than that many days old on the starting day.
 pub type Risks {
   pub readonly score_names: Numbering = Map(),
   pub readonly scores: List<Score> = [],
@@ -74,6 +86,7 @@ pub type Risks {
   many: List<Reading> = [],
   has_had_dispute: Bool = false,
   pub readonly subscriber_count: u32,
+  pub readonly fresh: Days? = none,
   pub readonly given: ProofOnly<List<Given>> = proof_only([]),
 }
   claim columns.is_numbered(@score_names) and @scores.size == @score_names.size
@@ -169,7 +182,7 @@ pub fn Risks.keys(self, name: Str, subscribers: [u32]) -> Keys {
 
 // Accepts the same files as `scores.parse`, and keeps the same risks. It also lists any score that
 // only strangers have, with no rows.
-pub fn load(source: Source, book: Roster) -> Risks {
+pub fn load(source: Source, book: Roster, fresh: Days? = none) -> Risks {
   claim if succeeds { result.subscriber_count == book.details.starts.size }
 
   // No risk that's kept is dated after its subscriber's starting day.
@@ -183,15 +196,42 @@ pub fn load(source: Source, book: Roster) -> Risks {
   }
 
   subscriber_count = u32(book.ids.names.count())
-  all = source.fold(
+  var all = source.fold(
     scores.headings,
     Risks { subscriber_count },
     cells => parse(cells, book),
     (edit so_far, take piece) => so_far.add(piece),
   )
 
+  // This comes first, since a dispute doesn't matter if its date is too old.
+  if fresh is some(days) { all.keep_fresh(days, book.details.starts) }
   if all.has_had_dispute and all.has_dispute() { fail Refused {} }
   all
+}
+
+// If a subscriber's latest risk is too old, so are the rest. So this can wait for the end of the
+// file, and reading a row costs no more for it.
+fn Risks.keep_fresh(edit self, days: Days, starts: [Day]) {
+  earliest = starts.map(start => columns.earliest_within(days, start))
+  for edit score in @scores { score.drop_before(earliest, edit @many) }
+  @fresh = days
+}
+
+// `earliest` has a day for each subscriber.
+fn Score.drop_before(edit self, earliest: [Day], edit many: [Reading]) {
+  var dropped: Size = 0
+  if @layout.stride > 0 {
+    for subscriber, day in earliest {
+      dropped += Int(many[@layout.place(u32(subscriber))].drop_if_before(day))
+    }
+  } else {
+    for subscriber, edit reading in @few {
+      dropped += Int(reading.drop_if_before(earliest[subscriber]))
+    }
+  }
+
+  @count -= dropped
+  @too_old = dropped
 }
 
 fn Risks.has_dispute(self) -> Bool {

@@ -2,12 +2,13 @@ import random
 import ./ranks
 import ./sheets
 
-// Each score's name, late rows, and risks by subscriber, and then the unmatched rows.
-type Summary = (List<(Text, Size, List<(Size, u64)>)>, Size)
+// Each score's name, late rows, subscribers for whom it's too old, and risks by subscriber, and
+// then the unmatched rows.
+type Summary = (List<(Text, Size, Size, List<(Size, u64)>)>, Size)
 
-fn summary(source: Source, book: Roster) -> Summary? {
-  given = load(source, book) catch _ { return none }
-  var by_score = List<(Text, Size, List<(Size, u64)>)>()
+fn summary(source: Source, book: Roster, fresh: Days? = none) -> Summary? {
+  given = load(source, book, fresh) catch _ { return none }
+  var by_score = List<(Text, Size, Size, List<(Size, u64)>)>()
   for name, number in given.score_names {
     score = given.scores[number]
     having =
@@ -15,18 +16,21 @@ fn summary(source: Source, book: Roster) -> Summary? {
     expect score.count == having.size
 
     kept = having.map(at => (Size(at), given.reading(score, at).key()))
-    if score.count + score.late_rows > 0 { by_score.push((name, score.late_rows, kept)) }
+    if score.count + score.too_old + score.late_rows > 0 {
+      by_score.push((name, score.late_rows, score.too_old, kept))
+    }
   }
 
   (by_score.sorted(), given.unmatched_rows)
 }
 
-fn plain_summary(text: Str, book: Roster) -> Summary? {
-  given = scores.parse(text, book.by_id()) catch _ { return none }
+fn plain_summary(text: Str, book: Roster, fresh: Days?) -> Summary? {
+  given = scores.parse(text, book.by_id(), fresh) catch _ { return none }
   by_score = given.by_name.map((name, score) => {
     (
       name,
       score.late_rows,
+      score.too_old(),
       score.readings.map((at, kept) => (at, ranks.key_of(kept.risk))).sorted(),
     )
   })
@@ -44,7 +48,13 @@ test "the risks are those that the plain reader keeps" (seed: u32, piece_size: u
   text = sheets.any_scores(edit rng, scored, row_count)
 
   trace(text)
-  expect summary(pieces.of_text(text, 1 + Int(piece_size)), book) == plain_summary(text, book)
+  source = pieces.of_text(text, 1 + Int(piece_size))
+
+  // Most of these are at a gap between the files' dates, or a day short of one.
+  ages: List<Days> = [0, 1, 29, 30, 31, 32, 1_000_000, Int.max_value()]
+  for fresh in [none, some(ages[rng.below(ages.size)])] {
+    expect summary(source, book, fresh) == plain_summary(text, book, fresh)
+  }
 }
 
 test "a dispute is refused, unless a newer row settles it or it's too late to count" {
@@ -62,6 +72,17 @@ test "a dispute is refused, unless a newer row settles it or it's too late to co
   var text = "subscriber,score,date,risk\n"
   for at, date in dates { text.add("0,x,2026-{date},{at % 2}\n") }
   expect (summary(pieces.of_text(text, each(1, 1000)), book) is none) == is_refused
+}
+
+test "a dispute is refused only while it's fresh, however few have the score" {
+  var people = "subscriber,segment,value,start,days,status\n"
+  for id in 0..each(1, 3 * sparsest) { people.add("{id},pro,1,2026-01-31,5,left\n") }
+  book = roster.load(pieces.of_text(people))
+
+  text = "subscriber,score,date,risk\n0,x,2026-01-01,1\n0,x,2026-01-01,2\n0,x,2025-01-01,3\n"
+  source = pieces.of_text(text, each(1, 1000))
+  expect summary(source, book, fresh: 30) is none
+  expect summary(source, book, fresh: 29) == ([("x", 0, 1, [])], 0)
 }
 
 test "risks that differ only in their last bit are in dispute" {
