@@ -22,10 +22,14 @@ data Options {
   top: Size = 5,          // how many surprises to list for each score
   calls: CallCount?,      // show what each score's top N calls would have reached
   within: Days?,          // with --calls, count those who left within DAYS days (90 by default)
+  fresh: Days?,           // use only risks that were at most DAYS days old on the starting day
 } where calls is not none or within is none, "--within needs --calls"
 
 Options is cli.Cli {
-  subscribers as "SUBSCRIBERS", scores as "SCORES", within as "--within DAYS"
+  subscribers as "SUBSCRIBERS",
+  scores as "SCORES",
+  within as "--within DAYS",
+  fresh as "--fresh DAYS",
 }
 
 const default_within = 90
@@ -68,8 +72,8 @@ fn run(options: Options) {
   )
   given = load(
     options.scores,
-    source => risks.load(source, book),
-    text => { _ = scores.parse(text, book.by_id()) },
+    source => risks.load(source, book, options.fresh),
+    text => { _ = scores.parse(text, book.by_id(), options.fresh) },
   )
   within = options.within else default_within
   plan = options.calls.map(count => Plan { calls: count, within })

@@ -33,12 +33,22 @@ pub fn text(found: Study) -> Text {
 }
 
 fn coverage_text(found: Study) -> Text {
+  (any_score, this_score) = if found.fresh is none {
+    ("a score by their starting day", "it by their starting day")
+  } else {
+    ("a fresh risk", "a fresh risk from it")
+  }
+
   var out = "Judged {found.overall.size.with_commas()} of "
   out.add("{found.subscriber_count.with_noun("subscriber")}\n")
-  if found.judged.is_empty() { out.add("  Nobody had a score by their starting day.\n") }
+  if found.judged.is_empty() { out.add("  Nobody had {any_score}.\n") }
 
   for score in found.coverage {
     name = printf.replace_control_chars(score.name)
+    if score.too_old > 0 {
+      out.add("  {name}: too old for {score.too_old.with_noun("subscriber")}\n")
+    }
+
     if score.late_rows > 0 {
       out.add(
         "  {name}: excluded {score.late_rows.with_noun("row")} dated after the starting day\n"
@@ -46,7 +56,7 @@ fn coverage_text(found: Study) -> Text {
     }
 
     if score.reach == 0 {
-      out.add("  {name}: not judged, since nobody had it by their starting day\n")
+      out.add("  {name}: not judged, since nobody had {this_score}\n")
     } else if not score.is_judged {
       out.add("  {name}: not judged, since only {score.reach.with_noun("subscriber")} had it ")
       out.add("and {found.largest_reach.with_commas()} had another score\n")

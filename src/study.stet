@@ -12,14 +12,15 @@ import ./pairs { Counts, Tally }
 import ./ranks { Keys }
 import ./risks { Risks }
 import ./roster { Details, Roster }
-import ./stays { Stay }
+import ./stays { Days, Stay }
 import ./subscribers { Subscriber }
 import ./surprises { Surprise }
 import ./uncertainty { Sample, Success }
 import ./verdict { Verdict }
 
-// `reach` counts the subscribers who had a risk from this score by their starting day.
-pub data Coverage { name: Text, late_rows: Size, reach: Size, is_judged: Bool }
+// `reach` counts the subscribers who had a risk from this score by their starting day, apart from
+// the `too_old`, who had no fresh one.
+pub data Coverage { name: Text, too_old: Size, late_rows: Size, reach: Size, is_judged: Bool }
 
 // Whether somebody had this score in time, and no score reached more than twice as many.
 spec fn deserves_judging(name: Text, given: Risks) -> Bool {
@@ -76,6 +77,7 @@ pub data Loss { id: Text, subscriber: Subscriber, surprise: Surprise }
 
 // Groups, `losses` and `calls` refer to a score by its position in `judged`.
 pub data Study {
+  fresh: Days?,
   subscriber_count: Size,
   unmatched_rows: Size,
   largest_reach: Size,
@@ -146,6 +148,7 @@ pub fn run(take book: Roster, take given: Risks, max_surprises: Size, plan: Plan
   largest_reach = given.scores.map(score => score.count).max() else 0
   (coverage, unmatched_rows) = (find_coverage(given, largest_reach), given.unmatched_rows)
   judged = coverage.filter(score => score.is_judged).map(score => score.name)
+  fresh = given.fresh
   spec all_risks = given
   members = find_members(take given, judged)
   comparison = compare_calls(plan, members, details)
@@ -183,6 +186,7 @@ pub fn run(take book: Roster, take given: Risks, max_surprises: Size, plan: Plan
   segments.sort_by(((name, _)) => name[..])
 
   Study {
+    fresh,
     subscriber_count: ids.count(),
     unmatched_rows,
     largest_reach,
@@ -207,10 +211,16 @@ fn find_coverage(given: Risks, largest_reach: Size) -> List<Coverage> {
 
   given.score_names.keys().sorted().filter_map(name => {
     score = given.scores[given.score_names[name]]
-    if score.count + score.late_rows == 0 { return none }
+    if score.count + score.too_old + score.late_rows == 0 { return none }
 
     is_judged = reaches_enough(score.count, largest_reach)
-    Coverage { name, late_rows: score.late_rows, reach: score.count, is_judged }
+    Coverage {
+      name,
+      too_old: score.too_old,
+      late_rows: score.late_rows,
+      reach: score.count,
+      is_judged,
+    }
   })
 }
 

@@ -161,7 +161,14 @@ test "a score that's set aside changes nothing but the top of the report" (
   name = each("A", "ab", "c")
   reach = 1 + Int(drawn) % ((people.size - 1) / 2)
   (usual, found) = (study_of(people), study_of(people, rows_reaching(name, reach, people.size)))
-  aside = Coverage { name, late_rows: 2 * (people.size - reach), reach, is_judged: false }
+  aside = Coverage {
+    name,
+    too_old: 0,
+    late_rows: 2 * (people.size - reach),
+    reach,
+    is_judged: false,
+  }
+
   coverage = (usual.coverage + [aside]).sorted_by(score => score.name[..])
   expect found == Study { ..usual, coverage, unmatched_rows: people.size }
 }
