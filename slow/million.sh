@@ -1,5 +1,6 @@
 #!/bin/sh
-# Checks the counts and calls on a million subscribers. PROGRAM is an optimized build's full path.
+# Checks the counts, calls and fresh risks on a million subscribers. PROGRAM is an optimized build's
+# full path.
 set -e
 
 project=$(cd "$(dirname "$0")/.." && pwd)
@@ -8,3 +9,4 @@ trap 'rm -r "$work"' EXIT
 cd "$work"
 python3 "$project/test/large.py" 1000000
 python3 "$project/test/calls.py" 1000000
+python3 "$project/test/fresh.py" 1000000

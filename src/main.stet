@@ -29,7 +29,7 @@ Options is cli.Cli {
   subscribers as "SUBSCRIBERS",
   scores as "SCORES",
   within as "--within DAYS",
-  fresh as "--fresh DAYS",
+  fresh as "--fresh DAYS"
 }
 
 const default_within = 90

@@ -38,9 +38,14 @@ fn files_of(people: [Person], more_scores: Str = "") -> (Text, Text) {
   (roster_text, scores_text)
 }
 
-fn study_of_files(roster_text: Str, scores_text: Str, plan: Plan? = none) -> Study {
+fn study_of_files(
+  roster_text: Str,
+  scores_text: Str,
+  plan: Plan? = none,
+  fresh: Days? = none,
+) -> Study {
   book = roster.load(pieces.of_text(roster_text))
-  run(book, risks.load(pieces.of_text(scores_text), book), max_surprises: 5, plan)
+  run(book, risks.load(pieces.of_text(scores_text), book, fresh), max_surprises: 5, plan)
 }
 
 fn Person.prediction(self, name: Str) -> Prediction {
@@ -119,6 +124,34 @@ test "scores made with hindsight change nothing but the count of late rows" (peo
 
   honest = study_of(people)
   expect Study { ..study_of(people, hindsight), coverage: honest.coverage } == honest
+}
+
+test "risks that are too old change nothing but the top of the report" (
+  people: List<Person>,
+  seed: u32,
+) {
+  var rng = random.new(seed)
+  (fresh, plan) = (rng.below(3), Plan { calls: 2, within: 2 })
+  var all_rows = "subscriber,score,date,risk\n", fresh_rows = "subscriber,score,date,risk\n"
+  for id, one in people {
+    for name in ["a", "b"] {
+      // The oldest dates are last year's, and the newest is late.
+      for age in -1..=3 {
+        if rng.chance(0.4) { continue }
+
+        day = one.start - age
+        date = if day > 0 { "2026-01-0{day}" } else { "2025-12-{31 + day}" }
+        row = "{id},{name},{date},{rng.below(3)}\n"
+        all_rows.add(row)
+        if age <= fresh { fresh_rows.add(row) } else { all_rows.add("{id},{name},{date},9\n") }
+      }
+    }
+  }
+
+  (roster_text, _) = files_of(people)
+  found = study_of_files(roster_text, all_rows, plan, fresh)
+  usual = study_of_files(roster_text, fresh_rows, plan)
+  expect found == Study { ..usual, fresh, coverage: found.coverage }
 }
 
 // Gives a score to the first `reach` of `size` subscribers, twice each. The rest have it too late,
