@@ -43,9 +43,12 @@ inline fn Reading.update(edit self, given: Reading) -> Bool {
 
 // Returns whether there was a risk to drop.
 fn Reading.drop_if_before(edit self, earliest: Day) -> Bool {
-  is_old = 0 < @day() < earliest
-  if is_old { self = Reading {} }
-  is_old
+  claim @value() == (old self).value().unless_before(earliest)
+  claim result == ((old self).day() > 0 and @day() == 0)
+
+  day = @day()
+  if day < earliest { self = Reading {} }
+  0 < day < earliest
 }
 
 // A score keeps its readings in a Map until one subscriber in `sparsest` has one. It then gets room
@@ -93,7 +96,8 @@ pub type Risks {
   claim every row in @given { @score_names.has(row.score) }
   claim is_laid_out(@scores, @subscriber_count, @many.size)
   claim are_counted(@scores, @many, @subscriber_count)
-  // Each risk that's kept is the latest that was given on or before its subscriber's starting day.
+  // Each risk that's kept is the latest that was given on or before its subscriber's starting day,
+  // of those that aren't too old.
   claim every number, score in @scores {
     every subscriber in 0..@subscriber_count {
       latest.is_latest_in_time(
@@ -101,6 +105,7 @@ pub type Risks {
         @score_names.key_at(number),
         u32(subscriber),
         @given,
+        @fresh,
       )
     }
   }
@@ -195,6 +200,27 @@ pub fn load(source: Source, book: Roster, fresh: Days? = none) -> Risks {
     }
   }
 
+  // Nor is one more than `fresh` calendar days old on that day.
+  claim if succeeds { result.fresh == fresh }
+  claim if succeeds and fresh is some(days) {
+    every score in result.scores {
+      every subscriber, start in book.details.starts {
+        latest.is_at_most_days_old(result.kept(score, u32(subscriber)).day, start, days)
+      }
+    }
+  }
+
+  // With `fresh`, everyone who had a risk in time either has the score, or is counted as too old.
+  claim if succeeds and fresh is not none {
+    every number, score in result.scores {
+      score.count + score.too_old == latest.having_any(
+        result.score_names.key_at(number),
+        result.given,
+        result.subscriber_count,
+      )
+    }
+  }
+
   subscriber_count = u32(book.ids.names.count())
   var all = source.fold(
     scores.headings,
@@ -202,6 +228,12 @@ pub fn load(source: Source, book: Roster, fresh: Days? = none) -> Risks {
     cells => parse(cells, book),
     (edit so_far, take piece) => so_far.add(piece),
   )
+
+  prove every number, score in all.scores {
+    score.count == latest.having_any(all.score_names.key_at(number), all.given, subscriber_count)
+  } by {
+    counts_all_in_time(score, all.many, all.score_names.key_at(number), all.given, subscriber_count)
+  }
 
   // This comes first, since a dispute doesn't matter if its date is too old.
   if fresh is some(days) { all.keep_fresh(days, book.details.starts) }
@@ -212,21 +244,96 @@ pub fn load(source: Source, book: Roster, fresh: Days? = none) -> Risks {
 // If a subscriber's latest risk is too old, so are the rest. So this can wait for the end of the
 // file, and reading a row costs no more for it.
 fn Risks.keep_fresh(edit self, days: Days, starts: [Day]) {
+  proved require @fresh is none, starts.size == @subscriber_count
+  proved require latest.have_own_starts(@given, starts)
+  claim @fresh == days and @given == old @given and @subscriber_count == old @subscriber_count
+  claim identical(@score_names, old @score_names)
+  claim every number, score in @scores {
+    score.count + score.too_old == (old @scores)[number].count
+  }
+
   earliest = starts.map(start => columns.earliest_within(days, start))
-  for edit score in @scores { score.drop_before(earliest, edit @many) }
+  prove every at, start in starts { earliest[at] == latest.first_fresh_day(start, days) }
+  drop_all_before(earliest, edit @scores, edit @many, proof_only(@subscriber_count))
   @fresh = days
 }
 
 // `earliest` has a day for each subscriber.
-fn Score.drop_before(edit self, earliest: [Day], edit many: [Reading]) {
+fn drop_all_before(
+  earliest: [Day],
+  edit all: [Score],
+  edit many: [Reading],
+  count: ProofOnly<u32>,
+) {
+  proved require earliest.size == count,
+    is_laid_out(all, count, many.size),
+    are_counted(all, many, count)
+  claim is_laid_out(all, count, many.size) and are_counted(all, many, count)
+  claim have_dropped(all, many, old all, old many, earliest, all.size)
+
+  for number in 0..all.size {
+    invariant is_laid_out(all, count, many.size) and are_counted(all, many, count)
+    invariant have_dropped(all, many, old all, old many, earliest, number)
+
+    spec (earlier, before) = (all, many)
+    prove all[number].layout == layouts_of(all)[number]
+    all[number].drop_before(earliest, edit many, count)
+    prove layouts_of(all) == layouts_of(earlier)
+    prove every other, score in all {
+      other == number or every subscriber in 0..count {
+        score.kept(many, subscriber) == score.kept(before, subscriber)
+      }
+    }
+
+    prove every other, score in all { score.count == score.having(many, count) } by {
+      if other != number { has_as_many(score, many, score, before, count) }
+    }
+  }
+}
+
+fn Score.drop_before(edit self, earliest: [Day], edit many: [Reading], count: ProofOnly<u32>) {
+  proved require earliest.size == count, @has_only(count), @count == @having(many, count)
+  proved require @layout.stride == 0 or @layout.fits(count, many.size)
+  claim @layout == old @layout and @has_only(count) and @count == @having(many, count)
+  claim @count + @too_old == old @count
+  claim every subscriber in 0..count {
+    @kept(many, subscriber)
+      == (old self).kept(old many, subscriber).unless_before(earliest[subscriber])
+  }
+
+  claim every at, reading in many {
+    reading == (old many)[at]
+      or @layout.stride > 0 and any subscriber in 0..count { @layout.slot(subscriber) == at }
+  }
+
   var dropped: Size = 0
   if @layout.stride > 0 {
     for subscriber, day in earliest {
+      invariant @count - dropped == @having(many, count)
+      invariant every other in 0..count {
+        kept = @kept(old many, other)
+        @kept(many, other)
+          == if other < subscriber { kept.unless_before(earliest[other]) } else { kept }
+      }
+
+      spec before = many
+      proof slots_differ(@layout, subscriber, count)
       dropped += Int(many[@layout.place(u32(subscriber))].drop_if_before(day))
+      proof differs_by_one(self, many, self, before, u32(subscriber), count)
     }
   } else {
-    for subscriber, edit reading in @few {
-      dropped += Int(reading.drop_if_before(earliest[subscriber]))
+    subscribers = @few.keys()
+    for at, subscriber in subscribers {
+      invariant @count - dropped == @having(many, count) and @few.keys() == subscribers
+      invariant every other in 0..count {
+        kept = (old self).kept(many, other)
+        @kept(many, other)
+          == if subscribers[..at].has(other) { kept.unless_before(earliest[other]) } else { kept }
+      }
+
+      spec before = self
+      dropped += Int(@few[subscriber].drop_if_before(earliest[subscriber]))
+      proof differs_by_one(self, many, before, many, subscriber, count)
     }
   }
 
@@ -330,7 +437,8 @@ simd fn drop_late(
 }
 
 fn Risks.add(edit self, piece: Piece) {
-  require piece.subscriber_count == @subscriber_count
+  require piece.subscriber_count == @subscriber_count, @fresh is none
+  claim @fresh is none
   claim @given == old @given + piece.given and @subscriber_count == old @subscriber_count
 
   subscriber_count = @subscriber_count
@@ -347,6 +455,7 @@ fn Risks.add(edit self, piece: Piece) {
         @score_names.key_at(number),
         subscriber,
         @given,
+        fresh: none,
       )
     }
   }
@@ -365,6 +474,7 @@ fn Risks.add(edit self, piece: Piece) {
         @score_names.key_at(number),
         subscriber,
         @given + piece.given,
+        fresh: none,
       )
     }
   } by {

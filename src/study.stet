@@ -22,14 +22,21 @@ import ./verdict { Verdict }
 // the `too_old`, who had no fresh one.
 pub data Coverage { name: Text, too_old: Size, late_rows: Size, reach: Size, is_judged: Bool }
 
-// Whether somebody had this score in time, and no score reached more than twice as many.
+// Whether somebody had this score by their starting day, even if it was too old.
+spec fn was_had_in_time(name: Text, given: Risks) -> Bool {
+  given.score_named(name).count + given.score_named(name).too_old > 0
+}
+
+// Whether this score reached somebody, and no score reached more than twice as many.
 spec fn deserves_judging(name: Text, given: Risks) -> Bool {
   reach = given.score_named(name).count
   reach > 0 and every other in given.scores { other.count <= 2 * reach }
 }
 
 spec fn Coverage.is_true_to(self, given: Risks) -> Bool {
-  @reach == given.score_named(@name).count and @is_judged == deserves_judging(@name, given)
+  @reach == given.score_named(@name).count
+    and @too_old == given.score_named(@name).too_old
+    and @is_judged == deserves_judging(@name, given)
 }
 
 spec fn is_largest_reach(reach: Int, given: Risks) -> Bool {
@@ -94,18 +101,20 @@ pub fn run(take book: Roster, take given: Risks, max_surprises: Size, plan: Plan
 
   spec everyone = (old given).having_all(result.judged)
 
-  // Every score that anybody had in time is judged, unless it's set aside, and no other is.
+  // Every score that reached anybody is judged, unless it's set aside, and no other is.
   claim every name: Text { result.judged.has(name) == deserves_judging(name, old given) }
 
-  // Each of them is named, even if it's set aside, with its own reach and the largest.
+  // Each that anybody had in time is named, even if it's set aside or too old, with its own reach
+  // and the largest.
   claim every name, _ in (old given).score_names {
-    if (old given).score_named(name).count > 0 {
+    if was_had_in_time(name, old given) {
       any score in result.coverage { score.name == name }
     }
   }
 
   claim every score in result.coverage { score.is_true_to(old given) }
   claim is_largest_reach(result.largest_reach, old given)
+  claim result.fresh == (old given).fresh
 
   // The counts are what checking each pair would give, overall and among each segment's own
   // members.
@@ -204,7 +213,7 @@ fn find_coverage(given: Risks, largest_reach: Size) -> List<Coverage> {
   proved require is_largest_reach(largest_reach, given)
   claim every score in result { score.is_true_to(given) }
   claim every name, _ in given.score_names {
-    if given.score_named(name).count > 0 {
+    if was_had_in_time(name, given) {
       any score in result { score.name == name }
     }
   }

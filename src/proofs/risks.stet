@@ -143,6 +143,25 @@ spec fn keep_the_same(
   }
 }
 
+// Whether the scores before `end` have dropped their old risks, and the rest are as they were.
+spec fn have_dropped(
+  all: [Score],
+  many: [Reading],
+  earlier: [Score],
+  earlier_many: [Reading],
+  earliest: [Day],
+  end: Int,
+) -> Bool {
+  all.size == earlier.size and earliest.size <= u32.max_value() and every number, score in all {
+    score.count + (if number < end { score.too_old } else { 0 }) == earlier[number].count
+      and every subscriber, day in earliest {
+        kept = earlier[number].kept(earlier_many, u32(subscriber))
+        score.kept(many, u32(subscriber))
+          == if number < end { kept.unless_before(day) } else { kept }
+      }
+  }
+}
+
 spec fn Layout.is_blank(self, many: [Reading], count: Int) -> Bool {
   @stride > 0
     and @fits(count, many.size)
@@ -320,14 +339,24 @@ proof fn differs_by_one(
     subscriber == changed or score.kept(many, subscriber) == earlier.kept(before, subscriber)
   }
 
-  require score.kept(many, changed).day > 0
   claim score.having(many, count)
     == earlier.having(before, count)
-      + Int(changed < count and earlier.kept(before, changed).day == 0)
+      + Int(changed < count and score.kept(many, changed).day > 0)
+      - Int(changed < count and earlier.kept(before, changed).day > 0)
 
   if count > 0 {
     differs_by_one(score, many, earlier, before, changed, count - 1)
   }
+}
+
+proof fn counts_all_in_time(score: Score, many: [Reading], name: Text, rows: [Given], count: u32) {
+  require every subscriber in 0..count {
+    latest.is_latest_in_time(score.kept(many, subscriber), name, subscriber, rows, fresh: none)
+  }
+
+  claim score.having(many, count) == latest.having_any(name, rows, count)
+
+  if count > 0 { counts_all_in_time(score, many, name, rows, count - 1) }
 }
 
 proof fn finds_its_gain(number: Int, numbers: [u32], gained: [Int], end: Int) {
