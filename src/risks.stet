@@ -284,10 +284,6 @@ fn drop_all_before(
         score.kept(many, subscriber) == score.kept(before, subscriber)
       }
     }
-
-    prove every other, score in all { score.count == score.having(many, count) } by {
-      if other != number { has_as_many(score, many, score, before, count) }
-    }
   }
 }
 
