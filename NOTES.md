@@ -45,11 +45,9 @@
 - A contract's value can't be negative or have more than two decimal places.
 - Risks are compared as 64-bit floats, so two that differ only past about 16 digits are tied.
 - Two different risks for one subscriber, score and date are refused, if that date would count.
-- Rows that are too old are still checked, but their dates wouldn't count, so their risks may differ.
 - Score rows for unknown subscribers are ignored, and the report counts them.
 - A score that nobody had by their starting day isn't judged, and the others still are.
-- A score is "too old" for those who'd have had it without `--fresh`, and now lack it. That line
-  comes first among the score's, whether or not it's judged, and is omitted at 0.
+- A score's "too old" line comes first, whether or not it's judged, and is omitted at 0.
 - With `--fresh`, the report says that nobody had "a fresh risk" even if every row was late.
 - A segment isn't listed if all of its subscribers were left out.
 - If a group's pairs come from too few subscribers, such as one leaver, its intervals are "unknown"

@@ -4,7 +4,7 @@
 every pair of subscribers in which one is known to have left sooner, and counts whether that one had
 the higher risk. It reports each score's success overall and by segment, with its uncertainty, and
 the most expensive surprises. With `--calls`, it also shows whom each score's top calls would have
-reached.
+reached. With `--fresh`, it judges the scores on recent risks only.
 
 ## Try it
 
@@ -64,6 +64,27 @@ A score with half of the largest reach or more is judged, so it still narrows th
 have it, which can change the winner.
 
 To judge a pilot, give a subscribers file of just its subscribers, with the same scores file.
+
+## Fresh risks only
+
+By default, a risk that's years old counts just like last week's. With `--fresh DAYS`, a risk counts
+only if it's dated on its subscriber's starting day, or at most DAYS calendar days before it. DAYS
+is a whole number from 0 up. The latest fresh risk counts, and one from after the starting day is
+still excluded, however near it is.
+
+Someone with no fresh risk from a score lacks that score. They don't add to its reach, so it may be
+set aside, and if it's judged they're left out for every score. The top of the report counts those
+who'd have had it without `--fresh`, and "missing" includes them:
+
+    Judged 12,023 of 20,000 subscribers
+      usage: too old for 7,977 subscribers
+      usage: missing for 7,977 subscribers, left out for every score
+
+**The verdict then covers only those who had fresh risks** from every score that's judged, and so do
+the surprises and the call lists. It says nothing of the rest, who may be quite unlike them.
+
+Old rows are still checked, but two different risks for one date are refused only if that date would
+count.
 
 ## Reading the report
 
@@ -133,7 +154,7 @@ each. On four cores, a report on such a book takes:
 | 500,000 | 220 MB | 47 billion | 0.15 s | 0.33 s | 84 MB |
 | 3,000,000 | 1.3 GB | 1.7 trillion | 1.9 s | 8.8 s | 470 MB |
 
-`--calls` adds under 0.1 s for 500,000 subscribers, whatever N is.
+`--calls` adds under 0.1 s for 500,000 subscribers, whatever N is, and so does `--fresh`.
 
 Quoted cells take longer to read. A pipe is held in memory whole, and so is a large file that has
 line breaks inside its cells. A file with a mistake is read again by a plain reader, a row at a time,
@@ -161,16 +182,22 @@ src/exact.stet and src/latest.stet define their terms, and src/proofs/ has the l
   costliest are all listed, in order, is only tested.
 - **Late scores.** It's proved that no risk that counts is dated after its subscriber's starting
   day, and that it's the latest in time of all the rows that were read for that subscriber and
-  score. That covers comparing dates, fetching the starting day and merging the file's pieces. That
-  every row of the file is read, and matched to the right subscriber and score, is only tested, as
-  is the number of excluded rows.
-- **Which scores are judged.** It's proved that a score is judged exactly when somebody had it in
-  time and its reach is at least half of the largest. It's proved that one that's set aside is
-  handed to the report by name, with its reach and the largest. Printing its line is only tested.
+  score, unless that's too old. That covers comparing dates, fetching the starting day and merging
+  the file's pieces. That every row of the file is read, and matched to the right subscriber and
+  score, is only tested, as is the number of excluded rows.
+- **Fresh risks.** It's proved that with `--fresh`, no risk that counts is more than DAYS calendar
+  days old, and that the latest fresh one of those read does count, just as if the old rows weren't
+  there. It's proved that each score's "too old" counts exactly those who had it in time and now
+  lack it. Reading the option, printing that line and letting old risks for one date differ are only
+  tested. So is that the whole report is otherwise the same as with the old rows taken out, on
+  500,000 subscribers (test/fresh.py) and on a million (slow/million.sh).
+- **Which scores are judged.** It's proved that a score is judged exactly when its reach is above 0,
+  and is at least half of the largest. It's proved that one that's set aside is handed to the report
+  by name, with its reach and the largest. Printing its line is only tested.
 - **The same pairs for every score.** It's proved that every score that's judged is judged on the
-  same subscribers, who are exactly those with a risk in time from each of them. So a score that's
-  set aside changes no count of pairs. That it changes no margin, winner or surprise is only tested,
-  by comparing whole studies with and without its rows.
+  same subscribers, who are exactly those with a risk that counts from each of them. So a score
+  that's set aside changes no count of pairs. That it changes no margin, winner or surprise is only
+  tested, by comparing whole studies with and without its rows.
 - **Winners.** It's proved, overall and in each segment, that no score did better than the leader,
   that the leader wins exactly when each of its leads is above its margin, and that a winner has a
   higher success rate than every other score and a coin toss.
