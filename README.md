@@ -163,61 +163,72 @@ to name the mistake, which takes a few seconds for 200 MB.
 ## What's proved, and what isn't
 
 The proofs are about the code that the command runs, from the values that it has read to the counts
-that it reports. They don't rule out a panic, as on a book of over about 2 billion subscribers. The
-main claims are on `study.run`, `risks.load`, `Risks`, `verdict.decide` and `calls.compare`.
-src/exact.stet and src/latest.stet define their terms, and src/proofs/ has the lemmas.
+that it works out. These steps on either side are only tested, so **every rule below relies on tests
+for them**:
+
+- **Reading the options and the files.** That means finding every row and cell, turning a cell into
+  the right risk, value, segment or number of days, and matching each risk to its own date,
+  subscriber and score. Refusing a bad row, or two risks for a date that counts, is only tested too.
+- **Printing the report,** with each number and verdict in its own place.
+
+Nor do the proofs rule out a crash, as on a book of over about 2 billion subscribers.
 
 - **Exact counts.** It's proved that the right, wrong and tied counts, overall and in each segment,
-  are what checking each pair of its subscribers would give. That covers the sorting and the vector
-  code, and a group goes without counts only if it has no pairs. Every judged subscriber's segment
-  is proved to be listed. That it's listed just once is only tested. Tests also compare the counts
-  with a plain version (src/plain.tests), and the built program with Python, on 300,000 subscribers
-  (test/large.py) and on a million (slow/million.sh).
+  are what checking each pair would give. That covers the sorting and the vector code. A group goes
+  without counts only if it has no pairs, and every judged subscriber's segment is listed. That it's
+  listed just once is only tested.
 - **Current subscribers.** It's proved that a row is read as left only if its own status says
   `left`, and that someone who was read as current is never counted as a leaver, paired as one or
   listed as a surprise. Each leaver is paired with exactly those who are known to have stayed
   longer.
 - **Surprises.** It's proved that each surprise has one leaver's exact counts for that score, with
-  at least one pair, and no more right than wrong. That it bears that leaver's id, and that the
-  costliest are all listed, in order, is only tested.
-- **Late scores.** It's proved that no risk that counts is dated after its subscriber's starting
-  day, and that it's the latest in time of all the rows that were read for that subscriber and
-  score, unless that's too old. That covers comparing dates, fetching the starting day and merging
-  the file's pieces. That every row of the file is read, and matched to the right subscriber and
-  score, is only tested, as is the number of excluded rows.
-- **Fresh risks.** It's proved that with `--fresh`, no risk that counts is more than DAYS calendar
-  days old, and that the latest fresh one of those read does count, just as if the old rows weren't
-  there. It's proved that each score's "too old" counts exactly those who had it in time and now
-  lack it. Reading the option, printing that line and letting old risks for one date differ are only
-  tested. So is that the whole report is otherwise the same as with the old rows taken out, on
-  500,000 subscribers (test/fresh.py) and on a million (slow/million.sh).
+  at least one pair, and no more right than wrong. Its id and its amounts of money are only tested.
+  So is that the costliest are all listed, in order.
+- **Late scores.** It's proved that a risk dated after its subscriber's starting day never counts,
+  and that the latest of the rest does, unless it's too old. The number of excluded rows is only
+  tested.
+- **Fresh risks.** It's proved that with `--fresh`, a risk that's more than DAYS calendar days old
+  never counts, and that the latest fresh one does. Each score's "too old" is exactly how many had
+  it by their starting day and now lack it. That the rest of the report is the same as with the old
+  rows taken out is only tested.
 - **Which scores are judged.** It's proved that a score is judged exactly when its reach is above 0,
-  and is at least half of the largest. It's proved that one that's set aside is handed to the report
-  by name, with its reach and the largest. Printing its line is only tested.
-- **The same pairs for every score.** It's proved that every score that's judged is judged on the
-  same subscribers, who are exactly those with a risk that counts from each of them. So a score
+  and is at least half of the largest. One that's set aside is named, with its reach and the
+  largest, as long as somebody had it by their starting day. Naming a score that has only late rows
+  is only tested. A score whose rows are all for unknown subscribers isn't named at all.
+- **The same pairs for every score.** It's proved that all the scores that are judged are judged on
+  the same subscribers, who are exactly those with a risk that counts from each of them. So a score
   that's set aside changes no count of pairs. That it changes no margin, winner or surprise is only
-  tested, by comparing whole studies with and without its rows.
+  tested.
 - **Winners.** It's proved, overall and in each segment, that no score did better than the leader,
-  that the leader wins exactly when each of its leads is above its margin, and that a winner has a
-  higher success rate than every other score and a coin toss.
-- **Margins.** It's proved that each subscriber's part in the counts is exact, and that
-  `verdict.decide` works out each lead's margin from the right two scores, and the right number of
-  rivals and segments. The formula itself, the 95% intervals and a margin's way into the report are
-  only tested: against a plain version, against recounting, by simulation, and against Python on the
-  example above (test/margins.py).
-- **Call lists.** It's proved that each list has the riskiest of just those who are judged, with
-  equal shares at the cut, and uses exactly N calls, each counted once as left, stayed or not known.
-  Its exact sums, and the heading's, are proved too. So is that a current subscriber never counts as
-  left, nor as stayed before DAYS days, and that a list's sums don't depend on the subscribers'
-  order. That the order of the files' rows changes nothing in the whole section is only tested.
+  and that the leader wins exactly when each of its leads is above its margin. A winner has a higher
+  success rate than every other score and a coin toss.
+- **Margins.** That the margins and the 95% intervals are wide enough is only tested, and so is that
+  the right lead and margin reach each verdict. So it isn't proved that a win is more than luck.
+  What's proved is that a margin starts from each subscriber's exact counts for the two scores, and
+  from the right number of rivals and segments.
+- **Call lists.** It's proved that each list has the riskiest of those who are judged, with equal
+  shares at the cut. It uses exactly N calls, or one each if fewer are judged, and each call is
+  counted once as left, stayed or not known. A current subscriber never counts as left, nor as
+  stayed before `--within` days have passed. The lists' sums and the heading's are exact, and a
+  list's sums don't depend on the subscribers' order. Rounding the table is only tested. So is that
+  the order of the files' rows changes nothing in the section.
 - **The winner for calls.** It's proved that the leader is the first of those with the most leavers,
   that each lead and margin is the formula's, rounded as above, and that the leader wins exactly
   when each lead is above its margin. A winner has reached more leavers than every other score and
-  random calls. Reading the options, and rounding and printing the table, are only tested. Tests
-  also compare the section with a plain version (src/calls.tests), and with Python's fractions on
-  50,000 subscribers (test/calls.py) and on a million (slow/million.sh).
-- **Reading the files.** That the fast readers find the rows and cells that the plain ones do
-  (src/subscribers.stet and src/scores.stet) is only tested, on generated files. So is refusing a
-  bad row, or two risks for one date.
-- **Printing the report,** with each verdict under its own group, is only tested.
+  random calls.
+
+The main claims are on `study.run`, `risks.load`, `Risks`, `verdict.decide` and `calls.compare`.
+src/exact.stet and src/latest.stet define their terms, and src/proofs/ has the lemmas.
+
+The tests compare these with plain versions, and the built program with Python:
+
+| What | Plain version | Python |
+|-|-|-|
+| Reading the files | src/subscribers.stet, src/scores.stet | |
+| Counts of pairs | src/plain.tests | test/large.py, on 300,000 subscribers |
+| Margins | src/plain.tests | test/margins.py, on the first example above |
+| Call lists | src/calls.tests | test/calls.py, on 50,000 subscribers |
+
+Margins are also checked by recounting, and intervals by simulation. test/fresh.py compares
+`--fresh` with taking the old rows out, on 500,000 subscribers. slow/million.sh checks the counts,
+the call lists and `--fresh` on a million.
