@@ -40,3 +40,47 @@ which usage is a better score than billing.
 6. **A value of `1.200` is read as 1.20.** NOTES.md rules out more than two decimal places, and
    `1.234` is refused, but extra zeros pass. That suits a database's `1200.0000`, and misreads a
    price list that has points between its thousands.
+
+## 2027-01-08, at 70950b2, a second review: no bug found
+
+### What was tried
+- 300 books of 2,047 to 20,000 subscribers, in files that are read in many pieces. They mixed rare
+  quotes, long notes and notes that look like rows, long runs of blank rows, up to 14 scores of very
+  different reach, up to 300 segments, and odd spellings of numbers. Who was judged, the excluded
+  rows, every count of pairs and every surprise agreed with a separate Python version. A bad last
+  row was always named by its right line.
+- The same books through a pipe on one to three cores, and 75 of them and one of 500,000 without
+  AVX-512, under valgrind. Each report was the same, byte for byte.
+- 6,000 simulated books with two equally good scores, including rare flags, yearly contracts and few
+  leavers. In the worst of six settings, the 95% interval held the true rate 95.2% of the time, 2.7%
+  named a winner, and 1.2% a winner for calls. None of 500 books with 20 segments named one in any.
+- A scores file of 4.7 GB took 5 s, or 10 s through a pipe. Naming a mistake at the end of 1.2 GB
+  took 23 s and 2.5 GB. With 500,000 subscribers, 40 scores in 200 segments took 2.4 s, and
+  `--top 1000000` took 0.4 s.
+- Not tried: a processor without AVX2, and running out of memory.
+
+### For the owner to decide
+These also look deliberate, and the six above are still open. Unless it says otherwise, each starts
+from `demo/make_data.py 20000`, where usage wins.
+
+7. **Subscribers who leave together give false winners.** README.md says that they're taken to be
+   independent, but not how much that matters. In simulated books of 5,000 with two equally good
+   scores, 2% named a winner. With a row for each seat, where an account's seats share their risks
+   and leave together, 29% did at 5 seats an account, and 60% at 20. Winners for calls were much the
+   same. Should README.md tell users to give one row for each account?
+8. **Stays that end in the future are accepted, so a wrong `start` lets hindsight win.** Set every
+   `start` to the day of the export, 2027-01-01. Billing's flags from after each cancellation then
+   count, and the report says `Winner: billing` at 90.08%, with no warning. Yet that file has people
+   who have already left, on days that are still to come.
+9. **A score that runs the other way just loses.** Negate usage, like a health score where higher is
+   safer. It gets 30.96%, and the report says `Winner: billing`, at 66.32%. Nothing says that usage
+   is clearly worse than a coin toss, and would win if it were turned round.
+10. **Segments with no pairs can take away another segment's winner.** On the demo's 5,000, usage
+    wins the consumer segment by 2.94 ± 2.59 points. Add ten new subscribers, each in a new segment,
+    and that becomes ± 3.01 and `No winner`, though none of the ten could have had a winner.
+11. **The costliest surprise can rest on one pair.** Add a contract of 110,000 that left after 900
+    days with a usage risk of 5, and one subscriber who outlasted it with a risk of 6. It tops
+    usage's surprises with its whole value missed, though it was among usage's six highest risks.
+12. **Two ditto marks swallow the rows between them.** Add a `notes` column that has a lone `"` on
+    lines 100 and 9,000. That's valid CSV for one long cell, so the report says `Judged 11,100 of
+    11,100 subscribers`. The only sign is `Ignored 29,001 score rows for unknown subscribers.`
