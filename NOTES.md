@@ -1,9 +1,7 @@
 # Notes
 
 ## Open questions
-- Is `--fresh` meant to look only backward? Its ticket calls a risk fresh if it's "within DAYS
-  calendar days of" the starting day, and counts the "nearest", which could take in a later one.
-  That would break rule 3, so a late risk is never fresh, however near it is.
+None.
 
 ## Rules that must always hold
 1. The right, wrong and tied counts are exactly what checking each pair, one by one, would give.
