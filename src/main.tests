@@ -506,7 +506,12 @@ test "--calls looks 90 days ahead, and adds its section after the surprises" wit
     1200.50,10,left 300,90,left 5000,91,left 100,90,current
     100,89,current 2000,45,left 100,400,current 100,0,current
     """)
-  rows = [in_turn("billing", [1, 2, 8, 7, 6, 5, 4, 3]), in_turn("usage", [8, 7, 6, 1, 5, 2, 3, 4])]
+    .replace("2026-01-01", "2025-01-01")
+  rows = [
+    in_turn("billing", [1, 2, 8, 7, 6, 5, 4, 3], "2025-01-01"),
+    in_turn("usage", [8, 7, 6, 1, 5, 2, 3, 4], "2025-01-01"),
+  ]
+
   section = """
     Top 4 calls: 3 left within 90 days, worth 3,500.50
       score         left  stayed  not known  value reached
