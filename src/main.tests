@@ -934,3 +934,12 @@ test "--fresh takes only a whole number from 0 up" with scenarios {
     expect found.exit_code == 2 and found.stdout == "" and found.stderr.contains("--fresh")
   })
 }
+
+test "a current stay that ends in the future is refused, even if it isn't judged" with scenarios {
+  people = numbered("100,10,left 100,60,current 100,36500,current")
+  with_tool(() => {
+    found = run_on(people, [in_turn("usage", [2, 1])])
+    expect found.exit_code == 1 and found.stdout == ""
+    expect found.stderr.contains("line 4") and found.stderr.contains("future")
+  })
+}
