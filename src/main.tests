@@ -1,5 +1,7 @@
 // These tests run the real main on a simulated machine.
-import server/scenarios { CommandResult, run_command, start_command, write_file }
+import time
+import server/scenarios { CommandResult, move_clock, run_command, start_command, write_file }
+import ./stays { Status }
 
 const roster_text = """
   subscriber,segment,value,start,days,status
@@ -941,5 +943,37 @@ test "a current stay that ends in the future is refused, even if it isn't judged
     found = run_on(people, [in_turn("usage", [2, 1])])
     expect found.exit_code == 1 and found.stdout == ""
     expect found.stderr.contains("line 4") and found.stderr.contains("future")
+  })
+}
+
+// A stay that ends `ends_in` days from today. With so few values, it's often at the limit.
+data Ending { status: Status, days: u16, ends_in: NearDays, is_scored: Bool }
+type NearDays = Int where -1 <= it <= 2
+type Endings = List<Ending> where it.size <= 4
+
+test "a file is refused just if a current stay ends after tomorrow, and else the day plays no part" (
+  endings: Endings,
+  hours_on: u16,
+) with scenarios {
+  with_tool(() => {
+    move_clock(1h * hours_on)
+    today = time.date(Clock.now())
+    var people = "subscriber,segment,value,start,days,status\n", rows = List<Text>()
+    for id, one in endings {
+      start = today.plus_days(one.ends_in - one.days) else panic("it's within two centuries")
+      people.add("{id},a,1,{start},{one.days},{one.status.name}\n")
+      if one.is_scored { rows.push("{id},usage,{start},{id}\n") }
+    }
+
+    found = run_on(people, rows)
+    if endings.find_where(one => one.status is :current and one.ends_in > 1) is some(at) {
+      expect found.exit_code == 1 and found.stdout == ""
+      expect found.stderr.contains("people, line {at + 2}:") and found.stderr.contains("future")
+      return
+    }
+
+    expect found.exit_code == 0
+    move_clock(each(24h, 24h * 36_500))
+    expect run_on(people, rows) == found
   })
 }
