@@ -23,6 +23,9 @@ None.
 12. No winner for calls is named when any lead is within its margin.
 13. With `--fresh DAYS`, a risk that's more than DAYS calendar days old on the starting day never
     changes a count of pairs, a margin, a surprise, a call list or a winner.
+14. A `current` row whose `start` plus `days` is later than tomorrow, in UTC, is refused, whether or
+    not it would be judged. A `left` row may end on any day.
+15. The clock only decides whether a file is refused. A report is the same on any later day.
 
 ## Other rules
 - Each subscriber has their own starting day, and their stay is counted from it.

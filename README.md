@@ -51,6 +51,12 @@ Both are CSV with a header. Columns may come in any order, and others are ignore
 The latest risk on or before a subscriber's starting day counts, and later ones are excluded. Anyone
 who then lacks a score that's judged is left out for every score. The top of the report counts both.
 
+**Check that `start` is right.** If it's too late, such as the day of your export, risks from after
+each cancellation count, and hindsight wins. So a `current` row is refused if its `start` plus `days`
+is later than tomorrow, by the clock in UTC, whether or not it would be judged. A `left` row may end
+in the future, since people give notice. **A wrong `start` goes unnoticed once those days have
+passed.**
+
 ## Scores that few had
 
 A score's *reach* is how many subscribers in the subscribers file have a risk from it on or before

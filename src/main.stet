@@ -2,6 +2,7 @@ import cli
 import cores
 import io
 import system
+import time
 import ./call_list { CallCount }
 import ./calls { Plan }
 import ./grid { Refused }
@@ -65,10 +66,12 @@ fn load<T: Owned>(
 }
 
 fn run(options: Options) {
+  // The clock is read once, so that both readers agree even at midnight.
+  today = time.date(Clock.now())
   book = load(
     options.subscribers,
-    source => roster.load(source),
-    text => { _ = subscribers.parse(text) },
+    source => roster.load(source, today),
+    text => { _ = subscribers.parse(text, today) },
   )
   given = load(
     options.scores,

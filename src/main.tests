@@ -1,5 +1,4 @@
 // These tests run the real main on a simulated machine.
-import time
 import server/scenarios { CommandResult, move_clock, run_command, start_command, write_file }
 import ./stays { Status }
 
@@ -156,8 +155,9 @@ fn damaged(text: Str, position: u16, new_byte: u8?) -> Text {
 test "damaged input is refused or reported on" (in_scores: Bool, position: u16, new_byte: u8?) {
   var texts: List<Text> = [roster_text, scores_text]
   texts[Int(in_scores)] = damaged(texts[Int(in_scores)], position, new_byte)
-  book = roster.load(pieces.of_text(texts[0])) catch _ {
-    expect subscribers.parse(texts[0]) fails sheet.Mistake { .. }
+  today = time.date(Clock.now())
+  book = roster.load(pieces.of_text(texts[0]), today) catch _ {
+    expect subscribers.parse(texts[0], today) fails sheet.Mistake { .. }
     return
   }
 

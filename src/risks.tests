@@ -1,6 +1,6 @@
 import random
 import ./ranks
-import ./sheets
+import ./sheets { today }
 
 // Each score's name, late rows, subscribers for whom it's too old, and risks by subscriber, and
 // then the unmatched rows.
@@ -43,7 +43,10 @@ test "the risks are those that the plain reader keeps" (seed: u32, piece_size: u
 
   // Only a larger book has scores that few subscribers have.
   count = if rng.chance(0.2) { 3 * sparsest } else { rng.below(20) }
-  book = roster.load(pieces.of_text(sheets.any_subscribers(edit rng, count))) catch _ { return }
+  book = roster.load(pieces.of_text(sheets.any_subscribers(edit rng, count)), today) catch _ {
+    return
+  }
+
   (scored, row_count) = (rng.below(20), rng.below(40))
   text = sheets.any_scores(edit rng, scored, row_count)
 
@@ -60,7 +63,7 @@ test "the risks are those that the plain reader keeps" (seed: u32, piece_size: u
 test "a dispute is refused, unless a newer row settles it or it's too late to count" {
   var people = "subscriber,segment,value,start,days,status\n"
   for id in 0..each(1, 3 * sparsest) { people.add("{id},pro,1,2026-01-31,5,left\n") }
-  book = roster.load(pieces.of_text(people))
+  book = roster.load(pieces.of_text(people), today)
 
   (dates, is_refused) = each(
     (["01-01", "01-01", "01-01"], true),
@@ -77,7 +80,7 @@ test "a dispute is refused, unless a newer row settles it or it's too late to co
 test "a dispute is refused only while it's fresh, however few have the score" {
   var people = "subscriber,segment,value,start,days,status\n"
   for id in 0..each(1, 3 * sparsest) { people.add("{id},pro,1,2026-01-31,5,left\n") }
-  book = roster.load(pieces.of_text(people))
+  book = roster.load(pieces.of_text(people), today)
 
   text = "subscriber,score,date,risk\n0,x,2026-01-01,1\n0,x,2026-01-01,2\n0,x,2025-01-01,3\n"
   source = pieces.of_text(text, each(1, 1000))
@@ -88,7 +91,7 @@ test "a dispute is refused only while it's fresh, however few have the score" {
 test "risks that differ only in their last bit are in dispute" {
   people = "subscriber,segment,value,start,days,status\n0,pro,1,2026-01-31,5,left\n"
   text = "subscriber,score,date,risk\n0,x,2026-01-01,1\n0,x,2026-01-01,1.0000000000000002\n"
-  book = roster.load(pieces.of_text(people))
+  book = roster.load(pieces.of_text(people), today)
   expect summary(pieces.of_text(text, each(1, 1000)), book) is none
 }
 
@@ -100,7 +103,7 @@ fn room_for(subscriber_count: Size, score_count: Size, row_count: Size, piece_si
     text.add("{row % subscriber_count},{row % score_count},2026-01-01,1\n")
   }
 
-  load(pieces.of_text(text, piece_size), roster.load(pieces.of_text(people))).many.size
+  load(pieces.of_text(text, piece_size), roster.load(pieces.of_text(people), today)).many.size
 }
 
 test "scores that few subscribers have don't each take room for everyone" {

@@ -1,4 +1,5 @@
 // The subscribers, kept as a list for each column. They're numbered in the file's order.
+import time
 import ./columns { Day, Numbering }
 import ./grid { Grid, Refused }
 import ./names { Index, Names }
@@ -28,11 +29,13 @@ pub fn Roster.without_index(take self) -> (Names, Details) {
 }
 
 // Accepts the same files as `subscribers.parse`, and finds the same subscribers.
-pub fn load(source: Source) -> Roster {
+pub fn load(source: Source, today: time.Date) -> Roster {
+  claim if succeeds { result.details.are_possible_on(today) }
+
   Rows { ids, details } = source.fold(
     subscribers.headings,
     Rows {},
-    cells => parse(cells),
+    cells => parse(cells, today),
     (edit all, take more) => all.extend(more),
   )
   Roster { ids: Index.of(ids, details.starts) else fail Refused {}, details }
@@ -40,7 +43,8 @@ pub fn load(source: Source) -> Roster {
 
 data Rows { ids: Names = Names(), details: Details = Details {} }
 
-fn parse(cells: Grid) -> Rows {
+fn parse(cells: Grid, today: time.Date) -> Rows {
+  claim if succeeds { result.details.are_possible_on(today) }
   claim if succeeds {
     every row, day in result.details.starts { columns.is_day_at(cells.column(3), row, day) }
   }
@@ -62,6 +66,11 @@ fn parse(cells: Grid) -> Rows {
     values: columns.to_money(cells.column(2)),
     starts: columns.to_days(cells.column(3)),
     stays: List.filled_by(cells.row_count, row => packed_stay(days.cell(row), statuses.cell(row))),
+  }
+
+  for row, start in details.starts {
+    stay = Stay.unpack(details.stays[row])
+    if subscribers.is_current_in_future(columns.date_of(start), stay, today) { fail Refused {} }
   }
 
   Rows { ids: columns.to_names(cells.column(0)), details }
@@ -90,6 +99,15 @@ fn Rows.extend(edit self, more: Rows) {
   all.values.extend(more.details.values)
   all.starts.extend(more.details.starts)
   all.stays.extend(more.details.stays)
+}
+
+// Whether everyone has a stay, and nobody who is current has stayed until after tomorrow.
+spec fn Details.are_possible_on(self, today: time.Date) -> Bool {
+  @stays.size == @starts.size and every at, start in @starts {
+    stay = Stay.unpack(@stays[at])
+    time.Date.of(start / 512, start / 32 % 16, start % 32) is some(date)
+      and (stay.status is :left or date.day_number() + stay.days <= today.day_number() + 1)
+  }
 }
 
 pub spec fn Details.stays_of(self, numbers: [u32]) -> [Stay] {

@@ -1,13 +1,15 @@
 import random
-import ./sheets
+import ./sheet
+import ./sheets { today }
 
 fn expect_plain_reading(text: Str, piece_size: pieces.PieceSize) {
   trace(text)
-  expected: List<MapEntry<Text, Subscriber>>? = subscribers.parse(text).entry_list() catch _ {
+  expected: List<MapEntry<Text, Subscriber>>? = subscribers.parse(text, today)
+      .entry_list() catch _ {
     none
   }
 
-  found: List<MapEntry<Text, Subscriber>>? = load(pieces.of_text(text, piece_size))
+  found: List<MapEntry<Text, Subscriber>>? = load(pieces.of_text(text, piece_size), today)
       .by_id()
       .entry_list() catch _ {
     none
@@ -32,8 +34,31 @@ test "each bad cell is refused, as is an id that's repeated in another piece" {
     "bo,pro,1,2026-02-30,5,left",
     "bo,pro,1,2026-01-01,-5,left",
     "bo,pro,1,2026-01-01,5,Left",
+    "bo,pro,1,2026-01-01,9223372036854775807,current",
   )
 
   text = "subscriber,segment,value,start,days,status\nann,pro,1,2026-01-01,5,current\n{row}\n"
-  expect load(pieces.of_text(text, each(1, 1000))) fails Refused {}
+  expect load(pieces.of_text(text, each(1, 1000)), today) fails Refused {}
+}
+
+test "both readers let a current stay run until tomorrow, and a leaver's until any day" {
+  (start, days_to_tomorrow, now) = each(
+    ("2024-02-28", 2, "2024-02-29"),
+    ("2025-02-28", 1, "2025-02-28"),
+    ("2026-01-01", 365, "2026-12-31"),
+    ("2027-01-09", 0, "2027-01-08"),
+    ("2027-01-10", -1, "2027-01-08"),
+    ("0000-01-01", 3_652_425, "9999-12-31"),
+  )
+  days = each(0, max(days_to_tomorrow, 0), days_to_tomorrow + 1, Int.max_value())
+  status = each("left", "current")
+  day = time.Date.parse(now) else panic("it's a date")
+  text = "subscriber,segment,value,start,days,status\nbo,pro,1,{start},{days},{status}\n"
+
+  if status == "left" or days <= days_to_tomorrow {
+    expect load(pieces.of_text(text), day).by_id() == subscribers.parse(text, day)
+  } else {
+    expect load(pieces.of_text(text), day) fails Refused {}
+    expect subscribers.parse(text, day) fails sheet.Mistake { line: 2, .. }
+  }
 }

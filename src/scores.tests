@@ -1,3 +1,5 @@
+import ./sheets { today }
+
 const roster_text = """
   subscriber,segment,value,start,days,status
   ann,pro,1,2026-01-31,5,left
@@ -5,7 +7,11 @@ const roster_text = """
   """
 
 fn parse_rows(rows: [Str], fresh: Days? = none) -> Scores {
-  parse("subscriber,score,date,risk\n{rows.join("\n")}", subscribers.parse(roster_text), fresh)
+  parse(
+    "subscriber,score,date,risk\n{rows.join("\n")}",
+    subscribers.parse(roster_text, today),
+    fresh,
+  )
 }
 
 fn Score.risks(self) -> List<(Size, F64)> {

@@ -1,5 +1,9 @@
 // Made-up CSV files for tests. Most are valid, and have few values, so that rows often clash.
 import random
+import time
+
+// No date in these files is later.
+pub const today = time.Date { year: 9999, month: 12, day: 31 }
 
 fn one_of(edit rng: random.Rng, choices: [Str]) -> Text { choices[rng.below(choices.size)] }
 
@@ -54,16 +58,25 @@ fn written(edit rng: random.Rng, take rows: List<List<Text>>) -> Text {
   lines.join(ending) + one_of(edit rng, [ending, ending, ""])
 }
 
+// In most files, only leavers have stays that end in the future, or few files would be valid.
 pub fn any_subscribers(edit rng: random.Rng, count: Size) -> Text {
   var rows: List<List<Text>> = [["subscriber", "segment", "value", "start", "days", "status"]]
+  (longest, allows_future) = ("9223372036854775807", rng.chance(0.1))
   for number in 0..count {
+    start = any_date(edit rng)
+    days = one_of(edit rng, ["0", "1", "30", "+30", longest])
+    ends_in_future = days == longest or start == "{today}" and days.ends_with("30")
     rows.push([
       id_of(number),
       one_of(edit rng, ["pro", "pro", "small business", "Zürich"]),
       one_of(edit rng, ["0", "12", "99.5", "1200.50", "1.5e3", "123456789.25"]),
-      any_date(edit rng),
-      one_of(edit rng, ["0", "1", "30", "+30", "9223372036854775807"]),
-      one_of(edit rng, ["left", "current"]),
+      start,
+      days,
+      if ends_in_future and not allows_future {
+        "left"
+      } else {
+        one_of(edit rng, ["left", "current"])
+      },
     ])
   }
 

@@ -2,6 +2,7 @@ import random
 import ./pieces
 import ./plain
 import ./samples { Prediction }
+import ./sheets { today }
 import ./stays { Status, Stay }
 
 // With so few values, dates, stays and risks often tie.
@@ -44,7 +45,7 @@ fn study_of_files(
   plan: Plan? = none,
   fresh: Days? = none,
 ) -> Study {
-  book = roster.load(pieces.of_text(roster_text))
+  book = roster.load(pieces.of_text(roster_text), today)
   run(book, risks.load(pieces.of_text(scores_text), book, fresh), max_surprises: 5, plan)
 }
 

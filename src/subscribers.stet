@@ -13,17 +13,23 @@ pub data Subscriber { segment: Text, value: Money, start: time.Date, stay: Stay 
 pub const headings: [Str; 6] = ["subscriber", "segment", "value", "start", "days", "status"]
 
 // Returns the subscribers by id, in the file's order.
-pub fn parse(text: Str) -> Map<Text, Subscriber> {
+pub fn parse(text: Str, today: time.Date) -> Map<Text, Subscriber> {
   var by_id = Map<Text, Subscriber>()
   sheet.each_row(text, headings, cells => {
     [id, segment, value, start, days, status] = cells
     if by_id.has(id.name()) { fail id.mistake("is listed twice") }
-    by_id[id.text] = Subscriber {
+    subscriber = Subscriber {
       segment: segment.name(),
       value: to_money(value.text) else fail value.mistake("isn't an amount such as 1200.50"),
       start: start.date(),
       stay: parse_stay(days, status),
     }
+
+    if is_current_in_future(subscriber.start, subscriber.stay, today) {
+      fail days.mistake("from start {start.text} ends in the future, but the status is current")
+    }
+
+    by_id[id.text] = subscriber
   })
 
   by_id
@@ -37,6 +43,16 @@ fn parse_stay(days: Cell, status: Cell) -> Stay {
     days: to_days(days.text) else fail days.mistake("isn't a whole number from 0 up"),
     status: Status.from_name(status.text) else fail status.mistake("isn't left or current"),
   }
+}
+
+// Whether someone is said to have stayed so far until after tomorrow. `today` is in UTC, so it may
+// be tomorrow already where the file was made. A leaver may have given notice for any day.
+pub fn is_current_in_future(start: time.Date, stay: Stay, today: time.Date) -> Bool {
+  claim result
+    == (stay.status is :current and start.day_number() + stay.days > today.day_number() + 1)
+
+  // Adding the days to the start could overflow.
+  stay.status is :current and stay.days > today.day_number() + 1 - start.day_number()
 }
 
 pub fn to_money(text: Str) -> Money? { Money.of(try Amount.read(text)) }

@@ -1,14 +1,16 @@
+const today = time.Date { year: 2027, month: 1, day: 8 }
 const header = "subscriber,segment,value,start,days,status\n"
 
 fn refusal(text: Str) -> Text {
-  _ = parse(text) catch e { return "{e.line}: {e.message}" }
+  _ = parse(text, today) catch e { return "{e.line}: {e.message}" }
   "accepted"
 }
 
 test "a spreadsheet's export is read" {
   found = parse(
     "\u{feff}Status, Days,Start,Value,Segment,Notes,Subscriber\r\n,,,,,,\r\n"
-      + "current, 40 ,2026-01-05,99.5,\"Small, EU\",call back,ann\r\n"
+      + "current, 40 ,2026-01-05,99.5,\"Small, EU\",call back,ann\r\n",
+    today,
   )
 
   expect found.keys() == ["ann"]
@@ -31,6 +33,10 @@ test "a bad row is refused, with its line and the reason" {
     ("bo,pro,1,2026-01-01,-5,left", `days "-5" isn't a whole number from 0 up`),
     ("bo,pro,1,2026-01-01,5,", `status "" isn't left or current`),
     ("bo,pro,1,2026-01-01,5,paused", `status "paused" isn't left or current`),
+    (
+      "bo,pro,1,2027-01-01,9,current",
+      `days "9" from start 2027-01-01 ends in the future, but the status is current`,
+    ),
     ("\"bo,pro,1,2026-01-01,5,left", "a quote isn't closed"),
   )
 
