@@ -977,3 +977,68 @@ test "a file is refused just if a current stay ends after tomorrow, and else the
     expect run_on(people, rows) == found
   })
 }
+
+// Subscribers named 1 to 4, of whom the first two left.
+const four_numbers = """
+  subscriber,segment,value,start,days,status
+  1,a,100,2025-01-01,10,left
+  2,a,200,2025-01-01,20,left
+  3,a,300,2025-01-01,60,current
+  4,a,400,2025-01-01,60,current
+  """
+
+test "a score whose ids all fail to match is named, and its rows are still counted" with scenarios {
+  rows = [
+    rated("billing", "1=4 2=3 3=2 4=1 9=1", "2025-01-01"),
+    rated("support", "1.0=1 2.0=2 3.0=3 4.0=4", "2025-01-01"),
+    rated("usage", "1=3 2=4 3=1 4=2", "2025-01-01"),
+  ]
+
+  group = """
+    4 subscribers, 2 left, 5 pairs
+      score    success  95% interval  right  wrong  tied
+      billing  100.00%       unknown      5      0     0
+      usage     80.00%       unknown      4      1     0
+      billing against usage: +20.00 points, too few subscribers to tell
+      billing against a coin toss: +50.00 points, too few subscribers to tell
+      No winner.
+    """
+
+  expected = """
+    Judged 4 of 4 subscribers
+      support: not judged, since all of its rows are for unknown subscribers
+      Ignored 5 score rows for unknown subscribers.
+
+    Overall: {group}
+
+    Segment a: {group}
+
+    """
+
+  expect_report(expected, four_numbers, rows, "--top 0")
+}
+
+test "with --fresh, a score for unknown subscribers isn't called late or too old" with scenarios {
+  rows = [
+    rated("usage", "1.0=3", "2025-01-01"),
+    rated("usage", "2.0=2", "2024-01-01"),
+    rated("usage", "3.0=1", "2025-06-01"),
+    rated("billing", "1=5", "2024-01-01"),
+    rated("billing", "9=5", "2025-01-01"),
+  ]
+
+  expected = """
+    Judged 0 of 4 subscribers
+      Nobody had a fresh risk.
+      billing: too old for 1 subscriber
+      billing: not judged, since nobody had a fresh risk from it
+      usage: not judged, since all of its rows are for unknown subscribers
+      Ignored 4 score rows for unknown subscribers.
+
+    Overall: 0 subscribers, 0 left
+      No winner: nobody is known to have left sooner than another.
+
+    """
+
+  expect_report(expected, four_numbers, rows, "--fresh 30 --calls 2")
+}
