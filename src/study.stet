@@ -22,11 +22,6 @@ import ./verdict { Verdict }
 // the `too_old`, who had no fresh one.
 pub data Coverage { name: Text, too_old: Size, late_rows: Size, reach: Size, is_judged: Bool }
 
-// Whether somebody had this score by their starting day, even if it was too old.
-spec fn was_had_in_time(name: Text, given: Risks) -> Bool {
-  given.score_named(name).count + given.score_named(name).too_old > 0
-}
-
 // Whether this score reached somebody, and no score reached more than twice as many.
 spec fn deserves_judging(name: Text, given: Risks) -> Bool {
   reach = given.score_named(name).count
@@ -104,12 +99,9 @@ pub fn run(take book: Roster, take given: Risks, max_surprises: Size, plan: Plan
   // Every score that reached anybody is judged, unless it's set aside, and no other is.
   claim every name: Text { result.judged.has(name) == deserves_judging(name, old given) }
 
-  // Each that anybody had in time is named, even if it's set aside or too old, with its own reach
-  // and the largest.
+  // Every score that was read is listed, even if nobody had it, with its own reach and the largest.
   claim every name, _ in (old given).score_names {
-    if was_had_in_time(name, old given) {
-      any score in result.coverage { score.name == name }
-    }
+    any score in result.coverage { score.name == name }
   }
 
   claim every score in result.coverage { score.is_true_to(old given) }
@@ -213,9 +205,7 @@ fn find_coverage(given: Risks, largest_reach: Size) -> List<Coverage> {
   proved require is_largest_reach(largest_reach, given)
   claim every score in result { score.is_true_to(given) }
   claim every name, _ in given.score_names {
-    if was_had_in_time(name, given) {
-      any score in result { score.name == name }
-    }
+    any score in result { score.name == name }
   }
 
   given.score_names.keys().sorted().filter_map(name => {

@@ -1,0 +1,74 @@
+// These tests read the printed report on small made-up books.
+import ./pieces
+import ./risks
+import ./roster
+import ./sheets { today }
+import ./stays { Status }
+
+type Few = Int where 0 <= it <= 3
+type Score = billing | support | usage
+
+// Everyone starts on 2026-01-01, and --fresh allows 30 days.
+table Dated | date: Str {
+  too_old   | "2025-01-01"
+  fresh     | "2026-01-01"
+  late      | "2026-01-02"
+}
+
+data Person { days: Few, status: Status }
+type People = List<Person> where it.size <= 4
+
+// An id is a position among the people, so one that's past the last is unknown.
+data Row { id: Few, score: Score, dated: Dated }
+
+fn report_on(people: [Person], rows: [Row], is_fresh: Bool) -> Text {
+  var roster_text = "subscriber,segment,value,start,days,status\n"
+  for id, one in people {
+    roster_text.add("{id},a,1,2026-01-01,{one.days},{one.status.name}\n")
+  }
+
+  var scores_text = "subscriber,score,date,risk\n"
+  for row in rows {
+    scores_text.add("{row.id},{row.score.name},{row.dated.date},{row.id}\n")
+  }
+
+  book = roster.load(pieces.of_text(roster_text), today)
+  given = risks.load(pieces.of_text(scores_text), book, if is_fresh { 30 } else { none })
+  text(study.run(book, given, max_surprises: 5))
+}
+
+fn Row.counts(self, is_fresh: Bool) -> Bool {
+  @dated is :fresh or @dated is :too_old and not is_fresh
+}
+
+fn has_score(id: Int, score: Score, rows: [Row], is_fresh: Bool) -> Bool {
+  rows.any(row => row.id == id and row.score == score and row.counts(is_fresh))
+}
+
+test "every score in the file is named, whoever and whenever its rows are for" (
+  people: People,
+  rows: List<Row>,
+  is_fresh: Bool,
+) {
+  printed = report_on(people, rows, is_fresh)
+  ids = List.filled_by(people.size, id => id)
+  has_pairs = printed.contains("95% interval")
+  for score in Score.all {
+    own = rows.filter(row => row.score == score)
+    lines = printed.lines().filter(line => line.contains(score.name))
+    if own.is_empty() {
+      expect lines.is_empty()
+    } else if own.all(row => row.id >= people.size) {
+      expect lines
+        == ["  {score.name}: not judged, since all of its rows are for unknown subscribers"]
+    } else {
+      expect not lines.any(line => line.contains("unknown subscribers"))
+
+      // The exception is an open question in NOTES.md.
+      has_nothing_to_say = not has_pairs
+        and ids.all(id => has_score(id, score, rows, is_fresh))
+        and not own.any(row => row.id < people.size and row.dated is :late)
+      expect lines.is_empty() == has_nothing_to_say
+    }
+  }
+}
