@@ -1,7 +1,11 @@
 # Notes
 
 ## Open questions
-None.
+- Should a report with no pairs name the scores that everyone had? If nobody is known to have left
+  sooner than another, there's no table of scores, so one that's judged and has no line at the top
+  isn't named, unless `--calls` lists it. The ticket wants every score named, but also that the report
+  gains only the ticket's own lines, and none of those is true of such a score. No line is added,
+  since that report has no winner to mislead anyone.
 
 ## Rules that must always hold
 1. The right, wrong and tied counts are exactly what checking each pair, one by one, would give.
@@ -26,6 +30,7 @@ None.
 14. A `current` row whose `start` plus `days` is later than tomorrow, in UTC, is refused, whether or
     not it would be judged. A `left` row may end on any day.
 15. The clock only decides whether a file is refused. A report is the same on any later day.
+16. Every score in the scores file is named in the report, apart from the open question above.
 
 ## Other rules
 - Each subscriber has their own starting day, and their stay is counted from it.
@@ -46,7 +51,6 @@ None.
 - A contract's value can't be negative or have more than two decimal places.
 - Risks are compared as 64-bit floats, so two that differ only past about 16 digits are tied.
 - Two different risks for one subscriber, score and date are refused, if that date would count.
-- Score rows for unknown subscribers are ignored, and the report counts them.
 - A score that nobody had by their starting day isn't judged, and the others still are.
 - A score's "too old" line comes first, whether or not it's judged, and is omitted at 0.
 - With `--fresh`, the report says that nobody had "a fresh risk" even if every row was late.

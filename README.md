@@ -71,6 +71,11 @@ have it, which can change the winner.
 
 To judge a pilot, give a subscribers file of just its subscribers, with the same scores file.
 
+Ids have to match exactly, so `17.0` isn't `17`. Rows for unknown subscribers are ignored and counted,
+and a score that has no other rows gets this line, with or without `--fresh`:
+
+    usage: not judged, since all of its rows are for unknown subscribers
+
 ## Fresh risks only
 
 By default, a risk that's years old counts just like last week's. With `--fresh DAYS`, a risk counts
@@ -198,9 +203,9 @@ Nor do the proofs rule out a crash, as on a book of over about 2 billion subscri
   it by their starting day and now lack it. That the rest of the report is the same as with the old
   rows taken out is only tested.
 - **Which scores are judged.** It's proved that a score is judged exactly when its reach is above 0,
-  and is at least half of the largest. One that's set aside is named, with its reach and the
-  largest, as long as somebody had it by their starting day. Naming a score that has only late rows
-  is only tested. A score whose rows are all for unknown subscribers isn't named at all.
+  and is at least half of the largest. Every score that was read is passed to the report, with its
+  reach and the largest. The reason that it gives for not judging one is only tested. If there are no
+  pairs, there's no table of scores, so one that everyone had may go unnamed.
 - **The same pairs for every score.** It's proved that all the scores that are judged are judged on
   the same subscribers, who are exactly those with a risk that counts from each of them. So a score
   that's set aside changes no count of pairs. That it changes no margin, winner or surprise is only

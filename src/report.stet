@@ -55,7 +55,9 @@ fn coverage_text(found: Study) -> Text {
       )
     }
 
-    if score.reach == 0 {
+    if score.has_only_strangers() {
+      out.add("  {name}: not judged, since all of its rows are for unknown subscribers\n")
+    } else if score.reach == 0 {
       out.add("  {name}: not judged, since nobody had {this_score}\n")
     } else if not score.is_judged {
       out.add("  {name}: not judged, since only {score.reach.with_noun("subscriber")} had it ")

@@ -185,8 +185,7 @@ pub fn Risks.keys(self, name: Str, subscribers: [u32]) -> Keys {
   Keys.of(subscribers.size, at => @reading(score, subscribers[at]).key())
 }
 
-// Accepts the same files as `scores.parse`, and keeps the same risks. It also lists any score that
-// only strangers have, with no rows.
+// Accepts the same files as `scores.parse`, and keeps the same scores and risks.
 pub fn load(source: Source, book: Roster, fresh: Days? = none) -> Risks {
   claim if succeeds { result.subscriber_count == book.details.starts.size }
 

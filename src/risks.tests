@@ -16,9 +16,7 @@ fn summary(source: Source, book: Roster, fresh: Days? = none) -> Summary? {
     expect score.count == having.size
 
     kept = having.map(at => (Size(at), given.reading(score, at).key()))
-    if score.count + score.too_old + score.late_rows > 0 {
-      by_score.push((name, score.late_rows, score.too_old, kept))
-    }
+    by_score.push((name, score.late_rows, score.too_old, kept))
   }
 
   (by_score.sorted(), given.unmatched_rows)

@@ -41,9 +41,8 @@ pub fn parse(text: Str, roster: Map<Text, Subscriber>, fresh: Days? = none) -> S
     score_name = name.name()
     number = risk.text.to_float() else fail risk.mistake("isn't a number")
     reading = Reading { date: date.date(), risk: number, line: risk.line }
+    edit score = by_name.get_or_insert(score_name, Score {})
     if roster.position(id.name()) is some(at) {
-      edit score = by_name.get_or_insert(score_name, Score {})
-
       // Without these steps, the proof takes most of a minute to find.
       prove score.is_in_time_for(roster)
       score.add(at, roster.value_at(at).start, reading, fresh)

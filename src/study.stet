@@ -22,6 +22,11 @@ import ./verdict { Verdict }
 // the `too_old`, who had no fresh one.
 pub data Coverage { name: Text, too_old: Size, late_rows: Size, reach: Size, is_judged: Bool }
 
+// A row for a known subscriber is late, or else that subscriber is reached or is among the too old.
+pub fn Coverage.has_only_strangers(self) -> Bool {
+  @late_rows == 0 and @reach == 0 and @too_old == 0
+}
+
 // Whether this score reached somebody, and no score reached more than twice as many.
 spec fn deserves_judging(name: Text, given: Risks) -> Bool {
   reach = given.score_named(name).count
@@ -200,7 +205,6 @@ pub fn run(take book: Roster, take given: Risks, max_surprises: Size, plan: Plan
   }
 }
 
-// A score that only strangers have isn't reported on.
 fn find_coverage(given: Risks, largest_reach: Size) -> List<Coverage> {
   proved require is_largest_reach(largest_reach, given)
   claim every score in result { score.is_true_to(given) }
@@ -208,10 +212,8 @@ fn find_coverage(given: Risks, largest_reach: Size) -> List<Coverage> {
     any score in result { score.name == name }
   }
 
-  given.score_names.keys().sorted().filter_map(name => {
+  given.score_names.keys().sorted().map(name => {
     score = given.scores[given.score_names[name]]
-    if score.count + score.too_old + score.late_rows == 0 { return none }
-
     is_judged = reaches_enough(score.count, largest_reach)
     Coverage {
       name,
