@@ -1042,3 +1042,45 @@ test "with --fresh, a score for unknown subscribers isn't called late or too old
 
   expect_report(expected, four_numbers, rows, "--fresh 30 --calls 2")
 }
+
+test "those who lack a score are counted once, and so are the leavers among them" with scenarios {
+  people =
+    numbered("100,10,left 100,20,left 100,30,left 100,200,left {"100,60,current ".repeat(4)}")
+  rows = [
+    rated("billing", "s1=8 s2=7 s5=4 s6=3 s7=2"),
+    rated("usage", "s1=8 s3=6 s5=4 s6=3 s7=2 s8=1"),
+  ]
+
+  group = """
+    4 subscribers, 1 left, 3 pairs
+      score    success  95% interval  right  wrong  tied
+      billing  100.00%       unknown      3      0     0
+      usage    100.00%       unknown      3      0     0
+      billing against usage: 0.00 points, too few subscribers to tell
+      billing against a coin toss: +50.00 points, too few subscribers to tell
+      No winner.
+    """
+
+  expected = """
+    Judged 4 of 8 subscribers
+      Of the 4 not judged, 3 had left.
+      billing: missing for 3 subscribers, left out for every score
+      usage: missing for 2 subscribers, left out for every score
+
+    Overall: {group}
+
+    Segment a: {group}
+
+    Top 1 call: 1 left within 15 days, worth 100.00
+      score         left  stayed  not known  value reached
+      billing       1.00    0.00       0.00         100.00
+      usage         1.00    0.00       0.00         100.00
+      random calls  0.25    0.75       0.00          25.00
+      billing against usage: 0.00 ± 1.00 leavers, too close to call
+      billing against random calls: +0.75 ± 2.74 leavers, too close to call
+      No winner for calls.
+
+    """
+
+  expect_report(expected, people, rows, "--top 0 --calls 1 --within 15")
+}
