@@ -72,3 +72,35 @@ test "every score in the file is named, whoever and whenever its rows are for" (
     }
   }
 }
+
+test "each subscriber, and each leaver, is counted once, as judged or as not judged" (
+  people: People,
+  rows: List<Row>,
+  is_fresh: Bool,
+) {
+  ids = List.filled_by(people.size, id => id)
+  reaches = Score.all.map(score => ids.count(id => has_score(id, score, rows, is_fresh)))
+  scores = Score.all.filter(score => {
+    reach = reaches[Int(score)]
+    reach > 0 and reaches.all(other => other <= 2 * reach)
+  })
+
+  var judged = List<Status>(), others = List<Status>()
+  for id, one in people {
+    has_all = not scores.is_empty() and scores.all(score => has_score(id, score, rows, is_fresh))
+    if has_all { judged.push(one.status) } else { others.push(one.status) }
+  }
+
+  printed = report_on(people, rows, is_fresh)
+  lines = printed.lines()
+  expect lines[0] == "Judged {judged.size} of {people.size.with_noun("subscriber")}"
+  overall = "Overall: {judged.size.with_noun("subscriber")}, {count_left(judged)} left"
+  expect lines.any(line => line.starts_with(overall))
+  if others.is_empty() {
+    expect not lines.any(line => line.contains("had left"))
+  } else {
+    expect lines[1] == "  Of the {others.size} not judged, {count_left(others)} had left."
+  }
+}
+
+fn count_left(statuses: [Status]) -> Size { statuses.count(status => status is :left) }
