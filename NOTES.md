@@ -31,6 +31,7 @@
     not it would be judged. A `left` row may end on any day.
 15. The clock only decides whether a file is refused. A report is the same on any later day.
 16. Every score in the scores file is named in the report, apart from the open question above.
+17. Each subscriber, and each leaver, is counted exactly once, as judged or as not judged.
 
 ## Other rules
 - Each subscriber has their own starting day, and their stay is counted from it.

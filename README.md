@@ -51,6 +51,12 @@ Both are CSV with a header. Columns may come in any order, and others are ignore
 The latest risk on or before a subscriber's starting day counts, and later ones are excluded. Anyone
 who then lacks a score that's judged is left out for every score. The top of the report counts both.
 
+Whenever anyone isn't judged, for any reason, the report's second line counts them, and those of them
+whose status is `left`. Look there for a score whose rows were purged as accounts closed:
+
+    Judged 14,820 of 20,000 subscribers
+      Of the 5,180 not judged, 5,180 had left.
+
 **Check that `start` is right.** If it's too late, such as the day of your export, risks from after
 each cancellation count, and hindsight wins. So a `current` row is refused if its `start` plus `days`
 is later than tomorrow, by the clock in UTC, whether or not it would be judged. A `left` row may end
@@ -87,7 +93,6 @@ Someone with no fresh risk from a score lacks that score. They don't add to its 
 set aside, and if it's judged they're left out for every score. The top of the report counts those
 who'd have had it without `--fresh`, and "missing" includes them:
 
-    Judged 12,023 of 20,000 subscribers
       usage: too old for 7,977 subscribers
       usage: missing for 7,977 subscribers, left out for every score
 
@@ -210,6 +215,8 @@ Nor do the proofs rule out a crash, as on a book of over about 2 billion subscri
   the same subscribers, who are exactly those with a risk that counts from each of them. So a score
   that's set aside changes no count of pairs. That it changes no margin, winner or surprise is only
   tested.
+- **Those not judged.** It's proved that subscribers and leavers are counted exactly, both in all and
+  among those who are judged. The report's second line gives the differences, which is only tested.
 - **Winners.** It's proved, overall and in each segment, that no score did better than the leader,
   and that the leader wins exactly when each of its leads is above its margin. A winner has a higher
   success rate than every other score and a coin toss.

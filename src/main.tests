@@ -30,6 +30,7 @@ fn with_tool(scene: fn()) {
 test "a whole report, worked out by hand" with scenarios {
   expected = """
     Judged 4 of 5 subscribers
+      Of the 1 not judged, 1 had left.
       exit poll: excluded 1 row dated after the starting day
       exit poll: not judged, since nobody had it by their starting day
       usage: excluded 1 row dated after the starting day
@@ -304,6 +305,7 @@ test "a score with exactly half of the largest reach still narrows the study" wi
 
   expected = """
     Judged 3 of 6 subscribers
+      Of the 3 not judged, 1 had left.
       billing: missing for 3 subscribers, left out for every score
       pilot: not judged, since only 2 subscribers had it and 6 had another score
 
@@ -342,6 +344,7 @@ test "the size of the subscribers file plays no part in setting a score aside" w
 
   expected = """
     Judged 3 of 12 subscribers
+      Of the 9 not judged, 2 had left.
       billing: missing for 9 subscribers, left out for every score
       pilot: not judged, since only 2 subscribers had it and 5 had another score
       usage: missing for 7 subscribers, left out for every score
@@ -663,6 +666,7 @@ test "the only score can be clearly worse than random calls" with scenarios {
 test "--calls adds nothing if nobody is judged" with scenarios {
   expected = """
     Judged 0 of 2 subscribers
+      Of the 2 not judged, 1 had left.
       billing: missing for 1 subscriber, left out for every score
       usage: missing for 1 subscriber, left out for every score
 
@@ -714,6 +718,7 @@ test "--fresh counts calendar days from each subscriber's own starting day" with
 
   expected = """
     Judged 3 of 6 subscribers
+      Of the 3 not judged, 1 had left.
       usage: too old for 3 subscribers
       usage: missing for 3 subscribers, left out for every score
 
@@ -762,6 +767,7 @@ test "the latest fresh risk counts, for surprises and calls too" with scenarios 
 
   expected = """
     Judged 4 of 5 subscribers
+      Of the 1 not judged, 1 had left.
       usage: too old for 1 subscriber
       usage: missing for 1 subscriber, left out for every score
 
@@ -837,6 +843,7 @@ test "the report says so if nobody had a fresh risk" with scenarios {
   rows = [in_turn("usage", [1, 2, 3], "2026-05-31")]
   expected = """
     Judged 0 of 4 subscribers
+      Of the 4 not judged, 2 had left.
       Nobody had a fresh risk.
       usage: too old for 3 subscribers
       usage: not judged, since nobody had a fresh risk from it
@@ -858,6 +865,7 @@ test "two risks for one date stop the run only if that date is fresh" with scena
 
   expected = """
     Judged 2 of 4 subscribers
+      Of the 2 not judged, 1 had left.
       usage: too old for 1 subscriber
       usage: missing for 2 subscribers, left out for every score
 
@@ -906,6 +914,7 @@ test "a late risk is never fresh, even if it's the nearest to the starting day" 
 
   top = """
     Judged 2 of 4 subscribers
+      Of the 2 not judged, 0 had left.
       exit: excluded 1 row dated after the starting day
       exit: not judged, since nobody had a fresh risk from it
       usage: too old for 1 subscriber
@@ -925,7 +934,8 @@ test "a late risk is never fresh, even if it's the nearest to the starting day" 
 test "without --fresh, a report on late rows alone doesn't speak of fresh risks" with scenarios {
   with_tool(() => {
     printed = run_on(starting_in_june(), [rated("exit", "s1=1", "2026-06-02")]).stdout
-    expect printed.lines()[1] == "  Nobody had a score by their starting day."
+    expect printed.lines()[1] == "  Of the 4 not judged, 2 had left."
+    expect printed.lines()[2] == "  Nobody had a score by their starting day."
   })
 }
 
@@ -1029,6 +1039,7 @@ test "with --fresh, a score for unknown subscribers isn't called late or too old
 
   expected = """
     Judged 0 of 4 subscribers
+      Of the 4 not judged, 2 had left.
       Nobody had a fresh risk.
       billing: too old for 1 subscriber
       billing: not judged, since nobody had a fresh risk from it

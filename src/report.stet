@@ -41,6 +41,12 @@ fn coverage_text(found: Study) -> Text {
 
   var out = "Judged {found.overall.size.with_commas()} of "
   out.add("{found.subscriber_count.with_noun("subscriber")}\n")
+  if found.overall.size < found.subscriber_count {
+    others = (found.subscriber_count - found.overall.size).with_commas()
+    leavers = (found.leaver_count - found.overall.leavers).with_commas()
+    out.add("  Of the {others} not judged, {leavers} had left.\n")
+  }
+
   if found.judged.is_empty() { out.add("  Nobody had {any_score}.\n") }
 
   for score in found.coverage {

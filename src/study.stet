@@ -82,10 +82,12 @@ spec fn Group.is_fair(self, comparisons: Int) -> Bool {
 
 pub data Loss { id: Text, subscriber: Subscriber, surprise: Surprise }
 
+// `subscriber_count` and `leaver_count` are of the whole file, judged or not.
 // Groups, `losses` and `calls` refer to a score by its position in `judged`.
 pub data Study {
   fresh: Days?,
   subscriber_count: Size,
+  leaver_count: Size,
   unmatched_rows: Size,
   largest_reach: Size,
   coverage: List<Coverage>,
@@ -112,6 +114,11 @@ pub fn run(take book: Roster, take given: Risks, max_surprises: Size, plan: Plan
   claim every score in result.coverage { score.is_true_to(old given) }
   claim is_largest_reach(result.largest_reach, old given)
   claim result.fresh == (old given).fresh
+
+  // Every subscriber and every leaver is counted, whether or not they're judged.
+  claim result.subscriber_count == (old book.details).starts.size
+  claim result.leaver_count
+    == lineup.count_leavers((old book.details).stays.map(stay => Stay.unpack(stay)))
 
   // The counts are what checking each pair would give, overall and among each segment's own
   // members.
@@ -194,6 +201,7 @@ pub fn run(take book: Roster, take given: Risks, max_surprises: Size, plan: Plan
   Study {
     fresh,
     subscriber_count: ids.count(),
+    leaver_count: details.stays.count(stay => Stay.unpack(stay).status is :left),
     unmatched_rows,
     largest_reach,
     coverage,
