@@ -1095,3 +1095,90 @@ test "those who lack a score are counted once, and so are the leavers among them
 
   expect_report(expected, people, rows, "--top 0 --calls 1 --within 15")
 }
+
+test "each score that's clearly worse than a coin toss is pointed out, overall only"
+    with scenarios {
+  people = numbered(List.filled_by(60, at => "100,{at + 1},left").join(" "))
+  rows = [
+    in_turn("support", List.filled_by(60, at => at % 10)),
+    in_turn("nps", List.filled_by(60, at => at / 6)),
+    in_turn("health", List.filled_by(60, at => at)),
+    in_turn("billing", List.filled_by(60, at => 60 - at)),
+  ]
+
+  group = """
+    60 subscribers, 60 left, 1,770 pairs
+      score    success       95% interval  right  wrong  tied
+      billing  100.00%  67.29% to 100.00%  1,770      0     0
+      health     0.00%    0.00% to 32.71%      0  1,770     0
+      nps        4.24%    0.00% to 36.02%      0  1,620   150
+      support   42.37%   18.90% to 65.84%    675    945   150
+      billing against health: +100.00 ± 57.42 points, clearly better
+      billing against nps: +95.76 ± 56.20 points, clearly better
+      billing against support: +57.62 ± 45.25 points, clearly better
+      billing against a coin toss: +50.00 ± 43.06 points, clearly better
+    """
+
+  expected = """
+    Judged 60 of 60 subscribers
+
+    Overall: {group}
+      health is worse than a coin toss, so check that higher means likelier to leave
+      nps is worse than a coin toss, so check that higher means likelier to leave
+      Winner: billing
+
+    Segment a: {group}
+      Winner: billing
+
+    """
+
+  expect_report(expected, people, rows, "--top 0")
+}
+
+test "the only score can be worse than a coin toss" with scenarios {
+  people = numbered("10,0,left ".repeat(20) + "10,50,current ".repeat(20))
+  group = """
+    40 subscribers, 20 left, 400 pairs
+      score  success     95% interval  right  wrong  tied
+      usage    0.00%  0.00% to 46.28%      0    400     0
+      usage against a coin toss: -50.00 ± 46.28 points, clearly worse
+    """
+
+  expected = """
+    Judged 40 of 40 subscribers
+
+    Overall: {group}
+      usage is worse than a coin toss, so check that higher means likelier to leave
+      No winner.
+
+    Segment a: {group}
+      No winner.
+
+    """
+
+  expect_report(expected, people, [in_turn("usage", List.filled_by(40, at => at))], "--top 0")
+}
+
+test "a score that's always wrong isn't pointed out if its interval is unknown" with scenarios {
+  people = numbered("100,10,left {"100,60,current ".repeat(3)}")
+  group = """
+    3 subscribers, 1 left, 2 pairs
+      score   success  95% interval  right  wrong  tied
+      health    0.00%       unknown      0      2     0
+      health against a coin toss: -50.00 points, too few subscribers to tell
+      No winner.
+    """
+
+  expected = """
+    Judged 3 of 4 subscribers
+      Of the 1 not judged, 0 had left.
+      health: missing for 1 subscriber, left out for every score
+
+    Overall: {group}
+
+    Segment a: {group}
+
+    """
+
+  expect_report(expected, people, [in_turn("health", [1, 2, 3])], "--top 0")
+}
