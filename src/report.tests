@@ -1,9 +1,11 @@
 // These tests read the printed report on small made-up books.
+import ./pairs { Tally }
 import ./pieces
 import ./risks
 import ./roster
 import ./sheets { today }
 import ./stays { Status }
+import ./uncertainty { Success }
 
 type Few = Int where 0 <= it <= 3
 type Score = billing | support | usage
@@ -21,7 +23,7 @@ type People = List<Person> where it.size <= 4
 // An id is a position among the people, so one that's past the last is unknown.
 data Row { id: Few, score: Score, dated: Dated }
 
-fn report_on(people: [Person], rows: [Row], is_fresh: Bool) -> Text {
+fn study_of(people: [Person], rows: [Row], is_fresh: Bool) -> Study {
   var roster_text = "subscriber,segment,value,start,days,status\n"
   for id, one in people {
     roster_text.add("{id},a,1,2026-01-01,{one.days},{one.status.name}\n")
@@ -34,7 +36,7 @@ fn report_on(people: [Person], rows: [Row], is_fresh: Bool) -> Text {
 
   book = roster.load(pieces.of_text(roster_text), today)
   given = risks.load(pieces.of_text(scores_text), book, if is_fresh { 30 } else { none })
-  text(study.run(book, given, max_surprises: 5))
+  study.run(book, given, max_surprises: 5)
 }
 
 fn Row.counts(self, is_fresh: Bool) -> Bool {
@@ -50,7 +52,7 @@ test "every score in the file is named, whoever and whenever its rows are for" (
   rows: List<Row>,
   is_fresh: Bool,
 ) {
-  printed = report_on(people, rows, is_fresh)
+  printed = text(study_of(people, rows, is_fresh))
   ids = List.filled_by(people.size, id => id)
   has_pairs = printed.contains("95% interval")
   for score in Score.all {
@@ -91,7 +93,7 @@ test "each subscriber, and each leaver, is counted once, as judged or as not jud
     if has_all { judged.push(one.status) } else { others.push(one.status) }
   }
 
-  printed = report_on(people, rows, is_fresh)
+  printed = text(study_of(people, rows, is_fresh))
   lines = printed.lines()
   expect lines[0] == "Judged {judged.size} of {people.size.with_noun("subscriber")}"
   overall = "Overall: {judged.size.with_noun("subscriber")}, {count_left(judged)} left"
@@ -104,3 +106,42 @@ test "each subscriber, and each leaver, is counted once, as judged or as not jud
 }
 
 fn count_left(statuses: [Status]) -> Size { statuses.count(status => status is :left) }
+
+// Where an interval ends, in basis points.
+type NearHalf = Int where 4998 <= it <= 5001
+
+test "just the scores whose intervals end below 50.00% are pointed out, just above the verdict" (
+  ends: [NearHalf?; 3],
+  has_winner: Bool,
+) {
+  lead = Lead { gap: if has_winner { 2 } else { 0 }, margin: 1 }
+  group = Group {
+    size: 2,
+    leavers: 1,
+    performances: ends.map(end => study.Performance {
+      tally: Tally { wrong: 1 },
+      success: Success { rate: 4000, interval: end.map(high => (3000, Int(high))) },
+    }),
+    verdict: Verdict { leader: 1, over_coin: lead, over_scores: [lead, lead, lead] },
+  }
+
+  printed = text(Study {
+    ..study_of([], [], is_fresh: false),
+    subscriber_count: 2,
+    leaver_count: 1,
+    judged: Score.all.map(score => "{score.name}"),
+    overall: group,
+    segments: [("a", group)],
+  })
+
+  lines = printed.lines()
+  rows = lines.filter(line => line.contains(" 40.00% ")).first_items(3)
+  warnings = rows.filter(row => row.contains(" to 49.")).map(row => {
+    name = row.words().first() else panic("a row starts with its score")
+    "  {name} is worse than a coin toss, so check that higher means likelier to leave\n"
+  })
+
+  last_line = if has_winner { "  Winner: support" } else { "  No winner." }
+  expect rows.size == 3 and printed.count("worse than a coin toss") == warnings.size
+  expect printed.contains("\n{warnings.join("")}{last_line}\n\nSegment a")
+}
