@@ -112,6 +112,10 @@ count.
 - **A winner** has to lead every other score, and a coin toss, by more than the ± beside that lead.
   These margins compare scores on the same subscribers, so a lead can be clear where two intervals
   overlap. They're widened for the number of rivals, and of segments.
+- **A score that runs the other way,** such as a health score where higher is safer, isn't turned
+  round. Under Overall, each score whose 95% interval ends below 50.00% gets a line just above the
+  verdict: `usage is worse than a coin toss, so check that higher means likelier to leave`. An
+  unknown interval gets none.
 - **A surprise** is a leaver who left sooner than somebody, and for whom the score missed at least
   half of those pairs, again with a tie as half. So wrong is at least right. `--top N` lists the N
   costliest, by the value missed, which is their contract's value times the share that was missed.
@@ -224,6 +228,8 @@ Nor do the proofs rule out a crash, as on a book of over about 2 billion subscri
   the right lead and margin reach each verdict. So it isn't proved that a win is more than luck.
   What's proved is that a margin starts from each subscriber's exact counts for the two scores, and
   from the right number of rivals and segments.
+- **Worse than a coin toss.** It's proved that an interval is worked out to end below 50.00% only if
+  the score got more pairs wrong than right. That just those scores get the line is only tested.
 - **Call lists.** It's proved that each list has the riskiest of those who are judged, with equal
   shares at the cut. It uses exactly N calls, or one each if fewer are judged, and each call is
   counted once as left, stayed or not known. A current subscriber never counts as left, nor as

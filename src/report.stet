@@ -17,7 +17,8 @@ table Contest | unit: Str | chance: Str    | scope: Str {
 
 pub fn text(found: Study) -> Text {
   names = found.judged.map(name => printf.replace_control_chars(name))
-  var sections: List<Text> = [coverage_text(found), group_text("Overall", found.overall, names)]
+  overall = group_text("Overall", found.overall, names, backward_warnings(found.overall, names))
+  var sections: List<Text> = [coverage_text(found), overall]
   for (segment, group) in found.segments {
     sections.push(group_text("Segment {printf.replace_control_chars(segment)}", group, names))
   }
@@ -81,13 +82,27 @@ fn coverage_text(found: Study) -> Text {
   out
 }
 
-fn group_text(title: Str, group: Group, names: [Text]) -> Text {
+// A score where higher means safer would otherwise just lose.
+fn backward_warnings(group: Group, names: [Text]) -> Text {
+  var out = ""
+  for score, performance in group.performances {
+    if performance.success.is_worse_than_a_coin() {
+      out.add("  {names[score]} is worse than a coin toss, ")
+      out.add("so check that higher means likelier to leave\n")
+    }
+  }
+
+  out
+}
+
+fn group_text(title: Str, group: Group, names: [Text], warnings: Str = "") -> Text {
   heading = "{title}: {group.size.with_noun("subscriber")}, {group.leavers.with_commas()} left"
   outcome = group.verdict
     else return "{heading}\n  No winner: nobody is known to have left sooner than another.\n"
 
   pair_count = group.performances[0].tally.pairs().with_noun("pair")
-  "{heading}, {pair_count}\n{performance_table(group, names)}{verdict_text(outcome, names)}"
+  conclusion = verdict_text(outcome, names, :pairs, warnings)
+  "{heading}, {pair_count}\n{performance_table(group, names)}{conclusion}"
 }
 
 fn performance_table(group: Group, names: [Text]) -> Text {
@@ -107,7 +122,13 @@ fn performance_table(group: Group, names: [Text]) -> Text {
   indented_table(rows, text_columns: 1)
 }
 
-fn verdict_text(outcome: Verdict, names: [Text], contest: Contest = :pairs) -> Text {
+// `warnings` are whole lines, which go just above the one on the winner.
+fn verdict_text(
+  outcome: Verdict,
+  names: [Text],
+  contest: Contest = :pairs,
+  warnings: Str = "",
+) -> Text {
   leader = names[outcome.leader]
   var out = ""
   for rival, lead in outcome.over_scores {
@@ -117,6 +138,7 @@ fn verdict_text(outcome: Verdict, names: [Text], contest: Contest = :pairs) -> T
   }
 
   out.add("  {leader} against {contest.chance}: {lead_text(outcome.over_coin, contest)}\n")
+  out.add(warnings)
   winner = outcome.winner() else return "{out}  No winner{contest.scope}.\n"
   "{out}  Winner{contest.scope}: {names[winner]}\n"
 }

@@ -21,6 +21,10 @@ pub fn Lead.is_clear(self) -> Bool { @margin is some(width) and @gap > width }
 
 pub data Success { rate: Int, interval: (Int, Int)? }
 
+pub fn Success.is_worse_than_a_coin(self) -> Bool {
+  @interval is some((_, high)) and high < hundred_percent / 2
+}
+
 // A group's pairs, which are the same for every score. `pair_counts` says how many each subscriber
 // is in.
 //
@@ -56,6 +60,9 @@ pub fn Sample.success(self, counts: Counts) -> Success {
   claim (2 * result.rate - 1) * counts.total.pairs()
     <= exact
     < (2 * result.rate + 1) * counts.total.pairs()
+
+  // Nobody is told to doubt a score that's right as often as it's wrong.
+  claim if result.is_worse_than_a_coin() { counts.total.wrong > counts.total.right }
 
   half_points = 2 * counts.total.right + counts.total.tied
   rate = half_points.mul_div(hundred_percent, 2 * counts.total.pairs(), :half_up)
