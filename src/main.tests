@@ -1182,3 +1182,41 @@ test "a score that's always wrong isn't pointed out if its interval is unknown" 
 
   expect_report(expected, people, [in_turn("health", [1, 2, 3])], "--top 0")
 }
+
+test "a value with a point between its thousands is refused" with scenarios {
+  people = numbered("990,10,left 1.200,20,left 2.400,60,current")
+  with_tool(() => {
+    expect run_on(people, [in_turn("usage", [3, 1, 2])]) == CommandResult {
+      exit_code: 1,
+      stderr: "who-leaves: people, line 3: value \"1.200\" isn't an amount such as 1200.50\n",
+    }
+  })
+}
+
+test "a database's value, a risk with three decimals and a long notice are accepted"
+    with scenarios {
+  people = numbered("1200.0000,10,left 1.20,20,left 100,36500,left 100,60,current")
+  group = """
+    4 subscribers, 3 left, 5 pairs
+      score  success  95% interval  right  wrong  tied
+      usage    0.00%       unknown      0      5     0
+      usage against a coin toss: -50.00 points, too few subscribers to tell
+      No winner.
+    """
+
+  expected = """
+    Judged 4 of 4 subscribers
+
+    Overall: {group}
+
+    Segment a: {group}
+
+    Most expensive surprises for usage
+      subscriber  segment  left after     value  right  wrong  tied  value missed
+      s1          a           10 days  1,200.00      0      3     0      1,200.00
+      s2          a           20 days      1.20      0      2     0          1.20
+
+    """
+
+  expect_report(expected, people, [rated("usage", "s1=1.200 s2=1.234 s3=2.000 s4=1.500")])
+}
