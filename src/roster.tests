@@ -62,3 +62,32 @@ test "both readers let a current stay run until tomorrow, and a leaver's until a
     expect subscribers.parse(text, day) fails sheet.Mistake { line: 2, .. }
   }
 }
+
+type Hundredths = Int where 0 <= it <= 99
+
+test "a value is read as it was written, unless its point could be one between thousands" (
+  whole: u32,
+  hundredths: Hundredths,
+) {
+  decimals = "{hundredths.zero_pad(2)}000"[..each(0..=5)]
+  (before, exponent) = (each("{whole}", "+{whole}", "000{whole}"), each("", "e0"))
+  around = each("", " ", "\"")
+  cell = "{around}{before}.{decimals}{exponent}{around}"
+  text = "subscriber,segment,value,start,days,status\nbo,pro,{cell},2026-01-01,5,left\n"
+
+  if decimals.size == 3 and exponent.is_empty() {
+    expect load(pieces.of_text(text), today) fails Refused {}
+    expect subscribers.parse(text, today) fails sheet.Mistake { line: 2, .. }
+    return
+  }
+
+  cents = match decimals.size {
+    0 => 0
+    1 => hundredths / 10 * 10
+    else => hundredths
+  }
+
+  expected = Money.units(100 * Int(whole) + cents)
+  expect load(pieces.of_text(text), today).details.values == [expected]
+  expect subscribers.parse(text, today)["bo"].value == expected
+}
