@@ -49,7 +49,6 @@
 - Spaces and tabs around a cell's text are dropped, but no-break spaces aren't, and a space outside
   its quotes is refused. Ids, names and statuses have to match exactly.
 - A row of blank cells is skipped, however many it has, and even above the header.
-- A contract's value can't be negative or have more than two decimal places.
 - Risks are compared as 64-bit floats, so two that differ only past about 16 digits are tied.
 - Two different risks for one subscriber, score and date are refused, if that date would count.
 - A score that nobody had by their starting day isn't judged, and the others still are.

@@ -48,6 +48,10 @@ Both are CSV with a header. Columns may come in any order, and others are ignore
 | | `date` | The day this risk was worked out |
 | | `risk` | A number on any scale, where higher means likelier to leave |
 
+A `value` can't be negative or have a fraction of a cent. One that ends in a point and exactly three
+digits is refused too, since `1.200` may mean 1,200. Any other extra zeros are accepted, as in a
+database's `1200.0000`. A `risk` may have any number of decimals.
+
 The latest risk on or before a subscriber's starting day counts, and later ones are excluded. Anyone
 who then lacks a score that's judged is left out for every score. The top of the report counts both.
 

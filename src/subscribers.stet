@@ -55,6 +55,15 @@ pub fn is_current_in_future(start: time.Date, stay: Stay, today: time.Date) -> B
   stay.status is :current and stay.days > today.day_number() + 1 - start.day_number()
 }
 
-pub fn to_money(text: Str) -> Money? { Money.of(try Amount.read(text)) }
+pub fn to_money(text: Str) -> Money? {
+  // Amount drops extra zeros, which would turn a price list's 1.200, meaning 1,200, into 1.20.
+  if ends_like_thousands(text) { return none }
+  Money.of(try Amount.read(text))
+}
+
+fn ends_like_thousands(text: Str) -> Bool {
+  ending = text.bytes.last_items(4)
+  ending.size == 4 and ending[0] == '.' and ending[1..].all(byte => byte.is_digit())
+}
 
 pub fn to_days(text: Str) -> Days? { Days.of(try text.to_int()) }

@@ -29,6 +29,7 @@ test "a bad row is refused, with its line and the reason" {
     ("bo, ,1,2026-01-01,5,left", "segment is blank"),
     ("bo,pro,-1,2026-01-01,5,left", `value "-1" isn't an amount such as 1200.50`),
     ("bo,pro,1.005,2026-01-01,5,left", `value "1.005" isn't an amount such as 1200.50`),
+    ("bo,pro,.500,2026-01-01,5,left", `value ".500" isn't an amount such as 1200.50`),
     ("bo,pro,1,2026-02-30,5,left", `start "2026-02-30" isn't a date such as 2026-01-31`),
     ("bo,pro,1,2026-01-01,-5,left", `days "-5" isn't a whole number from 0 up`),
     ("bo,pro,1,2026-01-01,5,", `status "" isn't left or current`),
@@ -46,3 +47,4 @@ test "a bad row is refused, with its line and the reason" {
 expect refusal("") == "1: there's no column named subscriber"
 expect refusal("subscriber,segment,value,start,days\n") == "1: there's no column named status"
 expect refusal("\n\nsubscriber,value\n") == "3: there's no column named segment"
+expect to_money("1.2e3") == 1200.00
