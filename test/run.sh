@@ -81,3 +81,12 @@ expect_exit 0 "$PROGRAM" subscribers.csv scores.csv
 set_aside='  pilot: not judged, since only 1,353 subscribers had it and 5,000 had another score'
 expect_text out "$set_aside"
 grep -vxF "$set_aside" out | cmp expected -
+
+# The real clock is read in UTC, even where it's still yesterday. The second row ends three days
+# from now, so that it's refused even if midnight passes.
+today=$(date -u +%Y-%m-%d)
+printf 'subscriber,segment,value,start,days,status\ns0,pro,1,%s,1,current\n' "$today" > people
+expect_exit 0 env TZ=Etc/GMT+12 "$PROGRAM" people scores.csv
+echo "s1,pro,1,$today,3,current" >> people
+expect_exit 1 "$PROGRAM" people scores.csv
+expect_text err "line 3: days \"3\" from start $today ends in the future"
