@@ -62,10 +62,10 @@ whose status is `left`. Look there for a score whose rows were purged as account
       Of the 5,180 not judged, 5,180 had left.
 
 **Check that `start` is right.** If it's too late, such as the day of your export, risks from after
-each cancellation count, and hindsight wins. So a `current` row is refused if its `start` plus `days`
-is later than tomorrow, by the clock in UTC, whether or not it would be judged. A `left` row may end
-in the future, since people give notice. **A wrong `start` goes unnoticed once those days have
-passed.**
+each cancellation count, and hindsight wins. So a `current` row is refused if its `start` plus
+`days` is later than tomorrow, by the clock in UTC, whether or not it would be judged. A `left` row
+may end in the future, since people give notice. **A wrong `start` goes unnoticed once those days
+have passed.**
 
 ## Scores that few had
 
@@ -205,6 +205,9 @@ Nor do the proofs rule out a crash, as on a book of over about 2 billion subscri
   `left`, and that someone who was read as current is never counted as a leaver, paired as one or
   listed as a surprise. Each leaver is paired with exactly those who are known to have stayed
   longer.
+- **Stays in the future.** It's proved that in a file that's accepted, no stay that was read as
+  current ends after tomorrow. Reading the clock, naming the line and accepting every other stay are
+  only tested. So is that a report is the same on a later day.
 - **Surprises.** It's proved that each surprise has one leaver's exact counts for that score, with
   at least one pair, and no more right than wrong. Its id and its amounts of money are only tested.
   So is that the costliest are all listed, in order.
