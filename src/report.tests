@@ -66,7 +66,7 @@ test "every score in the file is named, whoever and whenever its rows are for" (
     } else {
       expect not lines.any(line => line.contains("unknown subscribers"))
 
-      // The exception is an open question in NOTES.md.
+      // With no pairs there's no table of scores, so one that everyone had may go unnamed.
       has_nothing_to_say = not has_pairs
         and ids.all(id => has_score(id, score, rows, is_fresh))
         and not own.any(row => row.id < people.size and row.dated is :late)
