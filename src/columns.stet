@@ -1,10 +1,10 @@
 // Reads a column of cells as values. Short numbers have a shortcut, and the rest are parsed just as
 // the plain readers parse them.
 import time
+import ./calendar { Day, day_of }
 import ./grid { Column, Refused }
 import ./names { Names }
 import ./ranks
-import ./stays { Days }
 import ./subscribers { Money }
 
 pub fn to_names(column: Column) -> Names {
@@ -77,26 +77,6 @@ pub simd fn to_numbered(column: Column) -> (Numbering, List<u32>) {
   })
 
   (numbering, numbers)
-}
-
-// A date as a number that compares as the date does. It's never 0.
-pub type Day = u32
-
-pub fn day_of(date: time.Date) -> Day { u32(date.year * 512 + date.month * 32 + date.day) }
-
-pub proof fn days_compare_as_dates(a: time.Date, b: time.Date) {
-  claim (day_of(a) <= day_of(b)) == (a <= b) and day_of(a) > 0
-}
-
-pub fn date_of(day: Day) -> time.Date {
-  time.Date.of(day / 512, day / 32 % 16, day % 32) else panic("a day comes from a date")
-}
-
-// The earliest day that's at most `days` calendar days before `day`. Days can't just be subtracted,
-// as there are gaps between their months. It's 0 if that goes back past the earliest date of all.
-pub fn earliest_within(days: Days, day: Day) -> Day {
-  earliest = date_of(day).plus_days(-days) else return 0
-  day_of(earliest)
 }
 
 const date_size = 10

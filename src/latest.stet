@@ -1,6 +1,6 @@
 // Which of a subscriber's risks counts, in the spec's words. Only claims use this.
 import time
-import ./columns { Day }
+import ./calendar { Day }
 import ./stays { Days }
 
 // A risk's sort key, and the day it was worked out. The day is 0 where there's no risk.
@@ -26,13 +26,13 @@ pub spec fn first_fresh_day(start: Day, fresh: Days?) -> Day {
   claim if fresh is none { result == 0 }
 
   days = fresh else return 0
-  date = time.Date.of(start / 512, start / 32 % 16, start % 32) else return 0
+  date = calendar.unpacked(start) else return 0
   first = date.plus_days(-days) else return 0
-  columns.day_of(first)
+  calendar.day_of(first)
 }
 
 pub proof fn ages_are_in_calendar_days(dated: time.Date, start: time.Date, days: Days) {
-  claim (columns.day_of(dated) >= first_fresh_day(columns.day_of(start), days))
+  claim (calendar.day_of(dated) >= first_fresh_day(calendar.day_of(start), days))
     == (start.day_number() - dated.day_number() <= days)
 }
 
@@ -42,7 +42,7 @@ pub spec fn is_at_most_days_old(day: Day, start: Day, days: Days) -> Bool {
   claim if day == 0 or day >= first_fresh_day(start, days) { result } by {
     prove every dated: time.Date {
       every started: time.Date {
-        if columns.day_of(dated) >= first_fresh_day(columns.day_of(started), days) {
+        if calendar.day_of(dated) >= first_fresh_day(calendar.day_of(started), days) {
           started.day_number() - dated.day_number() <= days
         }
       }
@@ -53,7 +53,7 @@ pub spec fn is_at_most_days_old(day: Day, start: Day, days: Days) -> Bool {
 
   every dated: time.Date {
     every started: time.Date {
-      if day == columns.day_of(dated) and start == columns.day_of(started) {
+      if day == calendar.day_of(dated) and start == calendar.day_of(started) {
         started.day_number() - dated.day_number() <= days
       }
     }

@@ -2,7 +2,8 @@
 // If only fresh risks are wanted and that one is too old, they have none.
 part proofs/risks
 
-import ./columns { Day, Numbering }
+import ./calendar { Day }
+import ./columns { Numbering }
 import ./grid { Grid, Refused }
 import ./latest { Dated, Given }
 import ./names { Found }
@@ -251,7 +252,7 @@ fn Risks.keep_fresh(edit self, days: Days, starts: [Day]) {
     score.count + score.too_old == (old @scores)[number].count
   }
 
-  earliest = starts.map(start => columns.earliest_within(days, start))
+  earliest = starts.map(start => calendar.earliest_within(days, start))
   prove every at, start in starts { earliest[at] == latest.first_fresh_day(start, days) }
   drop_all_before(earliest, edit @scores, edit @many, proof_only(@subscriber_count))
   @fresh = days

@@ -1,6 +1,7 @@
 // The subscribers, kept as a list for each column. They're numbered in the file's order.
 import time
-import ./columns { Day, Numbering }
+import ./calendar { Day }
+import ./columns { Numbering }
 import ./grid { Grid, Refused }
 import ./names { Index, Names }
 import ./pieces { Source }
@@ -70,7 +71,7 @@ fn parse(cells: Grid, today: time.Date) -> Rows {
 
   for row, start in details.starts {
     stay = Stay.unpack(details.stays[row])
-    if subscribers.is_current_in_future(columns.date_of(start), stay, today) { fail Refused {} }
+    if subscribers.is_current_in_future(calendar.date_of(start), stay, today) { fail Refused {} }
   }
 
   Rows { ids: columns.to_names(cells.column(0)), details }
@@ -105,7 +106,7 @@ fn Rows.extend(edit self, more: Rows) {
 spec fn Details.are_possible_on(self, today: time.Date) -> Bool {
   @stays.size == @starts.size and every at, start in @starts {
     stay = Stay.unpack(@stays[at])
-    time.Date.of(start / 512, start / 32 % 16, start % 32) is some(date)
+    calendar.unpacked(start) is some(date)
       and (stay.status is :left or date.day_number() + stay.days <= today.day_number() + 1)
   }
 }
@@ -124,7 +125,7 @@ pub fn Details.subscriber(self, at: Size) -> Subscriber {
   Subscriber {
     segment: @segment_names.key_at(@segments[at]),
     value: @values[at],
-    start: columns.date_of(@starts[at]),
+    start: calendar.date_of(@starts[at]),
     stay: Stay.unpack(@stays[at]),
   }
 }
