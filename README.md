@@ -255,7 +255,7 @@ The tests compare these with plain versions, and the built program with Python:
 
 | What | Plain version | Python |
 |-|-|-|
-| Reading the files | src/subscribers.stet, src/scores.stet | |
+| Reading the files | src/plain_subscribers.stet, src/plain_scores.stet | |
 | Counts of pairs | src/plain.tests | test/large.py, on 300,000 subscribers |
 | Margins | src/plain.tests | test/margins.py, on the first example above |
 | Call lists | src/calls.tests | test/calls.py, on 50,000 subscribers |

@@ -7,14 +7,14 @@ import ./call_list { CallCount }
 import ./calls { Plan }
 import ./grid { Refused }
 import ./pieces { Source }
+import ./plain_scores
+import ./plain_subscribers
 import ./report
 import ./risks
 import ./roster
-import ./scores
 import ./sheet
 import ./stays { Days }
 import ./study
-import ./subscribers
 
 // Judges cancellation risk scores by who really left sooner.
 data Options {
@@ -71,12 +71,12 @@ fn run(options: Options) {
   book = load(
     options.subscribers,
     source => roster.load(source, today),
-    text => { _ = subscribers.parse(text, today) },
+    text => { _ = plain_subscribers.parse(text, today) },
   )
   given = load(
     options.scores,
     source => risks.load(source, book, options.fresh),
-    text => { _ = scores.parse(text, book.by_id(), options.fresh) },
+    text => { _ = plain_scores.parse(text, book.by_id(), options.fresh) },
   )
   within = options.within else default_within
   plan = options.calls.map(count => Plan { calls: count, within })

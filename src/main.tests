@@ -1,5 +1,6 @@
 // These tests run the real main on a simulated machine.
 import server/scenarios { CommandResult, move_clock, run_command, start_command, write_file }
+import ./plain_subscribers
 import ./stays { Status }
 
 const roster_text = """
@@ -158,12 +159,12 @@ test "damaged input is refused or reported on" (in_scores: Bool, position: u16, 
   texts[Int(in_scores)] = damaged(texts[Int(in_scores)], position, new_byte)
   today = time.date(Clock.now())
   book = roster.load(pieces.of_text(texts[0]), today) catch _ {
-    expect subscribers.parse(texts[0], today) fails sheet.Mistake { .. }
+    expect plain_subscribers.parse(texts[0], today) fails sheet.Mistake { .. }
     return
   }
 
   given = risks.load(pieces.of_text(texts[1]), book) catch _ {
-    expect scores.parse(texts[1], book.by_id()) fails sheet.Mistake { .. }
+    expect plain_scores.parse(texts[1], book.by_id()) fails sheet.Mistake { .. }
     return
   }
 

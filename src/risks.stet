@@ -8,9 +8,9 @@ import ./grid { Grid, Refused }
 import ./latest { Dated, Given }
 import ./names { Found }
 import ./pieces { Source }
+import ./plain_scores
 import ./ranks { Keys }
 import ./roster { Roster }
-import ./scores
 import ./stays { Days }
 
 // A risk's sort key is in halves, so that a reading takes 12 bytes. `stamp` is twice its day, and
@@ -186,7 +186,7 @@ pub fn Risks.keys(self, name: Str, subscribers: [u32]) -> Keys {
   Keys.of(subscribers.size, at => @reading(score, subscribers[at]).key())
 }
 
-// Accepts the same files as `scores.parse`, and keeps the same scores and risks.
+// Accepts the same files as `plain_scores.parse`, and keeps the same scores and risks.
 pub fn load(source: Source, book: Roster, fresh: Days? = none) -> Risks {
   claim if succeeds { result.subscriber_count == book.details.starts.size }
 
@@ -223,7 +223,7 @@ pub fn load(source: Source, book: Roster, fresh: Days? = none) -> Risks {
 
   subscriber_count = u32(book.ids.names.count())
   var all = source.fold(
-    scores.headings,
+    plain_scores.headings,
     Risks { subscriber_count },
     cells => parse(cells, book),
     (edit so_far, take piece) => so_far.add(piece),

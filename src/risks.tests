@@ -23,7 +23,7 @@ fn summary(source: Source, book: Roster, fresh: Days? = none) -> Summary? {
 }
 
 fn plain_summary(text: Str, book: Roster, fresh: Days?) -> Summary? {
-  given = scores.parse(text, book.by_id(), fresh) catch _ { return none }
+  given = plain_scores.parse(text, book.by_id(), fresh) catch _ { return none }
   by_score = given.by_name.map((name, score) => {
     (
       name,

@@ -29,7 +29,7 @@ pub fn Roster.without_index(take self) -> (Names, Details) {
   (ids.into_names(), details)
 }
 
-// Accepts the same files as `subscribers.parse`, and finds the same subscribers.
+// Accepts the same files as `plain_subscribers.parse`, and finds the same subscribers.
 pub fn load(source: Source, today: time.Date) -> Roster {
   claim if succeeds { result.details.are_possible_on(today) }
 
@@ -130,7 +130,7 @@ pub fn Details.subscriber(self, at: Size) -> Subscriber {
   }
 }
 
-// The subscribers, as `subscribers.parse` gives them.
+// The subscribers, as `plain_subscribers.parse` gives them.
 pub fn Roster.by_id(self) -> Map<Text, Subscriber> {
   var all = Map<Text, Subscriber>()
   for at in 0..@ids.names.count() { all[@ids.names.name(at)] = @details.subscriber(at) }

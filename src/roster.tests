@@ -1,10 +1,11 @@
 import random
+import ./plain_subscribers
 import ./sheet
 import ./sheets { today }
 
 fn expect_plain_reading(text: Str, piece_size: pieces.PieceSize) {
   trace(text)
-  expected: List<MapEntry<Text, Subscriber>>? = subscribers.parse(text, today)
+  expected: List<MapEntry<Text, Subscriber>>? = plain_subscribers.parse(text, today)
       .entry_list() catch _ {
     none
   }
@@ -56,10 +57,10 @@ test "both readers let a current stay run until tomorrow, and a leaver's until a
   text = "subscriber,segment,value,start,days,status\nbo,pro,1,{start},{days},{status}\n"
 
   if status == "left" or days <= days_to_tomorrow {
-    expect load(pieces.of_text(text), day).by_id() == subscribers.parse(text, day)
+    expect load(pieces.of_text(text), day).by_id() == plain_subscribers.parse(text, day)
   } else {
     expect load(pieces.of_text(text), day) fails Refused {}
-    expect subscribers.parse(text, day) fails sheet.Mistake { line: 2, .. }
+    expect plain_subscribers.parse(text, day) fails sheet.Mistake { line: 2, .. }
   }
 }
 
@@ -77,7 +78,7 @@ test "a value is read as it was written, unless its point could be one between t
 
   if decimals.size == 3 and exponent.is_empty() {
     expect load(pieces.of_text(text), today) fails Refused {}
-    expect subscribers.parse(text, today) fails sheet.Mistake { line: 2, .. }
+    expect plain_subscribers.parse(text, today) fails sheet.Mistake { line: 2, .. }
     return
   }
 
@@ -89,5 +90,5 @@ test "a value is read as it was written, unless its point could be one between t
 
   expected = Money.units(100 * Int(whole) + cents)
   expect load(pieces.of_text(text), today).details.values == [expected]
-  expect subscribers.parse(text, today)["bo"].value == expected
+  expect plain_subscribers.parse(text, today)["bo"].value == expected
 }

@@ -1,8 +1,8 @@
-// The plain reader of the subscribers, which goes a row at a time. The command reads them with
-// roster.stet, and only uses this to say what's wrong with a file. Tests compare the two.
+// What a subscriber is, and the rules on a row that both readers of the subscribers share. The fast
+// one is roster.stet, and the plain one is plain_subscribers.stet. Comparing the two can't check
+// these rules, so their tests say what the answers are.
 import time
-import ./sheet { Cell }
-import ./stays { Days, Status, Stay }
+import ./stays { Days, Stay }
 
 pub type Amount = Decimal(2)
 pub type Money = Amount where it >= 0
@@ -11,39 +11,6 @@ pub type Money = Amount where it >= 0
 pub data Subscriber { segment: Text, value: Money, start: time.Date, stay: Stay }
 
 pub const headings: [Str; 6] = ["subscriber", "segment", "value", "start", "days", "status"]
-
-// Returns the subscribers by id, in the file's order.
-pub fn parse(text: Str, today: time.Date) -> Map<Text, Subscriber> {
-  var by_id = Map<Text, Subscriber>()
-  sheet.each_row(text, headings, cells => {
-    [id, segment, value, start, days, status] = cells
-    if by_id.has(id.name()) { fail id.mistake("is listed twice") }
-    subscriber = Subscriber {
-      segment: segment.name(),
-      value: to_money(value.text) else fail value.mistake("isn't an amount such as 1200.50"),
-      start: start.date(),
-      stay: parse_stay(days, status),
-    }
-
-    if is_current_in_future(subscriber.start, subscriber.stay, today) {
-      fail days.mistake("from start {start.text} ends in the future, but the status is current")
-    }
-
-    by_id[id.text] = subscriber
-  })
-
-  by_id
-}
-
-fn parse_stay(days: Cell, status: Cell) -> Stay {
-  // Nobody has left unless their row says so.
-  claim if succeeds { (result.status is :left) == (status.text == "left") }
-
-  Stay {
-    days: to_days(days.text) else fail days.mistake("isn't a whole number from 0 up"),
-    status: Status.from_name(status.text) else fail status.mistake("isn't left or current"),
-  }
-}
 
 // Whether someone is said to have stayed so far until after tomorrow. `today` is in UTC, so it may
 // be tomorrow already where the file was made. A leaver may have given notice for any day.

@@ -1,3 +1,4 @@
+import ./plain_subscribers
 import ./sheets { today }
 
 const roster_text = """
@@ -9,7 +10,7 @@ const roster_text = """
 fn parse_rows(rows: [Str], fresh: Days? = none) -> Scores {
   parse(
     "subscriber,score,date,risk\n{rows.join("\n")}",
-    subscribers.parse(roster_text, today),
+    plain_subscribers.parse(roster_text, today),
     fresh,
   )
 }

@@ -1,5 +1,6 @@
 // The plain reader of the dated scores, which goes a row at a time. The command reads them with
-// risks.stet, and only uses this to say what's wrong with a file. Tests compare the two.
+// risks.stet, and only uses this to say what's wrong with a file. Tests compare the two. They
+// share only `headings` and the rules in sheet.stet, so each decides for itself which risks count.
 //
 // A subscriber's risk is the latest that was known on their starting day, unless it's too old.
 import time
