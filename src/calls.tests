@@ -6,7 +6,7 @@ import ./subscribers { Money }
 const whole = 720_720
 const max_people = 16
 
-// The plain version, written from the ticket's words. Every share is a number of `whole`ths.
+// The plain version, written from README.md's words. Every share is a number of `whole`ths.
 data Plain { shares: List<Int>, left: Int, stayed: Int, not_known: Int }
 
 fn has_left(one: Prediction, within: Int) -> Bool {

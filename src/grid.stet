@@ -65,13 +65,13 @@ pub fn Header.parse<n, R: Owned>(self, rows: Str, parse: fn(Grid) -> R fails Ref
 
 const block_size = 64
 
-// What a block of text has, with a bit for each byte.
-data Marks { commas: u64, line_feeds: u64, returns: u64, quotes: u64, spaces: u64 }
+// Where a block of text has the bytes that matter to CSV, with a bit for each byte.
+data Punctuation { commas: u64, line_feeds: u64, returns: u64, quotes: u64, spaces: u64 }
 
-inline fn marks_of(block: [u8]) -> Marks {
+inline fn punctuation_of(block: [u8]) -> Punctuation {
   require block.size == block_size
 
-  Marks {
+  Punctuation {
     commas: masks.bitmask_x64(k => block[k] == ','),
     line_feeds: masks.bitmask_x64(k => block[k] == '\n'),
     returns: masks.bitmask_x64(k => block[k] == '\r'),
@@ -91,14 +91,15 @@ simd fn split_simple(text: Str, places: [Size], width: Size) -> Grid? {
   last_block[..text.size - whole].copy_from(text.bytes[whole..])
 
   for at in 0..text.size by block_size {
-    marks = marks_of(if at < whole { text.bytes[at..at + block_size] } else { last_block[..] })
-    odd |= marks.quotes | (((marks.returns <<% 1) | last_return) & ~marks.line_feeds)
-    last_return = marks.returns >> 63
-    spaces |= marks.spaces & ~marks.line_feeds
-    lines += marks.line_feeds.count_ones()
+    found =
+      punctuation_of(if at < whole { text.bytes[at..at + block_size] } else { last_block[..] })
+    odd |= found.quotes | (((found.returns <<% 1) | last_return) & ~found.line_feeds)
+    last_return = found.returns >> 63
+    spaces |= found.spaces & ~found.line_feeds
+    lines += found.line_feeds.count_ones()
 
     if count + 2 * block_size > starts.size { starts.grow_by(starts.size, 0) }
-    ends = marks.commas | marks.line_feeds
+    ends = found.commas | found.line_feeds
     write_starts(ends, at + 1, edit starts[count..count + 2 * block_size])
     count += ends.count_ones()
   }

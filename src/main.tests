@@ -371,7 +371,7 @@ test "the size of the subscribers file plays no part in setting a score aside" w
   expect_report(expected, people, rows, "--top 0")
 }
 
-test "older rows, late rows and strangers add nothing to a score's reach" with scenarios {
+test "older rows, late rows and unknown subscribers add nothing to a score's reach" with scenarios {
   rows = [
     rated("usage", "a=5 b=4 c=3 d=2 e=1"),
     rated("pilot", "a=1 b=2"),

@@ -1,6 +1,6 @@
 import random
 import system { FakeDisk }
-import ./sheets
+import ./random_files
 
 with Fs, Disk, FileInfo, FileControl = FakeDisk.new()
 
@@ -35,7 +35,7 @@ test "blank rows are skipped, wherever they are" (seed: u32, piece_size: u8) {
   var rng = random.new(seed), text = ""
   if rng.chance(0.5) { text.add("\u{feff}") }
   for line in ["a,b\n", "1,x\n", "2,x\n", ""] {
-    text.add("{sheets.any_blank_rows(edit rng)}{line}")
+    text.add("{random_files.any_blank_rows(edit rng)}{line}")
   }
 
   trace(text)

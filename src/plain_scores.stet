@@ -22,8 +22,8 @@ pub type Score {
 // How many subscribers lack this score just because their risks are too old.
 pub fn Score.too_old(self) -> Size { @having_old_rows.count(at => not @readings.has(at)) }
 
-// `unmatched_rows` counts the rows for subscribers who aren't in the other file.
-pub data Scores { by_name: Map<Text, Score>, unmatched_rows: Size }
+// `unknown_rows` counts the rows for unknown subscribers, who aren't in the other file.
+pub data Scores { by_name: Map<Text, Score>, unknown_rows: Size }
 
 pub const headings: [Str; 4] = ["subscriber", "score", "date", "risk"]
 
@@ -34,7 +34,7 @@ pub fn parse(text: Str, roster: Map<Text, Subscriber>, fresh: Days? = none) -> S
     every _, score in result.by_name { score.is_in_time_for(roster) }
   }
 
-  var by_name = Map<Text, Score>(), unmatched_rows: Size = 0
+  var by_name = Map<Text, Score>(), unknown_rows: Size = 0
   sheet.each_row(text, headings, cells => {
     invariant every _, score in by_name { score.is_in_time_for(roster) }
 
@@ -49,13 +49,13 @@ pub fn parse(text: Str, roster: Map<Text, Subscriber>, fresh: Days? = none) -> S
       score.add(at, roster.value_at(at).start, reading, fresh)
       prove score.is_in_time_for(roster)
     } else {
-      unmatched_rows += 1
+      unknown_rows += 1
     }
   })
 
   for _, score in by_name { score.refuse_disputes() }
 
-  Scores { by_name, unmatched_rows }
+  Scores { by_name, unknown_rows }
 }
 
 spec fn Score.is_in_time_for(self, roster: Map<Text, Subscriber>) -> Bool {

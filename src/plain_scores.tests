@@ -1,5 +1,5 @@
 import ./plain_subscribers
-import ./sheets { today }
+import ./random_files { today }
 
 const roster_text = """
   subscriber,segment,value,start,days,status
@@ -30,10 +30,10 @@ test "the latest risk up to the starting day counts, whatever the order of the r
   expect score.late_rows == 2
 }
 
-test "each subscriber has their own starting day, and strangers are counted" {
+test "each subscriber has their own starting day, and rows for unknown ones are counted" {
   found = parse_rows(["ann,x,2026-02-15,1", "bo,x,2026-02-15,2", "cy,x,2026-02-15,3"])
   expect found.by_name["x"].risks() == [(1, 2.0)]
-  expect found.unmatched_rows == 1
+  expect found.unknown_rows == 1
 }
 
 test "two risks for one date are refused only if they differ and would count" {

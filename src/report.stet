@@ -62,7 +62,7 @@ fn coverage_text(found: Study) -> Text {
       )
     }
 
-    if score.has_only_strangers() {
+    if score.has_only_unknown_rows() {
       out.add("  {name}: not judged, since all of its rows are for unknown subscribers\n")
     } else if score.reach == 0 {
       out.add("  {name}: not judged, since nobody had {this_score}\n")
@@ -75,8 +75,8 @@ fn coverage_text(found: Study) -> Text {
     }
   }
 
-  if found.unmatched_rows > 0 {
-    out.add("  Ignored {found.unmatched_rows.with_noun("score row")} for unknown subscribers.\n")
+  if found.unknown_rows > 0 {
+    out.add("  Ignored {found.unknown_rows.with_noun("score row")} for unknown subscribers.\n")
   }
 
   out

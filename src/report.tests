@@ -1,9 +1,9 @@
 // These tests read the printed report on small made-up books.
 import ./pairs { Tally }
 import ./pieces
+import ./random_files { today }
 import ./risks
 import ./roster
-import ./sheets { today }
 import ./stays { Status }
 import ./uncertainty { Success }
 

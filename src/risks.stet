@@ -80,13 +80,13 @@ inline fn Layout.place(self, subscriber: u32) -> Int {
 }
 
 // A subscriber's scores often come together, so their readings are side by side in `many`.
-// `unmatched_rows` counts the rows for subscribers who aren't in the other file.
+// `unknown_rows` counts the rows for unknown subscribers, who aren't in the other file.
 // For proofs, `given` has all the other rows, late or not. With `fresh`, no risk that's kept is
 // more than that many days old on the starting day.
 pub type Risks {
   pub readonly score_names: Numbering = Map(),
   pub readonly scores: List<Score> = [],
-  pub readonly unmatched_rows: Size = 0,
+  pub readonly unknown_rows: Size = 0,
   many: List<Reading> = [],
   has_had_dispute: Bool = false,
   pub readonly subscriber_count: u32,
@@ -349,7 +349,7 @@ type Piece {
   score_names: Numbering,
   rows: List<Row>,
   late_rows: List<Size>,
-  unmatched_rows: Size,
+  unknown_rows: Size,
   subscriber_count: u32,
   given: ProofOnly<List<Given>>,
 }
@@ -396,14 +396,14 @@ simd fn drop_late(
 
   var rows = List.filled(found.size, Row { subscriber: 0, score: 0, reading: Reading {} })
   var late_rows = List.filled(score_names.size, Size(0))
-  var kept: Size = 0, unmatched_rows: Size = 0
+  var kept: Size = 0, unknown_rows: Size = 0
   for at, id in found {
     spec given = given_in(at, found, score_names, score_numbers, days, keys)
 
     invariant named(rows[..kept], score_names) == latest.in_time(given)
 
     if id.count == 0 {
-      unmatched_rows += 1
+      unknown_rows += 1
       continue
     }
 
@@ -426,7 +426,7 @@ simd fn drop_late(
     score_names,
     rows,
     late_rows,
-    unmatched_rows,
+    unknown_rows,
     subscriber_count: u32(book.ids.names.count()),
     given: all,
   }
@@ -440,7 +440,7 @@ fn Risks.add(edit self, piece: Piece) {
   subscriber_count = @subscriber_count
   numbers = columns.merge(edit @score_names, piece.score_names)
   @scores.grow_to(@score_names.size, Score {})
-  @unmatched_rows += piece.unmatched_rows
+  @unknown_rows += piece.unknown_rows
 
   spec (earlier, earlier_many) = (@scores, @many)
   prove is_laid_out(@scores, subscriber_count, @many.size)

@@ -1,9 +1,9 @@
 import random
+import ./random_files { today }
 import ./ranks
-import ./sheets { today }
 
 // Each score's name, late rows, subscribers for whom it's too old, and risks by subscriber, and
-// then the unmatched rows.
+// then the rows for unknown subscribers.
 type Summary = (List<(Text, Size, Size, List<(Size, u64)>)>, Size)
 
 fn summary(source: Source, book: Roster, fresh: Days? = none) -> Summary? {
@@ -19,7 +19,7 @@ fn summary(source: Source, book: Roster, fresh: Days? = none) -> Summary? {
     by_score.push((name, score.late_rows, score.too_old, kept))
   }
 
-  (by_score.sorted(), given.unmatched_rows)
+  (by_score.sorted(), given.unknown_rows)
 }
 
 fn plain_summary(text: Str, book: Roster, fresh: Days?) -> Summary? {
@@ -33,7 +33,7 @@ fn plain_summary(text: Str, book: Roster, fresh: Days?) -> Summary? {
     )
   })
 
-  (by_score.sorted(), given.unmatched_rows)
+  (by_score.sorted(), given.unknown_rows)
 }
 
 test "the risks are those that the plain reader keeps" (seed: u32, piece_size: u8) {
@@ -41,12 +41,12 @@ test "the risks are those that the plain reader keeps" (seed: u32, piece_size: u
 
   // Only a larger book has scores that few subscribers have.
   count = if rng.chance(0.2) { 3 * sparsest } else { rng.below(20) }
-  book = roster.load(pieces.of_text(sheets.any_subscribers(edit rng, count)), today) catch _ {
+  book = roster.load(pieces.of_text(random_files.any_subscribers(edit rng, count)), today) catch _ {
     return
   }
 
   (scored, row_count) = (rng.below(20), rng.below(40))
-  text = sheets.any_scores(edit rng, scored, row_count)
+  text = random_files.any_scores(edit rng, scored, row_count)
 
   trace(text)
   source = pieces.of_text(text, 1 + Int(piece_size))

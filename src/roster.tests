@@ -1,7 +1,7 @@
 import random
 import ./plain_subscribers
+import ./random_files { today }
 import ./sheet
-import ./sheets { today }
 
 fn expect_plain_reading(text: Str, piece_size: pieces.PieceSize) {
   trace(text)
@@ -22,7 +22,7 @@ fn expect_plain_reading(text: Str, piece_size: pieces.PieceSize) {
 test "the subscribers are those that the plain reader finds" (seed: u32, piece_size: u8) {
   var rng = random.new(seed)
   count = rng.below(30)
-  expect_plain_reading(sheets.any_subscribers(edit rng, count), 1 + Int(piece_size))
+  expect_plain_reading(random_files.any_subscribers(edit rng, count), 1 + Int(piece_size))
 }
 
 test "each bad cell is refused, as is an id that's repeated in another piece" {

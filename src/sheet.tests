@@ -1,7 +1,7 @@
 // The fast and plain readers share this module's rules, so comparing them can't check those. These
 // tests know what they wrote instead.
 import random
-import ./sheets
+import ./random_files
 
 // Each row's line and its cells from the columns a and b, or the line that's refused.
 type Outcome = rows(List<(Size, Text, Text)>) | refused(Size)
@@ -41,13 +41,13 @@ test "a header needs each wanted column once, whatever else it has" {
 
 test "blank rows change nothing but line numbers, wherever they are" (seed: u32) {
   var rng = random.new(seed), rows = List<(Size, Text, Text)>()
-  var text = "{sheets.any_blank_rows(edit rng)}a,b\n"
+  var text = "{random_files.any_blank_rows(edit rng)}a,b\n"
   for number in 0..rng.below(4) {
-    text.add("{sheets.any_blank_rows(edit rng)}{number},x\n")
+    text.add("{random_files.any_blank_rows(edit rng)}{number},x\n")
     rows.push((text.count("\n"), "{number}", "x"))
   }
 
-  text.add(sheets.any_blank_rows(edit rng))
+  text.add(random_files.any_blank_rows(edit rng))
   trace(text)
   expect outcome_of(text) == :rows(rows)
 }
@@ -66,6 +66,6 @@ test "a mistake is named by the line that it's on" (seed: u32) {
   )
 
   var rng = random.new(seed)
-  text = "{sheets.any_blank_rows(edit rng)}{above}{bad_row}\n"
+  text = "{random_files.any_blank_rows(edit rng)}{above}{bad_row}\n"
   expect outcome_of(text) == :refused(text.count("\n"))
 }

@@ -23,7 +23,7 @@ import ./verdict { Verdict }
 pub data Coverage { name: Text, too_old: Size, late_rows: Size, reach: Size, is_judged: Bool }
 
 // A row for a known subscriber is late, or else that subscriber is reached or is among the too old.
-pub fn Coverage.has_only_strangers(self) -> Bool {
+pub fn Coverage.has_only_unknown_rows(self) -> Bool {
   @late_rows == 0 and @reach == 0 and @too_old == 0
 }
 
@@ -88,7 +88,7 @@ pub data Study {
   fresh: Days?,
   subscriber_count: Size,
   leaver_count: Size,
-  unmatched_rows: Size,
+  unknown_rows: Size,
   largest_reach: Size,
   coverage: List<Coverage>,
   judged: List<Text>,
@@ -159,7 +159,7 @@ pub fn run(take book: Roster, take given: Risks, max_surprises: Size, plan: Plan
 
   (ids, details) = book.without_index()
   largest_reach = given.scores.map(score => score.count).max() else 0
-  (coverage, unmatched_rows) = (find_coverage(given, largest_reach), given.unmatched_rows)
+  (coverage, unknown_rows) = (find_coverage(given, largest_reach), given.unknown_rows)
   judged = coverage.filter(score => score.is_judged).map(score => score.name)
   fresh = given.fresh
   spec all_risks = given
@@ -202,7 +202,7 @@ pub fn run(take book: Roster, take given: Risks, max_surprises: Size, plan: Plan
     fresh,
     subscriber_count: ids.count(),
     leaver_count: details.stays.count(stay => Stay.unpack(stay).status is :left),
-    unmatched_rows,
+    unknown_rows,
     largest_reach,
     coverage,
     judged,

@@ -1,8 +1,8 @@
 import random
 import ./pieces
 import ./plain
+import ./random_files { today }
 import ./samples { Prediction }
-import ./sheets { today }
 import ./stays { Status, Stay }
 
 // With so few values, dates, stays and risks often tie.
@@ -156,13 +156,13 @@ test "risks that are too old change nothing but the top of the report" (
 }
 
 // Gives a score to the first `reach` of `size` subscribers, twice each. The rest have it too late,
-// and `size` strangers have it too.
+// and `size` unknown subscribers have it too.
 fn rows_reaching(name: Str, reach: Size, size: Size) -> Text {
   var rows = ""
   for id in 0..size {
     year = if id < reach { 2025 } else { 9999 }
     rows.add("{id},{name},{year}-01-01,0\n{id},{name},{year}-01-02,{id}\n")
-    rows.add("stranger {id},{name},2025-01-01,0\n")
+    rows.add("unknown {id},{name},2025-01-01,0\n")
   }
 
   rows
@@ -204,7 +204,7 @@ test "a score that's set aside changes nothing but the top of the report" (
   }
 
   coverage = (usual.coverage + [aside]).sorted_by(score => score.name[..])
-  expect found == Study { ..usual, coverage, unmatched_rows: people.size }
+  expect found == Study { ..usual, coverage, unknown_rows: people.size }
 }
 
 fn with_rows_shuffled(edit rng: random.Rng, file: Str) -> Text {

@@ -1,4 +1,4 @@
-// Made-up CSV files for tests. Most are valid, and have few values, so that rows often clash.
+// Random CSV files for tests. Most are valid, and have few values, so that rows often clash.
 import random
 import time
 
@@ -83,7 +83,7 @@ pub fn any_subscribers(edit rng: random.Rng, count: Size) -> Text {
   written(edit rng, rows)
 }
 
-// A few of the rows are for strangers, and one score is rare.
+// A few of the rows are for unknown subscribers, and one score is rare.
 pub fn any_scores(edit rng: random.Rng, subscriber_count: Size, row_count: Size) -> Text {
   var rows: List<List<Text>> = [["subscriber", "score", "date", "risk"]]
   for _ in 0..row_count {
