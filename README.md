@@ -248,7 +248,7 @@ Nor do the proofs rule out a crash, as on a book of over about 2 billion subscri
   when each lead is above its margin. A winner has reached more leavers than every other score and
   random calls.
 
-The main claims are on `study.run`, `risks.load`, `Risks`, `verdict.decide` and `calls.compare`.
+The main claims are on `study.run`, `risks.load`, `Risks`, `pair_verdict.decide` and `calls.compare`.
 src/exact.stet and src/latest.stet define their terms, and src/proofs/ has the lemmas.
 
 The tests compare these with plain versions, and the built program with Python:

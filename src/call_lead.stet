@@ -2,7 +2,7 @@
 import ./call_list { CallList, Customer, Cut, Rated }
 import ./ranks { Keys }
 import ./stays { Days }
-import ./uncertainty { Lead }
+import ./verdict { Lead }
 
 // How two lists differ, in parts of which `whole` make one leaver. `disputed` has the leavers who
 // are on just one list, and `pending` has those who may yet leave and close the gap.

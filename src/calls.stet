@@ -10,7 +10,7 @@ import ./verdict { Verdict }
 pub data Plan { calls: CallCount, within: Days }
 
 // `plan` has the calls that could be made. `leavers` and `worth`, which is in cents, are about all
-// the customers. `lists` has one for each score. In the verdict, random calls are the coin toss.
+// the customers. `lists` has one for each score.
 pub data Comparison {
   plan: Plan,
   leavers: Size,
@@ -52,7 +52,7 @@ spec fn Comparison.has_exact_leads(self, customers: [Customer], keys: [List<u64>
   own = rated(customers, best_keys)
   @verdict.over_scores.size == @lists.size == keys.size
     and call_lead.is_exact(
-      @verdict.over_coin,
+      @verdict.over_chance,
       best,
       own,
       @random,
@@ -108,7 +108,7 @@ pub fn compare(wanted: Plan, customers: [Customer], risks: [Keys]) -> Comparison
   (best, best_keys) = (lists[leader], risks[leader])
   verdict = Verdict {
     leader,
-    over_coin: call_lead.of(best, best_keys, random, flat, customers, within),
+    over_chance: call_lead.of(best, best_keys, random, flat, customers, within),
     over_scores: parallel.filled_by(lists.size, rival => {
       call_lead.of(best, best_keys, lists[rival], risks[rival], customers, within)
     }),

@@ -87,7 +87,7 @@ test "lists, the leader and its leads are the plain version's" {
     lists.find_where(list => lists.all(other => other.left <= list.left)) else panic("one is best")
   leads = (lists + [chance]).map(rival => plain_lead(lists[leader], rival, is_leaver))
   expect found.verdict.leader == leader
-  expect (found.verdict.over_scores + [found.verdict.over_coin]).map(
+  expect (found.verdict.over_scores + [found.verdict.over_chance]).map(
     lead => (lead.gap, lead.margin)
   ) == leads
 }

@@ -4,8 +4,7 @@ import unicode
 import ./call_list { CallList }
 import ./calls { Comparison }
 import ./study { Group, Loss, Study }
-import ./uncertainty { Lead }
-import ./verdict { Verdict }
+import ./verdict { Lead, Verdict }
 
 type Points = Decimal(2)
 
@@ -97,7 +96,7 @@ fn backward_warnings(group: Group, names: [Text]) -> Text {
 
 fn group_text(title: Str, group: Group, names: [Text], warnings: Str = "") -> Text {
   heading = "{title}: {group.size.with_noun("subscriber")}, {group.leavers.with_commas()} left"
-  outcome = group.verdict
+  outcome = group.decision?.verdict
     else return "{heading}\n  No winner: nobody is known to have left sooner than another.\n"
 
   pair_count = group.performances[0].tally.pairs().with_noun("pair")
@@ -137,7 +136,7 @@ fn verdict_text(
     }
   }
 
-  out.add("  {leader} against {contest.chance}: {lead_text(outcome.over_coin, contest)}\n")
+  out.add("  {leader} against {contest.chance}: {lead_text(outcome.over_chance, contest)}\n")
   out.add(warnings)
   winner = outcome.winner() else return "{out}  No winner{contest.scope}.\n"
   "{out}  Winner{contest.scope}: {names[winner]}\n"
@@ -239,7 +238,7 @@ test "thousands of leavers have commas" {
 
 test "a verdict gives each rival its own lead, and one that's too close leaves no winner" {
   leads = [100, 0, 300, 400].map(gap => Lead { gap, margin: 200 })
-  outcome = Verdict { leader: 1, over_coin: leads[3], over_scores: leads[..3] }
+  outcome = Verdict { leader: 1, over_chance: leads[3], over_scores: leads[..3] }
   expect verdict_text(outcome, ["a", "b", "c"]).lines() == [
     "  b against a: +1.00 ± 2.00 points, too close to call",
     "  b against c: +3.00 ± 2.00 points, clearly better",

@@ -1,4 +1,5 @@
 // These tests read the printed report on small made-up books.
+import ./pair_verdict { Decision }
 import ./pairs { Tally }
 import ./pieces
 import ./random_files { today }
@@ -115,6 +116,7 @@ test "just the scores whose intervals end below 50.00% are pointed out, just abo
   has_winner: Bool,
 ) {
   lead = Lead { gap: if has_winner { 2 } else { 0 }, margin: 1 }
+  verdict = Verdict { leader: 1, over_chance: lead, over_scores: [lead, lead, lead] }
   group = Group {
     size: 2,
     leavers: 1,
@@ -122,7 +124,7 @@ test "just the scores whose intervals end below 50.00% are pointed out, just abo
       tally: Tally { wrong: 1 },
       success: Success { rate: 4000, interval: end.map(high => (3000, Int(high))) },
     }),
-    verdict: Verdict { leader: 1, over_coin: lead, over_scores: [lead, lead, lead] },
+    decision: Decision { verdict, comparisons: 3 },
   }
 
   printed = text(Study {

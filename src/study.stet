@@ -8,6 +8,7 @@ import ./calls { Comparison, Plan }
 import ./exact
 import ./lineup { Lineup }
 import ./names { Names }
+import ./pair_verdict { Decision }
 import ./pairs { Counts, Tally }
 import ./ranks { Keys }
 import ./risks { Risks }
@@ -16,7 +17,6 @@ import ./stays { Days, Stay }
 import ./subscribers { Subscriber }
 import ./surprises { Surprise }
 import ./uncertainty { Sample, Success }
-import ./verdict { Verdict }
 
 // `reach` counts the subscribers who had a risk from this score by their starting day, apart from
 // the `too_old`, who had no fresh one.
@@ -46,16 +46,16 @@ spec fn is_largest_reach(reach: Int, given: Risks) -> Bool {
 
 pub data Performance { tally: Tally, success: Success }
 
-// If a group has no pairs to judge, it has no performances and no verdict.
-pub data Group { size: Size, leavers: Size, performances: List<Performance>, verdict: Verdict? }
+// If a group has no pairs to judge, it has no performances and no decision.
+pub data Group { size: Size, leavers: Size, performances: List<Performance>, decision: Decision? }
 
 // Whether the group has the counts that checking each pair of these subscribers would give. `keys`
 // has a list for each score.
 spec fn Group.is_exact_for(self, stays: [Stay], keys: [List<u64>]) -> Bool {
   @size == stays.size
     and @leavers == lineup.count_leavers(stays)
-    and (@verdict is none) == (lineup.count_pairs(stays) == 0)
-    and @performances.size == (if @verdict is none { 0 } else { keys.size })
+    and (@decision is none) == (lineup.count_pairs(stays) == 0)
+    and @performances.size == (if @decision is none { 0 } else { keys.size })
     and every score, one in @performances {
       one.tally.is_total_of(exact.people(stays, keys[score]))
     }
@@ -75,8 +75,8 @@ spec fn Group.is_about(
 // Whether its leader and winner are borne out by the counts that are reported with them, and each
 // margin in its verdict shares the error rate among this many leads.
 spec fn Group.is_fair(self, comparisons: Int) -> Bool {
-  if @verdict is some(outcome) {
-    outcome.is_fair_to(@performances.map(one => one.tally)) and outcome.allows_for(comparisons)
+  if @decision is some(decided) {
+    decided.is_fair_to(@performances.map(one => one.tally)) and decided.comparisons == comparisons
   }
 }
 
@@ -421,23 +421,23 @@ fn find_losses(
 
 fn summarize(line: Lineup, counts: [Counts], group_count: Size) -> Group {
   claim result.size == line.stays.size and result.leavers == lineup.count_leavers(line.stays)
-  claim result.performances.size == if result.verdict is none { 0 } else { counts.size }
+  claim result.performances.size == if result.decision is none { 0 } else { counts.size }
   claim every score, one in result.performances { one.tally == counts[score].total }
-  claim (result.verdict is none) == (lineup.count_pairs(line.stays) == 0)
+  claim (result.decision is none) == (lineup.count_pairs(line.stays) == 0)
   claim result.is_fair(counts.size * group_count)
 
   (size, leavers, sample) = (line.seats.size, line.leaver_count, Sample(line))
   if sample.pairs == 0 {
-    return Group { size, leavers, performances: [], verdict: none }
+    return Group { size, leavers, performances: [], decision: none }
   }
 
-  (performances, outcome) = parallel.both_complete(
+  (performances, decision) = parallel.both_complete(
     () => parallel.map(counts, one => Performance {
       tally: one.total,
       success: sample.success(one),
     }),
-    () => verdict.decide(sample, counts, group_count),
+    () => pair_verdict.decide(sample, counts, group_count),
   )
 
-  Group { size, leavers, performances, verdict: outcome }
+  Group { size, leavers, performances, decision }
 }

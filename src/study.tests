@@ -265,10 +265,10 @@ test "margins are widened for each rival, and for each segment that's reported o
 }
 
 fn expect_plain_margins(group: Group, scores: [List<Prediction>], comparisons: Int) {
-  outcome = group.verdict else panic("the group has pairs")
+  outcome = group.decision?.verdict else panic("the group has pairs")
   best = scores[outcome.leader]
   coin = best.map(one => Prediction { ..one, risk: 0.0 })
-  expect outcome.over_coin.margin == plain.margin(best, coin, comparisons)
+  expect outcome.over_chance.margin == plain.margin(best, coin, comparisons)
   expect outcome.over_scores.map(lead => lead.margin)
     == scores.map(rival => plain.margin(best, rival, comparisons))
 

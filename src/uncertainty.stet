@@ -5,19 +5,12 @@
 import ./lineup { Lineup }
 import ./pairs { Counts }
 import ./student
+import ./verdict { Lead }
 
 const error_rate = 0.05
 
-// Rates, gaps and margins are in basis points, which are hundredths of a percentage point. So a
-// verdict rests on exactly the numbers that are printed.
+// The rates, gaps and margins here are in basis points, which are hundredths of a percentage point.
 pub const hundred_percent = 10_000
-
-// How far one score is ahead of another. The gap is rounded down, and its margin up. There's no
-// margin if the pairs come from too few subscribers.
-// `comparisons` is how many leads the margin's error rate was shared among.
-pub data Lead { gap: Int, margin: Size?, comparisons: Int = 1 }
-
-pub fn Lead.is_clear(self) -> Bool { @margin is some(width) and @gap > width }
 
 pub data Success { rate: Int, interval: (Int, Int)? }
 
@@ -82,11 +75,11 @@ pub fn Sample.lead(self, counts: Counts, rival: read Counts?, comparisons: Int) 
   // The gap is the exact one, rounded down.
   spec exact = 5000 * (counts.total.net() - (rival.map(one => one.total.net()) else 0))
   claim result.gap * counts.total.pairs() <= exact < (result.gap + 1) * counts.total.pairs()
-  claim result.comparisons == comparisons and result.margin == @margin(counts, rival, comparisons)
+  claim result.margin == @margin(counts, rival, comparisons)
 
   scaled = i128(net_lead(counts, rival)) * (hundred_percent / 2)
   gap = Int(scaled.floor_div(counts.total.pairs()))
-  Lead { gap, margin: @margin(counts, rival, comparisons), comparisons }
+  Lead { gap, margin: @margin(counts, rival, comparisons) }
 }
 
 // In the long run, a coin is right as often as it's wrong.
