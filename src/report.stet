@@ -6,8 +6,6 @@ import ./calls { Comparison }
 import ./study { Group, Loss, Study }
 import ./verdict { Lead, Verdict }
 
-type Points = Decimal(2)
-
 // What a verdict is about, and the words for it.
 table Contest | unit: Str | chance: Str    | scope: Str {
   pairs       | "points"  | "a coin toss"  | ""
@@ -16,20 +14,17 @@ table Contest | unit: Str | chance: Str    | scope: Str {
 
 pub fn text(found: Study) -> Text {
   names = found.judged.map(name => printf.replace_control_chars(name))
-  overall = group_text("Overall", found.overall, names, backward_warnings(found.overall, names))
-  var sections: List<Text> = [coverage_text(found), overall]
-  for (segment, group) in found.segments {
-    sections.push(group_text("Segment {printf.replace_control_chars(segment)}", group, names))
-  }
+  var out = "{coverage_text(found)}\n{overall_text(found.overall, names)}"
+  for (segment, group) in found.segments { out.add("\n{segment_text(segment, group, names)}") }
 
   for score, losses in found.losses {
     if losses.is_empty() { continue }
-    sections.push("Most expensive surprises for {names[score]}\n{loss_table(losses)}")
+    out.add("\nMost expensive surprises for {names[score]}\n{loss_table(losses)}")
   }
 
-  if found.calls is some(comparison) { sections.push(calls_text(comparison, names)) }
+  if found.calls is some(comparison) { out.add("\n{calls_text(comparison, names)}") }
 
-  sections.join("\n")
+  out
 }
 
 fn coverage_text(found: Study) -> Text {
@@ -81,6 +76,16 @@ fn coverage_text(found: Study) -> Text {
   out
 }
 
+fn overall_text(group: Group, names: [Text]) -> Text {
+  findings = findings_text("Overall", group, names)
+  findings + backward_warnings(group, names) + conclusion_text(group, names)
+}
+
+fn segment_text(segment: Str, group: Group, names: [Text]) -> Text {
+  findings = findings_text("Segment {printf.replace_control_chars(segment)}", group, names)
+  findings + conclusion_text(group, names)
+}
+
 // A score where higher means safer would otherwise just lose.
 fn backward_warnings(group: Group, names: [Text]) -> Text {
   var out = ""
@@ -94,14 +99,20 @@ fn backward_warnings(group: Group, names: [Text]) -> Text {
   out
 }
 
-fn group_text(title: Str, group: Group, names: [Text], warnings: Str = "") -> Text {
+// A group's heading, and if it has pairs, its table of scores and the leader's leads.
+fn findings_text(title: Str, group: Group, names: [Text]) -> Text {
   heading = "{title}: {group.size.with_noun("subscriber")}, {group.leavers.with_commas()} left"
-  outcome = group.decision?.verdict
-    else return "{heading}\n  No winner: nobody is known to have left sooner than another.\n"
+  decision = group.decision else return "{heading}\n"
 
   pair_count = group.performances[0].tally.pairs().with_noun("pair")
-  conclusion = verdict_text(outcome, names, :pairs, warnings)
-  "{heading}, {pair_count}\n{performance_table(group, names)}{conclusion}"
+  leads = leads_text(decision.verdict, names, :pairs)
+  "{heading}, {pair_count}\n{performance_table(group, names)}{leads}"
+}
+
+fn conclusion_text(group: Group, names: [Text]) -> Text {
+  decision =
+    group.decision else return "  No winner: nobody is known to have left sooner than another.\n"
+  winner_text(decision.verdict, names, :pairs)
 }
 
 fn performance_table(group: Group, names: [Text]) -> Text {
@@ -121,13 +132,7 @@ fn performance_table(group: Group, names: [Text]) -> Text {
   indented_table(rows, text_columns: 1)
 }
 
-// `warnings` are whole lines, which go just above the one on the winner.
-fn verdict_text(
-  outcome: Verdict,
-  names: [Text],
-  contest: Contest = :pairs,
-  warnings: Str = "",
-) -> Text {
+fn leads_text(outcome: Verdict, names: [Text], contest: Contest) -> Text {
   leader = names[outcome.leader]
   var out = ""
   for rival, lead in outcome.over_scores {
@@ -137,9 +142,12 @@ fn verdict_text(
   }
 
   out.add("  {leader} against {contest.chance}: {lead_text(outcome.over_chance, contest)}\n")
-  out.add(warnings)
-  winner = outcome.winner() else return "{out}  No winner{contest.scope}.\n"
-  "{out}  Winner{contest.scope}: {names[winner]}\n"
+  out
+}
+
+fn winner_text(outcome: Verdict, names: [Text], contest: Contest) -> Text {
+  winner = outcome.winner() else return "  No winner{contest.scope}.\n"
+  "  Winner{contest.scope}: {names[winner]}\n"
 }
 
 fn lead_text(lead: Lead, contest: Contest = :pairs) -> Text {
@@ -156,10 +164,10 @@ fn lead_text(lead: Lead, contest: Contest = :pairs) -> Text {
   "{gap} ± {contest.number(margin)} {contest.unit}, {meaning}"
 }
 
-fn Contest.number(self, units: Int) -> Text {
+fn Contest.number(self, hundredths: Int) -> Text {
   match self {
-    :pairs => Points.units(units).text()
-    :calls => Points.units(units).text().with_commas()
+    :pairs => two_decimals(hundredths)
+    :calls => two_decimals(hundredths).with_commas()
   }
 }
 
@@ -188,12 +196,13 @@ fn loss_table(losses: [Loss]) -> Text {
 fn calls_text(comparison: Comparison, names: [Text]) -> Text {
   Comparison { plan, leavers, worth, lists, random, verdict: outcome } = comparison
   var out = "Top {plan.calls.with_noun("call")}: {leavers.with_commas()} left "
-  out.add("within {plan.within.with_noun("day")}, worth {hundredths(worth)}\n")
+  out.add("within {plan.within.with_noun("day")}, worth {two_decimals(worth).with_commas()}\n")
 
   var rows: List<List<Text>> = [["score", "left", "stayed", "not known", "value reached"]]
   for score, list in lists { rows.push(call_row(names[score], list)) }
   rows.push(call_row(Contest.calls.chance, random))
-  "{out}{indented_table(rows, text_columns: 1)}{verdict_text(outcome, names, :calls)}"
+  out.add(indented_table(rows, text_columns: 1))
+  "{out}{leads_text(outcome, names, :calls)}{winner_text(outcome, names, :calls)}"
 }
 
 fn call_row(name: Str, list: CallList) -> List<Text> {
@@ -203,17 +212,18 @@ fn call_row(name: Str, list: CallList) -> List<Text> {
 
 // Writes a sum of shares, which is given in hundredths of the list's parts.
 fn share_text(sum: i128, list: CallList) -> Text {
-  hundredths(sum.div_round(list.cut.tied, :half_up) else panic("somebody is at the cut"))
+  hundredths = sum.div_round(list.cut.tied, :half_up) else panic("somebody is at the cut")
+  two_decimals(hundredths).with_commas()
 }
 
-// A sum of contracts may not fit in a Decimal.
-fn hundredths(amount: i128) -> Text {
-  require amount >= 0
-
-  "{amount / 100}.{Int(amount % 100).zero_pad(2)}".with_commas()
+// This doesn't use a Decimal, since a sum of contracts may not fit in one.
+fn two_decimals(hundredths: i128) -> Text {
+  (sign, size) = (if hundredths < 0 { "-" } else { "" }, hundredths.abs())
+  fraction = Int(size % 100)
+  "{sign}{size / 100}.{fraction / 10}{fraction % 10}"
 }
 
-fn percent(basis_points: Int) -> Text { "{Points.units(basis_points)}%" }
+fn percent(basis_points: Int) -> Text { "{two_decimals(basis_points)}%" }
 
 // The first columns are text, and the rest are numbers.
 fn indented_table(rows: [List<Text>], text_columns: Size) -> Text {
@@ -221,7 +231,9 @@ fn indented_table(rows: [List<Text>], text_columns: Size) -> Text {
     if column < text_columns { unicode.Align.left } else { unicode.Align.right }
   })
 
-  unicode.format_table(rows, alignments).lines().map(line => "  {line}\n").join("")
+  var out = ""
+  for line in unicode.format_table(rows, alignments).lines() { out.add("  {line}\n") }
+  out
 }
 
 test "a lead is put in words" {
@@ -239,10 +251,11 @@ test "thousands of leavers have commas" {
 test "a verdict gives each rival its own lead, and one that's too close leaves no winner" {
   leads = [100, 0, 300, 400].map(gap => Lead { gap, margin: 200 })
   outcome = Verdict { leader: 1, over_chance: leads[3], over_scores: leads[..3] }
-  expect verdict_text(outcome, ["a", "b", "c"]).lines() == [
+  expect leads_text(outcome, ["a", "b", "c"], :pairs).lines() == [
     "  b against a: +1.00 ± 2.00 points, too close to call",
     "  b against c: +3.00 ± 2.00 points, clearly better",
     "  b against a coin toss: +4.00 ± 2.00 points, clearly better",
-    "  No winner.",
   ]
+
+  expect winner_text(outcome, ["a", "b", "c"], :pairs) == "  No winner.\n"
 }

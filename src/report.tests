@@ -6,6 +6,7 @@ import ./random_files { today }
 import ./risks
 import ./roster
 import ./stays { Status }
+import ./subscribers
 import ./uncertainty { Success }
 
 type Few = Int where 0 <= it <= 3
@@ -146,4 +147,8 @@ test "just the scores whose intervals end below 50.00% are pointed out, just abo
   last_line = if has_winner { "  Winner: support" } else { "  No winner." }
   expect rows.size == 3 and printed.count("worse than a coin toss") == warnings.size
   expect printed.contains("\n{warnings.join("")}{last_line}\n\nSegment a")
+}
+
+test "two decimals are written as a Decimal writes them" (hundredths: Int) {
+  expect two_decimals(hundredths) == subscribers.Amount.units(hundredths).text()
 }
