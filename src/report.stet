@@ -56,16 +56,19 @@ fn coverage_text(found: Study) -> Text {
       )
     }
 
-    if score.has_only_unknown_rows() {
-      out.add("  {name}: not judged, since all of its rows are for unknown subscribers\n")
-    } else if score.reach == 0 {
-      out.add("  {name}: not judged, since nobody had {this_score}\n")
-    } else if not score.is_judged {
-      out.add("  {name}: not judged, since only {score.reach.with_noun("subscriber")} had it ")
-      out.add("and {found.largest_reach.with_commas()} had another score\n")
-    } else if score.reach < found.subscriber_count {
-      missing = (found.subscriber_count - score.reach).with_noun("subscriber")
-      out.add("  {name}: missing for {missing}, left out for every score\n")
+    match score.standing {
+      :judged => if score.reach < found.subscriber_count {
+        missing = (found.subscriber_count - score.reach).with_noun("subscriber")
+        out.add("  {name}: missing for {missing}, left out for every score\n")
+      }
+      :too_few => {
+        out.add("  {name}: not judged, since only {score.reach.with_noun("subscriber")} had it ")
+        out.add("and {found.largest_reach.with_commas()} had another score\n")
+      }
+      :nobody => out.add("  {name}: not judged, since nobody had {this_score}\n")
+      :only_unknown_rows => {
+        out.add("  {name}: not judged, since all of its rows are for unknown subscribers\n")
+      }
     }
   }
 

@@ -5,6 +5,7 @@ part proofs/study
 import parallel
 import ./call_list { Customer }
 import ./calls { Comparison, Plan }
+import ./coverage { Coverage }
 import ./exact
 import ./lineup { Lineup }
 import ./names { Names }
@@ -17,32 +18,6 @@ import ./stays { Days, Stay }
 import ./subscribers { Subscriber }
 import ./surprises { Surprise }
 import ./uncertainty { Sample, Success }
-
-// `reach` counts the subscribers who had a risk from this score by their starting day, apart from
-// the `too_old`, who had no fresh one.
-pub data Coverage { name: Text, too_old: Size, late_rows: Size, reach: Size, is_judged: Bool }
-
-// A row for a known subscriber is late, or else that subscriber is reached or is among the too old.
-pub fn Coverage.has_only_unknown_rows(self) -> Bool {
-  @late_rows == 0 and @reach == 0 and @too_old == 0
-}
-
-// Whether this score reached somebody, and no score reached more than twice as many.
-spec fn deserves_judging(name: Text, given: Risks) -> Bool {
-  reach = given.score_named(name).count
-  reach > 0 and every other in given.scores { other.count <= 2 * reach }
-}
-
-spec fn Coverage.is_true_to(self, given: Risks) -> Bool {
-  @reach == given.score_named(@name).count
-    and @too_old == given.score_named(@name).too_old
-    and @is_judged == deserves_judging(@name, given)
-}
-
-spec fn is_largest_reach(reach: Int, given: Risks) -> Bool {
-  (reach == 0 or any score in given.scores { score.count == reach })
-    and every score in given.scores { score.count <= reach }
-}
 
 pub data Performance { tally: Tally, success: Success }
 
@@ -104,7 +79,9 @@ pub fn run(take book: Roster, take given: Risks, max_surprises: Size, plan: Plan
   spec everyone = (old given).having_all(result.judged)
 
   // Every score that reached anybody is judged, unless it's set aside, and no other is.
-  claim every name: Text { result.judged.has(name) == deserves_judging(name, old given) }
+  claim every name: Text {
+    result.judged.has(name) == coverage.deserves_judging(name, old given)
+  }
 
   // Every score that was read is listed, even if nobody had it, with its own reach and the largest.
   claim every name, _ in (old given).score_names {
@@ -112,7 +89,7 @@ pub fn run(take book: Roster, take given: Risks, max_surprises: Size, plan: Plan
   }
 
   claim every score in result.coverage { score.is_true_to(old given) }
-  claim is_largest_reach(result.largest_reach, old given)
+  claim coverage.is_largest_reach(result.largest_reach, old given)
   claim result.fresh == (old given).fresh
 
   // Every subscriber and every leaver is counted, whether or not they're judged.
@@ -158,10 +135,10 @@ pub fn run(take book: Roster, take given: Risks, max_surprises: Size, plan: Plan
   }
 
   (ids, details) = book.without_index()
-  largest_reach = given.scores.map(score => score.count).max() else 0
-  (coverage, unknown_rows) = (find_coverage(given, largest_reach), given.unknown_rows)
-  judged = coverage.filter(score => score.is_judged).map(score => score.name)
-  fresh = given.fresh
+  largest_reach = coverage.largest_reach(given)
+  scores = coverage.of_each_score(given, largest_reach)
+  judged = scores.filter(score => score.standing is :judged).map(score => score.name)
+  (fresh, unknown_rows) = (given.fresh, given.unknown_rows)
   spec all_risks = given
   members = find_members(take given, judged)
   comparison = compare_calls(plan, members, details)
@@ -204,38 +181,13 @@ pub fn run(take book: Roster, take given: Risks, max_surprises: Size, plan: Plan
     leaver_count: details.stays.count(stay => Stay.unpack(stay).status is :left),
     unknown_rows,
     largest_reach,
-    coverage,
+    coverage: scores,
     judged,
     overall,
     segments,
     losses,
     calls: comparison,
   }
-}
-
-fn find_coverage(given: Risks, largest_reach: Size) -> List<Coverage> {
-  proved require is_largest_reach(largest_reach, given)
-  claim every score in result { score.is_true_to(given) }
-  claim every name, _ in given.score_names {
-    any score in result { score.name == name }
-  }
-
-  given.score_names.keys().sorted().map(name => {
-    score = given.scores[given.score_names[name]]
-    is_judged = reaches_enough(score.count, largest_reach)
-    Coverage {
-      name,
-      too_old: score.too_old,
-      late_rows: score.late_rows,
-      reach: score.count,
-      is_judged,
-    }
-  })
-}
-
-// A score that few had isn't judged, or it would leave only those few to judge the others on.
-fn reaches_enough(reach: Size, largest_reach: Size) -> Bool {
-  reach > 0 and 2 * reach >= largest_reach
 }
 
 // The numbers of the subscribers who have every score that's judged, and each score's risks for

@@ -179,7 +179,7 @@ test "a score is judged just if it has half of the largest reach, whatever the b
   largest = max(reaches[0], max(reaches[1], reaches[2]))
   judged = [0, 1, 2].filter(name => reaches[name] >= max(largest.ceil_div(2), 1))
   expect found.largest_reach == largest
-  expect found.coverage.map(score => (score.name, Int(score.reach), score.is_judged))
+  expect found.coverage.map(score => (score.name, Int(score.reach), score.standing is :judged))
     == [0, 1, 2].map(name => ("{name}", reaches[name], judged.has(name)))
   expect found.judged == judged.map(name => "{name}")
   expect found.overall.size == (judged.map(name => reaches[name]).min() else 0)
@@ -200,11 +200,11 @@ test "a score that's set aside changes nothing but the top of the report" (
     too_old: 0,
     late_rows: 2 * (people.size - reach),
     reach,
-    is_judged: false,
+    standing: :too_few,
   }
 
-  coverage = (usual.coverage + [aside]).sorted_by(score => score.name[..])
-  expect found == Study { ..usual, coverage, unknown_rows: people.size }
+  scores = (usual.coverage + [aside]).sorted_by(score => score.name[..])
+  expect found == Study { ..usual, coverage: scores, unknown_rows: people.size }
 }
 
 fn with_rows_shuffled(edit rng: random.Rng, file: Str) -> Text {
