@@ -3,7 +3,8 @@ import printf
 import unicode
 import ./call_list { CallList }
 import ./calls { Comparison }
-import ./study { Group, Loss, Study }
+import ./losses { Loss }
+import ./study { Group, Study }
 import ./verdict { Lead, Verdict }
 
 // What a verdict is about, and the words for it.

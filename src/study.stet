@@ -8,6 +8,8 @@ import ./calls { Comparison, Plan }
 import ./coverage { Coverage }
 import ./exact
 import ./lineup { Lineup }
+import ./losses { Loss, are_leavers, find_losses, were_missed }
+import ./members { Members, Segment, segment_has_its_members }
 import ./names { Names }
 import ./pair_verdict { Decision }
 import ./pairs { Counts, Tally }
@@ -15,8 +17,6 @@ import ./ranks { Keys }
 import ./risks { Risks }
 import ./roster { Details, Roster }
 import ./stays { Days, Stay }
-import ./subscribers { Subscriber }
-import ./surprises { Surprise }
 import ./uncertainty { Sample, Success }
 
 pub data Performance { tally: Tally, success: Success }
@@ -54,8 +54,6 @@ spec fn Group.is_fair(self, comparisons: Int) -> Bool {
     decided.is_fair_to(@performances.map(one => one.tally)) and decided.comparisons == comparisons
   }
 }
-
-pub data Loss { id: Text, subscriber: Subscriber, surprise: Surprise }
 
 // `subscriber_count` and `leaver_count` are of the whole file, judged or not.
 // Groups, `losses` and `calls` refer to a score by its position in `judged`.
@@ -140,11 +138,11 @@ pub fn run(take book: Roster, take given: Risks, max_surprises: Size, plan: Plan
   judged = scores.filter(score => score.standing is :judged).map(score => score.name)
   (fresh, unknown_rows) = (given.fresh, given.unknown_rows)
   spec all_risks = given
-  members = find_members(take given, judged)
+  members = Members.of(take given, judged)
   comparison = compare_calls(plan, members, details)
 
   // The largest segment is judged along with everyone, since it has many of the same pairs.
-  by_size = find_segments(members, details)
+  by_size = members.segments(details)
   var ((overall, largest, losses), segments) = parallel.both_complete(
     () => judge_overall(members, by_size, ids, details, max_surprises),
     () => parallel.map(
@@ -190,20 +188,6 @@ pub fn run(take book: Roster, take given: Risks, max_surprises: Size, plan: Plan
   }
 }
 
-// The numbers of the subscribers who have every score that's judged, and each score's risks for
-// them.
-type Members { numbers: List<u32>, risks: List<Keys> }
-  claim every keys in @risks { keys.values().size == @numbers.size }
-
-fn find_members(take given: Risks, judged: [Text]) -> Members {
-  claim result.numbers == (old given).having_all(judged)
-    and result.have_risks_from(old given, judged)
-
-  numbers = given.find_having_all(judged)
-  risks = parallel.map(judged, name => given.keys(name, numbers))
-  Members { numbers, risks }
-}
-
 spec fn customers_of(numbers: [u32], details: Details) -> [Customer] {
   numbers.map(number => Customer {
     stay: Stay.unpack(details.stays.get(number) else 0),
@@ -227,39 +211,6 @@ fn compare_calls(plan: Plan?, members: Members, details: Details) -> Comparison?
   })
 
   calls.compare(asked, customers, members.risks)
-}
-
-// `positions` are among the members.
-data Segment { name: Text, positions: List<u32> }
-
-// Returns the segments that have members, largest first.
-fn find_segments(members: Members, details: Details) -> List<Segment> {
-  claim every segment in result { segment.is_whole(members, details) }
-  claim every member in members.numbers {
-    any segment in result { details.is_in_segment(member, segment.name) }
-  }
-
-  var segments = details.segment_names.map((name, _) => Segment { name, positions: [] })
-  for at, member in members.numbers {
-    invariant every number, segment in segments { segment.is_number(number, at, members, details) }
-    invariant every done in 0..at {
-      details.segments.get(members.numbers[done]) is some(number)
-        and number < segments.size
-        and segments[number].positions.size > 0
-    }
-
-    segments[details.segments[member]].positions.push(u32(at))
-  }
-
-  segments.retain(segment => not segment.positions.is_empty())
-  segments.sort_by(segment => -segment.positions.size)
-  segments
-}
-
-fn Members.lineup(self, positions: [u32], details: Details) -> Lineup {
-  claim result.stays == details.stays_of(positions.map(at => @numbers.get(at) else 0))
-
-  lineup.of(positions.size, at => Stay.unpack(details.stays[@numbers[positions[at]]]))
 }
 
 fn judge_segment(
@@ -338,37 +289,6 @@ fn judge_overall(
 
   prove largest.is_of_some(positions, members, details)
   (overall, largest, losses)
-}
-
-spec fn are_leavers(losses: [Loss]) -> Bool {
-  every loss in losses { loss.subscriber.stay.status is :left }
-}
-
-spec fn were_missed(losses: [Loss], stays: [Stay], keys: [u64]) -> Bool {
-  every loss in losses { loss.surprise.is_real_in(exact.people(stays, keys)) }
-}
-
-fn find_losses(
-  line: Lineup,
-  counts: Counts,
-  numbers: [u32],
-  ids: Names,
-  details: Details,
-  limit: Size,
-) -> List<Loss> {
-  claim if line.stays == details.stays_of(numbers) { are_leavers(result) }
-  claim every keys: List<u64> {
-    if counts.are_exact(line, keys) { were_missed(result, line.stays, keys) }
-  }
-
-  found = surprises.costliest(line, counts, at => details.values[numbers[at]], limit)
-  var losses = List<Loss>()
-  for surprise in found {
-    at = numbers[surprise.at]
-    losses.push(Loss { id: ids.name(at), subscriber: details.subscriber(at), surprise })
-  }
-
-  losses
 }
 
 fn summarize(line: Lineup, counts: [Counts], group_count: Size) -> Group {
