@@ -19,6 +19,16 @@ pub spec fn Members.have_risks_from(self, given: Risks, judged: [Text]) -> Bool 
     and every at, name in judged { @risks[at].values() == given.keys_from(name, @numbers) }
 }
 
+pub spec fn Members.keys(self) -> [List<u64>] { @risks.map(one => one.values()) }
+
+pub spec fn Members.keys_at(self, positions: [u32]) -> [List<u64>] {
+  @risks.map(one => exact.pick(one.values(), positions))
+}
+
+pub spec fn Members.stays_at(self, positions: [u32], details: Details) -> [Stay] {
+  details.stays_of(positions.map(at => @numbers.get(at) else 0))
+}
+
 pub fn Members.of(take given: Risks, judged: [Text]) -> Members {
   claim result.numbers == (old given).having_all(judged)
     and result.have_risks_from(old given, judged)
@@ -56,7 +66,7 @@ pub fn Members.segments(self, details: Details) -> List<Segment> {
 }
 
 pub fn Members.lineup(self, positions: [u32], details: Details) -> Lineup {
-  claim result.stays == details.stays_of(positions.map(at => @numbers.get(at) else 0))
+  claim result.stays == @stays_at(positions, details)
 
   lineup.of(positions.size, at => Stay.unpack(details.stays[@numbers[positions[at]]]))
 }

@@ -139,6 +139,8 @@ pub fn Part.new(whole: Lineup, positions: [u32], take own: Lineup) -> Part {
   Part { line: own, seats: whole.mark(positions), positions: proof_only(positions) }
 }
 
+pub fn Part.into_line(take self) -> Lineup { @line }
+
 // Counts for a group and for a part of it, and checks the pairs that are in both only once.
 pub fn count_with_part(
   line: Lineup,

@@ -3,8 +3,9 @@ import printf
 import unicode
 import ./call_list { CallList }
 import ./calls { Comparison }
+import ./groups { Group, Performance }
 import ./losses { Loss }
-import ./study { Group, Study }
+import ./study { Study }
 import ./verdict { Lead, Verdict }
 
 // What a verdict is about, and the words for it.
@@ -122,7 +123,7 @@ fn conclusion_text(group: Group, names: [Text]) -> Text {
 fn performance_table(group: Group, names: [Text]) -> Text {
   var rows: List<List<Text>> = [["score", "success", "95% interval", "right", "wrong", "tied"]]
   for score, performance in group.performances {
-    study.Performance { tally, success } = performance
+    Performance { tally, success } = performance
     rows.push([
       names[score],
       percent(success.rate),

@@ -121,7 +121,7 @@ test "just the scores whose intervals end below 50.00% are pointed out, just abo
   group = Group {
     size: 2,
     leavers: 1,
-    performances: ends.map(end => study.Performance {
+    performances: ends.map(end => Performance {
       tally: Tally { wrong: 1 },
       success: Success { rate: 4000, interval: end.map(high => (3000, Int(high))) },
     }),

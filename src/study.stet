@@ -6,54 +6,13 @@ import parallel
 import ./call_list { Customer }
 import ./calls { Comparison, Plan }
 import ./coverage { Coverage }
-import ./exact
-import ./lineup { Lineup }
+import ./groups { Group, Groups }
+import ./lineup
 import ./losses { Loss, are_leavers, find_losses, were_missed }
 import ./members { Members, Segment, segment_has_its_members }
-import ./names { Names }
-import ./pair_verdict { Decision }
-import ./pairs { Counts, Tally }
-import ./ranks { Keys }
 import ./risks { Risks }
 import ./roster { Details, Roster }
 import ./stays { Days, Stay }
-import ./uncertainty { Sample, Success }
-
-pub data Performance { tally: Tally, success: Success }
-
-// If a group has no pairs to judge, it has no performances and no decision.
-pub data Group { size: Size, leavers: Size, performances: List<Performance>, decision: Decision? }
-
-// Whether the group has the counts that checking each pair of these subscribers would give. `keys`
-// has a list for each score.
-spec fn Group.is_exact_for(self, stays: [Stay], keys: [List<u64>]) -> Bool {
-  @size == stays.size
-    and @leavers == lineup.count_leavers(stays)
-    and (@decision is none) == (lineup.count_pairs(stays) == 0)
-    and @performances.size == (if @decision is none { 0 } else { keys.size })
-    and every score, one in @performances {
-      one.tally.is_total_of(exact.people(stays, keys[score]))
-    }
-}
-
-// The same, for the subscribers who have these numbers and the scores that have these names.
-spec fn Group.is_about(
-  self,
-  numbers: [u32],
-  judged: [Text],
-  details: Details,
-  given: Risks,
-) -> Bool {
-  @is_exact_for(details.stays_of(numbers), judged.map(name => given.keys_from(name, numbers)))
-}
-
-// Whether its leader and winner are borne out by the counts that are reported with them, and each
-// margin in its verdict shares the error rate among this many leads.
-spec fn Group.is_fair(self, comparisons: Int) -> Bool {
-  if @decision is some(decided) {
-    decided.is_fair_to(@performances.map(one => one.tally)) and decided.comparisons == comparisons
-  }
-}
 
 // `subscriber_count` and `leaver_count` are of the whole file, judged or not.
 // Groups, `losses` and `calls` refer to a score by its position in `judged`.
@@ -141,38 +100,13 @@ pub fn run(take book: Roster, take given: Risks, max_surprises: Size, plan: Plan
   members = Members.of(take given, judged)
   comparison = compare_calls(plan, members, details)
 
-  // The largest segment is judged along with everyone, since it has many of the same pairs.
   by_size = members.segments(details)
-  var ((overall, largest, losses), segments) = parallel.both_complete(
-    () => judge_overall(members, by_size, ids, details, max_surprises),
-    () => parallel.map(
-      by_size.last_items(max(by_size.size - 1, 0)),
-      segment => (segment.name, judge_segment(segment, members, details, by_size.size)),
-    ),
-  )
+  Groups { overall, segments, everyone: counted } = take groups.judge(members, by_size, details)
+  losses = parallel.map(counted.counts, counts => {
+    find_losses(counted.line, counts, members.numbers, ids, details, max_surprises)
+  })
 
-  if by_size.first() is some(segment) { segments.push((segment.name, largest)) }
-  prove every segment in by_size {
-    every group: Group {
-      if group.is_of_some(segment.positions, members, details) {
-        group.is_about(
-          members.numbers.filter(member => details.is_in_segment(member, segment.name)),
-          judged,
-          details,
-          all_risks,
-        )
-      }
-    }
-  } by {
-    segment_has_its_members(segment, members, judged, details, all_risks)
-  }
-
-  prove every at, segment in by_size {
-    segments[if at == 0 { by_size.size - 1 } else { at - 1 }].0 == segment.name
-  }
-
-  segments.sort_by(((name, _)) => name[..])
-
+  proof groups_are_of_their_own_members(by_size, members, judged, details, all_risks)
   Study {
     fresh,
     subscriber_count: ids.count(),
@@ -198,8 +132,8 @@ spec fn customers_of(numbers: [u32], details: Details) -> [Customer] {
 fn compare_calls(plan: Plan?, members: Members, details: Details) -> Comparison? {
   claim (result is not none) == (plan is not none and members.numbers.size > 0)
   claim if plan is some(wanted) and result is some(found) {
-    keys = members.risks.map(one => one.values())
-    found.is_exact_for(wanted, customers_of(members.numbers, details), keys) and found.is_fair()
+    found.is_exact_for(wanted, customers_of(members.numbers, details), members.keys())
+      and found.is_fair()
   }
 
   asked = try plan
@@ -211,105 +145,4 @@ fn compare_calls(plan: Plan?, members: Members, details: Details) -> Comparison?
   })
 
   calls.compare(asked, customers, members.risks)
-}
-
-fn judge_segment(
-  segment: Segment,
-  members: Members,
-  details: Details,
-  segment_count: Size,
-) -> Group {
-  claim result.is_of_some(segment.positions, members, details)
-  claim result.is_fair(members.risks.size * segment_count)
-
-  line = members.lineup(segment.positions, details)
-  counts = parallel.map(members.risks, keys => count_some(line, keys, segment.positions))
-  summarize(line, counts, segment_count)
-}
-
-fn count_some(line: Lineup, keys: Keys, positions: [u32]) -> Counts {
-  require positions.size == line.seats.size
-  claim result.are_exact(line, exact.pick(keys.values(), positions))
-
-  picked = keys.pick(positions)
-  pairs.count(line, picked)
-}
-
-// Also judges the first segment, and finds each score's costliest surprises.
-fn judge_overall(
-  members: Members,
-  segments: [Segment],
-  ids: Names,
-  details: Details,
-  max_surprises: Size,
-) -> (Group, Group, List<List<Loss>>) {
-  proved require every segment in segments { segment.is_whole(members, details) }
-  claim result.0.is_of_all(members, details)
-  claim segments.is_empty() or result.1.is_of_some(segments[0].positions, members, details)
-  claim result.0.is_fair(members.risks.size)
-  claim result.1.is_fair(members.risks.size * segments.size)
-  claim every losses in result.2 { are_leavers(losses) }
-  claim result.2.size == members.risks.size and every score, keys in members.risks {
-    were_missed(result.2[score], details.stays_of(members.numbers), keys.values())
-  }
-
-  numbers = members.numbers
-  positions: [u32] = if segments.is_empty() { [] } else { segments[0].positions }
-  (line, part_line) = parallel.both_complete(
-    () => lineup.of(numbers.size, at => Stay.unpack(details.stays[numbers[at]])),
-    () => members.lineup(positions, details),
-  )
-
-  part = pairs.Part(line, positions, part_line)
-  var counts = List<Counts>(), part_counts = List<Counts>()
-  for (whole, own) in take parallel.map(
-    members.risks,
-    keys => pairs.count_with_part(line, part, keys),
-  ) {
-    counts.push(whole)
-    part_counts.push(own)
-  }
-
-  (overall, (largest, losses)) = parallel.both_complete(
-    () => summarize(line, counts, group_count: 1),
-    () => parallel.both_complete(
-      () => summarize(part.line, part_counts, segments.size),
-      () => parallel.map(
-        counts,
-        one => find_losses(line, one, numbers, ids, details, max_surprises),
-      ),
-    ),
-  )
-
-  // Without these steps, the claim about the first segment needs the prover's longer search.
-  prove every score, keys in members.risks {
-    own = exact.people(part.line.stays, exact.pick(keys.values(), positions))
-    part_counts[score].total.is_total_of(own)
-  }
-
-  prove largest.is_of_some(positions, members, details)
-  (overall, largest, losses)
-}
-
-fn summarize(line: Lineup, counts: [Counts], group_count: Size) -> Group {
-  claim result.size == line.stays.size and result.leavers == lineup.count_leavers(line.stays)
-  claim result.performances.size == if result.decision is none { 0 } else { counts.size }
-  claim every score, one in result.performances { one.tally == counts[score].total }
-  claim (result.decision is none) == (lineup.count_pairs(line.stays) == 0)
-  claim result.is_fair(counts.size * group_count)
-
-  (size, leavers, sample) = (line.seats.size, line.leaver_count, Sample(line))
-  if sample.pairs == 0 {
-    return Group { size, leavers, performances: [], decision: none }
-  }
-
-  (performances, decision) = parallel.both_complete(
-    () => parallel.map(counts, one => Performance {
-      tally: one.total,
-      success: sample.success(one),
-    }),
-    () => pair_verdict.decide(sample, counts, group_count),
-  )
-
-  Group { size, leavers, performances, decision }
 }

@@ -1,9 +1,11 @@
 import random
+import ./pairs { Tally }
 import ./pieces
 import ./plain
 import ./random_files { today }
 import ./samples { Prediction }
 import ./stays { Status, Stay }
+import ./uncertainty { Success }
 
 // With so few values, dates, stays and risks often tie.
 type Few = Int where 1 <= it <= 3
@@ -61,7 +63,7 @@ fn plain_tallies(people: [Person]) -> List<Tally> {
   tallies.filter(tally => tally != Tally {})
 }
 
-fn Group.tallies(self) -> List<Tally> { @performances.map(one => one.tally) }
+fn tallies_of(group: Group) -> List<Tally> { group.performances.map(one => one.tally) }
 
 test "each group has the plain counts, of those with every score in time" (people: List<Person>) {
   found = study_of(people)
@@ -69,17 +71,17 @@ test "each group has the plain counts, of those with every score in time" (peopl
   if kept.is_empty() or 2 * kept.size < people.size {
     expect found.judged.join(" ") == if people.is_empty() { "" } else { "a" }
     expect found.overall.size == people.size
-    expect found.overall.tallies() == plain_tallies(people).first_items(1)
+    expect tallies_of(found.overall) == plain_tallies(people).first_items(1)
     return
   }
 
   expect found.judged == ["a", "b"]
   expect found.coverage[1].reach == kept.size and found.subscriber_count == people.size
-  expect found.overall.tallies() == plain_tallies(kept)
+  expect tallies_of(found.overall) == plain_tallies(kept)
   expect found.overall.leavers == kept.count(one => one.status is :left)
   expect found.segments.sum(((_, group)) => group.size) == kept.size
   for (name, group) in found.segments {
-    expect group.tallies() == plain_tallies(kept.filter(one => one.segment.name == name))
+    expect tallies_of(group) == plain_tallies(kept.filter(one => one.segment.name == name))
   }
 }
 

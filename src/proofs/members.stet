@@ -42,8 +42,7 @@ pub proof fn segment_has_its_members(
 
   spec inside = members.numbers.filter(member => details.is_in_segment(member, segment.name))
   claim segment.positions.map(at => members.numbers.get(at) else 0) == inside
-  claim members.risks.map(keys => exact.pick(keys.values(), segment.positions))
-    == judged.map(name => given.keys_from(name, inside))
+  claim members.keys_at(segment.positions) == judged.map(name => given.keys_from(name, inside))
 
   number = details.segment_names.position(segment.name) else 0
   prove segment.is_number(number, members.numbers.size, members, details)

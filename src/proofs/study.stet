@@ -1,13 +1,27 @@
-// What a group's counts are, in terms of the members.
+// Why a group that's exact for a segment's positions is about just that segment's members.
 part of study
 
-spec fn Group.is_of_all(self, members: Members, details: Details) -> Bool {
-  @is_exact_for(details.stays_of(members.numbers), members.risks.map(keys => keys.values()))
-}
-
-spec fn Group.is_of_some(self, positions: [u32], members: Members, details: Details) -> Bool {
-  @is_exact_for(
-    details.stays_of(positions.map(at => members.numbers.get(at) else 0)),
-    members.risks.map(keys => exact.pick(keys.values(), positions)),
-  )
+proof fn groups_are_of_their_own_members(
+  segments: [Segment],
+  members: Members,
+  judged: [Text],
+  details: Details,
+  given: Risks,
+) {
+  require members.have_risks_from(given, judged)
+  require every segment in segments { segment.is_whole(members, details) }
+  claim every segment in segments {
+    every group: Group {
+      if group.is_of_some(segment.positions, members, details) {
+        group.is_about(
+          members.numbers.filter(member => details.is_in_segment(member, segment.name)),
+          judged,
+          details,
+          given,
+        )
+      }
+    }
+  } by {
+    segment_has_its_members(segment, members, judged, details, given)
+  }
 }
