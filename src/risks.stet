@@ -4,53 +4,15 @@ part proofs/risks
 
 import ./calendar { Day }
 import ./columns { Numbering }
-import ./grid { Grid, Refused }
+import ./grid { Refused }
 import ./latest { Dated, Given }
-import ./names { Found }
 import ./pieces { Source }
 import ./plain_scores
 import ./ranks { Keys }
+import ./risk_rows { Piece, Row, named }
+import ./risk_rules { Reading }
 import ./roster { Roster }
 import ./stays { Days }
-
-// A risk's sort key is in halves, so that a reading takes 12 bytes. `stamp` is twice its day, and
-// one more if that day has another risk too. It's 0 where there's no reading.
-data Reading { stamp: u32 = 0, high: u32 = 0, low: u32 = 0 }
-
-fn Reading.new(day: Day, key: u64) -> Reading {
-  Reading { stamp: 2 * day, high: u32(key >> 32), low: u32.wrap(key) }
-}
-
-fn Reading.day(self) -> u32 { @stamp / 2 }
-
-fn Reading.key(self) -> u64 { (u64(@high) << 32) | u64(@low) }
-
-fn Reading.is_disputed(self) -> Bool { @stamp % 2 == 1 }
-
-// Returns whether the two are in dispute, which won't matter if a newer reading follows.
-inline fn Reading.update(edit self, given: Reading) -> Bool {
-  claim @day() == max((old self).day(), given.day())
-  claim @value() == (old self).value().or_newer(given.value())
-
-  if given.day() > @day() {
-    self = given
-    return false
-  }
-
-  is_disputed = given.day() == @day() and given.key() != @key()
-  if is_disputed { @stamp |= 1 }
-  is_disputed
-}
-
-// Returns whether there was a risk to drop.
-fn Reading.drop_if_before(edit self, earliest: Day) -> Bool {
-  claim @value() == (old self).value().unless_before(earliest)
-  claim result == ((old self).day() > 0 and @day() == 0)
-
-  day = @day()
-  if day < earliest { self = Reading {} }
-  0 < day < earliest
-}
 
 // A score keeps its readings in a Map until one subscriber in `sparsest` has one. It then gets room
 // for everyone, which is quicker. With more than `several` scores that room adds up, so they wait
@@ -225,7 +187,7 @@ pub fn load(source: Source, book: Roster, fresh: Days? = none) -> Risks {
   var all = source.fold(
     plain_scores.headings,
     Risks { subscriber_count },
-    cells => parse(cells, book),
+    cells => risk_rows.parse(cells, book),
     (edit so_far, take piece) => so_far.add(piece),
   )
 
@@ -340,96 +302,6 @@ fn Score.drop_before(edit self, earliest: [Day], edit many: [Reading], count: Pr
 fn Risks.has_dispute(self) -> Bool {
   @many.any(reading => reading.is_disputed())
     or @scores.any(score => score.few.any((_, reading) => reading.is_disputed()))
-}
-
-data Row { subscriber: u32, score: u32, reading: Reading }
-
-// A piece numbers its scores for itself. `rows` has those that are in time.
-type Piece {
-  score_names: Numbering,
-  rows: List<Row>,
-  late_rows: List<Size>,
-  unknown_rows: Size,
-  subscriber_count: u32,
-  given: ProofOnly<List<Given>>,
-}
-  claim every row in @rows {
-    row.score < @score_names.size and row.subscriber < @subscriber_count and row.reading.day() > 0
-  }
-  claim every row in @given { @score_names.has(row.score) }
-  claim named(@rows, @score_names) == latest.in_time(@given)
-
-simd fn parse(cells: Grid, book: Roster) -> Piece {
-  claim if succeeds { latest.have_own_starts(result.given, book.details.starts) }
-
-  // The days that are compared with the starting days are the file's own.
-  claim if succeeds {
-    every row in result.given {
-      any at in 0..cells.row_count { columns.is_day_at(cells.column(2), at, row.risk.day) }
-    }
-  }
-
-  ids = cells.column(0)
-  found = book.ids.find_all(ids.text, ids.size, row => ids.span(row))
-  (score_names, score_numbers) = columns.to_numbered(cells.column(1))
-  days = columns.to_days(cells.column(2))
-  keys = columns.to_risk_keys(cells.column(3))
-  drop_late(found, score_names, score_numbers, days, keys, book)
-}
-
-// The lists have an item for each row, and an id's note is its subscriber's starting day.
-simd fn drop_late(
-  found: [Found],
-  take score_names: Numbering,
-  score_numbers: [u32],
-  days: [Day],
-  keys: [u64],
-  book: Roster,
-) -> Piece {
-  require score_numbers.size == found.size, days.size == found.size, keys.size == found.size
-  proved require every id in found { id.has_its_note(book.details.starts) }
-  proved require every day in days { day > 0 }
-
-  // Every row is accounted for, so by Piece's claim, just the late ones are dropped.
-  claim result.given == given_in(found.size, found, old score_names, score_numbers, days, keys)
-  claim latest.have_own_starts(result.given, book.details.starts)
-
-  var rows = List.filled(found.size, Row { subscriber: 0, score: 0, reading: Reading {} })
-  var late_rows = List.filled(score_names.size, Size(0))
-  var kept: Size = 0, unknown_rows: Size = 0
-  for at, id in found {
-    spec given = given_in(at, found, score_names, score_numbers, days, keys)
-
-    invariant named(rows[..kept], score_names) == latest.in_time(given)
-
-    if id.count == 0 {
-      unknown_rows += 1
-      continue
-    }
-
-    // Late rows are too many to predict, so each row is written, and a late one is written over.
-    is_late = days[at] > id.note
-    rows[kept] = Row {
-      subscriber: id.count - 1,
-      score: score_numbers[at],
-      reading: Reading(days[at], keys[at]),
-    }
-
-    kept += Int(not is_late)
-    late_rows[score_numbers[at]] += Int(is_late)
-  }
-
-  rows.truncate(kept)
-  all: ProofOnly<List<Given>> =
-    proof_only(given_in(found.size, found, score_names, score_numbers, days, keys))
-  Piece {
-    score_names,
-    rows,
-    late_rows,
-    unknown_rows,
-    subscriber_count: u32(book.ids.names.count()),
-    given: all,
-  }
 }
 
 fn Risks.add(edit self, piece: Piece) {

@@ -3,7 +3,7 @@ import time
 import ./calendar { Day }
 import ./columns { Numbering }
 import ./grid { Grid, Refused }
-import ./names { Index, Names }
+import ./names { Found, Index, Names }
 import ./pieces { Source }
 import ./stays { Status, Stay }
 import ./subscribers { Money, Subscriber }
@@ -20,6 +20,14 @@ pub data Details {
 pub type Roster { pub readonly ids: Index, pub readonly details: Details }
   // Each id's note is its starting day.
   claim @ids.notes == @details.starts
+
+// A subscriber who is in the roster, by their number, with their starting day.
+pub data Known { subscriber: u32, start: Day }
+
+// Says whose id was found in a roster's `ids`, or none for an unknown subscriber.
+pub inline fn identify(id: Found) -> Known? {
+  if id.count == 0 { none } else { Known { subscriber: id.count - 1, start: id.note } }
+}
 
 // Frees the index, which only the reading of scores needs.
 pub fn Roster.without_index(take self) -> (Names, Details) {
