@@ -1,5 +1,6 @@
 // Decides which scores are judged, and why the others aren't.
-import ./risks { Risks, Score }
+import ./risk_store { Score }
+import ./risks { Risks }
 
 pub type Standing =
   | judged
@@ -14,7 +15,7 @@ pub data Coverage { name: Text, too_old: Size, late_rows: Size, reach: Size, sta
 // Whether this score reached somebody, and no score reached more than twice as many.
 pub spec fn deserves_judging(name: Text, given: Risks) -> Bool {
   reach = given.score_named(name).count
-  reach > 0 and every other in given.scores { other.count <= 2 * reach }
+  reach > 0 and every other in given.store.scores { other.count <= 2 * reach }
 }
 
 pub spec fn Coverage.is_true_to(self, given: Risks) -> Bool {
@@ -24,14 +25,14 @@ pub spec fn Coverage.is_true_to(self, given: Risks) -> Bool {
 }
 
 pub spec fn is_largest_reach(reach: Int, given: Risks) -> Bool {
-  (reach == 0 or any score in given.scores { score.count == reach })
-    and every score in given.scores { score.count <= reach }
+  (reach == 0 or any score in given.store.scores { score.count == reach })
+    and every score in given.store.scores { score.count <= reach }
 }
 
 pub fn largest_reach(given: Risks) -> Size {
   claim is_largest_reach(result, given)
 
-  given.scores.map(score => score.count).max() else 0
+  given.store.scores.map(score => score.count).max() else 0
 }
 
 // Lists every score that was read, by name.
@@ -43,24 +44,25 @@ pub fn of_each_score(given: Risks, largest: Size) -> List<Coverage> {
   }
 
   given.score_names.keys().sorted().map(name => {
-    score = given.scores[given.score_names[name]]
+    number = given.score_names[name]
+    (score, late_rows) = (given.store.scores[number], given.late_rows[number])
     Coverage {
       name,
       too_old: score.too_old,
-      late_rows: score.late_rows,
+      late_rows,
       reach: score.count,
-      standing: standing_of(score, largest),
+      standing: standing_of(score, late_rows, largest),
     }
   })
 }
 
 // A score that few had isn't judged, or it would leave only those few to judge the others on.
-fn standing_of(score: Score, largest: Size) -> Standing {
+fn standing_of(score: Score, late_rows: Size, largest: Size) -> Standing {
   if score.count > 0 {
     return if 2 * score.count >= largest { :judged } else { :too_few }
   }
 
   // A row for a known subscriber is late, or else its subscriber is reached or is among the too
   // old.
-  if score.late_rows > 0 or score.too_old > 0 { :nobody } else { :only_unknown_rows }
+  if late_rows > 0 or score.too_old > 0 { :nobody } else { :only_unknown_rows }
 }

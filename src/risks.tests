@@ -1,6 +1,7 @@
 import random
 import ./random_files { today }
 import ./ranks
+import ./risk_store { large_book }
 
 // Each score's name, late rows, subscribers for whom it's too old, and risks by subscriber, and
 // then the rows for unknown subscribers.
@@ -10,13 +11,13 @@ fn summary(source: Source, book: Roster, fresh: Days? = none) -> Summary? {
   given = load(source, book, fresh) catch _ { return none }
   var by_score = List<(Text, Size, Size, List<(Size, u64)>)>()
   for name, number in given.score_names {
-    score = given.scores[number]
+    score = given.store.scores[number]
     having =
-      List.filled_by(book.ids.names.count(), at => u32(at)).filter(at => given.has(score, at))
+      List.filled_by(book.ids.names.count(), at => u32(at)).filter(at => given.store.has(score, at))
     expect score.count == having.size
 
-    kept = having.map(at => (Size(at), given.reading(score, at).key()))
-    by_score.push((name, score.late_rows, score.too_old, kept))
+    kept = having.map(at => (Size(at), given.store.reading(score, at).key()))
+    by_score.push((name, given.late_rows[number], score.too_old, kept))
   }
 
   (by_score.sorted(), given.unknown_rows)
@@ -40,7 +41,7 @@ test "the risks are those that the plain reader keeps" (seed: u32, piece_size: u
   var rng = random.new(seed)
 
   // Only a larger book has scores that few subscribers have.
-  count = if rng.chance(0.2) { 3 * sparsest } else { rng.below(20) }
+  count = if rng.chance(0.2) { large_book } else { rng.below(20) }
   book = roster.load(pieces.of_text(random_files.any_subscribers(edit rng, count)), today) catch _ {
     return
   }
@@ -60,7 +61,7 @@ test "the risks are those that the plain reader keeps" (seed: u32, piece_size: u
 
 test "a dispute is refused, unless a newer row settles it or it's too late to count" {
   var people = "subscriber,segment,value,start,days,status\n"
-  for id in 0..each(1, 3 * sparsest) { people.add("{id},pro,1,2026-01-31,5,left\n") }
+  for id in 0..each(1, large_book) { people.add("{id},pro,1,2026-01-31,5,left\n") }
   book = roster.load(pieces.of_text(people), today)
 
   (dates, is_refused) = each(
@@ -77,7 +78,7 @@ test "a dispute is refused, unless a newer row settles it or it's too late to co
 
 test "a dispute is refused only while it's fresh, however few have the score" {
   var people = "subscriber,segment,value,start,days,status\n"
-  for id in 0..each(1, 3 * sparsest) { people.add("{id},pro,1,2026-01-31,5,left\n") }
+  for id in 0..each(1, large_book) { people.add("{id},pro,1,2026-01-31,5,left\n") }
   book = roster.load(pieces.of_text(people), today)
 
   text = "subscriber,score,date,risk\n0,x,2026-01-01,1\n0,x,2026-01-01,2\n0,x,2025-01-01,3\n"
@@ -91,25 +92,4 @@ test "risks that differ only in their last bit are in dispute" {
   text = "subscriber,score,date,risk\n0,x,2026-01-01,1\n0,x,2026-01-01,1.0000000000000002\n"
   book = roster.load(pieces.of_text(people), today)
   expect summary(pieces.of_text(text, each(1, 1000)), book) is none
-}
-
-// How many readings there's room for, if the rows take turns among the subscribers and the scores.
-fn room_for(subscriber_count: Size, score_count: Size, row_count: Size, piece_size: Size) -> Size {
-  var people = "subscriber,segment,value,start,days,status\n", text = "subscriber,score,date,risk\n"
-  for id in 0..subscriber_count { people.add("{id},pro,1,2026-01-31,5,left\n") }
-  for row in 0..row_count {
-    text.add("{row % subscriber_count},{row % score_count},2026-01-01,1\n")
-  }
-
-  load(pieces.of_text(text, piece_size), roster.load(pieces.of_text(people), today)).many.size
-}
-
-test "scores that few subscribers have don't each take room for everyone" {
-  expect room_for(1000, score_count: 250, row_count: 1000, piece_size: pieces.usual_size) <= 8000
-}
-
-test "the room for readings is in proportion to the files, whatever their shape" (seed: u32) {
-  var rng = random.new(seed)
-  (people, names, rows) = (1 + rng.below(600), 1 + rng.below(200), rng.below(600))
-  expect room_for(people, names, rows, piece_size: 1 + rng.below(2000)) <= 8 * people + 32 * rows
 }

@@ -31,7 +31,7 @@ pub data Study {
 }
 
 pub fn run(take book: Roster, take given: Risks, max_surprises: Size, plan: Plan? = none) -> Study {
-  require given.subscriber_count == book.details.starts.size
+  require given.store.subscriber_count == book.details.starts.size
 
   spec everyone = (old given).having_all(result.judged)
 
