@@ -1,18 +1,9 @@
+import ./books { scores_header, subscribers_header, today }
 import ./plain_subscribers
-import ./random_files { today }
-
-const roster_text = """
-  subscriber,segment,value,start,days,status
-  ann,pro,1,2026-01-31,5,left
-  bo,pro,1,2026-03-01,5,current
-  """
 
 fn parse_rows(rows: [Str], fresh: Days? = none) -> Scores {
-  parse(
-    "subscriber,score,date,risk\n{rows.join("\n")}",
-    plain_subscribers.parse(roster_text, today),
-    fresh,
-  )
+  people = "{subscribers_header}ann,pro,1,2026-01-31,5,left\nbo,pro,1,2026-03-01,5,current\n"
+  parse("{scores_header}{rows.join("\n")}", plain_subscribers.parse(people, today), fresh)
 }
 
 fn Score.risks(self) -> List<(Size, F64)> {

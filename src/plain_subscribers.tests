@@ -1,5 +1,6 @@
+import ./books { subscribers_header }
+
 const today = time.Date { year: 2027, month: 1, day: 8 }
-const header = "subscriber,segment,value,start,days,status\n"
 
 fn refusal(text: Str) -> Text {
   _ = parse(text, today) catch e { return "{e.line}: {e.message}" }
@@ -41,7 +42,7 @@ test "a bad row is refused, with its line and the reason" {
     ("\"bo,pro,1,2026-01-01,5,left", "a quote isn't closed"),
   )
 
-  expect refusal("{header}ann,pro,1,2026-01-01,5,current\n{row}") == "3: {message}"
+  expect refusal("{subscribers_header}ann,pro,1,2026-01-01,5,current\n{row}") == "3: {message}"
 }
 
 expect refusal("") == "1: there's no column named subscriber"

@@ -1,9 +1,6 @@
 // Random CSV files for tests. Most are valid, and have few values, so that rows often clash.
 import random
-import time
-
-// No date in these files is later.
-pub const today = time.Date { year: 9999, month: 12, day: 31 }
+import ./books { today }
 
 fn one_of(edit rng: random.Rng, choices: [Str]) -> Text { choices[rng.below(choices.size)] }
 

@@ -1,10 +1,7 @@
 // These tests read the printed report on small made-up books.
+import ./books { scores_header, study_of_files, subscribers_header }
 import ./pair_verdict { Decision }
 import ./pairs { Tally }
-import ./pieces
-import ./random_files { today }
-import ./risks
-import ./roster
 import ./stays { Status }
 import ./subscribers
 import ./uncertainty { Success }
@@ -26,19 +23,17 @@ type People = List<Person> where it.size <= 4
 data Row { id: Few, score: Score, dated: Dated }
 
 fn study_of(people: [Person], rows: [Row], is_fresh: Bool) -> Study {
-  var roster_text = "subscriber,segment,value,start,days,status\n"
+  var roster_text = "{subscribers_header}"
   for id, one in people {
     roster_text.add("{id},a,1,2026-01-01,{one.days},{one.status.name}\n")
   }
 
-  var scores_text = "subscriber,score,date,risk\n"
+  var scores_text = "{scores_header}"
   for row in rows {
     scores_text.add("{row.id},{row.score.name},{row.dated.date},{row.id}\n")
   }
 
-  book = roster.load(pieces.of_text(roster_text), today)
-  given = risks.load(pieces.of_text(scores_text), book, if is_fresh { 30 } else { none })
-  study.run(book, given, max_surprises: 5)
+  study_of_files(roster_text, scores_text, fresh: if is_fresh { 30 } else { none })
 }
 
 fn Row.counts(self, is_fresh: Bool) -> Bool {

@@ -1,24 +1,20 @@
 import random
+import ./books { roster_of, scores_header, subscribers_file }
 import ./pieces
-import ./random_files { today }
 import ./risks
-import ./roster
 
 // With this many subscribers, a score that one or two of them have is kept in its Map.
 pub const large_book = 3 * sparsest
 
 // How many readings there's room for, if the rows take turns among the subscribers and the scores.
 fn room_for(subscriber_count: Size, score_count: Size, row_count: Size, piece_size: Size) -> Size {
-  var people = "subscriber,segment,value,start,days,status\n", text = "subscriber,score,date,risk\n"
-  for id in 0..subscriber_count { people.add("{id},pro,1,2026-01-31,5,left\n") }
+  book = roster_of(subscribers_file("1,5,left ".repeat(subscriber_count)))
+  var text = "{scores_header}"
   for row in 0..row_count {
-    text.add("{row % subscriber_count},{row % score_count},2026-01-01,1\n")
+    text.add("s{row % subscriber_count + 1},{row % score_count},2026-01-01,1\n")
   }
 
-  risks.load(
-    pieces.of_text(text, piece_size),
-    roster.load(pieces.of_text(people), today),
-  ).store.many.size
+  risks.load(pieces.of_text(text, piece_size), book).store.many.size
 }
 
 test "scores that few subscribers have don't each take room for everyone" {

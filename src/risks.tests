@@ -1,5 +1,6 @@
 import random
-import ./random_files { today }
+import ./books { roster_of, scores_header, subscribers_file }
+import ./random_files
 import ./ranks
 import ./risk_store { large_book }
 
@@ -42,9 +43,7 @@ test "the risks are those that the plain reader keeps" (seed: u32, piece_size: u
 
   // Only a larger book has scores that few subscribers have.
   count = if rng.chance(0.2) { large_book } else { rng.below(20) }
-  book = roster.load(pieces.of_text(random_files.any_subscribers(edit rng, count)), today) catch _ {
-    return
-  }
+  book = roster_of(random_files.any_subscribers(edit rng, count)) catch _ { return }
 
   (scored, row_count) = (rng.below(20), rng.below(40))
   text = random_files.any_scores(edit rng, scored, row_count)
@@ -59,11 +58,12 @@ test "the risks are those that the plain reader keeps" (seed: u32, piece_size: u
   }
 }
 
-test "a dispute is refused, unless a newer row settles it or it's too late to count" {
-  var people = "subscriber,segment,value,start,days,status\n"
-  for id in 0..each(1, large_book) { people.add("{id},pro,1,2026-01-31,5,left\n") }
-  book = roster.load(pieces.of_text(people), today)
+fn january_book(size: Size) -> Roster {
+  roster_of(subscribers_file("1,5,left ".repeat(size), start: "2026-01-31"))
+}
 
+test "a dispute is refused, unless a newer row settles it or it's too late to count" {
+  book = january_book(each(1, large_book))
   (dates, is_refused) = each(
     (["01-01", "01-01", "01-01"], true),
     (["01-02", "01-02", "01-01"], true),
@@ -71,25 +71,20 @@ test "a dispute is refused, unless a newer row settles it or it's too late to co
     (["02-01", "02-01", "01-31"], false),
   )
 
-  var text = "subscriber,score,date,risk\n"
-  for at, date in dates { text.add("0,x,2026-{date},{at % 2}\n") }
+  var text = "{scores_header}"
+  for at, date in dates { text.add("s1,x,2026-{date},{at % 2}\n") }
   expect (summary(pieces.of_text(text, each(1, 1000)), book) is none) == is_refused
 }
 
 test "a dispute is refused only while it's fresh, however few have the score" {
-  var people = "subscriber,segment,value,start,days,status\n"
-  for id in 0..each(1, large_book) { people.add("{id},pro,1,2026-01-31,5,left\n") }
-  book = roster.load(pieces.of_text(people), today)
-
-  text = "subscriber,score,date,risk\n0,x,2026-01-01,1\n0,x,2026-01-01,2\n0,x,2025-01-01,3\n"
+  book = january_book(each(1, large_book))
+  text = "{scores_header}s1,x,2026-01-01,1\ns1,x,2026-01-01,2\ns1,x,2025-01-01,3\n"
   source = pieces.of_text(text, each(1, 1000))
   expect summary(source, book, fresh: 30) is none
   expect summary(source, book, fresh: 29) == ([("x", 0, 1, [])], 0)
 }
 
 test "risks that differ only in their last bit are in dispute" {
-  people = "subscriber,segment,value,start,days,status\n0,pro,1,2026-01-31,5,left\n"
-  text = "subscriber,score,date,risk\n0,x,2026-01-01,1\n0,x,2026-01-01,1.0000000000000002\n"
-  book = roster.load(pieces.of_text(people), today)
-  expect summary(pieces.of_text(text, each(1, 1000)), book) is none
+  text = "{scores_header}s1,x,2026-01-01,1\ns1,x,2026-01-01,1.0000000000000002\n"
+  expect summary(pieces.of_text(text, each(1, 1000)), january_book(1)) is none
 }

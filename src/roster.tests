@@ -1,6 +1,7 @@
 import random
+import ./books { subscribers_header, today }
 import ./plain_subscribers
-import ./random_files { today }
+import ./random_files
 import ./sheet
 
 fn expect_plain_reading(text: Str, piece_size: pieces.PieceSize) {
@@ -38,7 +39,7 @@ test "each bad cell is refused, as is an id that's repeated in another piece" {
     "bo,pro,1,2026-01-01,9223372036854775807,current",
   )
 
-  text = "subscriber,segment,value,start,days,status\nann,pro,1,2026-01-01,5,current\n{row}\n"
+  text = "{subscribers_header}ann,pro,1,2026-01-01,5,current\n{row}\n"
   expect load(pieces.of_text(text, each(1, 1000)), today) fails Refused {}
 }
 
@@ -54,7 +55,7 @@ test "both readers let a current stay run until tomorrow, and a leaver's until a
   days = each(0, max(days_to_tomorrow, 0), days_to_tomorrow + 1, Int.max_value())
   status = each("left", "current")
   day = time.Date.parse(now) else panic("it's a date")
-  text = "subscriber,segment,value,start,days,status\nbo,pro,1,{start},{days},{status}\n"
+  text = "{subscribers_header}bo,pro,1,{start},{days},{status}\n"
 
   if status == "left" or days <= days_to_tomorrow {
     expect load(pieces.of_text(text), day).by_id() == plain_subscribers.parse(text, day)
@@ -74,7 +75,7 @@ test "a value is read as it was written, unless its point could be one between t
   (before, exponent) = (each("{whole}", "+{whole}", "000{whole}"), each("", "e0"))
   around = each("", " ", "\"")
   cell = "{around}{before}.{decimals}{exponent}{around}"
-  text = "subscriber,segment,value,start,days,status\nbo,pro,{cell},2026-01-01,5,left\n"
+  text = "{subscribers_header}bo,pro,{cell},2026-01-01,5,left\n"
 
   if decimals.size == 3 and exponent.is_empty() {
     expect load(pieces.of_text(text), today) fails Refused {}

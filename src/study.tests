@@ -1,8 +1,7 @@
 import random
+import ./books { scores_header, study_of_files, subscribers_header }
 import ./pairs { Tally }
-import ./pieces
 import ./plain
-import ./random_files { today }
 import ./samples { Prediction }
 import ./stays { Status, Stay }
 import ./uncertainty { Success }
@@ -29,8 +28,8 @@ fn study_of(people: [Person], more_scores: Str = "", plan: Plan? = none) -> Stud
 }
 
 fn files_of(people: [Person], more_scores: Str = "") -> (Text, Text) {
-  var roster_text = "subscriber,segment,value,start,days,status\n"
-  var scores_text = "subscriber,score,date,risk\n{more_scores}"
+  var roster_text = "{subscribers_header}"
+  var scores_text = "{scores_header}{more_scores}"
   for id, one in people {
     roster_text.add(
       "{id},{one.segment.name},{one.value},2026-01-0{one.start},{one.days},{one.status.name}\n"
@@ -39,16 +38,6 @@ fn files_of(people: [Person], more_scores: Str = "") -> (Text, Text) {
   }
 
   (roster_text, scores_text)
-}
-
-fn study_of_files(
-  roster_text: Str,
-  scores_text: Str,
-  plan: Plan? = none,
-  fresh: Days? = none,
-) -> Study {
-  book = roster.load(pieces.of_text(roster_text), today)
-  run(book, risks.load(pieces.of_text(scores_text), book, fresh), max_surprises: 5, plan)
 }
 
 fn Person.prediction(self, name: Str) -> Prediction {
@@ -135,7 +124,7 @@ test "risks that are too old change nothing but the top of the report" (
 ) {
   var rng = random.new(seed)
   (fresh, plan) = (rng.below(3), Plan { calls: 2, within: 2 })
-  var all_rows = "subscriber,score,date,risk\n", fresh_rows = "subscriber,score,date,risk\n"
+  var all_rows = "{scores_header}", fresh_rows = "{scores_header}"
   for id, one in people {
     for name in ["a", "b"] {
       // The oldest dates are last year's, and the newest is late.
@@ -172,8 +161,8 @@ fn rows_reaching(name: Str, reach: Size, size: Size) -> Text {
 
 test "a score is judged just if it has half of the largest reach, whatever the book's size" {
   (size, reaches) = (each(5, 11), [each(0..6), each(0..6), each(0..6)])
-  var roster_text = "subscriber,segment,value,start,days,status\n"
-  var scores_text = "subscriber,score,date,risk\n"
+  var roster_text = "{subscribers_header}"
+  var scores_text = "{scores_header}"
   for id in 0..size { roster_text.add("{id},north,1,2026-01-01,{id},left\n") }
   for name, reach in reaches { scores_text.add(rows_reaching("{name}", reach, size)) }
 
@@ -249,8 +238,8 @@ test "margins are widened for each rival, and for each segment that's reported o
   segments = truth.map(_ => rng.below(segment_count))
 
   // Nobody in this segment has a score, so it has no verdict to allow for.
-  var roster_text = "subscriber,segment,value,start,days,status\nx,unscored,1,2026-01-01,1,left\n"
-  var scores_text = "subscriber,score,date,risk\n"
+  var roster_text = "{subscribers_header}x,unscored,1,2026-01-01,1,left\n"
+  var scores_text = "{scores_header}"
   for id, one in truth {
     roster_text.add("{id},{segments[id]},1,2026-01-01,{one.stay.days},{one.stay.status.name}\n")
     for name, score in scores { scores_text.add("{id},{name},2026-01-01,{score[id].risk}\n") }
