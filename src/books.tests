@@ -30,6 +30,25 @@ pub fn subscribers_file(
   text
 }
 
+// A score's rows, from risks such as "5 1 s9=2". One with no id is for s1 if it's first, for s2 if
+// it's second, and so on.
+pub fn rated(score: Str, risks: Str, date: Str = "2026-01-01") -> Text {
+  var rows = ""
+  for at, word in risks.words().list() {
+    rows.add(match word.cut('=') {
+      (id, some(risk)) => "{id},{score},{date},{risk}\n"
+      (risk, none) => "s{at + 1},{score},{date},{risk}\n"
+    })
+  }
+
+  rows
+}
+
+// Many contracts or risks, for `subscribers_file` or `rated`.
+pub fn listed<T: Shown>(count: Size, item: fn(Int) -> T) -> Text {
+  List.filled_by(count, at => "{item(at)}").join(" ")
+}
+
 pub fn roster_of(subscribers_text: Str) -> Roster {
   roster.load(pieces.of_text(subscribers_text), today)
 }

@@ -1,10 +1,10 @@
 // These tests run the real main on a simulated machine.
 import server/scenarios { CommandResult, move_clock, run_command, start_command, write_file }
 import ./plain_subscribers
+import ./books { listed, rated, scores_header, subscribers_file, subscribers_header }
 import ./stays { Status }
 
-const roster_text = """
-  subscriber,segment,value,start,days,status
+const roster_text = subscribers_header + """
   ann,pro,1200,2026-01-01,10,left
   bo,pro,500.50,2026-01-01,20,left
   cy,pro,9000,2026-01-01,30,current
@@ -12,8 +12,7 @@ const roster_text = """
   ed,basic,100,2026-01-01,1,left
   """
 
-const scores_text = """
-  subscriber,score,date,risk
+const scores_text = scores_header + """
   ann,usage,2026-01-01,0.5
   bo,usage,2025-12-20,0.1
   bo,usage,2026-01-19,0.99
@@ -76,7 +75,7 @@ test "--top limits the surprises" with scenarios {
 }
 
 test "surprises are listed under the score that missed them" with scenarios {
-  var risks = "subscriber,score,date,risk\n"
+  var risks = "{scores_header}"
   for rank, id in ["ann", "bo", "cy"] {
     risks.add("{id},apt,2026-01-01,{-rank}\n{id},backward,2026-01-01,{rank}\n")
   }
@@ -90,8 +89,8 @@ test "surprises are listed under the score that missed them" with scenarios {
 }
 
 test "each segment can have its own winner, with none overall" with scenarios {
-  var people = "subscriber,segment,value,start,days,status\n"
-  var risks = "subscriber,score,date,risk\n"
+  var people = "{subscribers_header}"
+  var risks = "{scores_header}"
   for (segment, good, useless) in [("east", "b", "a"), ("west", "a", "b")] {
     for days in 0..100 {
       id = "{segment}{days}"
@@ -192,25 +191,9 @@ test "a reader that goes away ends the tool with 141" with scenarios {
   })
 }
 
-// Consumers named a, b, c and so on, who stayed for 10, 20, 30 days and so on. The first few left.
-fn consumers(values: [Int], leavers: Size) -> Text {
-  var text = "subscriber,segment,value,start,days,status\n"
-  for at, value in values {
-    status = if at < leavers { "left" } else { "current" }
-    text.add("{Char(u8('a') + u8(at))},consumer,{value},2026-01-01,{10 * (at + 1)},{status}\n")
-  }
-
-  text
-}
-
-// A score's rows, from ids and risks such as "a=5 b=1".
-fn rated(score: Str, risks: Str, date: Str = "2026-01-01") -> Text {
-  risks.words().map(word => word.replace("=", ",{score},{date},") + "\n").join("")
-}
-
 fn run_on(people: Str, rows: [Text], options: Str = "") -> CommandResult {
   write_file("people", people)
-  write_file("risks", "subscriber,score,date,risk\n{rows.join("")}")
+  write_file("risks", "{scores_header}{rows.join("")}")
   run_command("people risks {options}")
 }
 
@@ -221,14 +204,14 @@ fn expect_report(expected: Str, people: Str, rows: [Text], options: Str = "") {
 }
 
 test "a pilot for one small segment is set aside" with scenarios {
-  var people = "subscriber,segment,value,start,days,status\n", usage = "", support = ""
+  var people = "{subscribers_header}", usage = "", support = ""
   for number in 1..=30 {
     (days, is_business) = (10 * number, number % 5 == 1)
     contract = if is_business { "business,2400" } else { "consumer,120" }
     status = if number <= 24 { "left" } else { "current" }
     people.add("s{number},{contract},2026-01-01,{days},{status}\n")
-    usage.add("s{number}={31 - number} ")
-    support.add("s{number}={if is_business { 51 - number } else { days - 10 }} ")
+    usage.add("{31 - number} ")
+    support.add("{if is_business { 51 - number } else { days - 10 }} ")
   }
 
   pilot = "s1=3 s6=1 s11=4 s16=1 s21=5 s26=9"
@@ -271,7 +254,9 @@ test "a pilot for one small segment is set aside" with scenarios {
 }
 
 test "one row with a misspelled score leaves nobody out" with scenarios {
-  rows = [rated("usage", "a=5 b=1 c=4 d=2 e=3"), rated("Usage", "a=9")]
+  contracts = "100,10,left 200,20,left 300,30,left 400,40,current 500,50,current"
+  people = subscribers_file(contracts, ["consumer"])
+  rows = [rated("usage", "5 1 4 2 3"), rated("Usage", "s1=9")]
   expected = """
     Judged 5 of 5 subscribers
       Usage: not judged, since only 1 subscriber had it and 5 had another score
@@ -290,18 +275,20 @@ test "one row with a misspelled score leaves nobody out" with scenarios {
 
     Most expensive surprises for usage
       subscriber  segment   left after   value  right  wrong  tied  value missed
-      b           consumer     20 days  200.00      0      3     0        200.00
+      s2          consumer     20 days  200.00      0      3     0        200.00
 
     """
 
-  expect_report(expected, consumers([100, 200, 300, 400, 500], leavers: 3), rows)
+  expect_report(expected, people, rows)
 }
 
 test "a score with exactly half of the largest reach still narrows the study" with scenarios {
+  contracts = "100,10,left 200,20,left 300,30,left 400,40,current 500,50,current 600,60,current"
+  people = subscribers_file(contracts, ["consumer"])
   rows = [
-    rated("usage", "a=6 b=5 c=4 d=3 e=2 f=1"),
-    rated("billing", "a=1 b=3 d=2"),
-    rated("pilot", "e=1 f=2"),
+    rated("usage", "6 5 4 3 2 1"),
+    rated("billing", "s1=1 s2=3 s4=2"),
+    rated("pilot", "s5=1 s6=2"),
   ]
 
   expected = """
@@ -328,20 +315,20 @@ test "a score with exactly half of the largest reach still narrows the study" wi
 
     Most expensive surprises for billing
       subscriber  segment   left after   value  right  wrong  tied  value missed
-      a           consumer     10 days  100.00      0      2     0        100.00
+      s1          consumer     10 days  100.00      0      2     0        100.00
 
     """
 
-  expect_report(expected, consumers([100, 200, 300, 400, 500, 600], leavers: 3), rows)
+  expect_report(expected, people, rows)
 }
 
 test "the size of the subscribers file plays no part in setting a score aside" with scenarios {
-  people = consumers(List.filled_by(12, at => 100 * (at + 1)), leavers: 4)
-  rows = [
-    rated("usage", "a=5 b=4 c=3 d=2 e=1"),
-    rated("billing", "a=3 b=1 e=2"),
-    rated("pilot", "a=1 b=2"),
-  ]
+  contracts = listed(12, at => {
+    "{100 * (at + 1)},{10 * (at + 1)},{if at < 4 { "left" } else { "current" }}"
+  })
+
+  people = subscribers_file(contracts, ["consumer"])
+  rows = [rated("usage", "5 4 3 2 1"), rated("billing", "s1=3 s2=1 s5=2"), rated("pilot", "1 2")]
 
   expected = """
     Judged 3 of 12 subscribers
@@ -372,13 +359,15 @@ test "the size of the subscribers file plays no part in setting a score aside" w
 }
 
 test "older rows, late rows and unknown subscribers add nothing to a score's reach" with scenarios {
+  contracts = "100,10,left 200,20,left 300,30,current 400,40,current 500,50,current"
+  people = subscribers_file(contracts, ["consumer"])
   rows = [
-    rated("usage", "a=5 b=4 c=3 d=2 e=1"),
-    rated("pilot", "a=1 b=2"),
-    rated("pilot", "a=3 b=4", "2025-12-01"),
-    rated("pilot", "c=1 d=2 e=3", "2026-01-02"),
+    rated("usage", "5 4 3 2 1"),
+    rated("pilot", "1 2"),
+    rated("pilot", "3 4", "2025-12-01"),
+    rated("pilot", "s3=1 s4=2 s5=3", "2026-01-02"),
     rated("pilot", "x=1 y=2"),
-    rated("exit", "a=9", "2026-02-01"),
+    rated("exit", "s1=9", "2026-02-01"),
   ]
 
   expected = """
@@ -403,19 +392,23 @@ test "older rows, late rows and unknown subscribers add nothing to a score's rea
 
     """
 
-  expect_report(expected, consumers([100, 200, 300, 400, 500], leavers: 2), rows)
+  expect_report(expected, people, rows)
 }
 
 test "a dispute or a bad row stops the run, even in a score that's set aside" with scenarios {
-  rows = [rated("usage", "a=5 b=4 c=3 d=2 e=1"), rated("pilot", each("a=1 a=2", "a=1 b=high"))]
+  contracts = "100,10,left 200,20,left 300,30,current 400,40,current 500,50,current"
+  people = subscribers_file(contracts, ["consumer"])
+  rows = [rated("usage", "5 4 3 2 1"), rated("pilot", each("s1=1 s1=2", "s1=1 s2=high"))]
   with_tool(() => {
-    found = run_on(consumers([100, 200, 300, 400, 500], leavers: 2), rows)
+    found = run_on(people, rows)
     expect found.exit_code == 1 and found.stdout == "" and found.stderr.contains("line 8")
   })
 }
 
 test "a large contract that was foreseen takes up no place among the surprises" with scenarios {
-  rows = [rated("usage", "a=4 b=1 c=2 d=3 e=5"), rated("billing", "a=4 b=3 c=1 d=2 e=5")]
+  contracts = "1000000,10,left 900,20,left 100,30,current 100,40,current 100,50,current"
+  people = subscribers_file(contracts, ["consumer"])
+  rows = [rated("usage", "4 1 2 3 5"), rated("billing", "4 3 1 2 5")]
   expected = """
     Judged 5 of 5 subscribers
 
@@ -437,15 +430,17 @@ test "a large contract that was foreseen takes up no place among the surprises" 
 
     Most expensive surprises for usage
       subscriber  segment   left after   value  right  wrong  tied  value missed
-      b           consumer     20 days  900.00      0      3     0        900.00
+      s2          consumer     20 days  900.00      0      3     0        900.00
 
     """
 
-  expect_report(expected, consumers([1_000_000, 900, 100, 100, 100], leavers: 2), rows, "--top 1")
+  expect_report(expected, people, rows, "--top 1")
 }
 
 test "exactly half of a leaver's pairs missed is a surprise, but no pairs isn't" with scenarios {
-  rows = [rated("usage", "a=3 b=2 c=3 d=3 e=1 f=1"), rated("flat", "a=1 b=1 c=1 d=1 e=1 f=1")]
+  contracts = "1000,10,left 800,20,left 600,30,left 400,40,left 200,50,left 5000,60,left"
+  people = subscribers_file(contracts, ["consumer"])
+  rows = [rated("usage", "3 2 3 3 1 1"), rated("flat", "1 1 1 1 1 1")]
   expected = """
     Judged 6 of 6 subscribers
 
@@ -467,36 +462,20 @@ test "exactly half of a leaver's pairs missed is a surprise, but no pairs isn't"
 
     Most expensive surprises for flat
       subscriber  segment   left after     value  right  wrong  tied  value missed
-      a           consumer     10 days  1,000.00      0      0     5        500.00
-      b           consumer     20 days    800.00      0      0     4        400.00
-      c           consumer     30 days    600.00      0      0     3        300.00
-      d           consumer     40 days    400.00      0      0     2        200.00
-      e           consumer     50 days    200.00      0      0     1        100.00
+      s1          consumer     10 days  1,000.00      0      0     5        500.00
+      s2          consumer     20 days    800.00      0      0     4        400.00
+      s3          consumer     30 days    600.00      0      0     3        300.00
+      s4          consumer     40 days    400.00      0      0     2        200.00
+      s5          consumer     50 days    200.00      0      0     1        100.00
 
     Most expensive surprises for usage
       subscriber  segment   left after   value  right  wrong  tied  value missed
-      b           consumer     20 days  800.00      2      2     0        400.00
-      e           consumer     50 days  200.00      0      0     1        100.00
+      s2          consumer     20 days  800.00      2      2     0        400.00
+      s5          consumer     50 days  200.00      0      0     1        100.00
 
     """
 
-  expect_report(expected, consumers([1000, 800, 600, 400, 200, 5000], leavers: 6), rows)
-}
-
-// Subscribers named s1, s2 and so on, from values, days and statuses such as "100,5,left".
-fn numbered(contracts: Str, segments: [Str] = ["a"]) -> Text {
-  var text = "subscriber,segment,value,start,days,status\n"
-  for at, contract in contracts.words().list() {
-    (value, some(stay)) = contract.cut(',') else panic("a value comes first")
-    text.add("s{at + 1},{segments[at % segments.size]},{value},2026-01-01,{stay}\n")
-  }
-
-  text
-}
-
-// A score's rows for s1, s2 and so on.
-fn in_turn(score: Str, risks: [Int], date: Str = "2026-01-01") -> Text {
-  List.filled_by(risks.size, at => "s{at + 1},{score},{date},{risks[at]}\n").join("")
+  expect_report(expected, people, rows)
 }
 
 // The report is what it would be without `options`, and then a blank line and the section.
@@ -508,14 +487,15 @@ fn expect_calls(section: Str, people: Str, rows: [Text], options: Str) {
 }
 
 test "--calls looks 90 days ahead, and adds its section after the surprises" with scenarios {
-  people = numbered("""
+  contracts = """
     1200.50,10,left 300,90,left 5000,91,left 100,90,current
     100,89,current 2000,45,left 100,400,current 100,0,current
-    """)
-    .replace("2026-01-01", "2025-01-01")
+    """
+
+  people = subscribers_file(contracts, start: "2025-01-01")
   rows = [
-    in_turn("billing", [1, 2, 8, 7, 6, 5, 4, 3], "2025-01-01"),
-    in_turn("usage", [8, 7, 6, 1, 5, 2, 3, 4], "2025-01-01"),
+    rated("billing", "1 2 8 7 6 5 4 3", "2025-01-01"),
+    rated("usage", "8 7 6 1 5 2 3 4", "2025-01-01"),
   ]
 
   section = """
@@ -533,11 +513,11 @@ test "--calls looks 90 days ahead, and adds its section after the surprises" wit
 }
 
 test "those who are tied at the cut share the remaining calls" with scenarios {
-  people = numbered("""
+  people = subscribers_file("""
     100,5,left 1000.01,20,left 50,30,left 100,12,current
     100,60,current 100,60,current 100,200,left
     """)
-  rows = [in_turn("flat", [1; 7]), in_turn("support", [5, 3, 1, 3, 3, 2, 1])]
+  rows = [rated("flat", "1 ".repeat(7)), rated("support", "5 3 1 3 3 2 1")]
   section = """
     Top 3 calls: 3 left within 30 days, worth 1,150.01
       score         left  stayed  not known  value reached
@@ -553,10 +533,11 @@ test "those who are tied at the cut share the remaining calls" with scenarios {
 }
 
 test "only those who are judged are called, and all of them if there are too few" with scenarios {
-  people = numbered("100,0,left 250,1,left 100,1,current 100,0,current 9000,1,left 100,2,left")
+  people =
+    subscribers_file("100,0,left 250,1,left 100,1,current 100,0,current 9000,1,left 100,2,left")
   rows = [
     rated("billing", "s1=5 s2=4 s3=3 s4=2 s6=1"),
-    in_turn("usage", [1, 2, 3, 4, 9, 5]),
+    rated("usage", "1 2 3 4 9 5"),
     rated("pilot", "s1=1"),
     rated("billing", "s5=9999", "2026-01-02"),
   ]
@@ -576,7 +557,7 @@ test "only those who are judged are called, and all of them if there are too few
 }
 
 test "one call is shared with halves rounded up, even if there are no pairs" with scenarios {
-  people = numbered("0.04,9,left {"1,8,current ".repeat(7)}")
+  people = subscribers_file("0.04,9,left {"1,8,current ".repeat(7)}")
   section = """
     Top 1 call: 1 left within 90 days, worth 0.04
       score         left  stayed  not known  value reached
@@ -586,11 +567,11 @@ test "one call is shared with halves rounded up, even if there are no pairs" wit
       No winner for calls.
     """
 
-  expect_calls(section, people, [in_turn("flat", [1; 8])], "--calls 1")
+  expect_calls(section, people, [rated("flat", "1 ".repeat(8))], "--calls 1")
 }
 
 test "the value of the largest contracts is exact" with scenarios {
-  people = numbered("92233720368547758.07,1,left ".repeat(3))
+  people = subscribers_file("92233720368547758.07,1,left ".repeat(3))
   section = """
     Top 2 calls: 3 left within 90 days, worth 276,701,161,105,643,274.21
       score         left  stayed  not known               value reached
@@ -600,23 +581,22 @@ test "the value of the largest contracts is exact" with scenarios {
       No winner for calls.
     """
 
-  expect_calls(section, people, [in_turn("usage", [1, 2, 3])], "--calls 2")
+  expect_calls(section, people, [rated("usage", "1 2 3")], "--calls 2")
 }
 
 // Of 60 subscribers, usage calls the 12 who left early, and billing calls the next 12. Of those,
 // the first few are current after 29 days, and the rest left late.
 fn expect_calls_of_sixty(section: Str, not_known: Size) {
-  contracts = List.filled_by(60, at => {
+  contracts = listed(60, at => {
     if at < 12 { return "{100 * (at + 1)},{at + 1},left" }
     if at < 12 + not_known { return "100,29,current" }
     if at < 40 { "100,{88 + at},left" } else { "100,365,current" }
   })
 
-  billing =
-    List.filled_by(60, at => if at < 12 { 48 - at } else if at < 24 { 72 - at } else { 60 - at })
-  usage = List.filled_by(60, at => if at < 12 { 100 - at } else { at - 12 })
-  rows = [in_turn("billing", billing), in_turn("usage", usage)]
-  expect_calls(section, numbered(contracts.join(" "), ["a", "b"]), rows, "--calls 12 --within 30")
+  billing = listed(60, at => if at < 12 { 48 - at } else if at < 24 { 72 - at } else { 60 - at })
+  usage = listed(60, at => if at < 12 { 100 - at } else { at - 12 })
+  rows = [rated("billing", billing), rated("usage", usage)]
+  expect_calls(section, subscribers_file(contracts, ["a", "b"]), rows, "--calls 12 --within 30")
 }
 
 test "usage can win for calls, across segments, where billing wins overall" with scenarios {
@@ -650,8 +630,8 @@ test "those who may yet leave can cost the leader its win" with scenarios {
 }
 
 test "the only score can be clearly worse than random calls" with scenarios {
-  people = numbered("10,0,left ".repeat(20) + "10,50,current ".repeat(20))
-  rows = [in_turn("usage", List.filled_by(40, at => at)), in_turn("usage", [999; 20], "2026-01-02")]
+  people = subscribers_file("10,0,left ".repeat(20) + "10,50,current ".repeat(20))
+  rows = [rated("usage", listed(40, at => at)), rated("usage", "999 ".repeat(20), "2026-01-02")]
   section = """
     Top 20 calls: 20 left within 0 days, worth 200.00
       score          left  stayed  not known  value reached
@@ -677,7 +657,7 @@ test "--calls adds nothing if nobody is judged" with scenarios {
     """
 
   rows = [rated("billing", "s1=1"), rated("usage", "s2=1")]
-  expect_report(expected, numbered("100,5,left 100,50,current"), rows, "--top 0 --calls 1")
+  expect_report(expected, subscribers_file("100,5,left 100,50,current"), rows, "--top 0 --calls 1")
 }
 
 test "a bad number, or --within without --calls, is a wrong option" with scenarios {
@@ -698,8 +678,7 @@ test "a bad number, or --within without --calls, is a wrong option" with scenari
 }
 
 test "--fresh counts calendar days from each subscriber's own starting day" with scenarios {
-  people = """
-    subscriber,segment,value,start,days,status
+  people = subscribers_header + """
     s1,a,100,2024-03-01,10,left
     s2,a,200,2024-03-01,20,left
     s3,a,300,2025-03-01,30,left
@@ -744,14 +723,9 @@ test "--fresh counts calendar days from each subscriber's own starting day" with
   expect_report(expected, people, [rows], "--fresh 30")
 }
 
-fn starting_in_june(
-  contracts: Str = "100,5,left 100,20,left 100,60,current 100,60,current",
-) -> Text {
-  numbered(contracts).replace("2026-01-01", "2026-06-01")
-}
-
 test "the latest fresh risk counts, for surprises and calls too" with scenarios {
-  people = starting_in_june("1000,5,left 250.50,20,left 100,60,current 100,10,current 9000,2,left")
+  contracts = "1000,5,left 250.50,20,left 100,60,current 100,10,current 9000,2,left"
+  people = subscribers_file(contracts, start: "2026-06-01")
   rows = [
     rated("usage", "s1=9", "2026-05-31"),
     rated("usage", "s1=0", "2026-05-26"),
@@ -763,7 +737,7 @@ test "the latest fresh risk counts, for surprises and calls too" with scenarios 
     rated("usage", "s4=7", "2026-05-28"),
     rated("usage", "s5=50", "2026-05-24"),
     rated("usage", "s5=60", "2026-04-01"),
-    in_turn("billing", [1, 2, 3, 4, 5], "2026-06-01"),
+    rated("billing", "1 2 3 4 5", "2026-06-01"),
   ]
 
   expected = """
@@ -806,12 +780,15 @@ test "the latest fresh risk counts, for surprises and calls too" with scenarios 
   expect_report(expected, people, rows, "--top 1 --calls 2 --within 30 --fresh 7")
 }
 
+const four_from_june =
+  subscribers_file("100,5,left 100,20,left 100,60,current 100,60,current", start: "2026-06-01")
+
 test "risks that are too old add nothing to a score's reach" with scenarios {
   rows = [
     rated("annual", "s1=1", "2026-05-20"),
     rated("annual", "s2=2 s3=3 s4=4", "2025-09-01"),
-    in_turn("legacy", [1, 2, 3, 4], "2023-01-01"),
-    in_turn("usage", [8, 7, 6, 5], "2026-05-15"),
+    rated("legacy", "1 2 3 4", "2023-01-01"),
+    rated("usage", "8 7 6 5", "2026-05-15"),
     rated("usage", "ghost=1", "2020-01-01"),
   ]
 
@@ -837,11 +814,11 @@ test "risks that are too old add nothing to a score's reach" with scenarios {
 
     """
 
-  expect_report(expected, starting_in_june(), rows, "--top 0 --fresh 30")
+  expect_report(expected, four_from_june, rows, "--top 0 --fresh 30")
 }
 
 test "the report says so if nobody had a fresh risk" with scenarios {
-  rows = [in_turn("usage", [1, 2, 3], "2026-05-31")]
+  rows = [rated("usage", "1 2 3", "2026-05-31")]
   expected = """
     Judged 0 of 4 subscribers
       Of the 4 not judged, 2 had left.
@@ -854,7 +831,7 @@ test "the report says so if nobody had a fresh risk" with scenarios {
 
     """
 
-  expect_report(expected, starting_in_june(), rows, "--calls 1 --fresh 0")
+  expect_report(expected, four_from_june, rows, "--calls 1 --fresh 0")
 }
 
 test "two risks for one date stop the run only if that date is fresh" with scenarios {
@@ -885,9 +862,9 @@ test "two risks for one date stop the run only if that date is fresh" with scena
     """
 
   with_tool(() => {
-    expect run_on(starting_in_june(), rows, "--fresh 0") == CommandResult { stdout: expected }
+    expect run_on(four_from_june, rows, "--fresh 0") == CommandResult { stdout: expected }
 
-    found = run_on(starting_in_june(), rows, "--fresh 1")
+    found = run_on(four_from_june, rows, "--fresh 1")
     expect found.exit_code == 1 and found.stdout == ""
     expect found.stderr.contains("line 4: line 3 gives another risk")
   })
@@ -900,16 +877,16 @@ test "a bad old row or a fresh dispute is named, and an old dispute above it isn
   )
   rows = [rated("usage", "s1=1 s1=2", "2020-01-01"), rated("usage", risks, date)]
   with_tool(() => {
-    found = run_on(starting_in_june(), rows, "--fresh 30")
+    found = run_on(four_from_june, rows, "--fresh 30")
     expect found.exit_code == 1 and found.stdout == "" and found.stderr.contains(message)
   })
 }
 
 test "a late risk is never fresh, even if it's the nearest to the starting day" with scenarios {
   rows = [
-    rated("usage", "s1=9 s2=1", "2026-05-10"),
+    rated("usage", "9 1", "2026-05-10"),
     rated("usage", "s3=5", "2026-01-01"),
-    in_turn("usage", [1, 2, 3, 4], "2026-06-02"),
+    rated("usage", "1 2 3 4", "2026-06-02"),
     rated("exit", "s1=1", "2026-06-02"),
   ]
 
@@ -928,13 +905,13 @@ test "a late risk is never fresh, even if it's the nearest to the starting day" 
     """
 
   with_tool(() => {
-    expect run_on(starting_in_june(), rows, "--fresh 30").stdout.starts_with(top)
+    expect run_on(four_from_june, rows, "--fresh 30").stdout.starts_with(top)
   })
 }
 
 test "without --fresh, a report on late rows alone doesn't speak of fresh risks" with scenarios {
   with_tool(() => {
-    printed = run_on(starting_in_june(), [rated("exit", "s1=1", "2026-06-02")]).stdout
+    printed = run_on(four_from_june, [rated("exit", "s1=1", "2026-06-02")]).stdout
     expect printed.lines()[1] == "  Of the 4 not judged, 2 had left."
     expect printed.lines()[2] == "  Nobody had a score by their starting day."
   })
@@ -949,9 +926,9 @@ test "--fresh takes only a whole number from 0 up" with scenarios {
 }
 
 test "a current stay that ends in the future is refused, even if it isn't judged" with scenarios {
-  people = numbered("100,10,left 100,60,current 100,36500,current")
+  people = subscribers_file("100,10,left 100,60,current 100,36500,current")
   with_tool(() => {
-    found = run_on(people, [in_turn("usage", [2, 1])])
+    found = run_on(people, [rated("usage", "2 1")])
     expect found.exit_code == 1 and found.stdout == ""
     expect found.stderr.contains("line 4") and found.stderr.contains("future")
   })
@@ -969,7 +946,7 @@ test "a file is refused just if a current stay ends after tomorrow, and else the
   with_tool(() => {
     move_clock(1h * hours_on)
     today = time.date(Clock.now())
-    var people = "subscriber,segment,value,start,days,status\n", rows = List<Text>()
+    var people = "{subscribers_header}", rows = List<Text>()
     for id, one in endings {
       start = today.plus_days(one.ends_in - one.days) else panic("it's within two centuries")
       people.add("{id},a,1,{start},{one.days},{one.status.name}\n")
@@ -989,14 +966,12 @@ test "a file is refused just if a current stay ends after tomorrow, and else the
   })
 }
 
-// Subscribers named 1 to 4, of whom the first two left.
-const four_numbers = """
-  subscriber,segment,value,start,days,status
-  1,a,100,2025-01-01,10,left
-  2,a,200,2025-01-01,20,left
-  3,a,300,2025-01-01,60,current
-  4,a,400,2025-01-01,60,current
-  """
+// These ids are bare numbers, which an export might write as 1.0.
+const four_numbers = subscribers_file(
+  "100,10,left 200,20,left 300,60,current 400,60,current",
+  start: "2025-01-01",
+  id_prefix: "",
+)
 
 test "a score whose ids all fail to match is named, and its rows are still counted" with scenarios {
   rows = [
@@ -1056,8 +1031,9 @@ test "with --fresh, a score for unknown subscribers isn't called late or too old
 }
 
 test "those who lack a score are counted once, and so are the leavers among them" with scenarios {
-  people =
-    numbered("100,10,left 100,20,left 100,30,left 100,200,left {"100,60,current ".repeat(4)}")
+  people = subscribers_file(
+    "100,10,left 100,20,left 100,30,left 100,200,left {"100,60,current ".repeat(4)}"
+  )
   rows = [
     rated("billing", "s1=8 s2=7 s5=4 s6=3 s7=2"),
     rated("usage", "s1=8 s3=6 s5=4 s6=3 s7=2 s8=1"),
@@ -1099,12 +1075,12 @@ test "those who lack a score are counted once, and so are the leavers among them
 
 test "each score that's clearly worse than a coin toss is pointed out, overall only"
     with scenarios {
-  people = numbered(List.filled_by(60, at => "100,{at + 1},left").join(" "))
+  people = subscribers_file(listed(60, at => "100,{at + 1},left"))
   rows = [
-    in_turn("support", List.filled_by(60, at => at % 10)),
-    in_turn("nps", List.filled_by(60, at => at / 6)),
-    in_turn("health", List.filled_by(60, at => at)),
-    in_turn("billing", List.filled_by(60, at => 60 - at)),
+    rated("support", listed(60, at => at % 10)),
+    rated("nps", listed(60, at => at / 6)),
+    rated("health", listed(60, at => at)),
+    rated("billing", listed(60, at => 60 - at)),
   ]
 
   group = """
@@ -1137,7 +1113,7 @@ test "each score that's clearly worse than a coin toss is pointed out, overall o
 }
 
 test "the only score can be worse than a coin toss" with scenarios {
-  people = numbered("10,0,left ".repeat(20) + "10,50,current ".repeat(20))
+  people = subscribers_file("10,0,left ".repeat(20) + "10,50,current ".repeat(20))
   group = """
     40 subscribers, 20 left, 400 pairs
       score  success     95% interval  right  wrong  tied
@@ -1157,11 +1133,11 @@ test "the only score can be worse than a coin toss" with scenarios {
 
     """
 
-  expect_report(expected, people, [in_turn("usage", List.filled_by(40, at => at))], "--top 0")
+  expect_report(expected, people, [rated("usage", listed(40, at => at))], "--top 0")
 }
 
 test "a score that's always wrong isn't pointed out if its interval is unknown" with scenarios {
-  people = numbered("100,10,left {"100,60,current ".repeat(3)}")
+  people = subscribers_file("100,10,left {"100,60,current ".repeat(3)}")
   group = """
     3 subscribers, 1 left, 2 pairs
       score   success  95% interval  right  wrong  tied
@@ -1181,13 +1157,13 @@ test "a score that's always wrong isn't pointed out if its interval is unknown" 
 
     """
 
-  expect_report(expected, people, [in_turn("health", [1, 2, 3])], "--top 0")
+  expect_report(expected, people, [rated("health", "1 2 3")], "--top 0")
 }
 
 test "a value with a point between its thousands is refused" with scenarios {
-  people = numbered("990,10,left 1.200,20,left 2.400,60,current")
+  people = subscribers_file("990,10,left 1.200,20,left 2.400,60,current")
   with_tool(() => {
-    expect run_on(people, [in_turn("usage", [3, 1, 2])]) == CommandResult {
+    expect run_on(people, [rated("usage", "3 1 2")]) == CommandResult {
       exit_code: 1,
       stderr: "who-leaves: people, line 3: value \"1.200\" isn't an amount such as 1200.50\n",
     }
@@ -1196,7 +1172,7 @@ test "a value with a point between its thousands is refused" with scenarios {
 
 test "a database's value, a risk with three decimals and a long notice are accepted"
     with scenarios {
-  people = numbered("1200.0000,10,left 1.20,20,left 100,36500,left 100,60,current")
+  people = subscribers_file("1200.0000,10,left 1.20,20,left 100,36500,left 100,60,current")
   group = """
     4 subscribers, 3 left, 5 pairs
       score  success  95% interval  right  wrong  tied
@@ -1219,5 +1195,5 @@ test "a database's value, a risk with three decimals and a long notice are accep
 
     """
 
-  expect_report(expected, people, [rated("usage", "s1=1.200 s2=1.234 s3=2.000 s4=1.500")])
+  expect_report(expected, people, [rated("usage", "1.200 1.234 2.000 1.500")])
 }
