@@ -212,6 +212,40 @@ test "a dispute or a bad row stops the run, even in a score that's set aside" wi
   })
 }
 
+test "a dispute doesn't matter if it's late or a newer row follows, nor does a repeated risk"
+    with scenarios {
+  contracts = "100,10,left 200,20,left 300,60,current 400,5,left"
+  people = subscribers_file(contracts, ["a", "a", "a", "b"], start: "2025-06-01")
+  rows = [
+    rated("usage", "s1=0 s1=1", "2025-05-01"),
+    rated("usage", "s1=9 s2=5 s2=5.0", "2025-06-01"),
+    rated("usage", "s3=2", "2025-05-31"),
+    rated("usage", "s4=7 s4=8", "2025-06-02"),
+  ]
+
+  expected = """
+    Judged 3 of 4 subscribers
+      Of the 1 not judged, 1 had left.
+      usage: excluded 2 rows dated after the starting day
+      usage: missing for 1 subscriber, left out for every score
+
+    Overall: 3 subscribers, 2 left, 3 pairs
+      score  success  95% interval  right  wrong  tied
+      usage  100.00%       unknown      3      0     0
+      usage against a coin toss: +50.00 points, too few subscribers to tell
+      No winner.
+
+    Segment a: 3 subscribers, 2 left, 3 pairs
+      score  success  95% interval  right  wrong  tied
+      usage  100.00%       unknown      3      0     0
+      usage against a coin toss: +50.00 points, too few subscribers to tell
+      No winner.
+
+    """
+
+  expect_report(expected, people, rows)
+}
+
 test "without --fresh, a report on late rows alone doesn't speak of fresh risks" with scenarios {
   with_tool(() => {
     printed = run_on(four_numbers, [rated("exit", "1=1", "2025-01-02")]).stdout

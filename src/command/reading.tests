@@ -34,6 +34,64 @@ data Ending { status: Status, days: u16, ends_in: NearDays, is_scored: Bool }
 type NearDays = Int where -1 <= it <= 2
 type Endings = List<Ending> where it.size <= 4
 
+test "a spreadsheet's export is read, whatever its quotes, spaces and order of columns"
+    with scenarios {
+  people = "\u{feff},,,,,,,\r\nStatus, Days ,START,Notes,Value,Segment,Subscriber,Notes\r\n"
+    + "left,10,2025-03-01,\"rang twice,\r\nno answer\",1200.5,\"Small, EU\",ann,\r\n,,,,,,,\r\n"
+    + " left , 20 ,2025-03-01,,300,\"Small, EU\", bo ,\"said \"\"bye\"\"\"\r\n"
+    + "current,60,2025-03-01,,90,\"Small, EU\",cy,\r\n"
+  rows = "Risk,Date,Score,Subscriber\r\n0.2,2025-03-01,usage,ann\r\n0.9,2025-03-01,usage,bo\r\n"
+    + "\r\n0.4,2025-03-01,usage,cy"
+  expected = """
+    Judged 3 of 3 subscribers
+
+    Overall: 3 subscribers, 2 left, 3 pairs
+      score  success  95% interval  right  wrong  tied
+      usage   33.33%       unknown      1      2     0
+      usage against a coin toss: -16.67 points, too few subscribers to tell
+      No winner.
+
+    Segment Small, EU: 3 subscribers, 2 left, 3 pairs
+      score  success  95% interval  right  wrong  tied
+      usage   33.33%       unknown      1      2     0
+      usage against a coin toss: -16.67 points, too few subscribers to tell
+      No winner.
+
+    Most expensive surprises for usage
+      subscriber  segment    left after     value  right  wrong  tied  value missed
+      ann         Small, EU     10 days  1,200.50      0      2     0      1,200.50
+
+    """
+
+  with_tool(() => {
+    write_file("people", people)
+    write_file("risks", rows)
+    expect run_command("people risks") == CommandResult { stdout: expected }
+  })
+}
+
+test "an id that's listed twice, or a column that's missing, is named" with scenarios {
+  twice = subscribers_header + """
+    s1,a,100,2025-01-01,10,left
+
+    s2,a,100,2025-01-01,60,current
+    s1,b,100,2025-02-01,30,current
+    """
+
+  (people, message) = each(
+    (twice, "line 5: subscriber \"s1\" is listed twice"),
+    (
+      "subscriber,segment,value,start,days\ns1,a,100,2025-01-01,10\n",
+      "line 1: there's no column named status",
+    ),
+  )
+
+  with_tool(() => {
+    expect run_on(people, [rated("usage", "1", "2025-01-01")])
+      == CommandResult { exit_code: 1, stderr: "who-leaves: people, {message}\n" }
+  })
+}
+
 test "columns that are ignored may share a name" with scenarios {
   expect_usual_report(roster_text.lines().map(line => "{line},notes,Notes\n").join(""))
 }

@@ -1,6 +1,6 @@
 // Which leavers are listed as surprises.
 import server/scenarios { run_command, write_file }
-import ../books { rated, scores_header, subscribers_file }
+import ../books { rated, scores_header, subscribers_file, subscribers_header }
 import ../main { expect_report, scores_text, with_tool }
 
 test "--top limits the surprises" with scenarios {
@@ -95,6 +95,41 @@ test "exactly half of a leaver's pairs missed is a surprise, but no pairs isn't"
       subscriber  segment   left after   value  right  wrong  tied  value missed
       s2          consumer     20 days  800.00      2      2     0        400.00
       s5          consumer     50 days  200.00      0      0     1        100.00
+
+    """
+
+  expect_report(expected, people, rows)
+}
+
+test "zeros tie however they're written, and equal surprises keep the file's order" with scenarios {
+  people = subscribers_header + """
+    zed,a,100,2025-01-01,30,left
+    amy,a,100,2025-01-01,30,left
+    bo,a,100,2025-01-01,30,current
+    cy,a,100,2025-01-01,29,current
+    di,a,100,2025-01-01,31,current
+    """
+
+  rows = [rated("usage", "amy=0 zed=-0.0 bo=0e0 cy=-5 di=1e-3", "2025-01-01")]
+  expected = """
+    Judged 5 of 5 subscribers
+
+    Overall: 5 subscribers, 2 left, 4 pairs
+      score  success  95% interval  right  wrong  tied
+      usage   25.00%       unknown      0      2     2
+      usage against a coin toss: -25.00 points, too few subscribers to tell
+      No winner.
+
+    Segment a: 5 subscribers, 2 left, 4 pairs
+      score  success  95% interval  right  wrong  tied
+      usage   25.00%       unknown      0      2     2
+      usage against a coin toss: -25.00 points, too few subscribers to tell
+      No winner.
+
+    Most expensive surprises for usage
+      subscriber  segment  left after   value  right  wrong  tied  value missed
+      zed         a           30 days  100.00      0      1     1         75.00
+      amy         a           30 days  100.00      0      1     1         75.00
 
     """
 

@@ -35,6 +35,65 @@ test "each segment can have its own winner, with none overall" with scenarios {
   })
 }
 
+test "segments of one size each get their own verdict, and are listed by name" with scenarios {
+  // The segments take turns, and each has one leaver a day. One score is right in each.
+  people = subscribers_file(listed(120, at => "100,{at / 2 + 1},left"), ["west", "east"])
+  rows = [
+    rated("billing", listed(120, at => if at % 2 == 0 { 60 - at / 2 } else { 30 })),
+    rated("usage", listed(120, at => if at % 2 == 1 { 60 - at / 2 } else { 30 })),
+  ]
+
+  expected = """
+    Judged 120 of 120 subscribers
+
+    Overall: 120 subscribers, 120 left, 7,080 pairs
+      score    success      95% interval  right  wrong   tied
+      billing   75.20%  60.71% to 89.69%  4,410    841  1,829
+      usage     75.20%  60.71% to 89.69%  4,410    841  1,829
+      billing against usage: 0.00 ± 13.60 points, too close to call
+      billing against a coin toss: +25.20 ± 17.02 points, clearly better
+      No winner.
+
+    Segment east: 60 subscribers, 60 left, 1,770 pairs
+      score    success       95% interval  right  wrong   tied
+      billing   50.00%   28.19% to 71.81%      0      0  1,770
+      usage    100.00%  67.29% to 100.00%  1,770      0      0
+      usage against billing: +50.00 ± 43.06 points, clearly better
+      usage against a coin toss: +50.00 ± 43.06 points, clearly better
+      Winner: usage
+
+    Segment west: 60 subscribers, 60 left, 1,770 pairs
+      score    success       95% interval  right  wrong   tied
+      billing  100.00%  67.29% to 100.00%  1,770      0      0
+      usage     50.00%   28.19% to 71.81%      0      0  1,770
+      billing against usage: +50.00 ± 43.06 points, clearly better
+      billing against a coin toss: +50.00 ± 43.06 points, clearly better
+      Winner: billing
+
+    """
+
+  expect_report(expected, people, rows, "--top 0")
+}
+
+test "if nobody left, there's no winner, and a score that everyone had isn't named" with scenarios {
+  people = subscribers_file("100,60,current 200,90,current", ["a", "b"])
+  expected = """
+    Judged 2 of 2 subscribers
+
+    Overall: 2 subscribers, 0 left
+      No winner: nobody is known to have left sooner than another.
+
+    Segment a: 1 subscriber, 0 left
+      No winner: nobody is known to have left sooner than another.
+
+    Segment b: 1 subscriber, 0 left
+      No winner: nobody is known to have left sooner than another.
+
+    """
+
+  expect_report(expected, people, [rated("usage", "1 2")])
+}
+
 test "each score that's clearly worse than a coin toss is pointed out, overall only"
     with scenarios {
   people = subscribers_file(listed(60, at => "100,{at + 1},left"))
