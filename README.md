@@ -1,12 +1,18 @@
 # Did We Predict Who Leaves
 
-`who-leaves` tells a renewals team which cancellation risk score deserves its phone calls. It checks
-every pair of subscribers in which one is known to have left sooner, and counts whether that one had
-the higher risk. It reports each score's success overall and by segment, with its uncertainty, and
-the most expensive surprises. With `--calls`, it also shows whom each score's top calls would have
-reached. With `--fresh`, it judges the scores on recent risks only.
+A renewals team can phone only some of its subscribers, and may have several scores that each say
+who is likeliest to cancel. `who-leaves` is a command that tells the team which score to trust.
+
+You give it two CSV files. One says how long each subscriber stayed, and the other has the risks
+that each score gave them. It looks at every pair of subscribers in which one is known to have left
+sooner, and counts how often each score gave that one the higher risk. It names a winner only if
+that score's lead is larger than its uncertainty, and it lists the costliest leavers whom each score
+missed.
 
 ## Try it
+
+You need `stet` and Python 3. Run these commands in this folder. They build the program, make up
+5,000 subscribers with three scores, and judge the scores.
 
     stet build -o tmp/who-leaves
     python3 demo/make_data.py 5000 tmp
@@ -28,8 +34,21 @@ This is part of what it prints:
       subscriber  segment     left after       value  right  wrong  tied  value missed
       s2485       enterprise      7 days  139,217.68  2,201  2,748     0     77,302.52
 
-It exits with 0 after any report, 1 for a bad row or header, 2 for a wrong option or a file that it
-can't read as UTF-8, 3 if output was lost, and 141 if its reader went away, as after `| head`.
+Here the score called usage got 68.67% of the pairs right, where tossing a coin would get 50%. Each
+of its leads is larger than the ± beside it, so it wins. The whole report also has a table for each
+segment, and the surprises for each score.
+
+To judge your own scores, name your subscribers file and then your scores file. There are four
+options:
+
+- `--top N` lists N surprises for each score. Without it, five are listed.
+- `--fresh DAYS` uses only the risks that were at most DAYS days old on the starting day.
+- `--calls N` shows whom each score's top N phone calls would have reached.
+- `--within DAYS` says how soon someone has to leave to count as a leaver for `--calls`.
+
+The command exits with 0 after any report, with 1 for a bad row or header, and with 2 for a wrong
+option or a file that it can't read as UTF-8. It exits with 3 if output was lost, and with 141 if
+its reader went away, as after `| head`.
 
 ## The two files
 
@@ -54,18 +73,32 @@ database's `1200.0000`. A `risk` may have any number of decimals.
 
 The latest risk on or before a subscriber's starting day counts, and later ones are excluded. Anyone
 who then lacks a score that's judged is left out for every score. The top of the report counts both.
+Two different risks for one subscriber, score and date are refused, if that date would count.
 
-Whenever anyone isn't judged, for any reason, the report's second line counts them, and those of them
-whose status is `left`. Look there for a score whose rows were purged as accounts closed:
+Whenever anyone isn't judged, for any reason, the report's second line counts them, and those of
+them whose status is `left`. Look there for a score whose rows were purged as accounts closed:
 
     Judged 14,820 of 20,000 subscribers
       Of the 5,180 not judged, 5,180 had left.
+
+## Before you trust a report
+
+**Give one row for each account.** The margins take subscribers to be independent. If there's a row
+for each seat, and an account's seats leave together, the margins are too narrow, and equal scores
+then often get a winner.
 
 **Check that `start` is right.** If it's too late, such as the day of your export, risks from after
 each cancellation count, and hindsight wins. So a `current` row is refused if its `start` plus
 `days` is later than tomorrow, by the clock in UTC, whether or not it would be judged. A `left` row
 may end in the future, since people give notice. **A wrong `start` goes unnoticed once those days
 have passed.**
+
+**Check that your files are whole.** A file that's cut inside its last number can still be accepted.
+If a last risk of `0.92` is cut to `0.`, it's read as 0.
+
+**Look out for lone quotes.** Two of them, such as ditto marks in a column of notes, make one cell
+of all the rows between them. Those rows are then lost, so compare the report's first line with the
+number of subscribers that you expect.
 
 ## Scores that few had
 
@@ -81,8 +114,8 @@ have it, which can change the winner.
 
 To judge a pilot, give a subscribers file of just its subscribers, with the same scores file.
 
-Ids have to match exactly, so `17.0` isn't `17`. Rows for unknown subscribers are ignored and counted,
-and a score that has no other rows gets this line, with or without `--fresh`:
+Ids have to match exactly, so `17.0` isn't `17`. Rows for unknown subscribers are ignored and
+counted, and a score that has no other rows gets this line, with or without `--fresh`:
 
     usage: not judged, since all of its rows are for unknown subscribers
 
@@ -103,8 +136,7 @@ who'd have had it without `--fresh`, and "missing" includes them:
 **The verdict then covers only those who had fresh risks** from every score that's judged, and so do
 the surprises and the call lists. It says nothing of the rest, who may be quite unlike them.
 
-Old rows are still checked, but two different risks for one date are refused only if that date would
-count.
+Old rows are still checked, but two different risks for a date that's too old aren't refused.
 
 ## Reading the report
 
@@ -170,8 +202,8 @@ whether the leaver had the higher risk, so one AVX-512 instruction counts 512 pa
 subscriber's part in the margins, come from the sorted risks. The files are read a piece at a time,
 and both the reading and the counting run on all cores.
 
-`python3 demo/make_book.py 500000 tmp` writes a book with 12 segments, and three scores on four dates
-each. On four cores, a report on such a book takes:
+`python3 demo/make_book.py 500000 tmp` writes a book with 12 segments, and three scores on four
+dates each. On four cores, a report on such a book takes:
 
 | Subscribers | CSV | Pairs overall | Time | Without AVX-512 | Memory |
 |-:|-:|-:|-:|-:|-:|
@@ -181,85 +213,69 @@ each. On four cores, a report on such a book takes:
 `--calls` adds under 0.1 s for 500,000 subscribers, whatever N is, and so does `--fresh`.
 
 Quoted cells take longer to read. A pipe is held in memory whole, and so is a large file that has
-line breaks inside its cells. A file with a mistake is read again by a plain reader, a row at a time,
-to name the mistake, which takes a few seconds for 200 MB.
+line breaks inside its cells. A file with a mistake is read again by a plain reader, a row at a
+time, to name the mistake, which takes a few seconds for 200 MB.
 
-## What's proved, and what isn't
+## What's proved, and what's only tested
 
-The proofs are about the code that the command runs, from the values that it has read to the counts
-that it works out. These steps on either side are only tested, so **every rule below relies on tests
-for them**:
+The compiler proves some rules for every possible input. The proofs start from the values that the
+command has read, and end at the numbers that it works out. **Reading the files and printing the
+report are only tested, so every rule below relies on tests for those two steps.** Nor do the proofs
+rule out a crash, as on a book of over about 2 billion subscribers.
 
-- **Reading the options and the files.** That means finding every row and cell, turning a cell into
-  the right risk, value, segment or number of days, and matching each risk to its own date,
-  subscriber and score. Refusing a bad row, or two risks for a date that counts, is only tested too.
-- **Printing the report,** with each number and verdict in its own place.
+### These are proved
 
-Nor do the proofs rule out a crash, as on a book of over about 2 billion subscribers.
+- **The counts are exact.** The right, wrong and tied counts, overall and in each segment, are what
+  checking each pair would give.
+- **A current subscriber never counts as having left,** whether in a pair, as a surprise or on a
+  call list. In a file that's accepted, no stay that was read as current ends after tomorrow.
+- **A risk from after the starting day never counts.** The latest of the rest does, unless it's too
+  old for `--fresh`.
+- **The scores are judged on the same subscribers,** who are those with a risk that counts from each
+  score that's judged. A score is judged exactly when its reach is above 0, and is at least half of
+  the largest.
+- **The leader wins exactly when each of its leads is above its margin.** A winner has done better
+  than every other score that's judged, and better than chance. This holds for calls too.
+- **A surprise is a real miss.** It has one leaver's exact counts, with no more right than wrong.
+- **Each call list has the riskiest of those who are judged.** It uses exactly N calls, or one each
+  if fewer are judged. Its sums are exact, and its leads and margins follow the formula above.
 
-- **Exact counts.** It's proved that the right, wrong and tied counts, overall and in each segment,
-  are what checking each pair would give. That covers the sorting and the vector code. A group goes
-  without counts only if it has no pairs, and every judged subscriber's segment is listed. That it's
-  listed just once is only tested.
-- **Current subscribers.** It's proved that a row is read as left only if its own status says
-  `left`, and that someone who was read as current is never counted as a leaver, paired as one or
-  listed as a surprise. Each leaver is paired with exactly those who are known to have stayed
-  longer.
-- **Stays in the future.** It's proved that in a file that's accepted, no stay that was read as
-  current ends after tomorrow. Reading the clock, naming the line and accepting every other stay are
-  only tested. So is that a report is the same on a later day.
-- **Surprises.** It's proved that each surprise has one leaver's exact counts for that score, with
-  at least one pair, and no more right than wrong. Its id and its amounts of money are only tested.
-  So is that the costliest are all listed, in order.
-- **Late scores.** It's proved that a risk dated after its subscriber's starting day never counts,
-  and that the latest of the rest does, unless it's too old. The number of excluded rows is only
-  tested.
-- **Fresh risks.** It's proved that with `--fresh`, a risk that's more than DAYS calendar days old
-  never counts, and that the latest fresh one does. Each score's "too old" is exactly how many had
-  it by their starting day and now lack it. That the rest of the report is the same as with the old
-  rows taken out is only tested.
-- **Which scores are judged.** It's proved that a score is judged exactly when its reach is above 0,
-  and is at least half of the largest. Every score that was read is passed to the report, with its
-  reach and the largest. The reason that it gives for not judging one is only tested. If there are no
-  pairs, there's no table of scores, so one that everyone had may go unnamed.
-- **The same pairs for every score.** It's proved that all the scores that are judged are judged on
-  the same subscribers, who are exactly those with a risk that counts from each of them. So a score
-  that's set aside changes no count of pairs. That it changes no margin, winner or surprise is only
-  tested.
-- **Those not judged.** It's proved that subscribers and leavers are counted exactly, both in all and
-  among those who are judged. The report's second line gives the differences, which is only tested.
-- **Winners.** It's proved, overall and in each segment, that no score did better than the leader,
-  and that the leader wins exactly when each of its leads is above its margin. A winner has a higher
-  success rate than every other score and a coin toss.
-- **Margins.** That the margins and the 95% intervals are wide enough is only tested, and so is that
-  the right lead and margin reach each verdict. So it isn't proved that a win is more than luck.
-  What's proved is that a margin starts from each subscriber's exact counts for the two scores, and
-  from the right number of rivals and segments.
-- **Worse than a coin toss.** It's proved that an interval is worked out to end below 50.00% only if
-  the score got more pairs wrong than right. That just those scores get the line is only tested.
-- **Call lists.** It's proved that each list has the riskiest of those who are judged, with equal
-  shares at the cut. It uses exactly N calls, or one each if fewer are judged, and each call is
-  counted once as left, stayed or not known. A current subscriber never counts as left, nor as
-  stayed before `--within` days have passed. The lists' sums and the heading's are exact, and a
-  list's sums don't depend on the subscribers' order. Rounding the table is only tested. So is that
-  the order of the files' rows changes nothing in the section.
-- **The winner for calls.** It's proved that the leader is the first of those with the most leavers,
-  that each lead and margin is the formula's, rounded as above, and that the leader wins exactly
-  when each lead is above its margin. A winner has reached more leavers than every other score and
-  random calls.
+### These are only tested
 
-The main claims are on `study.run`, `risks.load`, `Risks`, `pair_verdict.decide` and `calls.compare`.
-src/exact.stet and src/latest.stet define their terms, and src/proofs/ has the lemmas.
+- **That a win is more than luck.** Tests check that the margins and intervals are wide enough, and
+  that the right lead and margin reach each verdict.
+- **Reading.** Tests check that the options, the clock and each cell are read correctly, that each
+  risk goes to its own subscriber, score and date, and that just the bad rows are refused.
+- **Printing.** Tests check the rounding, the lines at the top of the report, the warning about a
+  coin toss, and that each segment is listed once.
+- **The choice of surprises.** Tests check that the costliest are all listed, in order, with the
+  right ids and amounts.
+- **That nothing else sways the result.** Tests check that a score that's set aside changes no
+  margin, surprise or winner, and that `--fresh` acts like taking the old rows out. They also check
+  that the order of the rows doesn't change the calls, and that a report is the same on a later day.
 
-The tests compare these with plain versions, and the built program with Python:
+## Working on it
 
-| What | Plain version | Python |
-|-|-|-|
-| Reading the files | src/plain_subscribers.stet, src/plain_scores.stet | |
-| Counts of pairs | src/plain.tests | test/large.py, on 300,000 subscribers |
-| Margins | src/plain.tests | test/margins.py, on the first example above |
-| Call lists | src/calls.tests | test/calls.py, on 50,000 subscribers |
+    stet prove --thorough
+    stet test --thorough --scripts
 
-Margins are also checked by recounting, and intervals by simulation. test/fresh.py compares
-`--fresh` with taking the old rows out, on 500,000 subscribers. slow/million.sh checks the counts,
-the call lists and `--fresh` on a million.
+The first command proves the claims, and the second runs the tests and the scripts in test/.
+NOTES.md has the rules that must always hold. Each module in src/ begins by saying what it's for,
+and src/main.stet leads through these steps:
+
+| Step | Starts in | Main claims | Tested with |
+|-|-|-|-|
+| Read the subscribers | src/roster.stet | `roster.load` | src/plain_subscribers.stet |
+| Read the scores | src/risks.stet | `risks.load`, `Risks` | src/plain_scores.stet |
+| Count the pairs | src/study.stet | `study.run` | src/plain.tests, test/large.py |
+| Find the winners | src/pair_verdict.stet | `pair_verdict.decide`, `Verdict.winner` | src/plain.tests, test/margins.py |
+| Compare the calls | src/calls.stet | `calls.compare` | src/calls.tests, test/calls.py |
+| Print the report | src/report.stet | | src/command/ |
+
+src/exact.stet and src/latest.stet define the claims' terms, and src/proofs/ has the lemmas. The
+tests of the whole command are in src/main.tests and, by subject, in src/command/. They write their
+files with the helpers in src/books.tests.
+
+test/fresh.py compares `--fresh` with taking the old rows out, on 500,000 subscribers.
+slow/million.sh checks the counts, the call lists and `--fresh` on a million. It isn't run with the
+others, so run it by hand, with the built program's full path in PROGRAM.

@@ -1,3 +1,4 @@
+// The command itself. It reads the options and the two files, and prints the study's report.
 import cli
 import cores
 import io
