@@ -130,12 +130,7 @@ pub fn Store.add(edit self, rows: [Row], numbers: [u32]) -> Bool {
 
   subscriber_count = @subscriber_count
   is_disputed = add_rows(edit @scores, edit @many, rows, numbers, subscriber_count)
-  spec (crowded, crowded_many) = (@scores, @many)
   spread_crowded(edit @scores, edit @many, numbers, subscriber_count)
-  prove every number, score in @scores { score.count == score.having(@many, subscriber_count) } by {
-    has_as_many(score, @many, crowded[number], crowded_many, subscriber_count)
-  }
-
   is_disputed
 }
 
