@@ -41,7 +41,7 @@ segment, and the surprises for each score.
 To judge your own scores, name your subscribers file and then your scores file. There are four
 options:
 
-- `--top N` lists N surprises for each score. Without it, five are listed.
+- `--top N` lists up to N surprises for each score. N is 5 by default.
 - `--fresh DAYS` uses only the risks that were at most DAYS days old on the starting day.
 - `--calls N` shows whom each score's top N phone calls would have reached.
 - `--within DAYS` says how soon someone has to leave to count as a leaver for `--calls`.
@@ -97,8 +97,8 @@ have passed.**
 If a last risk of `0.92` is cut to `0.`, it's read as 0.
 
 **Look out for lone quotes.** Two of them, such as ditto marks in a column of notes, make one cell
-of all the rows between them. Those rows are then lost, so compare the report's first line with the
-number of subscribers that you expect.
+of all the rows between them. Those rows are then lost, so check that the top of the report has the
+numbers of subscribers that you expect.
 
 ## Scores that few had
 
